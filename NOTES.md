@@ -1,0 +1,17 @@
+# Notes
+
+## Open questions
+SPEC.md is a short brief, so these were decided here. The owner may want them otherwise.
+- **Should the vault survive a restart?** It doesn't. The people and the shelves are simulated together, so a restart begins a new simulation, with no seals or locks. A controller of real shelves would have to save those, and start with every head count uncertain.
+- **Who may unseal or unlock?** Any client. There's no sign-in, so the server listens only on the loopback address.
+- **Does asking for a sealed face break the seal?** No. The request waits until someone unseals that aisle.
+- **May a sealed section roll?** Yes, as one block, so that it doesn't cut the vault in two. Lock one of its carriages to keep it in place.
+
+## Rules that must always hold
+1. An aisle never closes in on me or on a box that I dropped. If the head count is uncertain, it's as if I were inside.
+2. The gaps always add up to the same length, and no carriage runs into another.
+3. A sealed section stays shut, whatever anyone asks for, until it's unsealed.
+4. A locked or broken carriage never moves.
+5. Once I'm told that my aisle is ready, it stays fully open until my request ends.
+6. My aisle is opened by moving as few carriages as possible. If I have to wait, I'm told what for, and later requests can't keep me waiting forever.
+7. No two motors start at the same moment.
