@@ -1,0 +1,61 @@
+// The shelves on their rail. Carriages are numbered from 1, left to right. Aisle 0 is beside the
+// left wall, and each other aisle is to the right of the carriage with its number. Lengths are in
+// millimeters.
+
+pub const aisle_width = 900
+pub const max_carriages = 100
+
+pub type CarriageCount = Int where 1 <= it <= max_carriages
+
+// How many aisles the spare floor has room for.
+pub type AisleCount = Int where 1 <= it <= 2
+
+// An amount of spare floor.
+pub type Length = Int where 0 <= it <= 2 * aisle_width
+
+pub type Rail {
+  // The spare floor to the left of each carriage. The two walls count as carriages here, so the
+  // first offset is 0, and the last is all of the spare floor.
+  pub readonly offsets: List<Length>,
+}
+  claim 3 <= @offsets.size <= max_carriages + 2 and @offsets[0] == 0
+  // No carriage runs into another, or into a wall.
+  claim is_in_order(@offsets)
+
+pub spec fn is_in_order(offsets: [Length]) -> Bool {
+  every right in 0..offsets.size {
+    every left in 0..right { offsets[left] <= offsets[right] }
+  }
+}
+
+// The aisle at the right wall starts open, and so does the one at the left wall if there's room.
+pub fn Rail.new(carriages: CarriageCount, room_for: AisleCount) -> Rail {
+  claim result.carriage_count() == carriages and result.spare() == room_for * aisle_width
+
+  var offsets: List<Length> = [0]
+  offsets.grow_by(carriages, (room_for - 1) * aisle_width)
+  offsets.push(room_for * aisle_width)
+  Rail { offsets }
+}
+
+// This is also the number of the last aisle.
+pub fn Rail.carriage_count(self) -> Int { @offsets.size - 2 }
+
+pub fn Rail.spare(self) -> Length { @offsets[@offsets.size - 1] }
+
+pub fn Rail.gap(self, aisle: Int) -> Int { @offsets[aisle + 1] - @offsets[aisle] }
+
+pub fn Rail.gaps(self) -> List<Int> {
+  claim result.size == @carriage_count() + 1
+  claim every aisle, gap in result { gap == @gap(aisle) and gap >= 0 }
+  claim result.sum() == @spare()
+
+  var gaps = List<Int>()
+  for aisle in 0..@carriage_count() + 1 {
+    invariant gaps.size == aisle and gaps.sum() == @offsets[aisle]
+
+    gaps.push(@gap(aisle))
+  }
+
+  gaps
+}
