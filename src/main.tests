@@ -17,9 +17,39 @@ fn receive(connection: Str, patience: Duration) -> Text {
   write_bytes(connection, "", patience).bytes().utf8_lossy().trim_end()
 }
 
+// Sends commands that each have to be accepted.
+fn play(commands: [Str]) {
+  for command in commands { expect (command, send("player", command)) == (command, "OK") }
+}
+
 test "the flags set the size of the vault" {
   with_server(["--carriages", "3", "--aisles", "1"], () => {
     expect send("ann", "GAPS") == "OK 0 0 0 900"
+  })
+}
+
+test "the status shows people, boxes, doubts, locks and breakdowns until they're gone" {
+  with_server(["--carriages", "3"], () => {
+    play(["ENTER 0", "ENTER 0", "DROP 3", "GLITCH 1", "LOCK 1", "BREAK 1", "BREAK 3"])
+    expect send("ann", "STATUS") == """
+      OK 6
+      aisle 0 gap=900 people=2
+      carriage 1 locked broken
+      aisle 1 gap=0 uncertain
+      aisle 2 gap=0
+      carriage 3 broken
+      aisle 3 gap=900 boxes=1
+      """
+
+    play(["LEAVE 0", "LEAVE 0", "PICKUP 3", "INSPECT 1", "UNLOCK 1", "REPAIR 1", "REPAIR 3"])
+    expect send("ann", "STATUS")
+      == "OK 4\naisle 0 gap=900\naisle 1 gap=0\naisle 2 gap=0\naisle 3 gap=900"
+  })
+}
+
+test "a refused command leaves the connection open" {
+  with_server([], () => {
+    expect send("ann", "ENTER 9\nENTER 1\nLOCK\nLOCK 1") == "ERR no_aisle\nERR closed\nERR args\nOK"
   })
 }
 

@@ -1,6 +1,8 @@
 // The shelves on their rail. Carriages are numbered from 1, left to right. Aisle 0 is beside the
 // left wall, and each other aisle is to the right of the carriage with its number. Lengths are in
 // millimeters.
+import ./conditions { Aisle, AisleEvent, Carriage, CarriageEvent }
+import ./refusal { Refusal }
 
 pub const aisle_width = 900
 pub const max_carriages = 100
@@ -17,8 +19,11 @@ pub type Rail {
   // The spare floor to the left of each carriage. The two walls count as carriages here, so the
   // first offset is 0, and the last is all of the spare floor.
   pub readonly offsets: List<Length>,
+  pub readonly aisles: List<Aisle>,
+  pub readonly carriages: List<Carriage>,
 }
-  claim 3 <= @offsets.size <= max_carriages + 2 and @offsets[0] == 0
+  claim 1 <= @carriages.size <= max_carriages and @aisles.size == @carriages.size + 1
+  claim @offsets.size == @carriages.size + 2 and @offsets[0] == 0
   // No carriage runs into another, or into a wall.
   claim is_in_order(@offsets)
 
@@ -35,11 +40,17 @@ pub fn Rail.new(carriages: CarriageCount, room_for: AisleCount) -> Rail {
   var offsets: List<Length> = [0]
   offsets.grow_by(carriages, (room_for - 1) * aisle_width)
   offsets.push(room_for * aisle_width)
-  Rail { offsets }
+  Rail {
+    offsets,
+    aisles: List.filled(carriages + 1, Aisle {}),
+    carriages: List.filled(carriages, Carriage {}),
+  }
 }
 
 // This is also the number of the last aisle.
-pub fn Rail.carriage_count(self) -> Int { @offsets.size - 2 }
+pub fn Rail.carriage_count(self) -> Int { @carriages.size }
+
+pub fn Rail.carriage(self, number: Int) -> Carriage { @carriages[number - 1] }
 
 pub fn Rail.spare(self) -> Length { @offsets[@offsets.size - 1] }
 
@@ -58,4 +69,32 @@ pub fn Rail.gaps(self) -> List<Int> {
   }
 
   gaps
+}
+
+// ## Events
+
+pub type Event = aisle(Int, AisleEvent) | carriage(Int, CarriageEvent)
+
+pub fn Rail.record(edit self, event: Event) fails Refusal {
+  claim @offsets == old @offsets
+
+  match event {
+    :aisle(number, what) => {
+      @check_aisle(number)
+      is_closed = @gap(number) == 0
+      @aisles[number].record(what, is_closed)
+    }
+    :carriage(number, what) => {
+      @check_carriage(number)
+      @carriages[number - 1].record(what)
+    }
+  }
+}
+
+fn Rail.check_aisle(self, number: Int) {
+  if not (0 <= number <= @carriage_count()) { fail Refusal.no_aisle }
+}
+
+pub fn Rail.check_carriage(self, number: Int) {
+  if not (1 <= number <= @carriage_count()) { fail Refusal.no_carriage }
 }

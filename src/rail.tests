@@ -3,3 +3,33 @@ test "a new rail's spare floor is at its ends" {
   expect Rail(3, 2).gaps() == [900, 0, 0, 900]
   expect Rail(1, 2).gaps() == [900, 900]
 }
+
+test "an aisle is occupied until the last person has left" {
+  var rail = Rail(3, 1)
+  rail.record(:aisle(3, :enter))
+  rail.record(:aisle(3, :enter))
+  rail.record(:aisle(3, :leave))
+  rail.record(:aisle(3, :inspect))
+  expect rail.aisles[3].is_occupied()
+  rail.record(:aisle(3, :leave))
+  expect not rail.aisles[3].is_occupied()
+}
+
+test "a glitch, or someone leaving who never entered, occupies an aisle until it's inspected" {
+  var rail = Rail(3, 1)
+  rail.record(:aisle(3, each(:glitch, :leave)))
+  rail.record(:aisle(3, :enter))
+  rail.record(:aisle(3, :leave))
+  expect rail.aisles[3].is_occupied()
+  rail.record(:aisle(3, :inspect))
+  expect not rail.aisles[3].is_occupied()
+}
+
+test "events that can't happen are refused" {
+  var rail = Rail(3, 1)
+  expect rail.record(:aisle(1, each(:enter, :leave, :drop))) fails :closed
+  expect rail.record(:aisle(3, :pickup)) fails :no_box
+  expect rail.record(:aisle(each(-1, 4), :glitch)) fails :no_aisle
+  expect rail.record(:carriage(each(0, 4), :lock)) fails :no_carriage
+  expect rail == Rail(3, 1)
+}

@@ -3,7 +3,9 @@ import net
 import shared_state { SharedState }
 import tasks
 import server/listener
+import ./protocol { Command }
 import ./rail { Rail }
+import ./report
 
 const max_line_size = 256
 
@@ -21,11 +23,23 @@ pub fn handle_connection(edit connection: listener.Connection) {
   loop {
     connection.mark_idle()  // A shutdown doesn't wait for a connection that is between requests.
     line = connection.read_line(max_line_size)
+    reply = run(protocol.parse(line)) catch refusal {
+      // The client may be speaking another protocol, so its later lines mustn't run as commands.
+      if refusal is :unknown { return connection.send("ERR unknown\n") }
+      "ERR {refusal.name}"
+    }
 
-    // The client may be speaking another protocol, so its later lines mustn't run as commands.
-    if line != "GAPS" { return connection.send("ERR unknown\n") }
-    gaps = shared_state.read(Shared, rail => rail.gaps())
-    connection.send("OK {gaps.map(gap => "{gap}").join(" ")}\n")
+    connection.send("{reply}\n")
+  }
+}
+
+fn run(command: Command) -> Text {
+  match command {
+    :query(query) => shared_state.read(Shared, rail => report.answer(rail, query))
+    :event(event) => {
+      shared_state.change(Shared, (rail, _) => rail.record(event))
+      "OK"
+    }
   }
 }
 

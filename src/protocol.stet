@@ -1,0 +1,49 @@
+// Parses a line into a command. README.md lists the commands.
+import ./conditions { AisleEvent, CarriageEvent }
+import ./rail { Event }
+import ./refusal { Refusal }
+
+pub type Command = query(Query) | event(Event)
+
+pub type Query = gaps | status
+
+pub fn parse(line: [u8]) -> Command fails Refusal {
+  words = (line.utf8() else fail Refusal.unknown).words().list()
+  verb = words.first() else fail Refusal.unknown
+  args = words[1..]
+  match verb {
+    "GAPS" => query(args, :gaps)
+    "STATUS" => query(args, :status)
+    "ENTER" => aisle_event(args, :enter)
+    "LEAVE" => aisle_event(args, :leave)
+    "DROP" => aisle_event(args, :drop)
+    "PICKUP" => aisle_event(args, :pickup)
+    "GLITCH" => aisle_event(args, :glitch)
+    "INSPECT" => aisle_event(args, :inspect)
+    "LOCK" => carriage_event(args, :lock)
+    "UNLOCK" => carriage_event(args, :unlock)
+    "BREAK" => carriage_event(args, :break_down)
+    "REPAIR" => carriage_event(args, :repair)
+    else => fail Refusal.unknown
+  }
+}
+
+fn query(args: [Str], subject: Query) -> Command {
+  if not args.is_empty() { fail Refusal.args }
+  :query(subject)
+}
+
+fn aisle_event(args: [Str], event: AisleEvent) -> Command {
+  :event(:aisle(parse_number(only(args)), event))
+}
+
+fn carriage_event(args: [Str], event: CarriageEvent) -> Command {
+  :event(:carriage(parse_number(only(args)), event))
+}
+
+fn only(args: [Str]) -> Str {
+  [word] = args else fail Refusal.args
+  word
+}
+
+fn parse_number(word: Str) -> Int { word.parse_digits(10) else fail Refusal.args }

@@ -1,0 +1,16 @@
+expect parse("  ENTER   3 ") == :event(:aisle(3, :enter))
+expect parse("BREAK 2") == :event(:carriage(2, :break_down))
+
+test "a line that isn't a command is unknown" {
+  expect parse(each("", " ", "gaps", "GET / HTTP/1.1")) fails :unknown
+  expect parse([0xff]) fails :unknown
+}
+
+test "bad arguments are refused" {
+  line = each("GAPS 1", "ENTER", "ENTER 1 2", "ENTER -1", "LOCK x", "LOCK 99999999999999999999")
+  expect parse(line) fails :args
+}
+
+test "no line makes the parser panic" (line: List<u8>) {
+  _ = parse(line) catch _ {}
+}

@@ -1,0 +1,8 @@
+// Why a command was refused. The client gets "ERR" and the case's name.
+pub type Refusal =
+  | unknown      // There's no such command.
+  | args         // The arguments are malformed, or there are too few or too many.
+  | no_aisle     // The vault has no such aisle.
+  | no_carriage  // The vault has no such carriage.
+  | closed       // The aisle has no gap, so nothing can get in or out.
+  | no_box       // There's no box in the aisle.
