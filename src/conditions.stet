@@ -5,6 +5,7 @@ pub data Aisle {
   people: Size = 0,  // how many were seen to enter, and haven't been seen to leave
   is_uncertain: Bool = false,
   boxes: Size = 0,
+  is_sealed: Bool = false,
 }
 
 pub type AisleEvent =
@@ -19,6 +20,7 @@ pub fn Aisle.is_occupied(self) -> Bool { @people > 0 or @is_uncertain }
 
 pub fn Aisle.record(edit self, event: AisleEvent, is_closed: Bool) fails Refusal {
   claim if fails { self == old self }
+  claim @is_sealed == old @is_sealed
 
   // Everyone who enters is counted until they leave, and every box until it's picked up.
   claim if succeeds and event is :enter { @people == old @people + 1 }

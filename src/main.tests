@@ -47,6 +47,14 @@ test "the status shows people, boxes, doubts, locks and breakdowns until they're
   })
 }
 
+test "the status shows which aisles are sealed" {
+  with_server(["--carriages", "3", "--aisles", "1"], () => {
+    play(["SEAL 0 2", "UNSEAL 1"])
+    expect send("ann", "STATUS")
+      == "OK 4\naisle 0 gap=0 sealed\naisle 1 gap=0\naisle 2 gap=0 sealed\naisle 3 gap=900"
+  })
+}
+
 test "a refused command leaves the connection open" {
   with_server([], () => {
     expect send("ann", "ENTER 9\nENTER 1\nLOCK\nLOCK 1") == "ERR no_aisle\nERR closed\nERR args\nOK"

@@ -14,6 +14,14 @@ pub fn parse(line: [u8]) -> Command fails Refusal {
   match verb {
     "GAPS" => query(args, :gaps)
     "STATUS" => query(args, :status)
+    "SEAL" => {
+      (first, last) = parse_section(args)
+      :event(:seal(first, last))
+    }
+    "UNSEAL" => {
+      (first, last) = parse_section(args)
+      :event(:unseal(first, last))
+    }
     "ENTER" => aisle_event(args, :enter)
     "LEAVE" => aisle_event(args, :leave)
     "DROP" => aisle_event(args, :drop)
@@ -44,6 +52,14 @@ fn carriage_event(args: [Str], event: CarriageEvent) -> Command {
 fn only(args: [Str]) -> Str {
   [word] = args else fail Refusal.args
   word
+}
+
+fn parse_section(args: [Str]) -> (Int, Int) {
+  match args {
+    [aisle] => (parse_number(aisle), parse_number(aisle))
+    [first, last] => (parse_number(first), parse_number(last))
+    else => fail Refusal.args
+  }
 }
 
 fn parse_number(word: Str) -> Int { word.parse_digits(10) else fail Refusal.args }

@@ -26,6 +26,10 @@ pub type Rail {
   claim @offsets.size == @carriages.size + 2 and @offsets[0] == 0
   // No carriage runs into another, or into a wall.
   claim is_in_order(@offsets)
+  // A sealed aisle is shut.
+  claim every at, aisle in @aisles {
+    if aisle.is_sealed { @offsets[at + 1] == @offsets[at] }
+  }
 
 pub spec fn is_in_order(offsets: [Length]) -> Bool {
   every right in 0..offsets.size {
@@ -73,7 +77,11 @@ pub fn Rail.gaps(self) -> List<Int> {
 
 // ## Events
 
-pub type Event = aisle(Int, AisleEvent) | carriage(Int, CarriageEvent)
+pub type Event =
+  | aisle(Int, AisleEvent)
+  | carriage(Int, CarriageEvent)
+  | seal(first: Int, last: Int)  // Both aisles are included.
+  | unseal(first: Int, last: Int)
 
 pub fn Rail.record(edit self, event: Event) fails Refusal {
   claim @offsets == old @offsets
@@ -88,7 +96,23 @@ pub fn Rail.record(edit self, event: Event) fails Refusal {
       @check_carriage(number)
       @carriages[number - 1].record(what)
     }
+    :seal(first, last) => {
+      @check_section(first, last)
+      if @offsets[last + 1] > @offsets[first] { fail Refusal.not_closed }
+      if @aisles[first..last + 1].any(aisle => aisle.is_occupied()) { fail Refusal.occupied }
+      for at in first..last + 1 { @aisles[at].is_sealed = true }
+    }
+    :unseal(first, last) => {
+      @check_section(first, last)
+      for at in first..last + 1 { @aisles[at].is_sealed = false }
+    }
   }
+}
+
+fn Rail.check_section(self, first: Int, last: Int) {
+  @check_aisle(first)
+  @check_aisle(last)
+  if first > last { fail Refusal.args }
 }
 
 fn Rail.check_aisle(self, number: Int) {

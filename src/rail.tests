@@ -33,3 +33,13 @@ test "events that can't happen are refused" {
   expect rail.record(:carriage(each(0, 4), :lock)) fails :no_carriage
   expect rail == Rail(3, 1)
 }
+
+test "a section is sealed whole or not at all, and only if it's shut with nobody inside" {
+  var rail = Rail(5, 1)
+  rail.record(:aisle(1, :glitch))
+  expect rail.record(:seal(3, 5)) fails :not_closed
+  expect rail.record(:seal(0, 2)) fails :occupied
+  expect rail.record(:seal(3, 2)) fails :args
+  expect rail.record(:seal(2, 6)) fails :no_aisle
+  expect not rail.aisles.any(aisle => aisle.is_sealed)
+}

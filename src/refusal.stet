@@ -6,3 +6,5 @@ pub type Refusal =
   | no_carriage  // The vault has no such carriage.
   | closed       // The aisle has no gap, so nothing can get in or out.
   | no_box       // There's no box in the aisle.
+  | not_closed   // An aisle can't be sealed, because it has a gap.
+  | occupied     // An aisle can't be sealed, because someone may be inside.

@@ -37,6 +37,7 @@ fn aisle_notes(rail: Rail, number: Int) -> Text {
   if aisle.people > 0 { notes.add(" people={aisle.people}") }
   if aisle.is_uncertain { notes.add(" uncertain") }
   if aisle.boxes > 0 { notes.add(" boxes={aisle.boxes}") }
+  if aisle.is_sealed { notes.add(" sealed") }
   notes
 }
 
