@@ -18,6 +18,9 @@ pub type AisleEvent =
 
 pub fn Aisle.is_occupied(self) -> Bool { @people > 0 or @is_uncertain }
 
+// Whether carriages are forbidden to roll toward it.
+pub fn Aisle.is_protected(self) -> Bool { @is_occupied() or @boxes > 0 }
+
 pub fn Aisle.record(edit self, event: AisleEvent, is_closed: Bool) fails Refusal {
   claim if fails { self == old self }
   claim @is_sealed == old @is_sealed

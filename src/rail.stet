@@ -30,6 +30,27 @@ pub type Rail {
   claim every at, aisle in @aisles {
     if aisle.is_sealed { @offsets[at + 1] == @offsets[at] }
   }
+  claim every method { is_safe_change(old self, self) }
+
+// The harm that no movement may do. This calls none of the interlock's helpers, so that a slip in
+// one of them fails the proof.
+pub spec fn is_safe_change(before: Rail, after: Rail) -> Bool {
+  after.offsets.size == before.offsets.size
+    and after.spare() == before.spare()
+    and (every at, aisle in before.aisles {
+      if aisle.people > 0 or aisle.is_uncertain or aisle.boxes > 0 {
+        after.offsets[at] <= before.offsets[at] and after.offsets[at + 1] >= before.offsets[at + 1]
+      }
+    })
+    and (every at, aisle in before.aisles {
+      if aisle.is_sealed { after.offsets[at + 1] == after.offsets[at] }
+    })
+    and (every at, carriage in before.carriages {
+      if carriage.is_locked or carriage.is_broken {
+        after.offsets[at + 1] == before.offsets[at + 1]
+      }
+    })
+}
 
 pub spec fn is_in_order(offsets: [Length]) -> Bool {
   every right in 0..offsets.size {
@@ -73,6 +94,48 @@ pub fn Rail.gaps(self) -> List<Int> {
   }
 
   gaps
+}
+
+// ## Rolling
+
+pub type Side = left | right
+
+// Neighboring carriages that roll as one. Both `first` and `last` are included.
+pub data Block { first: Int, last: Int, toward: Side }
+
+pub fn Block.size(self) -> Int { @last - @first + 1 }
+
+pub fn Block.aisle_ahead(self) -> Int {
+  if @toward is :left { @first - 1 } else { @last }
+}
+
+fn Block.aisle_behind(self) -> Int {
+  if @toward is :left { @last } else { @first - 1 }
+}
+
+pub fn Rail.may_roll_carriage(self, number: Int, toward: Side) -> Bool {
+  ahead = if toward is :left { number - 1 } else { number }
+  @carriage(number).can_roll() and not @aisles[ahead].is_protected()
+}
+
+// The interlock.
+pub fn Rail.may_roll(self, block: Block) -> Bool {
+  1 <= block.first <= block.last <= @carriage_count()
+    and not @aisles[block.aisle_behind()].is_sealed
+    and every number in block.first..block.last + 1 { @may_roll_carriage(number, block.toward) }
+}
+
+// Nothing else moves a carriage.
+pub fn Rail.roll(edit self, block: Block, distance: Length) {
+  require @may_roll(block) and distance <= @gap(block.aisle_ahead())
+  claim @aisles == old @aisles and @carriages == old @carriages
+
+  shift: Int = if block.toward is :left { -distance } else { distance }
+  @offsets = List.filled_by(@offsets.size, at => if block.first <= at <= block.last {
+    @offsets[at] + shift
+  } else {
+    @offsets[at]
+  })
 }
 
 // ## Events

@@ -43,3 +43,44 @@ test "a section is sealed whole or not at all, and only if it's shut with nobody
   expect rail.record(:seal(2, 6)) fails :no_aisle
   expect not rail.aisles.any(aisle => aisle.is_sealed)
 }
+
+const all_rightward = Block { first: 1, last: 3, toward: :right }
+
+test "a block takes its floor from the aisle ahead, and gives it to the one behind" {
+  var rail = Rail(3, 2)
+  rail.roll(Block { first: 2, last: 3, toward: :right }, 200)
+  expect rail.gaps() == [900, 200, 0, 700]
+  rail.roll(Block { first: 1, last: 1, toward: :left }, 900)
+  expect rail.gaps() == [0, 1100, 0, 700]
+}
+
+test "the interlock stops a block for anything in it or ahead of it" {
+  var rail = Rail(3, 1)
+  expect rail.may_roll(all_rightward)
+  rail.record(
+    each(
+      :aisle(3, :enter),
+      :aisle(3, :drop),
+      :aisle(3, :glitch),
+      :aisle(1, :glitch),
+      :carriage(2, :lock),
+      :carriage(1, :break_down),
+    )
+  )
+  expect not rail.may_roll(all_rightward)
+}
+
+test "a carriage may roll away from a person" {
+  var rail = Rail(3, 2)
+  rail.record(:aisle(0, :enter))
+  expect rail.may_roll(all_rightward)
+}
+
+test "a sealed section rolls only as a whole, and not away from a wall that it's sealed to" {
+  var rail = Rail(3, 1)
+  rail.record(:seal(1, 2))
+  expect rail.may_roll(all_rightward)
+  expect not rail.may_roll(Block { first: each(2, 3), last: 3, toward: :right })
+  rail.record(:seal(0, 0))
+  expect not rail.may_roll(all_rightward)
+}
