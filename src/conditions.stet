@@ -6,6 +6,7 @@ pub data Aisle {
   is_uncertain: Bool = false,
   boxes: Size = 0,
   is_sealed: Bool = false,
+  is_held: Bool = false,  // It's being kept open for a request.
 }
 
 pub type AisleEvent =
@@ -19,11 +20,11 @@ pub type AisleEvent =
 pub fn Aisle.is_occupied(self) -> Bool { @people > 0 or @is_uncertain }
 
 // Whether carriages are forbidden to roll toward it.
-pub fn Aisle.is_protected(self) -> Bool { @is_occupied() or @boxes > 0 }
+pub fn Aisle.is_protected(self) -> Bool { @is_occupied() or @boxes > 0 or @is_held }
 
 pub fn Aisle.record(edit self, event: AisleEvent, is_closed: Bool) fails Refusal {
   claim if fails { self == old self }
-  claim @is_sealed == old @is_sealed
+  claim @is_sealed == old @is_sealed and @is_held == old @is_held
 
   // Everyone who enters is counted until they leave, and every box until it's picked up.
   claim if succeeds and event is :enter { @people == old @people + 1 }

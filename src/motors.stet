@@ -59,6 +59,10 @@ pub fn Job.is_done(self) -> Bool { @moves.is_empty() }
 // Whether the interlock allows all that's left to do. Ask again after every change to the rail.
 pub fn Job.may_continue(self, rail: Rail) -> Bool { @moves.all(move => rail.may_roll(move.block)) }
 
+pub fn Job.will_narrow(self, aisle: Int) -> Bool {
+  @moves.any(move => move.block.aisle_ahead() == aisle)
+}
+
 pub fn Job.tick(edit self, edit rail: Rail) {
   claim is_safe_change(old rail, rail)
   claim rail.aisles == old rail.aisles and rail.carriages == old rail.carriages

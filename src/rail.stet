@@ -30,6 +30,10 @@ pub type Rail {
   claim every at, aisle in @aisles {
     if aisle.is_sealed { @offsets[at + 1] == @offsets[at] }
   }
+  // A held aisle is fully open.
+  claim every at, aisle in @aisles {
+    if aisle.is_held { @offsets[at + 1] - @offsets[at] >= aisle_width }
+  }
   claim every method { is_safe_change(old self, self) }
 
 // The harm that no movement may do. This calls none of the interlock's helpers, so that a slip in
@@ -38,7 +42,7 @@ pub spec fn is_safe_change(before: Rail, after: Rail) -> Bool {
   after.offsets.size == before.offsets.size
     and after.spare() == before.spare()
     and (every at, aisle in before.aisles {
-      if aisle.people > 0 or aisle.is_uncertain or aisle.boxes > 0 {
+      if aisle.people > 0 or aisle.is_uncertain or aisle.boxes > 0 or aisle.is_held {
         after.offsets[at] <= before.offsets[at] and after.offsets[at + 1] >= before.offsets[at + 1]
       }
     })
@@ -137,6 +141,16 @@ pub fn Rail.roll(edit self, block: Block, distance: Length) {
     @offsets[at]
   })
 }
+
+// ## Holding an aisle open
+
+pub fn Rail.hold(edit self, aisle: Int) {
+  require @gap(aisle) >= aisle_width
+
+  @aisles[aisle].is_held = true
+}
+
+pub fn Rail.release(edit self, aisle: Int) { @aisles[aisle].is_held = false }
 
 // ## Events
 

@@ -38,6 +38,7 @@ fn aisle_notes(rail: Rail, number: Int) -> Text {
   if aisle.is_uncertain { notes.add(" uncertain") }
   if aisle.boxes > 0 { notes.add(" boxes={aisle.boxes}") }
   if aisle.is_sealed { notes.add(" sealed") }
+  if aisle.is_held { notes.add(" held") }
   notes
 }
 

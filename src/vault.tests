@@ -1,0 +1,107 @@
+const ann = ClientId(1)
+const bob = ClientId(2)
+
+// Asks for the face on the left of this aisle.
+fn Vault.ask(edit self, client: ClientId, aisle: Int) -> RequestId {
+  @open(client, Face { carriage: aisle, side: :right })
+}
+
+fn Vault.run(edit self, ticks: Int = 100) {
+  for _ in 0..ticks { @tick() }
+}
+
+fn Vault.ready_ids(self) -> List<RequestId> { @ready.map(request => request.id) }
+
+test "both faces of an aisle share it, until the last request ends" {
+  var vault = Vault(Rail(4, 1))
+  first = vault.ask(ann, 2)
+  second = vault.open(bob, Face { carriage: 3, side: :left })
+  third = vault.ask(bob, 1)
+  expect vault.verdicts() == [:opening, :opening, :motors_busy]
+  vault.run()
+  expect vault.ready_ids() == [first, second] and vault.verdicts() == [:blocked]
+
+  vault.finish(ann, first)
+  vault.run()
+  expect vault.rail.gaps() == [0, 0, 900, 0, 0]
+  vault.disconnect(ClientId(3))
+  vault.finish(bob, second)
+  vault.run()
+  expect vault.ready_ids() == [third] and vault.rail.gaps() == [0, 900, 0, 0, 0]
+}
+
+test "an open aisle is served at once, unless the motors are about to close it" {
+  var vault = Vault(Rail(8, 2))
+  _ = vault.ask(ann, 7)
+  _ = vault.ask(ann, 8)
+  at_wall = vault.open(bob, Face { carriage: 1, side: :left })
+  expect vault.ready_ids() == [at_wall] and vault.verdicts() == [:opening, :motors_busy]
+}
+
+test "when someone steps into a closing aisle, the rest of the floor comes from the other side" {
+  var vault = Vault(Rail(4, 2))
+  id = vault.ask(ann, 1)
+  vault.run(6)
+  vault.record(:aisle(0, :enter))
+  vault.run()
+  expect vault.ready_ids() == [id] and vault.rail.gaps() == [600, 900, 0, 0, 300]
+}
+
+test "a breakdown stops the motors, and a repair starts them again" {
+  var vault = Vault(Rail(3, 1))
+  id = vault.ask(ann, 1)
+  vault.run(4)
+  vault.record(:carriage(2, :break_down))
+  vault.run()
+  expect vault.job is none and vault.rail.gaps() == [0, 150, 50, 700]
+  vault.record(:carriage(2, :repair))
+  vault.run()
+  expect vault.ready_ids() == [id] and vault.rail.gaps() == [0, 900, 0, 0]
+}
+
+test "a seal that's set just before the motors reach it is respected" {
+  var vault = Vault(Rail(3, 1))
+  id = vault.ask(ann, 1)
+  vault.record(:seal(2, 2))
+  vault.run()
+  expect vault.ready_ids() == [id]
+}
+
+test "a request that can't be served doesn't hold up the others" {
+  var vault = Vault(Rail(4, 1))
+  vault.record(:seal(1, 1))
+  _ = vault.ask(ann, 1)
+  id = vault.ask(bob, 3)
+  vault.run()
+  expect vault.ready_ids() == [id] and vault.verdicts() == [:blocked]
+}
+
+test "the motors stop when nobody wants the aisle any more" {
+  var vault = Vault(Rail(2, 1))
+  _ = vault.ask(ann, 1)
+  vault.run(2)
+  vault.disconnect(ann)
+  vault.run()
+  expect vault.job is none and vault.rail.gaps() == [0, 100, 800]
+}
+
+test "only its own client can end a request, and only once" {
+  var vault = Vault(Rail(2, 1))
+  id = vault.ask(ann, 2)
+  expect vault.finish(bob, id) fails :no_request
+  vault.finish(ann, id)
+  expect vault.finish(ann, id) fails :no_request
+}
+
+test "a client may have 20 requests, and the vault 500" {
+  var vault = Vault(Rail(2, 1))
+  for client in 1..=25 {
+    for _ in 0..20 { _ = vault.ask(ClientId(client), 2) }
+
+    expect vault.ask(ClientId(client), 2) fails :too_many
+  }
+
+  expect vault.ask(ClientId(26), 2) fails :too_many
+  vault.disconnect(ann)
+  expect vault.ask(ClientId(26), 2) == RequestId(501)
+}
