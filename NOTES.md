@@ -15,3 +15,9 @@ SPEC.md is a short brief, so these were decided here. The owner may want them ot
 5. Once I'm told that my aisle is ready, it stays fully open until my request ends.
 6. My aisle is opened by moving as few carriages as possible. If I have to wait, I'm told what for, and later requests can't keep me waiting forever.
 7. No two motors start at the same moment.
+
+## Other rules
+- One aisle is opened at a time. Once begun, it's finished before an older request that has become possible.
+- If two plans move equally few carriages, the one that takes its floor from further left wins.
+- If nobody wants an aisle any more while it's opening, the motors stop where they are.
+- A person or a box can get into any gap that isn't 0, however narrow.

@@ -5,7 +5,9 @@ import shared_state
 import tasks
 import server/listener
 import ./rail { AisleCount, CarriageCount, Rail }
-import ./talk { Shared }
+import ./state { Shared }
+import ./talk
+import ./vault { Vault }
 
 // Simulates a vault of motorized shelves.
 data Options is cli.Cli {
@@ -17,7 +19,7 @@ data Options is cli.Cli {
 // The exit code is 2 for a bad option, and 1 for any other failure.
 fn main() {
   options = cli.read<Options>("vault")
-  with Shared = shared_state.new(Rail(options.carriages, options.aisles)) {
+  with Shared = shared_state.new(Vault(Rail(options.carriages, options.aisles))) {
     has_listened = listener.serve(
       "127.0.0.1",
       options.port,

@@ -1,5 +1,6 @@
 // These tests run the real main on a simulated network and clock.
-import server/scenarios { checkpoint, send_sigterm, write_bytes }
+import tasks
+import server/scenarios { checkpoint, close, send_sigterm, write_bytes }
 
 with scenarios
 
@@ -52,6 +53,52 @@ test "the status shows which aisles are sealed" {
     play(["SEAL 0 2", "UNSEAL 1"])
     expect send("ann", "STATUS")
       == "OK 4\naisle 0 gap=0 sealed\naisle 1 gap=0\naisle 2 gap=0 sealed\naisle 3 gap=900"
+  })
+}
+
+test "a face is asked for, opened, held and given up" {
+  with_server(["--carriages", "3", "--aisles", "1"], () => {
+    expect send("ann", "OPEN 2L") == "OK 1"
+    expect send("bob", "OPEN 1L") == "OK 2"
+    play(["TICK 2"])
+    expect send("bob", "STATUS") == """
+      OK 8
+      aisle 0 gap=0
+      aisle 1 gap=50
+      carriage 2 motor=right
+      aisle 2 gap=50
+      carriage 3 motor=right
+      aisle 3 gap=800
+      request 1 2L opening
+      request 2 1L waiting motors
+      """
+
+    play(["TICK 100"])
+    expect send("bob", "REQUESTS") == "OK 2\nrequest 1 2L ready\nrequest 2 1L waiting"
+    expect send("bob", "DONE 1\nOPEN 4L\nOPEN 0R")
+      == "ERR no_request\nERR no_carriage\nERR no_carriage"
+    expect send("ann", "DONE 1\nTICK 100\nGAPS") == "OK\nOK\nOK 900 0 0 0"
+  })
+}
+
+test "a client's requests end with its connection, but the person inside is still protected" {
+  with_server(["--carriages", "3", "--aisles", "1"], () => {
+    expect send("ann", "OPEN 3R\nOPEN 2R").starts_with("OK 1")
+    play(["ENTER 3"])
+    close("ann")
+    expect send("bob", "OPEN 1R\nTICK 100\nREQUESTS\nGAPS")
+      == "OK 3\nOK\nOK 1\nrequest 3 1R waiting\nOK 0 0 0 900"
+  })
+}
+
+test "of the clients that ask at once for the only aisle, just the first gets it" {
+  with_server(["--aisles", "1"], () => {
+    replies = simulate(only: [], () => tasks.map_index(3, i => send("client-{i}", "OPEN {i + 1}R")))
+    expect replies.sorted() == ["OK 1", "OK 2", "OK 3"]
+    play(["TICK 200"])
+    first = replies.find("OK 1") else panic("it's in the list")
+    ready = send("player", "REQUESTS").lines().filter(line => line.ends_with("ready"))
+    expect ready == ["request 1 {first + 1}R ready"]
   })
 }
 

@@ -2,17 +2,23 @@
 import ./conditions { AisleEvent, CarriageEvent }
 import ./rail { Event }
 import ./refusal { Refusal }
+import ./requests { Face, RequestId }
 
-pub type Command = query(Query) | event(Event)
+pub type Command = open(Face) | done(RequestId) | query(Query) | event(Event) | tick(TickCount)
 
-pub type Query = gaps | status
+type TickCount = Int where 1 <= it <= 1_000
+
+pub type Query = gaps | requests | status
 
 pub fn parse(line: [u8]) -> Command fails Refusal {
   words = (line.utf8() else fail Refusal.unknown).words().list()
   verb = words.first() else fail Refusal.unknown
   args = words[1..]
   match verb {
+    "OPEN" => :open(parse_face(only(args)))
+    "DONE" => :done(RequestId(parse_number(only(args))))
     "GAPS" => query(args, :gaps)
+    "REQUESTS" => query(args, :requests)
     "STATUS" => query(args, :status)
     "SEAL" => {
       (first, last) = parse_section(args)
@@ -32,6 +38,7 @@ pub fn parse(line: [u8]) -> Command fails Refusal {
     "UNLOCK" => carriage_event(args, :unlock)
     "BREAK" => carriage_event(args, :break_down)
     "REPAIR" => carriage_event(args, :repair)
+    "TICK" => :tick(TickCount.of(parse_number(only(args))) else fail Refusal.args)
     else => fail Refusal.unknown
   }
 }
@@ -52,6 +59,14 @@ fn carriage_event(args: [Str], event: CarriageEvent) -> Command {
 fn only(args: [Str]) -> Str {
   [word] = args else fail Refusal.args
   word
+}
+
+fn parse_face(word: Str) -> Face {
+  if word.strip_suffix("L") is some(number) {
+    return Face { carriage: parse_number(number), side: :left }
+  }
+
+  Face { carriage: parse_number(word.strip_suffix("R") else fail Refusal.args), side: :right }
 }
 
 fn parse_section(args: [Str]) -> (Int, Int) {

@@ -3,6 +3,8 @@ expect parse("BREAK 2") == :event(:carriage(2, :break_down))
 expect parse("SEAL 2") == :event(:seal(2, 2))
 expect parse("UNSEAL 2 4") == :event(:unseal(2, 4))
 expect parse("SEAL 1 2 3") fails :args
+expect parse("OPEN 12L") == :open(Face { carriage: 12, side: :left })
+expect parse(each("OPEN L", "OPEN 3", "OPEN 3LR", "TICK 0", "TICK 1001")) fails :args
 
 test "a line that isn't a command is unknown" {
   expect parse(each("", " ", "gaps", "GET / HTTP/1.1")) fails :unknown

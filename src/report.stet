@@ -1,11 +1,14 @@
 // Words the replies to queries.
 import ./protocol { Query }
 import ./rail { Rail }
+import ./requests { Request, Verdict }
+import ./vault { Vault }
 
-pub fn answer(rail: Rail, query: Query) -> Text {
+pub fn answer(vault: Vault, query: Query) -> Text {
   match query {
-    :gaps => "OK {rail.gaps().map(gap => "{gap}").join(" ")}"
-    :status => listing(rail_lines(rail))
+    :gaps => "OK {vault.rail.gaps().map(gap => "{gap}").join(" ")}"
+    :requests => listing(request_lines(vault))
+    :status => listing(rail_lines(vault) + request_lines(vault))
   }
 }
 
@@ -17,15 +20,15 @@ fn listing(lines: List<Text>) -> Text {
 }
 
 // Every aisle, and between them each carriage that has something to report.
-fn rail_lines(rail: Rail) -> List<Text> {
+fn rail_lines(vault: Vault) -> List<Text> {
   var lines = List<Text>()
-  for number, gap in rail.gaps() {
+  for number, gap in vault.rail.gaps() {
     if number > 0 {
-      notes = carriage_notes(rail, number)
+      notes = carriage_notes(vault, number)
       if not notes.is_empty() { lines.push("carriage {number}{notes}") }
     }
 
-    lines.push("aisle {number} gap={gap}{aisle_notes(rail, number)}")
+    lines.push("aisle {number} gap={gap}{aisle_notes(vault.rail, number)}")
   }
 
   lines
@@ -42,10 +45,34 @@ fn aisle_notes(rail: Rail, number: Int) -> Text {
   notes
 }
 
-fn carriage_notes(rail: Rail, number: Int) -> Text {
-  carriage = rail.carriage(number)
+fn carriage_notes(vault: Vault, number: Int) -> Text {
+  carriage = vault.rail.carriage(number)
   var notes = ""
   if carriage.is_locked { notes.add(" locked") }
   if carriage.is_broken { notes.add(" broken") }
+  if vault.job is some(job) and job.motor(number) is some(side) { notes.add(" motor={side.name}") }
   notes
+}
+
+// The requests that are ready, and then those that wait, oldest first.
+fn request_lines(vault: Vault) -> List<Text> {
+  var lines = vault.ready.map(request => request_line(request, "ready"))
+  for at, verdict in vault.verdicts() {
+    lines.push(request_line(vault.waiting[at], progress(verdict)))
+  }
+
+  lines
+}
+
+fn request_line(request: Request, state: Str) -> Text {
+  "request {Int(request.id)} {request.face.label()} {state}"
+}
+
+fn progress(verdict: Verdict) -> Text {
+  match verdict {
+    :opening => "opening"
+    :motors_busy => "waiting motors"
+    :blocked => "waiting"
+    :serve | :start(_) => panic("every change ends by acting on these")
+  }
 }

@@ -13,6 +13,8 @@ pub fn Face.aisle(self) -> Int {
   if @side is :left { @carriage - 1 } else { @carriage }
 }
 
+pub fn Face.label(self) -> Text { "{@carriage}{if @side is :left { "L" } else { "R" }}" }
+
 pub data Request { id: RequestId, client: ClientId, face: Face }
 
 // What can be done for a waiting request now.

@@ -1,15 +1,14 @@
 // Handles one connection: it reads each line, and sends the reply.
 import net
-import shared_state { SharedState }
+import shared_state
 import tasks
 import server/listener
 import ./protocol { Command }
-import ./rail { Rail }
 import ./report
+import ./requests { ClientId }
+import ./state { Shared }
 
 const max_line_size = 256
-
-pub shared port Shared = SharedState<Rail>
 
 pub const options: listener.Options = listener.Options {
   idle_timeout: 10m,
@@ -19,11 +18,17 @@ pub const options: listener.Options = listener.Options {
   limits: tasks.Limits { cpu: :per_slice(10s), memory: 1 << 20 },
 }
 
+// However a connection ends, its requests end with it, so that it can't keep an aisle forever.
+unique type Session { client: ClientId } cleanup disconnect(client)
+
+fn disconnect(client: ClientId) { state.change(vault => vault.disconnect(client)) }
+
 pub fn handle_connection(edit connection: listener.Connection) {
+  session = Session { client: state.change(vault => vault.connect()) }
   loop {
     connection.mark_idle()  // A shutdown doesn't wait for a connection that is between requests.
     line = connection.read_line(max_line_size)
-    reply = run(protocol.parse(line)) catch refusal {
+    reply = run(session.client, protocol.parse(line)) catch refusal {
       // The client may be speaking another protocol, so its later lines mustn't run as commands.
       if refusal is :unknown { return connection.send("ERR unknown\n") }
       "ERR {refusal.name}"
@@ -33,14 +38,18 @@ pub fn handle_connection(edit connection: listener.Connection) {
   }
 }
 
-fn run(command: Command) -> Text {
+fn run(client: ClientId, command: Command) -> Text {
   match command {
-    :query(query) => shared_state.read(Shared, rail => report.answer(rail, query))
-    :event(event) => {
-      shared_state.change(Shared, (rail, _) => rail.record(event))
-      "OK"
-    }
+    :query(query) => return shared_state.read(Shared, vault => report.answer(vault, query))
+    :open(face) => return "OK {Int(state.change(vault => vault.open(client, face)))}"
+    :done(id) => state.change(vault => vault.finish(client, id))
+    :event(event) => state.change(vault => vault.record(event))
+    :tick(count) => state.change(vault => {
+      for _ in 0..count { vault.tick() }
+    })
   }
+
+  "OK"
 }
 
 pub fn send_goodbye(socket: net.Conn, reason: listener.EndReason) {

@@ -14,6 +14,7 @@ pub type Vault {
   pub readonly waiting: List<Request> = [],  // oldest first
   pub readonly ready: List<Request> = [],
   last_request: Int = 0,
+  last_client: Int = 0,
 }
   // The aisle of a request that's ready is held open.
   claim every request in @ready { is_held_open(@rail, request.face.aisle()) }
@@ -28,6 +29,11 @@ pub fn Vault.new(take rail: Rail) -> Vault { Vault { rail } }
 pub fn Vault.verdicts(self) -> List<Verdict> { requests.judge(@rail, @job, @waiting) }
 
 // ## Changes
+
+pub fn Vault.connect(edit self) -> ClientId {
+  @last_client += 1
+  ClientId(@last_client)
+}
 
 pub fn Vault.open(edit self, client: ClientId, face: Face) -> RequestId fails Refusal {
   @rail.check_carriage(face.carriage)
