@@ -14,6 +14,7 @@ data Options is cli.Cli {
   port: net.Port,                // where to listen, on this machine
   carriages: CarriageCount = 8,  // how many carriages are on the rail, from 1 to 100
   aisles: AisleCount = 2,        // how many aisles there's room for, 1 or 2
+  manual_clock: Bool,            // time passes only when a client sends TICK
 }
 
 // The exit code is 2 for a bad option, and 1 for any other failure.
@@ -27,6 +28,7 @@ fn main() {
       port => Console.line("listening on 127.0.0.1:{port}"),
       connection => talk.handle_connection(edit connection),
       talk.send_goodbye,
+      background: () => if not options.manual_clock { state.run_clock() },
     )
     if not has_listened { tasks.quit(1) }
   }

@@ -1,11 +1,15 @@
 // These tests run the real main on a simulated network and clock.
 import tasks
-import server/scenarios { checkpoint, close, send_sigterm, write_bytes }
+import server/scenarios { checkpoint, close, send_sigterm, wait, write_bytes }
 
 with scenarios
 
 fn with_server(flags: List<Text>, scenario: fn()) {
-  scenarios.run(main, settings: flags + ["--port", "8090"], scenario)
+  scenarios.run(main, settings: flags + ["--port", "8090", "--manual-clock"], scenario)
+}
+
+fn with_running_clock(scenario: fn()) {
+  scenarios.run(main, settings: ["--port", "8090"], scenario)
 }
 
 // Sends a line on the named connection, which stays open, and returns the lines that come back.
@@ -74,16 +78,19 @@ test "a face is asked for, opened, held and given up" {
       """
 
     play(["TICK 100"])
+    expect receive("ann", 1s) == "READY 1 2L"
+    expect receive("bob", 1s) == ""
     expect send("bob", "REQUESTS") == "OK 2\nrequest 1 2L ready\nrequest 2 1L waiting"
     expect send("bob", "DONE 1\nOPEN 4L\nOPEN 0R")
       == "ERR no_request\nERR no_carriage\nERR no_carriage"
     expect send("ann", "DONE 1\nTICK 100\nGAPS") == "OK\nOK\nOK 900 0 0 0"
+    expect receive("bob", 1s) == "READY 2 1L"
   })
 }
 
 test "a client's requests end with its connection, but the person inside is still protected" {
   with_server(["--carriages", "3", "--aisles", "1"], () => {
-    expect send("ann", "OPEN 3R\nOPEN 2R").starts_with("OK 1")
+    expect send("ann", "OPEN 3R\nOPEN 2R") == "OK 1\nREADY 1 3R\nOK 2"
     play(["ENTER 3"])
     close("ann")
     expect send("bob", "OPEN 1R\nTICK 100\nREQUESTS\nGAPS")
@@ -99,6 +106,37 @@ test "of the clients that ask at once for the only aisle, just the first gets it
     first = replies.find("OK 1") else panic("it's in the list")
     ready = send("player", "REQUESTS").lines().filter(line => line.ends_with("ready"))
     expect ready == ["request 1 {first + 1}R ready"]
+  })
+}
+
+test "by the clock, three carriages take five seconds to open an aisle" {
+  with_running_clock(() => {
+    expect send("ann", "OPEN 3R") == "OK 1"
+    expect receive("ann", 4500ms) == ""
+    expect receive("ann", 600ms) == "READY 1 3R"
+    expect send("ann", "GAPS") == "OK 0 0 0 900 0 0 0 0 900"
+  })
+}
+
+test "someone who steps in just as a face is asked for is never closed in on" {
+  with_running_clock(() => {
+    simulate(only: [], () => {
+      (_, entered) = tasks.all(() => send("ann", "OPEN 1R"), () => send("bob", "ENTER 0\nGAPS"))
+      expect receive("ann", 10s) == "READY 1 1R"
+      gap = entered.lines()[1].words().get(1)
+      expect send("bob", "GAPS").words().get(1) == gap and gap != "0"
+    })
+  })
+}
+
+test "a client that's silent for ten minutes loses its aisle" {
+  with_server([], () => {
+    expect send("ann", "OPEN 1L") == "OK 1\nREADY 1 1L"
+    wait(9m)
+    expect send("bob", "REQUESTS") == "OK 1\nrequest 1 1L ready"
+    wait(2m)
+    expect receive("ann", 1s) == "BYE idle"
+    expect send("bob", "REQUESTS") == "OK 0"
   })
 }
 

@@ -1,4 +1,5 @@
-// Handles one connection: it reads each line, and sends the reply.
+// Handles one connection: it reads each line, sends the reply, and tells the client when a request
+// is ready.
 import net
 import shared_state
 import tasks
@@ -26,8 +27,14 @@ fn disconnect(client: ClientId) { state.change(vault => vault.disconnect(client)
 pub fn handle_connection(edit connection: listener.Connection) {
   session = Session { client: state.change(vault => vault.connect()) }
   loop {
+    announce(edit connection, session.client)
     connection.mark_idle()  // A shutdown doesn't wait for a connection that is between requests.
-    line = connection.read_line(max_line_size)
+    line = connection.read_line_or(
+      max_line_size,
+      state.news_key(session.client),
+      () => state.has_news(session.client),
+    ) else continue
+
     reply = run(session.client, protocol.parse(line)) catch refusal {
       // The client may be speaking another protocol, so its later lines mustn't run as commands.
       if refusal is :unknown { return connection.send("ERR unknown\n") }
@@ -35,6 +42,13 @@ pub fn handle_connection(edit connection: listener.Connection) {
     }
 
     connection.send("{reply}\n")
+  }
+}
+
+fn announce(edit connection: listener.Connection, client: ClientId) {
+  if not state.has_news(client) { return }
+  for request in state.change(vault => vault.take_news(client)) {
+    connection.send("READY {Int(request.id)} {request.face.label()}\n")
   }
 }
 

@@ -13,11 +13,13 @@ pub type Vault {
   pub readonly job: Job? = none,
   pub readonly waiting: List<Request> = [],  // oldest first
   pub readonly ready: List<Request> = [],
+  pub readonly unannounced: List<Request> = [],  // ready, but their clients haven't been told
   last_request: Int = 0,
   last_client: Int = 0,
 }
   // The aisle of a request that's ready is held open.
   claim every request in @ready { is_held_open(@rail, request.face.aisle()) }
+  claim every request in @unannounced { @ready.has(request) }
   claim every method { is_safe_change(old @rail, @rail) }
 
 spec fn is_held_open(rail: Rail, aisle: Int) -> Bool {
@@ -55,6 +57,7 @@ pub fn Vault.finish(edit self, client: ClientId, id: RequestId) fails Refusal {
   }
 
   @waiting.retain(request => request.id != id)
+  @unannounced.retain(request => request.id != id)
   @ready.retain(request => request.id != id)
   @release_unused_aisles()
   @schedule()
@@ -62,9 +65,19 @@ pub fn Vault.finish(edit self, client: ClientId, id: RequestId) fails Refusal {
 
 pub fn Vault.disconnect(edit self, client: ClientId) {
   @waiting.retain(request => request.client != client)
+  @unannounced.retain(request => request.client != client)
   @ready.retain(request => request.client != client)
   @release_unused_aisles()
   @schedule()
+}
+
+// Returns the client's requests that have become ready since it last asked.
+pub fn Vault.take_news(edit self, client: ClientId) -> List<Request> {
+  claim every request in result { @ready.has(request) and request.client == client }
+
+  news = @unannounced.filter(request => request.client == client)
+  @unannounced.retain(request => request.client != client)
+  news
 }
 
 pub fn Vault.record(edit self, event: Event) fails Refusal {
@@ -121,6 +134,7 @@ fn Vault.serve(edit self, served: [Request]) {
   for request in served {
     @rail.hold(request.face.aisle())
     @ready.push(request)
+    @unannounced.push(request)
   }
 
   @waiting.retain(request => not served.has(request))
