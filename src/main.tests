@@ -80,7 +80,7 @@ test "a face is asked for, opened, held and given up" {
     play(["TICK 100"])
     expect receive("ann", 1s) == "READY 1 2L"
     expect receive("bob", 1s) == ""
-    expect send("bob", "REQUESTS") == "OK 2\nrequest 1 2L ready\nrequest 2 1L waiting"
+    expect send("bob", "REQUESTS") == "OK 2\nrequest 1 2L ready\nrequest 2 1L waiting held:1"
     expect send("bob", "DONE 1\nOPEN 4L\nOPEN 0R")
       == "ERR no_request\nERR no_carriage\nERR no_carriage"
     expect send("ann", "DONE 1\nTICK 100\nGAPS") == "OK\nOK\nOK 900 0 0 0"
@@ -94,7 +94,7 @@ test "a client's requests end with its connection, but the person inside is stil
     play(["ENTER 3"])
     close("ann")
     expect send("bob", "OPEN 1R\nTICK 100\nREQUESTS\nGAPS")
-      == "OK 3\nOK\nOK 1\nrequest 3 1R waiting\nOK 0 0 0 900"
+      == "OK 3\nOK\nOK 1\nrequest 3 1R waiting occupied:3\nOK 0 0 0 900"
   })
 }
 

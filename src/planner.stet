@@ -72,7 +72,7 @@ spec fn is_at_most(chosen: Span?, carriages: Int) -> Bool {
 }
 
 // The widest span whose carriages may all roll away from the aisle.
-fn reach(rail: Rail, aisle: Int) -> Span {
+pub fn reach(rail: Rail, aisle: Int) -> Span {
   require 0 <= aisle <= rail.carriage_count()
   claim 0 <= result.first <= aisle <= result.last <= rail.carriage_count()
   claim every number in result.first + 1..aisle + 1 { rail.may_roll_carriage(number, :left) }

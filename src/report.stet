@@ -1,4 +1,5 @@
 // Words the replies to queries.
+import ./obstacles
 import ./protocol { Query }
 import ./rail { Rail }
 import ./requests { Request, Verdict }
@@ -58,7 +59,8 @@ fn carriage_notes(vault: Vault, number: Int) -> Text {
 fn request_lines(vault: Vault) -> List<Text> {
   var lines = vault.ready.map(request => request_line(request, "ready"))
   for at, verdict in vault.verdicts() {
-    lines.push(request_line(vault.waiting[at], progress(verdict)))
+    request = vault.waiting[at]
+    lines.push(request_line(request, progress(vault.rail, request, verdict)))
   }
 
   lines
@@ -68,11 +70,14 @@ fn request_line(request: Request, state: Str) -> Text {
   "request {Int(request.id)} {request.face.label()} {state}"
 }
 
-fn progress(verdict: Verdict) -> Text {
+fn progress(rail: Rail, request: Request, verdict: Verdict) -> Text {
   match verdict {
     :opening => "opening"
     :motors_busy => "waiting motors"
-    :blocked => "waiting"
+    :blocked => {
+      in_the_way = obstacles.find(rail, request.face.aisle())
+      "waiting {in_the_way.map(obstacle => obstacle.label()).join(" ")}"
+    }
     :serve | :start(_) => panic("every change ends by acting on these")
   }
 }

@@ -1,0 +1,49 @@
+// Explains why an aisle can't be opened.
+import ./planner { floor_between }
+import ./rail { aisle_width, Rail }
+
+pub type Cause = sealed | occupied | uncertain | box | held | locked | broken
+
+// `place` is a carriage for :locked and :broken, and an aisle for the rest.
+pub data Obstacle { cause: Cause, place: Int }
+
+// Lists all that stands between the aisle and the floor that it needs, on the left and then on the
+// right, nearest first. Something with no spare floor in it or beyond it isn't in the way.
+pub fn find(rail: Rail, aisle: Int) -> List<Obstacle> {
+  var found = List<Obstacle>()
+  if rail.aisles[aisle].is_sealed { found.push(Obstacle { cause: :sealed, place: aisle }) }
+
+  free = planner.reach(rail, aisle)
+  var first = free.first
+  while floor_between(rail, first, free.last) < aisle_width and rail.offsets[first] > 0 {
+    add_carriage(edit found, rail, first)
+    first -= 1
+    add_aisle(edit found, rail, first)
+  }
+
+  var last = free.last
+  while floor_between(rail, free.first, last) < aisle_width
+      and rail.offsets[last + 1] < rail.spare() {
+    last += 1
+    add_carriage(edit found, rail, last)
+    add_aisle(edit found, rail, last)
+  }
+
+  found
+}
+
+fn add_carriage(edit found: List<Obstacle>, rail: Rail, place: Int) {
+  carriage = rail.carriage(place)
+  if carriage.is_locked { found.push(Obstacle { cause: :locked, place }) }
+  if carriage.is_broken { found.push(Obstacle { cause: :broken, place }) }
+}
+
+fn add_aisle(edit found: List<Obstacle>, rail: Rail, place: Int) {
+  aisle = rail.aisles[place]
+  if aisle.people > 0 { found.push(Obstacle { cause: :occupied, place }) }
+  if aisle.is_uncertain { found.push(Obstacle { cause: :uncertain, place }) }
+  if aisle.boxes > 0 { found.push(Obstacle { cause: :box, place }) }
+  if aisle.is_held { found.push(Obstacle { cause: :held, place }) }
+}
+
+pub fn Obstacle.label(self) -> Text { "{@cause.name}:{@place}" }

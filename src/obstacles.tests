@@ -1,0 +1,39 @@
+import ./layouts { with_gaps }
+
+fn labels(rail: Rail, aisle: Int) -> Text {
+  find(rail, aisle).map(obstacle => obstacle.label()).join(" ")
+}
+
+test "everything on the way to the spare floor is listed, on both sides" {
+  var rail = Rail(6, 2)
+  rail.record(:aisle(0, :enter))
+  rail.record(:aisle(0, :drop))
+  rail.record(:carriage(2, :lock))
+  rail.record(:aisle(4, :glitch))
+  rail.record(:carriage(6, :break_down))
+  rail.hold(6)
+  expect labels(rail, 3) == "locked:2 occupied:0 box:0 uncertain:4 broken:6 held:6"
+}
+
+test "something with no floor beyond it isn't listed" {
+  var rail = Rail(4, 1)
+  rail.record(:carriage(1, :lock))
+  rail.record(:aisle(4, :enter))
+  expect labels(rail, 2) == "occupied:4"
+}
+
+test "something beyond the floor that's needed isn't listed" {
+  var rail = with_gaps([400, 0, 500, 900])
+  rail.record(:aisle(2, :drop))
+  rail.record(:aisle(3, :enter))
+  expect labels(rail, 1) == "box:2"
+}
+
+test "a sealed aisle lists its seal, and whatever would still be in the way without it" {
+  var rail = Rail(4, 2)
+  rail.record(:seal(1, 3))
+  rail.record(:aisle(0, :enter))
+  expect labels(rail, 2) == "sealed:2"
+  rail.record(:aisle(4, :enter))
+  expect labels(rail, 2) == "sealed:2 occupied:0 occupied:4"
+}
