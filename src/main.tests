@@ -98,6 +98,19 @@ test "a client's requests end with its connection, but the person inside is stil
   })
 }
 
+test "a request that has to let an older one go first says which" {
+  with_server(["--aisles", "1"], () => {
+    expect send("ann", "OPEN 8R\nOPEN 2R") == "OK 1\nREADY 1 8R\nOK 2"
+    expect send("bob", "OPEN 8R\nREQUESTS") == """
+      OK 3
+      OK 3
+      request 1 8R ready
+      request 2 2R waiting held:8
+      request 3 8R waiting behind:2
+      """
+  })
+}
+
 test "of the clients that ask at once for the only aisle, just the first gets it" {
   with_server(["--aisles", "1"], () => {
     replies = simulate(only: [], () => tasks.map_index(3, i => send("client-{i}", "OPEN {i + 1}R")))

@@ -152,6 +152,12 @@ pub fn Rail.hold(edit self, aisle: Int) {
 
 pub fn Rail.release(edit self, aisle: Int) { @aisles[aisle].is_held = false }
 
+// The rail as it will be once everyone has left and every request has ended. It's only for
+// planning.
+pub fn Rail.vacated(self) -> Rail {
+  Rail { ..self, aisles: @aisles.map(aisle => Aisle { ..aisle, people: 0, is_held: false }) }
+}
+
 // ## Events
 
 pub type Event =

@@ -74,6 +74,7 @@ fn progress(rail: Rail, request: Request, verdict: Verdict) -> Text {
   match verdict {
     :opening => "opening"
     :motors_busy => "waiting motors"
+    :behind(older) => "waiting behind:{Int(older)}"
     :blocked => {
       in_the_way = obstacles.find(rail, request.face.aisle())
       "waiting {in_the_way.map(obstacle => obstacle.label()).join(" ")}"

@@ -19,23 +19,43 @@ pub data Request { id: RequestId, client: ClientId, face: Face }
 
 // What can be done for a waiting request now.
 pub type Verdict =
-  | serve        // Its aisle is open.
-  | start(Span)  // The motors can start on this plan.
-  | opening      // The motors are opening its aisle.
-  | motors_busy  // The motors are opening another aisle.
-  | blocked      // There's no safe way to open its aisle.
+  | serve              // Its aisle is open.
+  | start(Span)        // The motors can start on this plan.
+  | opening            // The motors are opening its aisle.
+  | motors_busy        // The motors are opening another aisle.
+  | behind(RequestId)  // This older request needs its aisle closed first.
+  | blocked            // There's no safe way to open its aisle.
 
 // Returns a verdict for each waiting request, in the same order.
-pub fn judge(rail: Rail, job: Job?, waiting: [Request]) -> List<Verdict> {
-  waiting.map(request => {
+//
+// A request may overtake an older one, but not for an aisle that the older one needs to close, or
+// a stream of visitors could keep that aisle open forever. An older request that's waiting for more
+// than people and holds, such as for a repair, reserves nothing.
+pub fn judge(rail: Rail, job: Job?, ready: [Request], waiting: [Request]) -> List<Verdict> {
+  vacated = rail.vacated()
+  var reserved_by: List<RequestId?> = List.filled(rail.aisles.size, none)
+  var verdicts = List<Verdict>()
+  for request in waiting {
     aisle = request.face.aisle()
-    verdict(job, aisle, planner.plan(rail, aisle))
-  })
+    plan = planner.plan(rail, aisle)
+
+    // A client that holds the aisle may be waiting for its other face before it lets go of it.
+    is_holder = ready.any(held => held.client == request.client and held.face.aisle() == aisle)
+    verdicts.push(verdict(job, aisle, plan, if is_holder { none } else { reserved_by[aisle] }))
+
+    needed = plan else planner.plan(vacated, aisle) else continue
+    for other in needed.first..=needed.last {
+      if other != aisle and reserved_by[other] is none { reserved_by[other] = request.id }
+    }
+  }
+
+  verdicts
 }
 
-fn verdict(job: Job?, aisle: Int, plan: Span?) -> Verdict {
+fn verdict(job: Job?, aisle: Int, plan: Span?, reserved_by: RequestId?) -> Verdict {
   if job?.aisle == aisle { return :opening }
   span = plan else return :blocked
+  if reserved_by is some(older) { return :behind(older) }
   is_open = span.carriage_count() == 0
   running = job else return if is_open { :serve } else { :start(span) }
   if is_open and not running.will_narrow(aisle) { :serve } else { :motors_busy }

@@ -28,7 +28,7 @@ spec fn is_held_open(rail: Rail, aisle: Int) -> Bool {
 
 pub fn Vault.new(take rail: Rail) -> Vault { Vault { rail } }
 
-pub fn Vault.verdicts(self) -> List<Verdict> { requests.judge(@rail, @job, @waiting) }
+pub fn Vault.verdicts(self) -> List<Verdict> { requests.judge(@rail, @job, @ready, @waiting) }
 
 // ## Changes
 
@@ -89,6 +89,7 @@ pub fn Vault.tick(edit self) {
   edit job = @job else return
   job.tick(edit @rail)
   if job.is_done() {
+    // All who waited for this aisle share it, even if a request for another came between them.
     aisle = job.aisle
     @job = none
     @serve(@waiting.filter(request => request.face.aisle() == aisle))

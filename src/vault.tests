@@ -32,10 +32,10 @@ test "both faces of an aisle share it, until the last request ends" {
 
 test "an open aisle is served at once, unless the motors are about to close it" {
   var vault = Vault(Rail(8, 2))
-  _ = vault.ask(ann, 7)
+  first = vault.ask(ann, 7)
   _ = vault.ask(ann, 8)
   at_wall = vault.open(bob, Face { carriage: 1, side: :left })
-  expect vault.ready_ids() == [at_wall] and vault.verdicts() == [:opening, :motors_busy]
+  expect vault.ready_ids() == [at_wall] and vault.verdicts() == [:opening, :behind(first)]
 }
 
 test "when someone steps into a closing aisle, the rest of the floor comes from the other side" {
@@ -74,6 +74,54 @@ test "a request that can't be served doesn't hold up the others" {
   id = vault.ask(bob, 3)
   vault.run()
   expect vault.ready_ids() == [id] and vault.verdicts() == [:blocked]
+}
+
+test "newcomers can't keep an aisle open while an older request waits for its floor" {
+  var vault = Vault(Rail(4, 1))
+  holder = vault.ask(ann, 4)
+  older = vault.ask(bob, 1)
+  vault.record(:aisle(4, :enter))
+  vault.finish(ann, holder)
+  _ = vault.ask(ann, 4)
+  expect vault.verdicts() == [:blocked, :behind(older)]
+  vault.record(:aisle(4, :leave))
+  vault.run()
+  expect vault.ready_ids() == [older]
+}
+
+test "the client that holds an aisle may ask for it again, and lets nobody else in by that" {
+  var vault = Vault(Rail(4, 1))
+  first = vault.ask(ann, 4)
+  older = vault.ask(bob, 1)
+  _ = vault.ask(ClientId(3), 4)
+  again = vault.ask(ann, 4)
+  expect vault.ready_ids() == [first, again] and vault.verdicts() == [:blocked, :behind(older)]
+}
+
+test "a request that waits for a repair, a box or an inspection reserves nothing" {
+  var vault = Vault(Rail(4, 1))
+  vault.record(each(:carriage(3, :break_down), :aisle(4, :drop), :aisle(4, :glitch)))
+  _ = vault.ask(ann, 1)
+  id = vault.ask(bob, 4)
+  expect vault.ready_ids() == [id]
+}
+
+test "a waiting request reserves only the nearer of two held aisles" {
+  var vault = Vault(Rail(4, 2))
+  _ = vault.open(ann, Face { carriage: 1, side: :left })
+  _ = vault.ask(ann, 4)
+  _ = vault.ask(bob, 1)
+  id = vault.ask(ClientId(3), 4)
+  expect vault.ready_ids().has(id)
+}
+
+test "all who were waiting for an aisle get it when it opens" {
+  var vault = Vault(Rail(4, 1))
+  first = vault.ask(ann, 2)
+  _ = vault.ask(bob, 1)
+  third = vault.ask(ClientId(3), 2)
+  vault.run()
+  expect vault.ready_ids() == [first, third]
 }
 
 test "the motors stop when nobody wants the aisle any more" {
