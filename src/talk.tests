@@ -1,0 +1,249 @@
+// Plays long random sessions against the commands, with a model that knows only what the clients
+// sent and what they were told. It calls none of the controller's rules.
+import random
+import ./rail { AisleCount, CarriageCount, Rail }
+import ./vault { Vault }
+
+const clients = 3
+
+data Ticket { client: Int, aisle: Int, is_ready: Bool = false }
+
+type Model {
+  spare: Int,
+  gaps: List<Int>,
+  motors: Set<Int> = Set(),
+  facts: Map<Text, Int> = Map(),  // such as "occupied:3", with how many times over it's true
+  tickets: Map<Int, Ticket> = Map(),
+  waiting: Map<Int, List<Text>> = Map(),  // the reasons that STATUS last gave
+}
+
+fn send(client: Int, line: Str) -> Text {
+  run(ClientId(client), protocol.parse(line)) catch refusal { "ERR {refusal.name}" }
+}
+
+fn number(word: Str) -> Int { word.to_int() else panic("not a number: {word}") }
+
+fn Model.count(self, fact: Str) -> Int { @facts.get(fact) else 0 }
+
+fn Model.is_true(self, fact: Str) -> Bool {
+  @count(fact) > 0 or @tickets.any((_, ticket) => ticket.is_ready and fact == "held:{ticket.aisle}")
+}
+
+// Whether there's room to open the aisle, if the facts in `cleared` weren't true.
+fn Model.has_room(self, aisle: Int, cleared: [Text]) -> Bool {
+  if @is_true("sealed:{aisle}") and not cleared.has("sealed:{aisle}") { return false }
+  var room = 0
+  for other, gap in @gaps {
+    var in_the_way = List<Text>()
+    for between in min(other, aisle)..=max(other, aisle) {
+      if between > min(other, aisle) { in_the_way += ["locked:{between}", "broken:{between}"] }
+      if between != aisle {
+        for cause in ["occupied", "uncertain", "box", "held"] {
+          in_the_way.push("{cause}:{between}")
+        }
+      }
+    }
+
+    if in_the_way.all(fact => cleared.has(fact) or not @is_true(fact)) { room += gap }
+  }
+
+  room >= 900
+}
+
+// Sends a command, and notes what it means if it's accepted.
+fn Model.act(edit self, client: Int, verb: Str, argument: Str) {
+  reply = send(client, "{verb} {argument}")
+  if reply.starts_with("ERR") { return }
+  match verb {
+    "OPEN" => {
+      aisle = number(argument[..argument.size - 1]) - if argument.ends_with("L") { 1 } else { 0 }
+      @tickets[number(reply[3..])] = Ticket { client, aisle }
+    }
+    "DONE" => expect @tickets.swap_remove(number(argument))?.client == client
+    "ENTER" => @facts.increment("occupied:{argument}")
+    "LEAVE" if @is_true("occupied:{argument}") => @facts["occupied:{argument}"] -= 1
+    "LEAVE" | "GLITCH" => @facts["uncertain:{argument}"] = 1
+    "INSPECT" => @facts["uncertain:{argument}"] = 0
+    "DROP" => @facts.increment("box:{argument}")
+    "PICKUP" => @facts["box:{argument}"] -= 1
+    "LOCK" | "UNLOCK" => @facts["locked:{argument}"] = if verb == "LOCK" { 1 } else { 0 }
+    "BREAK" | "REPAIR" => @facts["broken:{argument}"] = if verb == "BREAK" { 1 } else { 0 }
+    "SEAL" | "UNSEAL" => @facts["sealed:{argument}"] = if verb == "SEAL" { 1 } else { 0 }
+    else => {}
+  }
+
+  @observe(is_tick: verb == "TICK")
+}
+
+fn Model.observe(edit self, is_tick: Bool = false) {
+  var gaps = List<Int>(), motors = Set<Int>(), is_opening = false
+  @waiting = Map()
+  for line in send(0, "STATUS").lines() {
+    words = line.words().list()
+    match words {
+      ["aisle", _, gap, ..] => gaps.push(number(gap[4..]))
+      ["carriage", name, ..] if line.contains("motor=") => _ = motors.add(number(name))
+      ["request", _, _, "opening"] => is_opening = true
+      ["request", id, _, "waiting", ..] => @waiting[number(id)] = words[4..].map(word => "{word}")
+      else => {}
+    }
+  }
+
+  expect gaps.sum() == @spare and gaps.all(gap => gap >= 0)
+  expect motors.difference(@motors).size <= if is_tick { 1 } else { 0 }
+  if not is_tick { expect gaps == @gaps }
+  @check_no_harm(gaps)
+  @gaps = gaps
+  @motors = motors
+
+  for client in 1..=clients {
+    for request in state.change(vault => vault.take_news(ClientId(client))) {
+      edit ticket = @tickets[Int(request.id)]
+      expect ticket.client == client and not ticket.is_ready and gaps[ticket.aisle] >= 900
+      ticket.is_ready = true
+    }
+  }
+
+  for id, reasons in @waiting { @check_reasons(id, reasons, is_opening) }
+}
+
+fn Model.check_no_harm(self, gaps: [Int]) {
+  for at, gap in gaps {
+    if ["occupied", "uncertain", "box", "held"].any(cause => @is_true("{cause}:{at}")) {
+      expect gap >= @gaps[at]
+    }
+
+    if @is_true("sealed:{at}") { expect gap == 0 }
+    rolled = (gaps[..at].sum() - @gaps[..at].sum()).abs()
+    expect rolled <= if @is_true("locked:{at}") or @is_true("broken:{at}") { 0 } else { 50 }
+  }
+}
+
+// The reasons have to be true, and to be all that's in the way.
+fn Model.check_reasons(self, id: Int, reasons: [Text], is_opening: Bool) {
+  aisle = @tickets[id].aisle
+  if not @has_room(aisle, []) {
+    expect reasons.all(reason => @is_true(reason)) and @has_room(aisle, reasons)
+  } else if reasons == ["motors"] {
+    expect is_opening
+  } else {
+    expect reasons.size == 1 and reasons[0].starts_with("behind:")
+    older = number(reasons[0].trim_prefix("behind:"))
+    expect older < id and not @tickets[older].is_ready
+  }
+}
+
+fn Model.tick(edit self, count: Int) {
+  for _ in 0..count { @act(1, "TICK", "1") }
+}
+
+fn Model.random_face(self, edit rng: random.Rng) -> Text {
+  "{rng.below(@gaps.size - 1) + 1}{if rng.below(2) == 0 { "L" } else { "R" }}"
+}
+
+// Undoes one thing that has been done, such as a lock.
+fn Model.clear(edit self, fact: Str) {
+  (cause, place) = fact.cut(':')
+  verb = match cause {
+    "occupied" => "LEAVE"
+    "uncertain" => "INSPECT"
+    "box" => "PICKUP"
+    "locked" => "UNLOCK"
+    "broken" => "REPAIR"
+    else => "UNSEAL"
+  }
+
+  @act(1, verb, place else panic("a fact has a place"))
+}
+
+fn Model.true_facts(self) -> List<Text> { @facts.keys().filter(fact => @is_true(fact)) }
+
+fn Model.take_random_step(edit self, edit rng: random.Rng) {
+  client = rng.below(clients) + 1
+  place = "{rng.below(@gaps.size)}"
+  match rng.below(20) {
+    0..=2 => @act(client, "OPEN", @random_face(edit rng))
+    3..=5 => if rng.choice(@tickets.keys()) is some(id) {
+      @act(@tickets[id].client, "DONE", "{id}")
+    }
+    6..=8 => @act(client, ["ENTER", "ENTER", "ENTER", "DROP", "LEAVE"][rng.below(5)], place)
+    9 => @act(client, ["LOCK", "BREAK", "GLITCH", "INSPECT"][rng.below(4)], place)
+    10 => @act(client, "SEAL", place)
+    11..=13 => if rng.choice(@true_facts()) is some(fact) { @clear(fact) }
+    14 => {
+      disconnect(ClientId(client))
+      @tickets.retain((_, ticket) => ticket.client != client)
+      @observe()
+    }
+    else => @tick(rng.below(10))
+  }
+}
+
+fn new_model(rail: Rail) -> Model { Model { spare: rail.spare(), gaps: rail.gaps() } }
+
+fn random_rail(edit rng: random.Rng) -> Rail {
+  Rail(CarriageCount(rng.below(7) + 1), AisleCount(rng.below(2) + 1))
+}
+
+test "whatever clients do, nobody is harmed, the reasons are right, and all are served in the end" {
+  set_time_limit(120s)
+  var rng = random.new(each(0..60))
+  rail = random_rail(edit rng)
+  var model = new_model(rail)
+  with Shared = shared_state.new(Vault(rail)) {
+    for _ in 0..300 { model.take_random_step(edit rng) }
+
+    while model.true_facts().first() is some(fact) { model.clear("{fact}") }
+
+    // Each round is long enough to open one aisle, however the carriages stand.
+    for _ in 0..model.tickets.size + 1 {
+      for id, ticket in copy model.tickets {
+        if ticket.is_ready { model.act(ticket.client, "DONE", "{id}") }
+      }
+
+      model.tick(25)
+    }
+
+    expect model.tickets.size == 0
+  }
+}
+
+// Each visitor asks for a face, goes in, and asks again as soon as it has come out.
+test "in a busy vault, nobody waits for longer than one visit by each of the others" {
+  set_time_limit(120s)
+  var rng = random.new(each(0..20))
+  rail = random_rail(edit rng)
+  var model = new_model(rail)
+
+  // Two visitors keep to one face, and their stays overlap.
+  favorite = model.random_face(edit rng)
+  longest_stay = 40
+  longest_wait = clients * (25 + longest_stay)
+  var asked_at = [0; clients], leaves_at: [Int?; clients] = [none; clients]
+  with Shared = shared_state.new(Vault(rail)) {
+    for now in 0..600 {
+      for at in 0..clients {
+        client = at + 1
+        id = model.tickets.keys().first_where(id => model.tickets[id].client == client) else {
+          model.act(client, "OPEN", if at == 0 { model.random_face(edit rng) } else { favorite })
+          asked_at[at] = now
+          continue
+        }
+
+        ticket = model.tickets[id]
+        if not ticket.is_ready {
+          expect now - asked_at[at] <= longest_wait
+        } else if leaves_at[at] is none {
+          model.act(client, "ENTER", "{ticket.aisle}")
+          leaves_at[at] = now + longest_stay - rng.below(20)
+        } else if leaves_at[at] == now {
+          model.act(client, "LEAVE", "{ticket.aisle}")
+          model.act(client, "DONE", "{id}")
+          leaves_at[at] = none
+        }
+      }
+
+      model.tick(1)
+    }
+  }
+}
