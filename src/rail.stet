@@ -166,8 +166,49 @@ pub type Event =
   | seal(first: Int, last: Int)  // Both aisles are included.
   | unseal(first: Int, last: Int)
 
+// Only the opposite event, at the same place, takes away a reason for care.
+pub spec fn forgets_nothing(before: Rail, after: Rail, event: Event?) -> Bool {
+  after.aisles.size == before.aisles.size
+    and (every at, was in before.aisles {
+      now = after.aisles[at]
+      now.people >= was.people - (if is_at_aisle(event, at, :leave) { 1 } else { 0 })
+        and now.boxes >= was.boxes - (if is_at_aisle(event, at, :pickup) { 1 } else { 0 })
+        and (now.is_uncertain or not was.is_uncertain or is_at_aisle(event, at, :inspect))
+        and (now.is_sealed
+          or not was.is_sealed
+          or (event is some(:unseal(first, last)) and first <= at <= last))
+    })
+    and (every at, was in before.carriages {
+      now = after.carriages[at]
+      (now.is_locked or not was.is_locked or is_at_carriage(event, at + 1, :unlock))
+        and (now.is_broken or not was.is_broken or is_at_carriage(event, at + 1, :repair))
+    })
+}
+
+spec fn is_at_aisle(event: Event?, aisle: Int, kind: AisleEvent) -> Bool {
+  event is some(:aisle(number, what)) and number == aisle and what == kind
+}
+
+spec fn is_at_carriage(event: Event?, carriage: Int, kind: CarriageEvent) -> Bool {
+  event is some(:carriage(number, what)) and number == carriage and what == kind
+}
+
+// An event that gives a reason for care is noted at the place that it names.
+pub spec fn takes_note(before: Rail, after: Rail, event: Event) -> Bool {
+  match event {
+    :aisle(at, :enter) => after.aisles[at].people == before.aisles[at].people + 1
+    :aisle(at, :drop) => after.aisles[at].boxes == before.aisles[at].boxes + 1
+    :aisle(at, :glitch) => after.aisles[at].is_uncertain
+    :carriage(number, :lock) => after.carriages[number - 1].is_locked
+    :carriage(number, :break_down) => after.carriages[number - 1].is_broken
+    :seal(first, last) => every at in first..last + 1 { after.aisles[at].is_sealed }
+    else => true
+  }
+}
+
 pub fn Rail.record(edit self, event: Event) fails Refusal {
-  claim @offsets == old @offsets
+  claim @offsets == old @offsets and forgets_nothing(old self, self, event)
+  claim if succeeds { takes_note(old self, self, event) }
 
   match event {
     :aisle(number, what) => {

@@ -1,7 +1,7 @@
 // The controller: the rail, the requests and the motors together. Nothing here waits or reads a
 // clock. Each change ends by serving or starting whatever it has made possible.
 import ./motors { Job }
-import ./rail { aisle_width, Event, is_safe_change, Rail }
+import ./rail { aisle_width, Event, forgets_nothing, is_safe_change, Rail, takes_note }
 import ./refusal { Refusal }
 import ./requests { ClientId, Face, Request, RequestId, Verdict }
 
@@ -21,6 +21,11 @@ pub type Vault {
   claim every request in @ready { is_held_open(@rail, request.face.aisle()) }
   claim every request in @unannounced { @ready.has(request) }
   claim every method { is_safe_change(old @rail, @rail) }
+  claim every method except [record] { forgets_nothing(old @rail, @rail, none) }
+  // A request stays ready until its client ends it.
+  claim every method except [finish, disconnect] {
+    every request in old @ready { @ready.has(request) }
+  }
 
 spec fn is_held_open(rail: Rail, aisle: Int) -> Bool {
   0 <= aisle < rail.aisles.size and rail.aisles[aisle].is_held and rail.gap(aisle) >= aisle_width
@@ -52,6 +57,8 @@ pub fn Vault.open(edit self, client: ClientId, face: Face) -> RequestId fails Re
 
 // Ends a request, whether or not it has been served.
 pub fn Vault.finish(edit self, client: ClientId, id: RequestId) fails Refusal {
+  claim every request in old @ready { request.id == id or @ready.has(request) }
+
   if not (@waiting + @ready).any(request => request.id == id and request.client == client) {
     fail Refusal.no_request
   }
@@ -64,6 +71,8 @@ pub fn Vault.finish(edit self, client: ClientId, id: RequestId) fails Refusal {
 }
 
 pub fn Vault.disconnect(edit self, client: ClientId) {
+  claim every request in old @ready { request.client == client or @ready.has(request) }
+
   @waiting.retain(request => request.client != client)
   @unannounced.retain(request => request.client != client)
   @ready.retain(request => request.client != client)
@@ -81,6 +90,14 @@ pub fn Vault.take_news(edit self, client: ClientId) -> List<Request> {
 }
 
 pub fn Vault.record(edit self, event: Event) fails Refusal {
+  claim forgets_nothing(old @rail, @rail, event)
+  claim if succeeds { takes_note(old @rail, @rail, event) }
+
+  // Nobody who steps into a gap is turned away uncounted.
+  claim if event is :aisle(at, :enter) and 0 <= at < @rail.aisles.size and old @rail.gap(at) > 0 {
+    succeeds
+  }
+
   @rail.record(event)
   @schedule()
 }
