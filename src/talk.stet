@@ -11,12 +11,16 @@ import ./state { Shared }
 
 const max_line_size = 256
 
+// The longest reply is about 2 MB, and building it takes a few times that.
+const memory_per_connection = 12 << 20
+
 pub const options: listener.Options = listener.Options {
   idle_timeout: 10m,
   request_read_timeout: 30s,
   shutdown_timeout: 4s,
   files_per_connection: 0,
-  limits: tasks.Limits { cpu: :per_slice(10s), memory: 1 << 20 },
+  memory_per_connection,
+  limits: tasks.Limits { cpu: :per_slice(10s), memory: memory_per_connection },
 }
 
 // However a connection ends, its requests end with it, so that it can't keep an aisle forever.
