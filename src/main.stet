@@ -12,8 +12,8 @@ import ./vault { Vault }
 // Simulates a vault of motorized shelves.
 data Options is cli.Cli {
   port: net.Port,                // where to listen, on this machine
-  carriages: CarriageCount = 8,  // how many carriages are on the rail, from 1 to 100
-  aisles: AisleCount = 2,        // how many aisles there's room for, 1 or 2
+  carriages: CarriageCount = 8,  // how many carriages are on the rail
+  aisles: AisleCount = 2,        // how many aisles there's room for
   manual_clock: Bool,            // time passes only when a client sends TICK
 }
 
