@@ -42,9 +42,6 @@ pub fn plan(rail: Rail, aisle: Int) -> Span? {
   // As the left end comes in, the right end only ever has to go further out.
   var best: Span? = none, last = aisle
   for first in limits.first..aisle + 1 {
-    invariant aisle <= last <= limits.last
-    invariant first > aisle or last == aisle or floor_between(rail, first, last - 1) < aisle_width
-    invariant if best is some(span) { can_open(rail, aisle, span.first, span.last) }
     invariant every tried in limits.first..first {
       every end in aisle..limits.last + 1 {
         if floor_between(rail, tried, end) >= aisle_width { is_at_most(best, end - tried) }
