@@ -24,7 +24,7 @@ Connect with a tool such as `nc 127.0.0.1 7000`, and type the lines that are mar
     > REQUESTS
     OK 2
     request 1 1R ready
-    request 2 4L waiting held:1 occupied:0
+    request 2 4L waiting held:1
     > DONE 1
     OK
     READY 2 4L
@@ -62,7 +62,7 @@ A request is `ready`, `opening`, or `waiting` with its reasons:
 | `behind:ID` | That older request needs this aisle closed first. |
 | `motors` | Another aisle is being opened. |
 
-Obstacles are listed for the left side and then the right, nearest first. Clearing one side may be enough.
+Obstacles are listed for the left side and then the right, nearest first, and only as far as the floor that is needed. Clearing one side may be enough.
 
 A connection may have 20 requests, and the vault 500. They end when their connection does, but people and boxes stay. The server closes a connection after `ERR unknown`, and after `BYE idle` (ten minutes without a command), `BYE too_long` (a line over 256 bytes), `BYE full` or `BYE shutdown`.
 
@@ -75,7 +75,7 @@ A connection may have 20 requests, and the vault 500. They end when their connec
 
 The rules about movement rest on an interlock that's checked at every step, and on a check of the gap whenever an aisle is held. Those are proved to let nothing unsafe through. That the controller never trips them is only tested. If it did, the change would be dropped, and the connection that asked for it would end, or the server if it was the clock's.
 
-The rest is only tested, much of it by long random sessions against a model: that the motors move just the plan's carriages and start one at a time, that the reasons for waiting are true and complete, that newcomers can't starve an older request, and the reading and wording of the protocol's lines.
+The rest is only tested, much of it by long random sessions against a model: that the motors move just the plan's carriages and start one at a time, that the reasons for waiting are true and complete, that newcomers can't starve an older request, which aisle a face is in, and the reading and wording of the protocol's lines.
 
 ## The code
 - **rail** has the layout and the interlock, and **conditions** has what's known of one aisle or carriage.
