@@ -2,6 +2,7 @@
 
 ## Open questions
 SPEC.md is a short brief, so these were decided here. The owner may want them otherwise.
+- **May a client renew its hold for as long as it likes?** Not while an older request waits for that floor, or rule 6 would be false. Once it holds the aisle only by repeats that it made during that wait, its next OPEN there is `behind` the older request. If it waits for that READY before it sends DONE, both wait.
 - **Should the vault survive a restart?** It doesn't. The people and the shelves are simulated together, so a restart begins a new simulation, with no seals or locks. A controller of real shelves would have to save those, and start with every head count uncertain.
 - **Who may unseal or unlock?** Any client. There's no sign-in, so the server listens only on the loopback address.
 - **Does asking for a sealed face break the seal?** No. The request waits until someone unseals that aisle.
@@ -22,5 +23,5 @@ SPEC.md is a short brief, so these were decided here. The owner may want them ot
 - If nobody wants an aisle any more while it's opening, the motors stop where they are.
 - A person or a box can get into any gap that isn't 0, however narrow.
 - A request may overtake an older one, but not for an aisle that the older one is waiting to close. A request that waits for anything but people and holds keeps nobody waiting.
-- A client that holds an aisle gets either face of it at once, whoever is waiting.
+- A client that holds an aisle gets either face of it at once, whoever is waiting. But such a repeat earns no further one ahead of a request that was already waiting when the repeat was made.
 - When an aisle opens, every request that's waiting for it is served, however recent.

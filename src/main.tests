@@ -111,6 +111,26 @@ test "a request that has to let an older one go first says which" {
   })
 }
 
+test "a client can't keep an aisle from an older request by asking again before each DONE" {
+  with_server(["--aisles", "1"], () => {
+    expect send("ann", "OPEN 8R") == "OK 1\nREADY 1 8R"
+    expect send("bob", "OPEN 2R") == "OK 2"
+    expect send("ann", "OPEN 8R\nDONE 1") == "OK 3\nREADY 3 8R\nOK"
+    expect send("ann", "OPEN 8R\nREQUESTS") == """
+      OK 4
+      OK 3
+      request 3 8R ready
+      request 2 2R waiting held:8
+      request 4 8R waiting behind:2
+      """
+
+    expect send("ann", "DONE 3\nTICK 100") == "OK\nOK"
+    expect receive("bob", 1s) == "READY 2 2R"
+    expect send("bob", "DONE 2\nTICK 100") == "OK\nOK"
+    expect receive("ann", 1s) == "READY 4 8R"
+  })
+}
+
 test "of the clients that ask at once for the only aisle, just the first gets it" {
   with_server(["--aisles", "1"], () => {
     replies = simulate(only: [], () => tasks.map_index(3, i => send("client-{i}", "OPEN {i + 1}R")))

@@ -15,7 +15,16 @@ pub fn Face.aisle(self) -> Int {
 
 pub fn Face.label(self) -> Text { "{@carriage}{if @side is :left { "L" } else { "R" }}" }
 
-pub data Request { id: RequestId, client: ClientId, face: Face }
+pub data Request {
+  id: RequestId,
+  client: ClientId,
+  face: Face,
+  is_repeat: Bool,  // Its client already held the aisle when it asked.
+}
+
+pub fn Request.is_for(self, client: ClientId, aisle: Int) -> Bool {
+  @client == client and @face.aisle() == aisle
+}
 
 // What can be done for a waiting request now.
 pub type Verdict =
@@ -38,10 +47,9 @@ pub fn judge(rail: Rail, job: Job?, ready: [Request], waiting: [Request]) -> Lis
   for request in waiting {
     aisle = request.face.aisle()
     plan = planner.plan(rail, aisle)
-
-    // A client that holds the aisle may be waiting for its other face before it lets go of it.
-    is_holder = ready.any(held => held.client == request.client and held.face.aisle() == aisle)
-    verdicts.push(verdict(job, aisle, plan, if is_holder { none } else { reserved_by[aisle] }))
+    older = reserved_by[aisle]
+    is_excused = older is some(id) and may_go_ahead(request, id, ready)
+    verdicts.push(verdict(job, aisle, plan, if is_excused { none } else { older }))
 
     needed = plan else planner.plan(vacated, aisle) else continue
     for other in needed.first..=needed.last {
@@ -50,6 +58,16 @@ pub fn judge(rail: Rail, job: Job?, ready: [Request], waiting: [Request]) -> Lis
   }
 
   verdicts
+}
+
+// A client that holds the aisle may be waiting for its other face before it lets go of it. But a
+// repeat that came after the older request earns no further one, or a chain of them could go on
+// forever.
+fn may_go_ahead(request: Request, older: RequestId, ready: [Request]) -> Bool {
+  ready.any(
+    held => held.is_for(request.client, request.face.aisle())
+      and (not held.is_repeat or Int(held.id) < Int(older))
+  )
 }
 
 fn verdict(job: Job?, aisle: Int, plan: Span?, reserved_by: RequestId?) -> Verdict {

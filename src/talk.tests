@@ -247,3 +247,43 @@ test "in a busy vault, nobody waits for longer than one visit by each of the oth
     }
   }
 }
+
+// Every request is ended within one stay of its READY, but first its client asks for that aisle
+// again. Clients also ask for other faces, and cancel requests, which leaves aisles half open.
+test "however clients overlap their requests, the one that has waited longest is soon served" {
+  set_time_limit(120s)
+  var rng = random.new(each(0..30))
+  rail = random_rail(edit rng)
+  var model = new_model(rail)
+
+  // It may wait for an aisle that's opening, a stay there, a repeat, one more aisle and its own.
+  longest_stay = 15
+  longest_wait = 3 * 25 + 2 * longest_stay
+  var ends_at = Map<Int, Int>(), oldest: Int? = none, oldest_since = 0
+  with Shared = shared_state.new(Vault(rail)) {
+    for now in 0..400 {
+      if model.tickets.size < 8 and rng.below(4) == 0 {
+        model.act(rng.below(clients) + 1, "OPEN", model.random_face(edit rng))
+      }
+
+      for id, ticket in copy model.tickets {
+        if ticket.is_ready {
+          if ends_at.get_or_insert(id, now + rng.below(longest_stay)) > now { continue }
+          model.act(ticket.client, "OPEN", if ticket.aisle == 0 { "1L" } else { "{ticket.aisle}R" })
+          model.act(ticket.client, "DONE", "{id}")
+        } else if id != oldest and rng.below(40) == 0 {
+          model.act(ticket.client, "DONE", "{id}")
+        }
+      }
+
+      model.tick(1)
+      first = model.tickets.keys().filter(id => not model.tickets[id].is_ready).min()
+      if first != oldest or first is none {
+        oldest = first
+        oldest_since = now
+      }
+
+      expect now - oldest_since <= longest_wait
+    }
+  }
+}

@@ -50,7 +50,8 @@ pub fn Vault.open(edit self, client: ClientId, face: Face) -> RequestId fails Re
 
   @last_request += 1
   id = RequestId(@last_request)
-  @waiting.push(Request { id, client, face })
+  is_repeat = @ready.any(held => held.is_for(client, face.aisle()))
+  @waiting.push(Request { id, client, face, is_repeat })
   @schedule()
   id
 }

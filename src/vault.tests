@@ -98,6 +98,31 @@ test "the client that holds an aisle may ask for it again, and lets nobody else 
   expect vault.ready_ids() == [first, again] and vault.verdicts() == [:blocked, :behind(older)]
 }
 
+test "a client that got its aisle after an older request began to wait may still ask again" {
+  var vault = Vault(Rail(4, 1))
+  _ = vault.ask(ClientId(3), 2)
+  _ = vault.ask(bob, 1)
+  first = vault.ask(ann, 2)
+  vault.run()
+  vault.disconnect(ClientId(3))
+  again = vault.open(ann, Face { carriage: 3, side: :left })
+  expect vault.ready_ids() == [first, again]
+}
+
+test "a repeat lets its client ask again only if it's older than the request that waits" {
+  var vault = Vault(Rail(4, 1))
+  first = vault.ask(ann, 4)
+  early = vault.ask(ann, 4)
+  vault.finish(ann, first)
+  older = vault.ask(bob, 1)
+  late = vault.ask(ann, 4)
+  expect vault.ready_ids() == [early, late]
+
+  vault.finish(ann, early)
+  _ = vault.ask(ann, 4)
+  expect vault.ready_ids() == [late] and vault.verdicts() == [:blocked, :behind(older)]
+}
+
 test "a request that waits for a repair, a box or an inspection reserves nothing" {
   var vault = Vault(Rail(4, 1))
   vault.record(each(:carriage(3, :break_down), :aisle(4, :drop), :aisle(4, :glitch)))
