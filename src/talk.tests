@@ -8,10 +8,14 @@ const clients = 3
 
 data Ticket { client: Int, aisle: Int, is_ready: Bool = false }
 
+// The carriages that have moved for this aisle, and how many may.
+data Opening { aisle: Int, allowed: Int, moved: Set<Int> = Set() }
+
 type Model {
   spare: Int,
   gaps: List<Int>,
   motors: Set<Int> = Set(),
+  opening: Opening? = none,
   facts: Map<Text, Int> = Map(),  // such as "occupied:3", with how many times over it's true
   tickets: Map<Int, Ticket> = Map(),
   waiting: Map<Int, List<Text>> = Map(),  // the reasons that STATUS last gave
@@ -29,25 +33,36 @@ fn Model.is_true(self, fact: Str) -> Bool {
   @count(fact) > 0 or @tickets.any((_, ticket) => ticket.is_ready and fact == "held:{ticket.aisle}")
 }
 
-// Whether there's room to open the aisle, if the facts in `cleared` weren't true.
-fn Model.has_room(self, aisle: Int, cleared: [Text]) -> Bool {
-  if @is_true("sealed:{aisle}") and not cleared.has("sealed:{aisle}") { return false }
-  var room = 0
-  for other, gap in @gaps {
-    var in_the_way = List<Text>()
-    for between in min(other, aisle)..=max(other, aisle) {
-      if between > min(other, aisle) { in_the_way += ["locked:{between}", "broken:{between}"] }
-      if between != aisle {
-        for cause in ["occupied", "uncertain", "box", "held"] {
-          in_the_way.push("{cause}:{between}")
-        }
-      }
+// Whether the floor of `other` could go to the aisle, if the facts in `cleared` weren't true.
+fn Model.can_give(self, other: Int, aisle: Int, cleared: [Text]) -> Bool {
+  var in_the_way: List<Text> = ["sealed:{aisle}"]
+  for between in min(other, aisle)..=max(other, aisle) {
+    if between > min(other, aisle) { in_the_way += ["locked:{between}", "broken:{between}"] }
+    if between != aisle {
+      for cause in ["occupied", "uncertain", "box", "held"] { in_the_way.push("{cause}:{between}") }
     }
-
-    if in_the_way.all(fact => cleared.has(fact) or not @is_true(fact)) { room += gap }
   }
 
-  room >= 900
+  in_the_way.all(fact => cleared.has(fact) or not @is_true(fact))
+}
+
+// Tries every range of aisles around this one. Returns none if none of them has room.
+fn Model.fewest_carriages(self, aisle: Int, cleared: [Text] = []) -> Int? {
+  can_give = List.filled_by(@gaps.size, other => @can_give(other, aisle, cleared))
+  var counts = List<Int>()
+  for first in 0..=aisle {
+    for last in aisle..@gaps.size {
+      if can_give[first] and can_give[last] and @gaps[first..last + 1].sum() >= 900 {
+        counts.push(last - first)
+      }
+    }
+  }
+
+  counts.min()
+}
+
+fn Model.has_room(self, aisle: Int, cleared: [Text]) -> Bool {
+  @fewest_carriages(aisle, cleared) is not none
 }
 
 // Sends a command, and notes what it means if it's accepted.
@@ -68,31 +83,44 @@ fn Model.act(edit self, client: Int, verb: Str, argument: Str) {
     "PICKUP" => @facts["box:{argument}"] -= 1
     "LOCK" | "UNLOCK" => @facts["locked:{argument}"] = if verb == "LOCK" { 1 } else { 0 }
     "BREAK" | "REPAIR" => @facts["broken:{argument}"] = if verb == "BREAK" { 1 } else { 0 }
-    "SEAL" | "UNSEAL" => @facts["sealed:{argument}"] = if verb == "SEAL" { 1 } else { 0 }
+    "SEAL" | "UNSEAL" => for at in section(argument) {
+      @facts["sealed:{at}"] = if verb == "SEAL" { 1 } else { 0 }
+    }
     else => {}
   }
 
-  @observe(is_tick: verb == "TICK")
+  @observe(verb)
 }
 
-fn Model.observe(edit self, is_tick: Bool = false) {
-  var gaps = List<Int>(), motors = Set<Int>(), is_opening = false
+// The aisles that "2" or "2 4" names.
+fn section(argument: Str) -> List<Int> {
+  ends = argument.words().map(number)
+  List.filled_by(ends[ends.size - 1] - ends[0] + 1, at => ends[0] + at)
+}
+
+fn Model.observe(edit self, verb: Str) {
+  is_tick = verb == "TICK"
+  var gaps = List<Int>(), motors = Set<Int>(), opening: Int? = none
   @waiting = Map()
   for line in send(0, "STATUS").lines() {
     words = line.words().list()
     match words {
       ["aisle", _, gap, ..] => gaps.push(number(gap[4..]))
       ["carriage", name, ..] if line.contains("motor=") => _ = motors.add(number(name))
-      ["request", _, _, "opening"] => is_opening = true
+      ["request", id, _, "opening"] => opening = @tickets[number(id)].aisle
       ["request", id, _, "waiting", ..] => @waiting[number(id)] = words[4..].map(word => "{word}")
       else => {}
     }
   }
 
   expect gaps.sum() == @spare and gaps.all(gap => gap >= 0)
-  expect motors.difference(@motors).size <= if is_tick { 1 } else { 0 }
   if not is_tick { expect gaps == @gaps }
   @check_no_harm(gaps)
+
+  // A motor that starts and stops within one tick shows only by its carriage.
+  moved = Set.of(range_of(gaps.size).filter(at => gaps[..at].sum() != @gaps[..at].sum()))
+  expect motors.union(moved).difference(@motors).size <= if is_tick { 1 } else { 0 }
+  @count_carriages(moved)
   @gaps = gaps
   @motors = motors
 
@@ -104,7 +132,37 @@ fn Model.observe(edit self, is_tick: Bool = false) {
     }
   }
 
-  for id, reasons in @waiting { @check_reasons(id, reasons, is_opening) }
+  @follow_opening(opening, verb)
+  for id, reasons in @waiting { @check_reasons(id, reasons, is_opening: opening is not none) }
+}
+
+fn range_of(size: Int) -> List<Int> { List.filled_by(size, at => at) }
+
+fn Model.count_carriages(edit self, moved: Set<Int>) {
+  if edit @opening is some(opening) {
+    opening.moved.add_all(moved)
+    expect opening.moved.size <= opening.allowed
+  } else {
+    expect moved.is_empty()
+  }
+}
+
+// The count starts again for another aisle, or if a new obstacle may have stopped the motors.
+fn Model.follow_opening(edit self, aisle: Int?, verb: Str) {
+  now = aisle else {
+    @opening = none
+    return
+  }
+
+  fewest = @fewest_carriages(now) else panic("an aisle is opening with no room for it")
+  is_obstacle = verb is "ENTER" | "LEAVE" | "DROP" | "GLITCH" | "LOCK" | "BREAK" | "SEAL"
+  if @opening is some(was) and was.aisle == now {
+    if is_obstacle and @motors.is_empty() {
+      @opening = Opening { aisle: now, allowed: max(fewest, was.allowed - was.moved.size) }
+    }
+  } else {
+    @opening = Opening { aisle: now, allowed: fewest }
+  }
 }
 
 fn Model.check_no_harm(self, gaps: [Int]) {
@@ -168,12 +226,16 @@ fn Model.take_random_step(edit self, edit rng: random.Rng) {
     }
     6..=8 => @act(client, ["ENTER", "ENTER", "ENTER", "DROP", "LEAVE"][rng.below(5)], place)
     9 => @act(client, ["LOCK", "BREAK", "GLITCH", "INSPECT"][rng.below(4)], place)
-    10 => @act(client, "SEAL", place)
+    10 => {
+      verb = if rng.below(4) == 0 { "UNSEAL" } else { "SEAL" }
+      last = number(place) + rng.below(4)
+      @act(client, verb, if rng.below(3) == 0 { place } else { "{place} {last}" })
+    }
     11..=13 => if rng.choice(@true_facts()) is some(fact) { @clear(fact) }
     14 => {
       disconnect(ClientId(client))
       @tickets.retain((_, ticket) => ticket.client != client)
-      @observe()
+      @observe("disconnect")
     }
     else => @tick(rng.below(10))
   }
@@ -185,7 +247,7 @@ fn random_rail(edit rng: random.Rng) -> Rail {
   Rail(CarriageCount(rng.below(7) + 1), AisleCount(rng.below(2) + 1))
 }
 
-test "whatever clients do, nobody is harmed, the reasons are right, and all are served in the end" {
+test "whatever clients do, nobody is harmed, the fewest carriages move, and all are served" {
   set_time_limit(120s)
   var rng = random.new(each(0..60))
   rail = random_rail(edit rng)
