@@ -65,16 +65,37 @@ fn Model.has_room(self, aisle: Int, cleared: [Text]) -> Bool {
   @fewest_carriages(aisle, cleared) is not none
 }
 
+// Why the command has to be refused, or none if it has to be accepted.
+fn Model.refusal(self, client: Int, verb: Str, argument: Str) -> Text? {
+  match verb {
+    "OPEN" if @tickets.count((_, ticket) => ticket.client == client) >= 20 => "too_many"
+    "DONE" if @tickets.get(number(argument))?.client != client => "no_request"
+    "ENTER" | "LEAVE" | "DROP" if @gaps[number(argument)] == 0 => "closed"
+    "PICKUP" if not @is_true("box:{argument}") => "no_box"
+    "LOCK" | "BREAK" if argument == "0" => "no_carriage"
+    "SEAL" | "UNSEAL" if section(argument).has(@gaps.size) => "no_aisle"
+    "SEAL" if section(argument).any(at => @gaps[at] > 0) => "not_closed"
+    "SEAL" if section(argument).any(at => @is_true("uncertain:{at}")) => "occupied"
+    else => none
+  }
+}
+
 // Sends a command, and notes what it means if it's accepted.
 fn Model.act(edit self, client: Int, verb: Str, argument: Str) {
   reply = send(client, "{verb} {argument}")
-  if reply.starts_with("ERR") { return }
+  if @refusal(client, verb, argument) is some(word) {
+    expect reply == "ERR {word}"
+    return @observe("refused")
+  }
+
+  expect reply.starts_with("OK")
   match verb {
     "OPEN" => {
       aisle = number(argument[..argument.size - 1]) - if argument.ends_with("L") { 1 } else { 0 }
+      expect not @tickets.has(number(reply[3..]))
       @tickets[number(reply[3..])] = Ticket { client, aisle }
     }
-    "DONE" => expect @tickets.swap_remove(number(argument))?.client == client
+    "DONE" => _ = @tickets.swap_remove(number(argument))
     "ENTER" => @facts.increment("occupied:{argument}")
     "LEAVE" if @is_true("occupied:{argument}") => @facts["occupied:{argument}"] -= 1
     "LEAVE" | "GLITCH" => @facts["uncertain:{argument}"] = 1
@@ -102,7 +123,8 @@ fn Model.observe(edit self, verb: Str) {
   is_tick = verb == "TICK"
   var gaps = List<Int>(), motors = Set<Int>(), opening: Int? = none
   @waiting = Map()
-  for line in send(0, "STATUS").lines() {
+  status = send(0, "STATUS")
+  for line in status.lines() {
     words = line.words().list()
     match words {
       ["aisle", _, gap, ..] => gaps.push(number(gap[4..]))
@@ -132,8 +154,38 @@ fn Model.observe(edit self, verb: Str) {
     }
   }
 
+  @check_status(status.lines())
   @follow_opening(opening, verb)
   for id, reasons in @waiting { @check_reasons(id, reasons, is_opening: opening is not none) }
+}
+
+// STATUS shows all that's true and nothing else, and every request that hasn't ended.
+fn Model.check_status(self, lines: [Str]) {
+  expect lines[0] == "OK {lines.size - 1}"
+  var facts = Map<Text, Int>(), is_ready = Map<Int, Bool>()
+  for line in lines[1..] {
+    words = line.words().list()
+    if words[0] == "request" {
+      expect not is_ready.has(number(words[1]))
+      is_ready[number(words[1])] = words[3] == "ready"
+      continue
+    }
+
+    for note in words[2..] {
+      (name, value) = note.cut('=')
+      if name is "gap" | "motor" { continue }
+      cause = name.replace("people", "occupied").replace("boxes", "box")
+      facts["{cause}:{words[1]}"] = number(value else "1")
+    }
+  }
+
+  var expected = Map.of(@true_facts(), fact => (fact, @count(fact)))
+  for _, ticket in @tickets {
+    if ticket.is_ready { expected["held:{ticket.aisle}"] = 1 }
+  }
+
+  expect facts == expected
+  expect is_ready == Map.of(@tickets.keys(), id => (id, @tickets[id].is_ready))
 }
 
 fn range_of(size: Int) -> List<Int> { List.filled_by(size, at => at) }
@@ -222,10 +274,11 @@ fn Model.take_random_step(edit self, edit rng: random.Rng) {
   match rng.below(20) {
     0..=2 => @act(client, "OPEN", @random_face(edit rng))
     3..=5 => if rng.choice(@tickets.keys()) is some(id) {
+      if client != @tickets[id].client { @act(client, "DONE", "{id}") }
       @act(@tickets[id].client, "DONE", "{id}")
     }
     6..=8 => @act(client, ["ENTER", "ENTER", "ENTER", "DROP", "LEAVE"][rng.below(5)], place)
-    9 => @act(client, ["LOCK", "BREAK", "GLITCH", "INSPECT"][rng.below(4)], place)
+    9 => @act(client, ["LOCK", "BREAK", "GLITCH", "INSPECT", "PICKUP"][rng.below(5)], place)
     10 => {
       verb = if rng.below(4) == 0 { "UNSEAL" } else { "SEAL" }
       last = number(place) + rng.below(4)
