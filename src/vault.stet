@@ -19,19 +19,61 @@ pub type Vault {
 }
   // The aisle of a request that's ready is held open.
   claim every request in @ready { is_held_open(@rail, request.face.aisle()) }
+  // And no other aisle is held.
+  claim every at, aisle in @rail.aisles {
+    if aisle.is_held { is_wanted(@ready, at) }
+  }
   claim every request in @unannounced { @ready.has(request) }
+  claim every request in @waiting { 1 <= request.face.carriage <= @rail.carriage_count() }
+  claim is_oldest_first(@waiting)
+  // An id is never given out twice, and no request is both waiting and ready.
+  claim every request in @waiting { Int(request.id) <= @last_request }
+  claim every request in @ready {
+    Int(request.id) <= @last_request
+      and (every other in @waiting { other.id != request.id })
+      and (every other in @ready { other.id != request.id or other == request })
+  }
   claim every method { is_safe_change(old @rail, @rail) }
   claim every method except [record] { forgets_nothing(old @rail, @rail, none) }
-  // A request stays ready until its client ends it.
-  claim every method except [finish, disconnect] {
-    every request in old @ready { @ready.has(request) }
+  // No request is lost, and only its client ends it.
+  claim every method except [finish, disconnect, take_news] {
+    every request: Request { is_kept(old self, self, request) }
   }
+  // No request appears by itself, or comes back once it has ended.
+  claim every method except [open] {
+    every request: Request {
+      if @has(request) { (old self).has(request) }
+    }
+  }
+
+spec fn Vault.has(self, request: Request) -> Bool { @waiting.has(request) or @ready.has(request) }
+
+// A request waits until it's served, and then it stays ready, with its news still to be told.
+spec fn is_kept(before: Vault, after: Vault, request: Request) -> Bool {
+  (not before.waiting.has(request) or after.waiting.has(request) or after.unannounced.has(request))
+    and (not before.unannounced.has(request) or after.unannounced.has(request))
+    and (not before.ready.has(request) or after.ready.has(request))
+}
+
+spec fn is_wanted(requests: [Request], aisle: Int) -> Bool {
+  any request in requests { request.face.aisle() == aisle }
+}
+
+spec fn is_oldest_first(requests: [Request]) -> Bool {
+  every later in 0..requests.size {
+    every earlier in 0..later { Int(requests[earlier].id) < Int(requests[later].id) }
+  }
+}
 
 spec fn is_held_open(rail: Rail, aisle: Int) -> Bool {
   0 <= aisle < rail.aisles.size and rail.aisles[aisle].is_held and rail.gap(aisle) >= aisle_width
 }
 
-pub fn Vault.new(take rail: Rail) -> Vault { Vault { rail } }
+pub fn Vault.new(take rail: Rail) -> Vault {
+  require every aisle in rail.aisles { not aisle.is_held }
+
+  Vault { rail }
+}
 
 pub fn Vault.verdicts(self) -> List<Verdict> { requests.judge(@rail, @job, @ready, @waiting) }
 
@@ -43,6 +85,22 @@ pub fn Vault.connect(edit self) -> ClientId {
 }
 
 pub fn Vault.open(edit self, client: ClientId, face: Face) -> RequestId fails Refusal {
+  // A request for a real face is refused only at a limit.
+  claim succeeds
+    == (1 <= face.carriage <= @rail.carriage_count()
+      and old @waiting.size + old @ready.size < 500
+      and (old @waiting + old @ready).count(each => each.client == client) < 20)
+  claim if fails { identical(self, old self) }
+  claim if succeeds {
+    any request in @waiting + @unannounced {
+      request.id == result and request.client == client and request.face == face
+    }
+  }
+
+  claim every request: Request {
+    if (old self).has(request) { fails or request.id != result }
+  }
+
   @rail.check_carriage(face.carriage)
   all = @waiting + @ready
   if all.size >= max_requests { fail Refusal.too_many }
@@ -58,7 +116,15 @@ pub fn Vault.open(edit self, client: ClientId, face: Face) -> RequestId fails Re
 
 // Ends a request, whether or not it has been served.
 pub fn Vault.finish(edit self, client: ClientId, id: RequestId) fails Refusal {
-  claim every request in old @ready { request.id == id or @ready.has(request) }
+  claim succeeds
+    == any request in old @waiting + old @ready { request.id == id and request.client == client }
+  claim every request: Request {
+    if request.id == id and request.client == client {
+      not @has(request)
+    } else {
+      is_kept(old self, self, request)
+    }
+  }
 
   if not (@waiting + @ready).any(request => request.id == id and request.client == client) {
     fail Refusal.no_request
@@ -67,23 +133,28 @@ pub fn Vault.finish(edit self, client: ClientId, id: RequestId) fails Refusal {
   @waiting.retain(request => request.id != id)
   @unannounced.retain(request => request.id != id)
   @ready.retain(request => request.id != id)
-  @release_unused_aisles()
+  release_unused_aisles(edit @rail, @ready)
   @schedule()
 }
 
 pub fn Vault.disconnect(edit self, client: ClientId) {
-  claim every request in old @ready { request.client == client or @ready.has(request) }
+  claim every request: Request {
+    if request.client == client { not @has(request) } else { is_kept(old self, self, request) }
+  }
 
   @waiting.retain(request => request.client != client)
   @unannounced.retain(request => request.client != client)
   @ready.retain(request => request.client != client)
-  @release_unused_aisles()
+  release_unused_aisles(edit @rail, @ready)
   @schedule()
 }
 
 // Returns the client's requests that have become ready since it last asked.
 pub fn Vault.take_news(edit self, client: ClientId) -> List<Request> {
   claim every request in result { @ready.has(request) and request.client == client }
+  claim result == (old @unannounced).filter(request => request.client == client)
+  claim @unannounced == (old @unannounced).filter(request => request.client != client)
+  claim @waiting == old @waiting and @ready == old @ready
 
   news = @unannounced.filter(request => request.client == client)
   @unannounced.retain(request => request.client != client)
@@ -150,6 +221,8 @@ fn Vault.start_oldest(edit self, verdicts: [Verdict]) {
 }
 
 fn Vault.serve(edit self, served: [Request]) {
+  proved require every request in served { @waiting.has(request) }
+
   for request in served {
     @rail.hold(request.face.aisle())
     @ready.push(request)
@@ -159,8 +232,8 @@ fn Vault.serve(edit self, served: [Request]) {
   @waiting.retain(request => not served.has(request))
 }
 
-fn Vault.release_unused_aisles(edit self) {
-  for aisle in 0..@rail.aisles.size {
-    if not @ready.any(request => request.face.aisle() == aisle) { @rail.release(aisle) }
+fn release_unused_aisles(edit rail: Rail, ready: [Request]) {
+  for aisle in 0..rail.aisles.size {
+    if not ready.any(request => request.face.aisle() == aisle) { rail.release(aisle) }
   }
 }
