@@ -17,7 +17,7 @@ pub fn floor_between(rail: Rail, first: Int, last: Int) -> Int {
   rail.offsets[last + 1] - rail.offsets[first]
 }
 
-spec fn can_open(rail: Rail, aisle: Int, first: Int, last: Int) -> Bool {
+pub spec fn can_open(rail: Rail, aisle: Int, first: Int, last: Int) -> Bool {
   0 <= first <= aisle <= last <= rail.carriage_count()
     and not rail.aisles[aisle].is_sealed
     and (every number in first + 1..aisle + 1 { rail.may_roll_carriage(number, :left) })
@@ -25,11 +25,19 @@ spec fn can_open(rail: Rail, aisle: Int, first: Int, last: Int) -> Bool {
     and floor_between(rail, first, last) >= aisle_width
 }
 
+pub spec fn is_shortest(rail: Rail, aisle: Int, span: Span) -> Bool {
+  can_open(rail, aisle, span.first, span.last) and every first in 0..aisle + 1 {
+    every last in aisle..rail.aisles.size {
+      not can_open(rail, aisle, first, last) or span.last - span.first <= last - first
+    }
+  }
+}
+
 // Returns the shortest span that opens the aisle, or none if it can't be opened now. Of two that
 // are equally short, it picks the one further left.
 pub fn plan(rail: Rail, aisle: Int) -> Span? {
   require 0 <= aisle <= rail.carriage_count()
-  claim if result is some(span) { can_open(rail, aisle, span.first, span.last) }
+  claim if result is some(span) { is_shortest(rail, aisle, span) }
   claim every first in 0..aisle + 1 {
     every last in aisle..rail.aisles.size {
       if can_open(rail, aisle, first, last) { is_at_most(result, last - first) }

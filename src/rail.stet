@@ -107,8 +107,6 @@ pub type Side = left | right
 // Neighboring carriages that roll as one. Both `first` and `last` are included.
 pub data Block { first: Int, last: Int, toward: Side }
 
-pub fn Block.size(self) -> Int { @last - @first + 1 }
-
 pub fn Block.aisle_ahead(self) -> Int {
   if @toward is :left { @first - 1 } else { @last }
 }
@@ -129,9 +127,11 @@ pub fn Rail.may_roll(self, block: Block) -> Bool {
     and every number in block.first..block.last + 1 { @may_roll_carriage(number, block.toward) }
 }
 
-// Nothing else moves a carriage.
+// Nothing else moves a carriage. Every caller has to prove that the interlock allows the move, and
+// it's tested as the program runs too.
 pub fn Rail.roll(edit self, block: Block, distance: Length) {
   require @may_roll(block) and distance <= @gap(block.aisle_ahead())
+  proved require @may_roll(block) and distance <= @gap(block.aisle_ahead())
   claim @aisles == old @aisles and @carriages == old @carriages
 
   shift: Int = if block.toward is :left { -distance } else { distance }
@@ -146,6 +146,7 @@ pub fn Rail.roll(edit self, block: Block, distance: Length) {
 
 pub fn Rail.hold(edit self, aisle: Int) {
   require @gap(aisle) >= aisle_width
+  proved require 0 <= aisle <= @carriage_count() and @gap(aisle) >= aisle_width
 
   @aisles[aisle].is_held = true
 }
@@ -208,7 +209,7 @@ pub spec fn takes_note(before: Rail, after: Rail, event: Event) -> Bool {
 
 pub fn Rail.record(edit self, event: Event) fails Refusal {
   claim @offsets == old @offsets and forgets_nothing(old self, self, event)
-  claim if succeeds { takes_note(old self, self, event) }
+  claim if succeeds { takes_note(old self, self, event) } else { self == old self }
 
   match event {
     :aisle(number, what) => {

@@ -1,12 +1,15 @@
 // Requests for shelf faces, and the rule for which of them goes next.
 import ./motors { Job }
 import ./planner { Span }
-import ./rail { Rail, Side }
+import ./rail { aisle_width, Rail, Side }
 
 pub type ClientId = distinct Int
 pub type RequestId = distinct Int
 
-pub data Face { carriage: Int, side: Side }
+// Any number that a client can send. The vault may have no such carriage.
+pub type CarriageNumber = Int where it >= 0
+
+pub data Face { carriage: CarriageNumber, side: Side }
 
 // The aisle that you stand in to reach it.
 pub fn Face.aisle(self) -> Int {
@@ -35,12 +38,34 @@ pub type Verdict =
   | behind(RequestId)  // This older request needs its aisle closed first.
   | blocked            // There's no safe way to open its aisle.
 
+// Whether a verdict for this aisle is true of the rail and the motors.
+pub spec fn is_sound(verdict: Verdict, rail: Rail, job: Job?, aisle: Int) -> Bool {
+  match verdict {
+    :serve => can_hold(rail, job, aisle)
+    :start(span) =>
+      job is none and rail.gap(aisle) < aisle_width and planner.is_shortest(rail, aisle, span)
+    else => true
+  }
+}
+
+// Whether the aisle is open, and the motors will leave it that way.
+pub spec fn can_hold(rail: Rail, job: Job?, aisle: Int) -> Bool {
+  0 <= aisle <= rail.carriage_count()
+    and rail.gap(aisle) >= aisle_width
+    and not (job is some(running) and (running.aisle == aisle or running.will_narrow(aisle)))
+}
+
 // Returns a verdict for each waiting request, in the same order.
 //
 // A request may overtake an older one, but not for an aisle that the older one needs to close, or
 // a stream of visitors could keep that aisle open forever. An older request that's waiting for more
 // than people and holds, such as for a repair, reserves nothing.
 pub fn judge(rail: Rail, job: Job?, ready: [Request], waiting: [Request]) -> List<Verdict> {
+  proved require every request in waiting { 1 <= request.face.carriage <= rail.carriage_count() }
+  claim never panics
+  claim result.size == waiting.size
+  claim every at, verdict in result { is_sound(verdict, rail, job, waiting[at].face.aisle()) }
+
   vacated = rail.vacated()
   var reserved_by: List<RequestId?> = List.filled(rail.aisles.size, none)
   var verdicts = List<Verdict>()

@@ -33,6 +33,13 @@ pub type Vault {
       and (every other in @waiting { other.id != request.id })
       and (every other in @ready { other.id != request.id or other == request })
   }
+  // The motors run only for a request that waits, and the interlock allows all that's left to do.
+  claim if @job is some(job) {
+    is_wanted(@waiting, job.aisle)
+      and job.fits(@rail)
+      and job.may_continue(@rail)
+      and not job.is_done()
+  }
   claim every method { is_safe_change(old @rail, @rail) }
   claim every method except [record] { forgets_nothing(old @rail, @rail, none) }
   // No request is lost, and only its client ends it.
@@ -134,6 +141,7 @@ pub fn Vault.finish(edit self, client: ClientId, id: RequestId) fails Refusal {
   @unannounced.retain(request => request.id != id)
   @ready.retain(request => request.id != id)
   release_unused_aisles(edit @rail, @ready)
+  stop_unless_wanted(edit @job, @waiting)
   @schedule()
 }
 
@@ -146,6 +154,7 @@ pub fn Vault.disconnect(edit self, client: ClientId) {
   @unannounced.retain(request => request.client != client)
   @ready.retain(request => request.client != client)
   release_unused_aisles(edit @rail, @ready)
+  stop_unless_wanted(edit @job, @waiting)
   @schedule()
 }
 
@@ -171,10 +180,13 @@ pub fn Vault.record(edit self, event: Event) fails Refusal {
   }
 
   @rail.record(event)
+  if @job is some(job) and not job.may_continue(@rail) { @job = none }
   @schedule()
 }
 
 pub fn Vault.tick(edit self) {
+  claim never panics
+
   edit job = @job else return
   job.tick(edit @rail)
   if job.is_done() {
@@ -190,12 +202,11 @@ pub fn Vault.tick(edit self) {
 // ## Scheduling
 
 fn Vault.schedule(edit self) {
+  claim never panics
   claim @rail.offsets == old @rail.offsets
 
   // Holding an aisle changes what the other requests can do, so they're then judged again.
   loop {
-    if @job is some(job) and not @should_continue(job) { @job = none }
-
     verdicts = @verdicts()
     var servable = List<Request>()
     for at, request in @waiting {
@@ -207,11 +218,12 @@ fn Vault.schedule(edit self) {
   }
 }
 
-fn Vault.should_continue(self, job: Job) -> Bool {
-  job.may_continue(@rail) and @waiting.any(request => request.face.aisle() == job.aisle)
-}
-
 fn Vault.start_oldest(edit self, verdicts: [Verdict]) {
+  proved require verdicts.size == @waiting.size
+  proved require every at, verdict in verdicts {
+    requests.is_sound(verdict, @rail, @job, @waiting[at].face.aisle())
+  }
+
   for at, verdict in verdicts {
     if verdict is :start(span) {
       @job = Job(@rail, @waiting[at].face.aisle(), span)
@@ -221,7 +233,9 @@ fn Vault.start_oldest(edit self, verdicts: [Verdict]) {
 }
 
 fn Vault.serve(edit self, served: [Request]) {
-  proved require every request in served { @waiting.has(request) }
+  proved require every request in served {
+    @waiting.has(request) and requests.can_hold(@rail, @job, request.face.aisle())
+  }
 
   for request in served {
     @rail.hold(request.face.aisle())
@@ -230,6 +244,11 @@ fn Vault.serve(edit self, served: [Request]) {
   }
 
   @waiting.retain(request => not served.has(request))
+}
+
+fn stop_unless_wanted(edit job: Job?, waiting: [Request]) {
+  aisle = job?.aisle else return
+  if not waiting.any(request => request.face.aisle() == aisle) { job = none }
 }
 
 fn release_unused_aisles(edit rail: Rail, ready: [Request]) {
