@@ -26,6 +26,8 @@ pub type Job {
   claim 0 <= @left_edge <= aisle_width
   claim every move in @moves { move.distance > 0 and is_in_span(move.block, @span, @aisle) }
   claim is_in_turn_order(@moves)
+  // A job takes one tick for each carriage, and 17 more at most.
+  claim @is_done() or @turns_taken < @span.last - @span.first + 17
   // Once its last motor has started, a block rolls at full speed, and at most an aisle's width.
   claim every move in @moves {
     rolled = distance_per_tick * max(@turns_taken - last_turn(move.block, @span, @aisle), 0)
@@ -135,7 +137,11 @@ pub fn Job.tick(edit self, edit rail: Rail) {
   proved require @fits(rail) and @may_continue(rail) and not @is_done()
   claim never panics
   claim @fits(rail) and @may_continue(rail)
-  claim @aisle == old @aisle and @span == old @span
+  claim @aisle == old @aisle and @span == old @span and @turns_taken == old @turns_taken + 1
+  claim every number, offset in old rail.offsets {
+    rail.offsets[number] == offset or @span.first < number <= @span.last
+  }
+
   claim if @is_done() { rail.gap(@aisle) == aisle_width }
   claim is_safe_change(old rail, rail)
   claim rail.aisles == old rail.aisles and rail.carriages == old rail.carriages

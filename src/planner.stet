@@ -98,6 +98,11 @@ pub proof fn no_safe_layout_moves_fewer(before: Rail, after: Rail, aisle: Int) {
   require 0 <= aisle <= before.carriage_count()
   require rail.is_safe_change(before, after) and after.gap(aisle) >= aisle_width
   claim is_at_most(plan(before, aisle), moved_count(before, after, before.offsets.size))
+  claim every span: Span {
+    if is_shortest(before, aisle, span) {
+      span.last - span.first <= moved_count(before, after, before.offsets.size)
+    }
+  }
 
   first = left_end(before, after, aisle)
   last = right_end(before, after, aisle)

@@ -1,6 +1,7 @@
 // The controller: the rail, the requests and the motors together. Nothing here waits or reads a
 // clock. Each change ends by serving or starting whatever it has made possible.
 import ./motors { Job }
+import ./planner
 import ./rail { aisle_width, Event, forgets_nothing, is_safe_change, Rail, takes_note }
 import ./refusal { Refusal }
 import ./requests { ClientId, Face, Request, RequestId, Verdict }
@@ -41,6 +42,15 @@ pub type Vault {
       and not job.is_done()
   }
   claim every method { is_safe_change(old @rail, @rail) }
+  // Only a tick moves anything. No other change disturbs a job that's still wanted and safe.
+  claim every method except [tick] {
+    @rail.offsets == old @rail.offsets
+      and if old @job is some(job) and is_wanted(@waiting, job.aisle) and job.may_continue(@rail) {
+        @job == job
+      } else {
+        is_idle_or_newly_planned(self)
+      }
+  }
   claim every method except [record] { forgets_nothing(old @rail, @rail, none) }
   // No request is lost, and only its client ends it.
   claim every method except [finish, disconnect, take_news] {
@@ -60,6 +70,12 @@ spec fn is_kept(before: Vault, after: Vault, request: Request) -> Bool {
   (not before.waiting.has(request) or after.waiting.has(request) or after.unannounced.has(request))
     and (not before.unannounced.has(request) or after.unannounced.has(request))
     and (not before.ready.has(request) or after.ready.has(request))
+}
+
+// A new job has no motor on, and no way of opening its aisle moves fewer carriages.
+spec fn is_idle_or_newly_planned(vault: Vault) -> Bool {
+  job = vault.job else return true
+  job.turns_taken == 0 and planner.is_shortest(vault.rail, job.aisle, job.span)
 }
 
 spec fn is_wanted(requests: [Request], aisle: Int) -> Bool {
@@ -187,6 +203,25 @@ pub fn Vault.record(edit self, event: Event) fails Refusal {
 pub fn Vault.tick(edit self) {
   claim never panics
 
+  // Only the carriages of the plan move.
+  claim every number, offset in old @rail.offsets {
+    @rail.offsets[number] == offset
+      or (old @job is some(job) and job.span.first < number <= job.span.last)
+  }
+
+  // A job keeps to its plan, until all who waited for its aisle are served.
+  claim if old @job is some(was) {
+    if @job is some(job) and job.turns_taken > 0 {
+      job.aisle == was.aisle and job.span == was.span and job.turns_taken == was.turns_taken + 1
+    } else {
+      is_idle_or_newly_planned(self) and every request in old @waiting {
+        request.face.aisle() != was.aisle or @unannounced.has(request)
+      }
+    }
+  } else {
+    self == old self
+  }
+
   edit job = @job else return
   job.tick(edit @rail)
   if job.is_done() {
@@ -203,7 +238,6 @@ pub fn Vault.tick(edit self) {
 
 fn Vault.schedule(edit self) {
   claim never panics
-  claim @rail.offsets == old @rail.offsets
 
   // Holding an aisle changes what the other requests can do, so they're then judged again.
   loop {
