@@ -142,6 +142,13 @@ pub fn Job.tick(edit self, edit rail: Rail) {
     rail.offsets[number] == offset or @span.first < number <= @span.last
   }
 
+  claim every number in 1..rail.carriage_count() + 1 {
+    shift = rail.offsets[number] - old rail.offsets[number]
+    if sets_off((old self).motor(number), @motor(number), shift) {
+      turn(number, @span, @aisle) == old @turns_taken and @span.first < number <= @span.last
+    }
+  }
+
   claim if @is_done() { rail.gap(@aisle) == aisle_width }
   claim is_safe_change(old rail, rail)
   claim rail.aisles == old rail.aisles and rail.carriages == old rail.carriages
@@ -196,6 +203,23 @@ pub fn Job.tick(edit self, edit rail: Rail) {
 
 // Which way this carriage's motor is running, if it is.
 pub fn Job.motor(self, number: Int) -> Side? {
+  claim never panics
+  claim result
+    == if (any move in @moves { move.block.first <= number <= move.block.last })
+        and turn(number, @span, @aisle) < @turns_taken {
+          if number <= @aisle { :left } else { :right }
+        } else {
+          none
+        }
+
   move = try @moves.first_where(move => move.block.first <= number <= move.block.last)
   if turn(number, @span, @aisle) < @turns_taken { move.block.toward } else { none }
+}
+
+// Whether a motor started, given which way it ran before and after, and how far its carriage went.
+// That includes one that changed direction, or that started and stopped again.
+pub spec fn sets_off(before: Side?, after: Side?, shift: Int) -> Bool {
+  (after is not none and after != before)
+    or (shift < 0 and before != :left)
+    or (shift > 0 and before != :right)
 }

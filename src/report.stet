@@ -51,7 +51,7 @@ fn carriage_notes(vault: Vault, number: Int) -> Text {
   var notes = ""
   if carriage.is_locked { notes.add(" locked") }
   if carriage.is_broken { notes.add(" broken") }
-  if vault.job is some(job) and job.motor(number) is some(side) { notes.add(" motor={side.name}") }
+  if vault.motor(number) is some(side) { notes.add(" motor={side.name}") }
   notes
 }
 

@@ -2,7 +2,7 @@
 // clock. Each change ends by serving or starting whatever it has made possible.
 import ./motors { Job }
 import ./planner
-import ./rail { aisle_width, Event, forgets_nothing, is_safe_change, Rail, takes_note }
+import ./rail { aisle_width, Event, forgets_nothing, is_safe_change, Rail, Side, takes_note }
 import ./refusal { Refusal }
 import ./requests { ClientId, Face, Request, RequestId, Verdict }
 
@@ -42,6 +42,17 @@ pub type Vault {
       and not job.is_done()
   }
   claim every method { is_safe_change(old @rail, @rail) }
+  // No two motors start in one tick, and none starts between ticks.
+  claim every method {
+    every right in 1..@rail.carriage_count() + 1 {
+      every left in 1..right {
+        not (starts(old self, self, left) and starts(old self, self, right))
+      }
+    }
+  }
+  claim every method except [tick] {
+    every number in 1..@rail.carriage_count() + 1 { not starts(old self, self, number) }
+  }
   // Only a tick moves anything. No other change disturbs a job that's still wanted and safe.
   claim every method except [tick] {
     @rail.offsets == old @rail.offsets
@@ -78,6 +89,11 @@ spec fn is_idle_or_newly_planned(vault: Vault) -> Bool {
   job.turns_taken == 0 and planner.is_shortest(vault.rail, job.aisle, job.span)
 }
 
+spec fn starts(before: Vault, after: Vault, number: Int) -> Bool {
+  shift = after.rail.offsets[number] - before.rail.offsets[number]
+  motors.sets_off(before.motor(number), after.motor(number), shift)
+}
+
 spec fn is_wanted(requests: [Request], aisle: Int) -> Bool {
   any request in requests { request.face.aisle() == aisle }
 }
@@ -99,6 +115,9 @@ pub fn Vault.new(take rail: Rail) -> Vault {
 }
 
 pub fn Vault.verdicts(self) -> List<Verdict> { requests.judge(@rail, @job, @ready, @waiting) }
+
+// Which way this carriage's motor is running, if it is.
+pub fn Vault.motor(self, number: Int) -> Side? { (try @job).motor(number) }
 
 // ## Changes
 
@@ -229,6 +248,11 @@ pub fn Vault.tick(edit self) {
     aisle = job.aisle
     @job = none
     @serve(@waiting.filter(request => request.face.aisle() == aisle))
+
+    // This step keeps the proof quick.
+    prove every request in old @waiting {
+      request.face.aisle() != aisle or @unannounced.has(request)
+    }
   }
 
   @schedule()
@@ -270,6 +294,8 @@ fn Vault.serve(edit self, served: [Request]) {
   proved require every request in served {
     @waiting.has(request) and requests.can_hold(@rail, @job, request.face.aisle())
   }
+
+  claim every request in served { @unannounced.has(request) }
 
   for request in served {
     @rail.hold(request.face.aisle())
