@@ -37,6 +37,8 @@ pub spec fn is_shortest(rail: Rail, aisle: Int, span: Span) -> Bool {
 // are equally short, it picks the one further left.
 pub fn plan(rail: Rail, aisle: Int) -> Span? {
   require 0 <= aisle <= rail.carriage_count()
+  claim never panics
+  claim terminates
   claim if result is some(span) { is_shortest(rail, aisle, span) }
   claim every first in 0..aisle + 1 {
     every last in aisle..rail.aisles.size {

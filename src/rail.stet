@@ -156,6 +156,16 @@ pub fn Rail.release(edit self, aisle: Int) { @aisles[aisle].is_held = false }
 // The rail as it will be once everyone has left and every request has ended. It's only for
 // planning.
 pub fn Rail.vacated(self) -> Rail {
+  claim never panics
+  claim result.offsets == @offsets and result.carriages == @carriages
+  claim every at, aisle in result.aisles {
+    not aisle.is_held
+      and aisle.people == 0
+      and aisle.boxes == @aisles[at].boxes
+      and aisle.is_uncertain == @aisles[at].is_uncertain
+      and aisle.is_sealed == @aisles[at].is_sealed
+  }
+
   Rail { ..self, aisles: @aisles.map(aisle => Aisle { ..aisle, people: 0, is_held: false }) }
 }
 

@@ -38,13 +38,58 @@ pub type Verdict =
   | behind(RequestId)  // This older request needs its aisle closed first.
   | blocked            // There's no safe way to open its aisle.
 
-// Whether a verdict for this aisle is true of the rail and the motors.
-pub spec fn is_sound(verdict: Verdict, rail: Rail, job: Job?, aisle: Int) -> Bool {
+// Whether a verdict is true of the request at this place in line.
+pub spec fn is_sound(verdict: Verdict, rail: Rail, job: Job?, waiting: [Request], at: Int) -> Bool {
+  aisle = waiting[at].face.aisle()
   match verdict {
     :serve => can_hold(rail, job, aisle)
     :start(span) =>
       job is none and rail.gap(aisle) < aisle_width and planner.is_shortest(rail, aisle, span)
-    else => true
+    :opening => job is some(running) and running.aisle == aisle
+    :motors_busy => job is some(running) and running.aisle != aisle
+    :behind(id) => any earlier in 0..at {
+      waiting[earlier].id == id and needs_closed(rail, waiting[earlier], aisle)
+    }
+    :blocked => planner.plan(rail, aisle) is none
+  }
+}
+
+// A request waits only for the motors, for room, or for an older request.
+pub spec fn must_wait(
+  rail: Rail,
+  job: Job?,
+  ready: [Request],
+  waiting: [Request],
+  at: Int,
+) -> Bool {
+  aisle = waiting[at].face.aisle()
+  (job is not none and not can_hold(rail, job, aisle))
+    or planner.plan(rail, aisle) is none
+    or any earlier in 0..at {
+      needs_closed(rail, waiting[earlier], aisle)
+        and not is_excused(waiting[at], waiting[earlier].id, ready)
+    }
+}
+
+// Whether the request's plan closes this aisle. If it has none, that's the plan that it will have
+// once everyone has left and every hold has ended.
+spec fn needs_closed(rail: Rail, request: Request, aisle: Int) -> Bool {
+  own = request.face.aisle()
+  needed = planner.plan(rail, own) else planner.plan(rail.vacated(), own)
+  aisle != own and needed is some(span) and span.first <= aisle <= span.last
+}
+
+spec fn is_excused(request: Request, older: RequestId, ready: [Request]) -> Bool {
+  any held in ready {
+    held.client == request.client
+      and held.face.aisle() == request.face.aisle()
+      and not (held.is_repeat and Int(held.id) >= Int(older))
+  }
+}
+
+pub spec fn is_oldest_first(requests: [Request]) -> Bool {
+  every later in 0..requests.size {
+    every earlier in 0..later { Int(requests[earlier].id) < Int(requests[later].id) }
   }
 }
 
@@ -62,19 +107,40 @@ pub spec fn can_hold(rail: Rail, job: Job?, aisle: Int) -> Bool {
 // than people and holds, such as for a repair, reserves nothing.
 pub fn judge(rail: Rail, job: Job?, ready: [Request], waiting: [Request]) -> List<Verdict> {
   proved require every request in waiting { 1 <= request.face.carriage <= rail.carriage_count() }
+  proved require is_oldest_first(waiting)
   claim never panics
   claim result.size == waiting.size
-  claim every at, verdict in result { is_sound(verdict, rail, job, waiting[at].face.aisle()) }
+  claim every at, verdict in result { is_sound(verdict, rail, job, waiting, at) }
+  claim every at, verdict in result {
+    (verdict is :serve | :start(_)) != must_wait(rail, job, ready, waiting, at)
+  }
 
   vacated = rail.vacated()
   var reserved_by: List<RequestId?> = List.filled(rail.aisles.size, none)
   var verdicts = List<Verdict>()
-  for request in waiting {
+  for at, request in waiting {
+    invariant verdicts.size == at and reserved_by.size == rail.aisles.size
+    invariant every aisle, older in reserved_by {
+      if older is some(id) {
+        any earlier in 0..at {
+          waiting[earlier].id == id and needs_closed(rail, waiting[earlier], aisle)
+        }
+      }
+    }
+
+    invariant every aisle, older in reserved_by {
+      every earlier in 0..at {
+        if needs_closed(rail, waiting[earlier], aisle) {
+          older is some(id) and Int(id) <= Int(waiting[earlier].id)
+        }
+      }
+    }
+
     aisle = request.face.aisle()
     plan = planner.plan(rail, aisle)
     older = reserved_by[aisle]
-    is_excused = older is some(id) and may_go_ahead(request, id, ready)
-    verdicts.push(verdict(job, aisle, plan, if is_excused { none } else { older }))
+    goes_ahead = older is some(id) and may_go_ahead(request, id, ready)
+    verdicts.push(verdict(job, aisle, plan, if goes_ahead { none } else { older }))
 
     needed = plan else planner.plan(vacated, aisle) else continue
     for other in needed.first..=needed.last {

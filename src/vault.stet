@@ -26,7 +26,7 @@ pub type Vault {
   }
   claim every request in @unannounced { @ready.has(request) }
   claim every request in @waiting { 1 <= request.face.carriage <= @rail.carriage_count() }
-  claim is_oldest_first(@waiting)
+  claim requests.is_oldest_first(@waiting)
   // An id is never given out twice, and no request is both waiting and ready.
   claim every request in @waiting { Int(request.id) <= @last_request }
   claim every request in @ready {
@@ -67,6 +67,10 @@ pub type Vault {
   claim every method except [finish, disconnect, take_news] {
     every request: Request { is_kept(old self, self, request) }
   }
+  // No request is left waiting when it could be served or started.
+  claim every method except [serve, start_oldest] {
+    if is_settled(old self) { is_settled(self) }
+  }
   // No request appears by itself, or comes back once it has ended.
   claim every method except [open] {
     every request: Request {
@@ -94,13 +98,13 @@ spec fn starts(before: Vault, after: Vault, number: Int) -> Bool {
   motors.sets_off(before.motor(number), after.motor(number), shift)
 }
 
-spec fn is_wanted(requests: [Request], aisle: Int) -> Bool {
-  any request in requests { request.face.aisle() == aisle }
+spec fn is_wanted(among: [Request], aisle: Int) -> Bool {
+  any request in among { request.face.aisle() == aisle }
 }
 
-spec fn is_oldest_first(requests: [Request]) -> Bool {
-  every later in 0..requests.size {
-    every earlier in 0..later { Int(requests[earlier].id) < Int(requests[later].id) }
+spec fn is_settled(vault: Vault) -> Bool {
+  every at in 0..vault.waiting.size {
+    requests.must_wait(vault.rail, vault.job, vault.ready, vault.waiting, at)
   }
 }
 
@@ -110,6 +114,7 @@ spec fn is_held_open(rail: Rail, aisle: Int) -> Bool {
 
 pub fn Vault.new(take rail: Rail) -> Vault {
   require every aisle in rail.aisles { not aisle.is_held }
+  claim is_settled(result)
 
   Vault { rail }
 }
@@ -135,7 +140,11 @@ pub fn Vault.open(edit self, client: ClientId, face: Face) -> RequestId fails Re
   claim if fails { identical(self, old self) }
   claim if succeeds {
     any request in @waiting + @unannounced {
-      request.id == result and request.client == client and request.face == face
+      request.id == result
+        and request.client == client
+        and request.face == face
+        and request.is_repeat
+          == any held in old @ready { held.client == client and held.face.aisle() == face.aisle() }
     }
   }
 
@@ -248,30 +257,39 @@ pub fn Vault.tick(edit self) {
     aisle = job.aisle
     @job = none
     @serve(@waiting.filter(request => request.face.aisle() == aisle))
-
-    // This step keeps the proof quick.
-    prove every request in old @waiting {
-      request.face.aisle() != aisle or @unannounced.has(request)
-    }
   }
 
+  spec before = self
   @schedule()
+
+  // This step keeps the proof quick.
+  prove every request in before.unannounced { @unannounced.has(request) }
 }
 
 // ## Scheduling
 
 fn Vault.schedule(edit self) {
   claim never panics
+  claim terminates
+  claim is_settled(self)
 
   // Holding an aisle changes what the other requests can do, so they're then judged again.
   loop {
+    decreases @waiting.size
+
     verdicts = @verdicts()
     var servable = List<Request>()
     for at, request in @waiting {
+      invariant servable.is_empty() == every verdict in verdicts[..at] { verdict is not :serve }
+
       if verdicts[at] is :serve { servable.push(request) }
     }
 
-    if servable.is_empty() { return @start_oldest(verdicts) }
+    if servable.is_empty() {
+      prove every verdict in verdicts { verdict is not :serve }
+      return @start_oldest(verdicts)
+    }
+
     @serve(servable)
   }
 }
@@ -279,7 +297,14 @@ fn Vault.schedule(edit self) {
 fn Vault.start_oldest(edit self, verdicts: [Verdict]) {
   proved require verdicts.size == @waiting.size
   proved require every at, verdict in verdicts {
-    requests.is_sound(verdict, @rail, @job, @waiting[at].face.aisle())
+    requests.is_sound(verdict, @rail, @job, @waiting, at)
+  }
+
+  claim @rail == old @rail and @waiting == old @waiting and @ready == old @ready
+  claim if verdicts.any(verdict => verdict is :start(_)) {
+    @job is not none
+  } else {
+    @job == old @job
   }
 
   for at, verdict in verdicts {
@@ -296,6 +321,7 @@ fn Vault.serve(edit self, served: [Request]) {
   }
 
   claim every request in served { @unannounced.has(request) }
+  claim served.is_empty() or @waiting.size < old @waiting.size
 
   for request in served {
     @rail.hold(request.face.aisle())
