@@ -10,12 +10,26 @@ pub data Obstacle { cause: Cause, place: Int }
 // Lists all that stands between the aisle and the floor that it needs, on the left and then on the
 // right, nearest first. Something with no spare floor in it or beyond it isn't in the way.
 pub fn find(rail: Rail, aisle: Int) -> List<Obstacle> {
+  require 0 <= aisle <= rail.carriage_count()
+  claim never panics
+  claim every obstacle in result { is_real(rail, obstacle) }
+
+  // An aisle that can't be opened always has a reason.
+  claim if planner.plan(rail, aisle) is none { result.size > 0 }
+
   var found = List<Obstacle>()
   if rail.aisles[aisle].is_sealed { found.push(Obstacle { cause: :sealed, place: aisle }) }
 
   free = planner.reach(rail, aisle)
+  prove if planner.can_open(rail, aisle, free.first, free.last) {
+    planner.plan(rail, aisle) is not none
+  }
+
   var first = free.first
   while floor_between(rail, first, free.last) < aisle_width and rail.offsets[first] > 0 {
+    invariant 0 <= first <= free.first and (first == free.first or found.size > 0)
+    invariant found.size > 0 or not rail.aisles[aisle].is_sealed
+
     add_carriage(edit found, rail, first)
     first -= 1
     add_aisle(edit found, rail, first)
@@ -24,12 +38,29 @@ pub fn find(rail: Rail, aisle: Int) -> List<Obstacle> {
   var last = free.last
   while floor_between(rail, free.first, last) < aisle_width
       and rail.offsets[last + 1] < rail.spare() {
+    invariant free.last <= last <= rail.carriage_count()
+    invariant found.size > 0
+      or (first == free.first and last == free.last and not rail.aisles[aisle].is_sealed)
+
     last += 1
     add_carriage(edit found, rail, last)
     add_aisle(edit found, rail, last)
   }
 
   found
+}
+
+spec fn is_real(rail: Rail, obstacle: Obstacle) -> Bool {
+  place = obstacle.place
+  match obstacle.cause {
+    :sealed => rail.aisles.get(place)?.is_sealed == true
+    :occupied => rail.aisles.get(place) is some(aisle) and aisle.people > 0
+    :uncertain => rail.aisles.get(place)?.is_uncertain == true
+    :box => rail.aisles.get(place) is some(aisle) and aisle.boxes > 0
+    :held => rail.aisles.get(place)?.is_held == true
+    :locked => rail.carriages.get(place - 1)?.is_locked == true
+    :broken => rail.carriages.get(place - 1)?.is_broken == true
+  }
 }
 
 fn add_carriage(edit found: List<Obstacle>, rail: Rail, place: Int) {

@@ -24,6 +24,7 @@ pub type Rail {
 }
   claim 1 <= @carriages.size <= max_carriages and @aisles.size == @carriages.size + 1
   claim @offsets.size == @carriages.size + 2 and @offsets[0] == 0
+  claim @offsets[@offsets.size - 1] >= aisle_width
   // No carriage runs into another, or into a wall.
   claim is_in_order(@offsets)
   // A sealed aisle is shut.
