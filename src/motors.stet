@@ -69,8 +69,26 @@ pub fn Job.new(rail: Rail, aisle: Int, span: Span) -> Job {
     moves.push(Move { block, distance: Length(rail.offsets[block.first] - left_edge) })
   }
 
+  // These steps keep the proof steady.
+  prove every move in moves {
+    is_at_distance(move, rail.offsets, left_edge) and rail.may_roll(move.block)
+  }
+
+  prove every number in span.first + 1..aisle + 1 {
+    any move in moves { move.block.first <= number <= move.block.last }
+  }
+
   for block in reverse blocks(rail, aisle + 1, span.last, :right) {
     moves.push(Move { block, distance: Length(right_edge - rail.offsets[block.first]) })
+  }
+
+  // So do these.
+  prove every move in moves {
+    is_at_distance(move, rail.offsets, left_edge) and rail.may_roll(move.block)
+  }
+
+  prove every number in span.first + 1..span.last + 1 {
+    any move in moves { move.block.first <= number <= move.block.last }
   }
 
   Job { aisle, span, left_edge, moves }

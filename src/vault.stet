@@ -1,5 +1,6 @@
 // The controller: the rail, the requests and the motors together. Nothing here waits or reads a
 // clock. Each change ends by serving or starting whatever it has made possible.
+import ./conditions
 import ./motors { Job }
 import ./planner
 import ./rail { aisle_width, Event, forgets_nothing, is_safe_change, Rail, Side, takes_note }
@@ -113,7 +114,7 @@ spec fn is_held_open(rail: Rail, aisle: Int) -> Bool {
 }
 
 pub fn Vault.new(take rail: Rail) -> Vault {
-  require every aisle in rail.aisles { not aisle.is_held }
+  proved require every aisle in rail.aisles { not aisle.is_held }
   claim is_settled(result)
 
   Vault { rail }
@@ -167,6 +168,7 @@ pub fn Vault.open(edit self, client: ClientId, face: Face) -> RequestId fails Re
 
 // Ends a request, whether or not it has been served.
 pub fn Vault.finish(edit self, client: ClientId, id: RequestId) fails Refusal {
+  claim never panics
   claim succeeds
     == any request in old @waiting + old @ready { request.id == id and request.client == client }
   claim every request: Request {
@@ -190,6 +192,7 @@ pub fn Vault.finish(edit self, client: ClientId, id: RequestId) fails Refusal {
 }
 
 pub fn Vault.disconnect(edit self, client: ClientId) {
+  claim never panics
   claim every request: Request {
     if request.client == client { not @has(request) } else { is_kept(old self, self, request) }
   }
@@ -215,6 +218,7 @@ pub fn Vault.take_news(edit self, client: ClientId) -> List<Request> {
 }
 
 pub fn Vault.record(edit self, event: Event) fails Refusal {
+  claim never panics except [conditions.Aisle.record]  // Its counts can overflow, at 2^56.
   claim forgets_nothing(old @rail, @rail, event)
   claim if succeeds { takes_note(old @rail, @rail, event) }
 
