@@ -58,24 +58,18 @@ pub fn Job.new(rail: Rail, aisle: Int, span: Span) -> Job {
   left_edge = max(rail.offsets[span.first], rail.offsets[aisle + 1] - aisle_width)
   right_edge = left_edge + aisle_width
 
+  // No shorter span would do, so the carriages at both ends have some way to go.
   prove span.first == aisle or not planner.can_open(rail, aisle, span.first + 1, span.last)
   prove span.last == aisle or not planner.can_open(rail, aisle, span.first, span.last - 1)
-  prove span.first == aisle or rail.offsets[span.first + 1] > left_edge
-  prove span.last == aisle or rail.offsets[span.last] < right_edge
-  prove rail.offsets[span.last + 1] >= right_edge
 
   var moves = List<Move>()
   for block in blocks(rail, span.first + 1, aisle, :left) {
     moves.push(Move { block, distance: Length(rail.offsets[block.first] - left_edge) })
   }
 
-  // These steps keep the proof steady.
+  // This step keeps the proof steady.
   prove every move in moves {
     is_at_distance(move, rail.offsets, left_edge) and rail.may_roll(move.block)
-  }
-
-  prove every number in span.first + 1..aisle + 1 {
-    any move in moves { move.block.first <= number <= move.block.last }
   }
 
   for block in reverse blocks(rail, aisle + 1, span.last, :right) {
@@ -119,7 +113,6 @@ fn blocks(rail: Rail, first: Int, last: Int, toward: Side) -> List<Block> {
     invariant first <= start <= number and (number <= last or start == number)
     invariant rail.offsets[start] == rail.offsets[number]
     invariant start == first or start > last or not rail.aisles[start - 1].is_sealed
-    invariant every block in found { block.last < start }
     invariant every done in first..start {
       any block in found { block.first <= done <= block.last }
     }
@@ -178,7 +171,6 @@ pub fn Job.tick(edit self, edit rail: Rail) {
     invariant rail.aisles == start.aisles
       and rail.carriages == start.carriages
       and rail.offsets.size == start.offsets.size
-    invariant @moves.size == before.moves.size
     invariant every index, was in before.moves {
       @moves[index].block == was.block
         and @moves[index].distance
@@ -204,6 +196,7 @@ pub fn Job.tick(edit self, edit rail: Rail) {
         move.block.last + 1
       }
 
+      // A block just ahead has already taken its step, so there's room for this one's.
       prove every index, was in before.moves {
         if was.block.first <= ahead <= was.block.last and was.block.toward == move.block.toward {
           index < at and before.rolls_next(was.block) and was.distance <= move.distance

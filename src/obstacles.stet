@@ -21,15 +21,8 @@ pub fn find(rail: Rail, aisle: Int) -> List<Obstacle> {
   if rail.aisles[aisle].is_sealed { found.push(Obstacle { cause: :sealed, place: aisle }) }
 
   free = planner.reach(rail, aisle)
-  prove if planner.can_open(rail, aisle, free.first, free.last) {
-    planner.plan(rail, aisle) is not none
-  }
-
   var first = free.first
   while floor_between(rail, first, free.last) < aisle_width and rail.offsets[first] > 0 {
-    invariant 0 <= first <= free.first and (first == free.first or found.size > 0)
-    invariant found.size > 0 or not rail.aisles[aisle].is_sealed
-
     add_carriage(edit found, rail, first)
     first -= 1
     add_aisle(edit found, rail, first)
@@ -38,7 +31,6 @@ pub fn find(rail: Rail, aisle: Int) -> List<Obstacle> {
   var last = free.last
   while floor_between(rail, free.first, last) < aisle_width
       and rail.offsets[last + 1] < rail.spare() {
-    invariant free.last <= last <= rail.carriage_count()
     invariant found.size > 0
       or (first == free.first and last == free.last and not rail.aisles[aisle].is_sealed)
 

@@ -108,6 +108,8 @@ pub proof fn no_safe_layout_moves_fewer(before: Rail, after: Rail, aisle: Int) {
 
   first = left_end(before, after, aisle)
   last = right_end(before, after, aisle)
+
+  // The carriages that moved away from the aisle are a span that `plan` has considered.
   prove can_open(before, aisle, first, last)
   all_moved(before, after, first, last, before.offsets.size)
 }

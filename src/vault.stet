@@ -68,7 +68,8 @@ pub type Vault {
   claim every method except [finish, disconnect, take_news] {
     every request: Request { is_kept(old self, self, request) }
   }
-  // No request is left waiting when it could be served or started.
+  // No request is left waiting when it could be served or started. The two exceptions are steps
+  // of `schedule`.
   claim every method except [serve, start_oldest] {
     if is_settled(old self) { is_settled(self) }
   }
@@ -263,11 +264,7 @@ pub fn Vault.tick(edit self) {
     @serve(@waiting.filter(request => request.face.aisle() == aisle))
   }
 
-  spec before = self
   @schedule()
-
-  // This step keeps the proof quick.
-  prove every request in before.unannounced { @unannounced.has(request) }
 }
 
 // ## Scheduling
@@ -276,6 +273,7 @@ fn Vault.schedule(edit self) {
   claim never panics
   claim terminates
   claim is_settled(self)
+  claim every request in old @unannounced { @unannounced.has(request) }
 
   // Holding an aisle changes what the other requests can do, so they're then judged again.
   loop {
@@ -324,7 +322,7 @@ fn Vault.serve(edit self, served: [Request]) {
     @waiting.has(request) and requests.can_hold(@rail, @job, request.face.aisle())
   }
 
-  claim every request in served { @unannounced.has(request) }
+  claim @unannounced == old @unannounced + served
   claim served.is_empty() or @waiting.size < old @waiting.size
 
   for request in served {
@@ -342,6 +340,11 @@ fn stop_unless_wanted(edit job: Job?, waiting: [Request]) {
 }
 
 fn release_unused_aisles(edit rail: Rail, ready: [Request]) {
+  claim rail.offsets == old rail.offsets and rail.carriages == old rail.carriages
+  claim every at, was in old rail.aisles {
+    rail.aisles[at] == conditions.Aisle { ..was, is_held: was.is_held and is_wanted(ready, at) }
+  }
+
   for aisle in 0..rail.aisles.size {
     if not ready.any(request => request.face.aisle() == aisle) { rail.release(aisle) }
   }
