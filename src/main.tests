@@ -151,6 +151,18 @@ test "by the clock, three carriages take five seconds to open an aisle" {
   })
 }
 
+test "when an aisle opens, each client that waited is told of all its requests, without asking" {
+  with_running_clock(() => {
+    expect send("ann", "OPEN 3R\nOPEN 4L") == "OK 1\nOK 2"
+    expect send("bob", "OPEN 4L") == "OK 3"
+    expect send("cy", "OPEN 3R") == "OK 4"
+    wait(6s)
+    expect receive("cy", 1ms) == "READY 4 3R"
+    expect receive("bob", 1ms) == "READY 3 4L"
+    expect receive("ann", 1ms) == "READY 1 3R\nREADY 2 4L"
+  })
+}
+
 test "someone who steps in just as a face is asked for is never closed in on" {
   with_running_clock(() => {
     simulate(only: [], () => {

@@ -14,7 +14,7 @@ data Opening { aisle: Int, allowed: Int, moved: Set<Int> = Set() }
 type Model {
   spare: Int,
   gaps: List<Int>,
-  motors: Set<Int> = Set(),
+  motors: Map<Int, Int> = Map(),  // for each that's on, -1 if it runs left and 1 if right
   opening: Opening? = none,
   facts: Map<Text, Int> = Map(),  // such as "occupied:3", with how many times over it's true
   tickets: Map<Int, Ticket> = Map(),
@@ -121,14 +121,15 @@ fn section(argument: Str) -> List<Int> {
 
 fn Model.observe(edit self, verb: Str) {
   is_tick = verb == "TICK"
-  var gaps = List<Int>(), motors = Set<Int>(), opening: Int? = none
+  var gaps = List<Int>(), motors = Map<Int, Int>(), opening: Int? = none
   @waiting = Map()
   status = send(0, "STATUS")
   for line in status.lines() {
     words = line.words().list()
     match words {
       ["aisle", _, gap, ..] => gaps.push(number(gap[4..]))
-      ["carriage", name, ..] if line.contains("motor=") => _ = motors.add(number(name))
+      ["carriage", name, ..] if line.ends_with("motor=left") => motors[number(name)] = -1
+      ["carriage", name, ..] if line.ends_with("motor=right") => motors[number(name)] = 1
       ["request", id, _, "opening"] => opening = @tickets[number(id)].aisle
       ["request", id, _, "waiting", ..] => @waiting[number(id)] = words[4..].map(word => "{word}")
       else => {}
@@ -138,11 +139,9 @@ fn Model.observe(edit self, verb: Str) {
   expect gaps.sum() == @spare and gaps.all(gap => gap >= 0)
   if not is_tick { expect gaps == @gaps }
   @check_no_harm(gaps)
-
-  // A motor that starts and stops within one tick shows only by its carriage.
-  moved = Set.of(range_of(gaps.size).filter(at => gaps[..at].sum() != @gaps[..at].sum()))
-  expect motors.union(moved).difference(@motors).size <= if is_tick { 1 } else { 0 }
-  @count_carriages(moved)
+  shifts = List.filled_by(gaps.size, at => gaps[..at].sum() - @gaps[..at].sum())
+  expect @count_starts(motors, shifts) <= if is_tick { 1 } else { 0 }
+  @count_carriages(shifts)
   @gaps = gaps
   @motors = motors
 
@@ -188,14 +187,24 @@ fn Model.check_status(self, lines: [Str]) {
   expect is_ready == Map.of(@tickets.keys(), id => (id, @tickets[id].is_ready))
 }
 
-fn range_of(size: Int) -> List<Int> { List.filled_by(size, at => at) }
+// A motor that starts and stops within one tick shows only by its carriage.
+fn Model.count_starts(self, motors: Map<Int, Int>, shifts: [Int]) -> Int {
+  var starts = 0
+  for carriage, shift in shifts {
+    direction = motors.get(carriage) else shift.sign()
+    expect shift == 0 or shift.sign() == direction
+    if direction != 0 and @motors.get(carriage) != direction { starts += 1 }
+  }
 
-fn Model.count_carriages(edit self, moved: Set<Int>) {
-  if edit @opening is some(opening) {
-    opening.moved.add_all(moved)
+  starts
+}
+
+fn Model.count_carriages(edit self, shifts: [Int]) {
+  for carriage, shift in shifts {
+    if shift == 0 { continue }
+    edit opening = @opening else panic("a carriage moved with no aisle opening")
+    opening.moved.add(carriage)
     expect opening.moved.size <= opening.allowed
-  } else {
-    expect moved.is_empty()
   }
 }
 
