@@ -67,18 +67,36 @@ Obstacles are listed for the left side and then the right, nearest first, and on
 A connection may have 20 requests, and the vault 500. They end when their connection does, but people and boxes stay. The server closes a connection after `ERR unknown`, and after `BYE idle` (ten minutes without a command), `BYE too_long` (a line over 256 bytes), `BYE full` or `BYE shutdown`.
 
 ## What's proved
+The proofs are about the controller (src/vault.stet and what it calls), for any sequence of changes. They stop short of the protocol and the clock.
+
+**Safety**
 - The gaps always add up to the same length, and none is negative.
 - No carriage rolls toward an aisle that has a counted person, an uncertain count, a box or a hold. A sealed aisle stays shut, and a locked or broken carriage stays where it is.
 - Whoever enters a gap is counted. A person, box, doubt, seal, lock or breakdown is forgotten only on the command that undoes it, at that place.
-- A request is announced only while its aisle is fully open, and it stays that way until the request ends.
+- The controller never trips the interlock, which is still checked at every step. A tick, a DONE and the end of a connection can't crash it.
+
+**Motors**
 - If any safe layout has an aisle open, the planner finds a plan, and no safe layout moves fewer carriages than that plan does.
+- The motors move only that plan's carriages. "Fewest" is for the vault as it stands when the plan is made, so an opening that's obstructed and planned again may move more in all.
+- Unless it's obstructed or no longer wanted, an opening keeps to its plan, takes at most 17 ticks more than it has carriages, and serves everyone who waited for that aisle.
+- At most one motor starts in a tick, and nothing starts or moves between ticks.
 
-The rules about movement rest on an interlock that's checked at every step, and on a check of the gap whenever an aisle is held. Those are proved to let nothing unsafe through. That the controller never trips them is only tested. If it did, the change would be dropped, and the connection that asked for it would end, or the server if it was the clock's.
+**Requests**
+- A request for a real face is refused only at the limits above. It waits until it's served, and only its own client can end it.
+- A request is announced only while its aisle is fully open, and it stays that way until the request ends. An aisle is held just as long as it has a ready request.
+- After each change, whoever still waits is waiting for room, for the motors, or for an older request that needs that aisle closed.
+- A request is never judged free to go ahead of such an older one, except by a holder's right to ask again (NOTES.md).
+- An aisle that can't be opened has at least one obstacle listed, and each is real. `behind` names an older request that needs the aisle closed, and `motors` means that another aisle is opening.
 
-The rest is only tested, much of it by long random sessions against a model: that the motors move just the plan's carriages and start one at a time, that the reasons for waiting are true and complete, that newcomers can't starve an older request, which aisle a face is in, and the reading and wording of the protocol's lines.
+## What's only tested
+Much of this is tested by long random sessions, against a model that knows only what clients see.
+- That later requests can't keep an older one waiting forever, even if clients overlap and renew their requests. That includes that the vault acts only on the requests that were judged free to go, oldest first.
+- That the obstacles listed are all that's in the way, and that a plan counts as obstructed only when it is.
+- That the clock ticks every 250 ms, that each READY reaches its client, and that a connection's requests end with it.
+- Which aisle a face is in, the other refusals, the reading and wording of the protocol's lines, and that no command crashes its connection.
 
 ## The code
 - **rail** has the layout and the interlock, and **conditions** has what's known of one aisle or carriage.
 - **planner** picks the carriages, **motors** moves them, and **obstacles** explains a wait.
-- **requests** decides who goes next, and **vault** ties these together. None of them waits or reads a clock.
+- **requests** decides who goes next, and **vault** ties these together. None of them waits or reads a clock. src/proofs/ has their lemmas and helper terms.
 - **state** shares the vault and runs the clock. **talk** handles a connection, with **protocol** and **report**.
