@@ -273,6 +273,7 @@ fn Vault.schedule(edit self) {
   claim never panics
   claim terminates
   claim is_settled(self)
+  claim if old @job is none { is_idle_or_newly_planned(self) } else { @job == old @job }
   claim every request in old @unannounced { @unannounced.has(request) }
 
   // Holding an aisle changes what the other requests can do, so they're then judged again.
