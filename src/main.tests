@@ -131,6 +131,19 @@ test "a client can't keep an aisle from an older request by asking again before 
   })
 }
 
+test "a client that keeps one aisle gets a second, though visitors keep asking for the other" {
+  with_server([], () => {
+    expect send("ann", "OPEN 1L") == "OK 1\nREADY 1 1L"
+    expect send("bob", "OPEN 8R") == "OK 2\nREADY 2 8R"
+    expect send("ann", "OPEN 2R") == "OK 3"
+    expect send("cy", "OPEN 8R") == "OK 4"
+    expect send("bob", "DONE 2\nTICK 100") == "OK\nOK"
+    expect receive("ann", 1s) == "READY 3 2R"
+    expect send("ann", "DONE 3\nTICK 100") == "OK\nOK"
+    expect receive("cy", 1s) == "READY 4 8R"
+  })
+}
+
 test "of the clients that ask at once for the only aisle, just the first gets it" {
   with_server(["--aisles", "1"], () => {
     replies = simulate(only: [], () => tasks.map_index(3, i => send("client-{i}", "OPEN {i + 1}R")))
