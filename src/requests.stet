@@ -79,6 +79,30 @@ spec fn needs_closed(rail: Rail, request: Request, aisle: Int) -> Bool {
   aisle != own and needed is some(span) and span.first <= aisle <= span.last
 }
 
+// Nobody knows who will leave first. Whichever people and holds go, and whichever stay, the plan
+// that a blocked request then gets closes only aisles that later requests were kept out of.
+pub proof fn any_way_that_clears_is_reserved(
+  rail: Rail,
+  later: Rail,
+  request: Request,
+  span: Span,
+) {
+  require 1 <= request.face.carriage <= rail.carriage_count()
+  require planner.plan(rail, request.face.aisle()) is none
+  require later.offsets == rail.offsets and later.carriages == rail.carriages
+  require every at, aisle in later.aisles {
+    was = rail.aisles[at]
+    aisle.boxes == was.boxes
+      and aisle.is_uncertain == was.is_uncertain
+      and aisle.is_sealed == was.is_sealed
+  }
+
+  require planner.is_shortest(later, request.face.aisle(), span)
+  claim every aisle in span.first..span.last + 1 {
+    aisle == request.face.aisle() or needs_closed(rail, request, aisle)
+  }
+}
+
 spec fn is_excused(request: Request, older: RequestId, ready: [Request]) -> Bool {
   any held in ready {
     held.client == request.client

@@ -256,6 +256,12 @@ fn Model.tick(edit self, count: Int) {
   for _ in 0..count { @act(1, "TICK", "1") }
 }
 
+// Asks for a face of this aisle, and returns the request's id.
+fn Model.ask(edit self, client: Int, aisle: Int) -> Int {
+  @act(client, "OPEN", if aisle == 0 { "1L" } else { "{aisle}R" })
+  @tickets.keys().max() else panic("it was accepted")
+}
+
 fn Model.random_face(self, edit rng: random.Rng) -> Text {
   "{rng.below(@gaps.size - 1) + 1}{if rng.below(2) == 0 { "L" } else { "R" }}"
 }
@@ -393,7 +399,7 @@ test "however clients overlap their requests, the one that has waited longest is
       for id, ticket in copy model.tickets {
         if ticket.is_ready {
           if ends_at.get_or_insert(id, now + rng.below(longest_stay)) > now { continue }
-          model.act(ticket.client, "OPEN", if ticket.aisle == 0 { "1L" } else { "{ticket.aisle}R" })
+          _ = model.ask(ticket.client, ticket.aisle)
           model.act(ticket.client, "DONE", "{id}")
         } else if id != oldest and rng.below(40) == 0 {
           model.act(ticket.client, "DONE", "{id}")
@@ -409,5 +415,39 @@ test "however clients overlap their requests, the one that has waited longest is
 
       expect now - oldest_since <= longest_wait
     }
+  }
+}
+
+// One aisle is held or occupied for good. At another, the next visitor asks before the last one is
+// done.
+test "a request that only visitors are keeping from its floor is served, whoever else stays" {
+  set_time_limit(120s)
+  (kept, visited, wanted) = (each(0..5), each(0..5), each(0..5))
+  if kept == visited { return }
+  rail = Rail(4, 2)
+  var model = new_model(rail)
+  with Shared = shared_state.new(Vault(rail)) {
+    keeper = model.ask(1, kept)
+    model.tick(25)
+    if each(false, true) {
+      model.act(1, "ENTER", "{kept}")
+      model.act(1, "DONE", "{keeper}")
+    }
+
+    visit = model.ask(2, visited)
+    model.tick(25)
+    if not model.tickets[visit].is_ready or not model.has_room(wanted, ["held:{visited}"]) {
+      return
+    }
+
+    id = model.ask(1, wanted)
+    next = model.ask(3, visited)
+    model.act(2, "DONE", "{visit}")
+    model.tick(25)
+    expect model.tickets[id].is_ready
+
+    model.act(1, "DONE", "{id}")
+    model.tick(25)
+    expect model.tickets[next].is_ready
   }
 }
