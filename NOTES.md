@@ -24,6 +24,6 @@ SPEC.md is a short brief, so these were decided here. The owner may want them ot
 - If two plans move equally few carriages, the one that takes its floor from further left wins.
 - If nobody wants an aisle any more while it's opening, the motors stop where they are.
 - A person or a box can get into any gap that isn't 0, however narrow.
-- A request may overtake an older one, but not for an aisle that the older one is waiting to close. A request that waits for anything but people and holds keeps nobody waiting.
+- A request may overtake an older one, but not for an aisle that the older one is waiting to close. If the older one is waiting for people or holds on both sides, that's the floor on both sides. A request that waits for anything but people and holds keeps nobody waiting.
 - A client that holds an aisle gets either face of it at once, whoever is waiting. But such a repeat earns no further one ahead of a request that was already waiting when the repeat was made.
 - When an aisle opens, every request that's waiting for it is served, however recent.

@@ -59,7 +59,7 @@ A request is `ready`, `opening`, or `waiting` with its reasons:
 | `occupied:A`, `uncertain:A`, `box:A`, `held:A` | Aisle A is in the way, and mustn't narrow. |
 | `locked:C`, `broken:C` | Carriage C is in the way. |
 | `sealed:A` | The request's own aisle is sealed. |
-| `behind:ID` | That older request needs this aisle closed first. |
+| `behind:ID` | That older request needs this aisle closed first, or will if this side is the first to clear. |
 | `motors` | Another aisle is being opened. |
 
 Obstacles are listed for the left side and then the right, nearest first, and only as far as the floor that is needed. Clearing one side may be enough.
@@ -85,7 +85,7 @@ The proofs are about the controller (src/vault.stet and what it calls), for any 
 - A request for a real face is refused only at the limits above. It waits until it's served, and only its own client can end it.
 - A request is announced only while its aisle is fully open, and it stays that way until the request ends. An aisle is held just as long as it has a ready request.
 - After each change, whoever still waits is waiting for room, for the motors, or for an older request that needs that aisle closed.
-- A request is never judged free to go ahead of such an older one, except by a holder's right to ask again (NOTES.md).
+- A request is never judged free to go ahead of such an older one, except by a holder's right to ask again (NOTES.md). While the older one is blocked, that covers every plan that it could get by people leaving and holds ending, whichever of them do.
 - An aisle that can't be opened has at least one obstacle listed, and each is real. `behind` names an older request that needs the aisle closed, and `motors` means that another aisle is opening.
 
 ## What's only tested

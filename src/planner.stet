@@ -78,6 +78,39 @@ spec fn is_at_most(chosen: Span?, carriages: Int) -> Bool {
   chosen is some(span) and span.last - span.first <= carriages
 }
 
+// The aisles that a plan may come to close if one side or the other is obstructed. On each side,
+// it goes as far as that side would have to by itself. Returns none if the aisle can't be opened.
+pub fn either_way(rail: Rail, aisle: Int) -> Span? {
+  require 0 <= aisle <= rail.carriage_count()
+  claim never panics
+  claim (result is none) == (plan(rail, aisle) is none)
+  claim if result is some(span) {
+    0 <= span.first <= aisle <= span.last <= rail.carriage_count()
+      and every other in 0..rail.aisles.size {
+        other == aisle or span.has(other) == could_give(rail, other, aisle)
+      }
+  }
+
+  if plan(rail, aisle) is none { return none }
+  limits = reach(rail, aisle)
+  var first = aisle, last = aisle
+  while first > limits.first and floor_between(rail, first, aisle) < aisle_width { first -= 1 }
+  while last < limits.last and floor_between(rail, aisle, last) < aisle_width { last += 1 }
+
+  Span { first, last }
+}
+
+// Whether floor can get from `other` to the aisle, and there isn't enough of it on the way.
+pub spec fn could_give(rail: Rail, other: Int, aisle: Int) -> Bool {
+  if other < aisle {
+    floor_between(rail, other + 1, aisle) < aisle_width
+      and every number in other + 1..aisle + 1 { rail.may_roll_carriage(number, :left) }
+  } else {
+    floor_between(rail, aisle, other - 1) < aisle_width
+      and every number in aisle + 1..other + 1 { rail.may_roll_carriage(number, :right) }
+  }
+}
+
 // The widest span whose carriages may all roll away from the aisle.
 pub fn reach(rail: Rail, aisle: Int) -> Span {
   require 0 <= aisle <= rail.carriage_count()

@@ -71,12 +71,13 @@ pub spec fn must_wait(
     }
 }
 
-// Whether the request's plan closes this aisle. If it has none, that's the plan that it will have
-// once everyone has left and every hold has ended.
+// Whether the request's plan closes this aisle. If it has none, but will once people have left and
+// holds have ended, that's any aisle that could then give it floor.
 spec fn needs_closed(rail: Rail, request: Request, aisle: Int) -> Bool {
   own = request.face.aisle()
-  needed = planner.plan(rail, own) else planner.plan(rail.vacated(), own)
-  aisle != own and needed is some(span) and span.first <= aisle <= span.last
+  if aisle == own { return false }
+  if planner.plan(rail, own) is some(span) { return span.first <= aisle <= span.last }
+  planner.plan(rail.vacated(), own) is not none and planner.could_give(rail.vacated(), aisle, own)
 }
 
 // Nobody knows who will leave first. Whichever people and holds go, and whichever stay, the plan
@@ -127,8 +128,9 @@ pub spec fn can_hold(rail: Rail, job: Job?, aisle: Int) -> Bool {
 // Returns a verdict for each waiting request, in the same order.
 //
 // A request may overtake an older one, but not for an aisle that the older one needs to close, or
-// a stream of visitors could keep that aisle open forever. An older request that's waiting for more
-// than people and holds, such as for a repair, reserves nothing.
+// a stream of visitors could keep that aisle open forever. An older request that's blocked reserves
+// floor on both sides, since either may be the only one that ever clears. If it's waiting for more
+// than people and holds, such as for a repair, it reserves nothing.
 pub fn judge(rail: Rail, job: Job?, ready: [Request], waiting: [Request]) -> List<Verdict> {
   proved require every request in waiting { 1 <= request.face.carriage <= rail.carriage_count() }
   proved require is_oldest_first(waiting)
@@ -166,7 +168,7 @@ pub fn judge(rail: Rail, job: Job?, ready: [Request], waiting: [Request]) -> Lis
     goes_ahead = older is some(id) and may_go_ahead(request, id, ready)
     verdicts.push(verdict(job, aisle, plan, if goes_ahead { none } else { older }))
 
-    needed = plan else planner.plan(vacated, aisle) else continue
+    needed = plan else planner.either_way(vacated, aisle) else continue
     for other in needed.first..=needed.last {
       if other != aisle and reserved_by[other] is none { reserved_by[other] = request.id }
     }

@@ -131,13 +131,26 @@ test "a request that waits for a repair, a box or an inspection reserves nothing
   expect vault.ready_ids() == [id]
 }
 
-test "a waiting request reserves only the nearer of two held aisles" {
+test "a blocked request reserves the held aisles on both sides of it" {
   var vault = Vault(Rail(4, 2))
   _ = vault.open(ann, Face { carriage: 1, side: :left })
   _ = vault.ask(ann, 4)
-  _ = vault.ask(bob, 1)
+  older = vault.ask(bob, 1)
+  _ = vault.ask(ClientId(3), 4)
+  _ = vault.open(ClientId(3), Face { carriage: 1, side: :left })
+  expect vault.verdicts() == [:blocked, :behind(older), :behind(older)]
+}
+
+test "a blocked request doesn't reserve an aisle beyond the floor that it needs, or beyond a lock" {
+  var vault = Vault(Rail(4, 2))
+  _ = vault.ask(ann, 2)
+  vault.run()
+  _ = vault.ask(ann, 4)
+  wanted = each(1, 3)
+  if wanted == 3 { vault.record(:carriage(4, :lock)) }
+  _ = vault.ask(bob, wanted)
   id = vault.ask(ClientId(3), 4)
-  expect vault.ready_ids().has(id)
+  expect vault.ready_ids().has(id) and vault.verdicts() == [:blocked]
 }
 
 test "all who were waiting for an aisle get it when it opens" {
