@@ -47,6 +47,26 @@ test "when someone steps into a closing aisle, the rest of the floor comes from 
   expect vault.ready_ids() == [id] and vault.rail.gaps() == [600, 900, 0, 0, 300]
 }
 
+test "a shorter way that clears before any motor has started is taken" {
+  var vault = Vault(Rail(8, 2))
+  vault.record(:aisle(0, :enter))
+  id = vault.ask(ann, 1)
+  vault.record(:aisle(0, :leave))
+  vault.run()
+  expect vault.ready_ids() == [id] and vault.rail.gaps() == [0, 900, 0, 0, 0, 0, 0, 0, 900]
+}
+
+test "when two holds end within a tick, the floor comes from the nearer one" {
+  var vault = Vault(Rail(8, 2))
+  far = vault.ask(ann, 8)
+  near = vault.open(ann, Face { carriage: 1, side: :left })
+  id = vault.ask(bob, 1)
+  vault.finish(ann, far)
+  if each(false, true) { vault.finish(ann, near) } else { vault.disconnect(ann) }
+  vault.run()
+  expect vault.ready_ids() == [id] and vault.rail.gaps() == [0, 900, 0, 0, 0, 0, 0, 0, 900]
+}
+
 test "a breakdown stops the motors, and a repair starts them again" {
   var vault = Vault(Rail(3, 1))
   id = vault.ask(ann, 1)
