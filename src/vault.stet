@@ -42,6 +42,10 @@ pub type Vault {
       and job.may_continue(@rail)
       and not job.is_done()
   }
+  // When the first motor starts, no other way of opening the aisle moves fewer carriages.
+  claim if @job is some(job) and job.turns_taken == 0 {
+    planner.is_shortest(@rail, job.aisle, job.span)
+  }
   claim every method { is_safe_change(old @rail, @rail) }
   // No two motors start in one tick, and none starts between ticks.
   claim every method {
