@@ -3,7 +3,7 @@
 ## Open questions
 SPEC.md is a short brief, so these were decided here. The owner may want them otherwise.
 - **May a client renew its hold for as long as it likes?** Not while an older request waits for that floor, or rule 6 would be false. Once it holds the aisle only by repeats that it made during that wait, its next OPEN there is `behind` the older request. If it waits for that READY before it sends DONE, both wait.
-- **Should a plan change when a shorter way clears?** It doesn't, even if no motor has started yet. "As few as possible" in rule 6 is judged when the aisle begins to open, and again if something gets in the way.
+- **Should a plan change when a shorter way clears?** It does until its first motor starts, and not after that, even if turning back would move fewer carriages in all. "As few as possible" in rule 6 is judged at that moment, and again if something gets in the way. The alternative is to stop the motors and start again, which leaves narrow gaps behind, and lets someone who steps in and out delay an opening again and again.
 - **Should the vault survive a restart?** It doesn't. The people and the shelves are simulated together, so a restart begins a new simulation, with no seals or locks. A controller of real shelves would have to save those, and start with every head count uncertain.
 - **Who may unseal or unlock?** Any client. There's no sign-in, so the server listens only on the loopback address.
 - **Does asking for a sealed face break the seal?** No. The request waits until someone unseals that aisle.
@@ -19,7 +19,7 @@ SPEC.md is a short brief, so these were decided here. The owner may want them ot
 7. No two motors start at the same moment.
 
 ## Other rules
-- One aisle is opened at a time. Once begun, it's finished before an older request that has become possible.
+- One aisle is opened at a time. Once its first motor has started, it's finished before an older request that has become possible.
 - The ticks of a TICK command count as separate moments for rule 7, though they pass at once. TICK works while the clock is running too.
 - If two plans move equally few carriages, the one that takes its floor from further left wins.
 - If nobody wants an aisle any more while it's opening, the motors stop where they are.

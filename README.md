@@ -77,8 +77,8 @@ The proofs are about the controller (src/vault.stet and what it calls), for any 
 
 **Motors**
 - If any safe layout has an aisle open, the planner finds a plan, and no safe layout moves fewer carriages than that plan does.
-- The motors move only that plan's carriages. "Fewest" is for the vault as it stands when the plan is made, so an opening that's obstructed and planned again may move more in all.
-- Unless it's obstructed or no longer wanted, an opening keeps to its plan, takes at most 17 ticks more than it has carriages, and serves everyone who waited for that aisle.
+- The motors move only that plan's carriages. "Fewest" is for the vault as it stands when the first motor starts, so an opening that's obstructed and planned again may move more in all.
+- Unless it's obstructed or no longer wanted, an opening whose first motor has started keeps to its plan, takes at most 17 ticks more than it has carriages, and serves everyone who waited for that aisle.
 - At most one motor starts in a tick, and nothing starts or moves between ticks.
 
 **Requests**

@@ -58,14 +58,17 @@ pub type Vault {
   claim every method except [tick] {
     every number in 1..@rail.carriage_count() + 1 { not starts(old self, self, number) }
   }
-  // Only a tick moves anything. No other change disturbs a job that's still wanted and safe.
+  // Only a tick moves anything. No other change stops motors that are still wanted and safe.
   claim every method except [tick] {
     @rail.offsets == old @rail.offsets
-      and if old @job is some(job) and is_wanted(@waiting, job.aisle) and job.may_continue(@rail) {
-        @job == job
-      } else {
-        is_idle_or_newly_planned(self)
-      }
+      and if old @job is some(job)
+          and job.turns_taken > 0
+          and is_wanted(@waiting, job.aisle)
+          and job.may_continue(@rail) {
+            @job == job
+          } else {
+            is_idle_or_newly_planned(self)
+          }
   }
   claim every method except [record] { forgets_nothing(old @rail, @rail, none) }
   // No request is lost, and only its client ends it.
@@ -192,7 +195,7 @@ pub fn Vault.finish(edit self, client: ClientId, id: RequestId) fails Refusal {
   @unannounced.retain(request => request.id != id)
   @ready.retain(request => request.id != id)
   release_unused_aisles(edit @rail, @ready)
-  stop_unless_wanted(edit @job, @waiting)
+  reconsider(edit @job, @waiting)
   @schedule()
 }
 
@@ -206,7 +209,7 @@ pub fn Vault.disconnect(edit self, client: ClientId) {
   @unannounced.retain(request => request.client != client)
   @ready.retain(request => request.client != client)
   release_unused_aisles(edit @rail, @ready)
-  stop_unless_wanted(edit @job, @waiting)
+  reconsider(edit @job, @waiting)
   @schedule()
 }
 
@@ -234,6 +237,7 @@ pub fn Vault.record(edit self, event: Event) fails Refusal {
 
   @rail.record(event)
   if @job is some(job) and not job.may_continue(@rail) { @job = none }
+  reconsider(edit @job, @waiting)
   @schedule()
 }
 
@@ -339,9 +343,12 @@ fn Vault.serve(edit self, served: [Request]) {
   @waiting.retain(request => not served.has(request))
 }
 
-fn stop_unless_wanted(edit job: Job?, waiting: [Request]) {
-  aisle = job?.aisle else return
-  if not waiting.any(request => request.face.aisle() == aisle) { job = none }
+// Drops a job that's no longer wanted. One whose motors haven't started is dropped too, so that
+// `schedule` plans it afresh, in case a shorter way has cleared.
+fn reconsider(edit job: Job?, waiting: [Request]) {
+  current = job else return
+  is_awaited = waiting.any(request => request.face.aisle() == current.aisle)
+  if current.turns_taken == 0 or not is_awaited { job = none }
 }
 
 fn release_unused_aisles(edit rail: Rail, ready: [Request]) {

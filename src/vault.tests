@@ -67,6 +67,28 @@ test "when two holds end within a tick, the floor comes from the nearer one" {
   expect vault.ready_ids() == [id] and vault.rail.gaps() == [0, 900, 0, 0, 0, 0, 0, 0, 900]
 }
 
+test "once a motor has started, an opening keeps to its plan though a shorter way clears" {
+  var vault = Vault(Rail(4, 2))
+  vault.record(:aisle(0, :enter))
+  id = vault.ask(ann, 1)
+  vault.tick()
+  vault.record(:aisle(0, :leave))
+  vault.run()
+  expect vault.ready_ids() == [id] and vault.rail.gaps() == [900, 900, 0, 0, 0]
+}
+
+test "an older request that becomes possible goes first, unless a motor has started" {
+  var vault = Vault(Rail(4, 1))
+  vault.record(:seal(1, 1))
+  older = vault.ask(ann, 1)
+  newer = vault.ask(bob, 3)
+  ticks = each(0, 1)
+  vault.run(ticks)
+  vault.record(:unseal(1, 1))
+  vault.run()
+  expect vault.ready_ids() == [if ticks == 0 { older } else { newer }]
+}
+
 test "a breakdown stops the motors, and a repair starts them again" {
   var vault = Vault(Rail(3, 1))
   id = vault.ask(ann, 1)
