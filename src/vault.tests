@@ -77,6 +77,16 @@ test "once a motor has started, an opening keeps to its plan though a shorter wa
   expect vault.ready_ids() == [id] and vault.rail.gaps() == [900, 900, 0, 0, 0]
 }
 
+test "an open aisle that the motors are leaving alone is served at once, though it's nearer" {
+  var vault = Vault(Rail(8, 2))
+  vault.record(:aisle(0, :enter))
+  _ = vault.ask(ann, 1)
+  vault.tick()
+  vault.record(:aisle(0, :leave))
+  id = vault.open(bob, Face { carriage: 1, side: :left })
+  expect vault.verdicts() == [:opening] and vault.ready_ids() == [id]
+}
+
 test "an older request that becomes possible goes first, unless a motor has started" {
   var vault = Vault(Rail(4, 1))
   vault.record(:seal(1, 1))
