@@ -48,7 +48,7 @@ pub spec fn is_sound(verdict: Verdict, rail: Rail, job: Job?, waiting: [Request]
     :opening => job is some(running) and running.aisle == aisle
     :motors_busy => job is some(running) and running.aisle != aisle
     :behind(id) => any earlier in 0..at {
-      waiting[earlier].id == id and needs_closed(rail, waiting[earlier], aisle)
+      waiting[earlier].id == id and needs_closed(rail, job, waiting[earlier], aisle)
     }
     :blocked => planner.plan(rail, aisle) is none
   }
@@ -66,16 +66,18 @@ pub spec fn must_wait(
   (job is not none and not can_hold(rail, job, aisle))
     or planner.plan(rail, aisle) is none
     or any earlier in 0..at {
-      needs_closed(rail, waiting[earlier], aisle)
+      needs_closed(rail, job, waiting[earlier], aisle)
         and not is_excused(waiting[at], waiting[earlier].id, ready)
     }
 }
 
-// Whether the request's plan closes this aisle. If it has none, but will once people have left and
-// holds have ended, that's any aisle that could then give it floor.
-spec fn needs_closed(rail: Rail, request: Request, aisle: Int) -> Bool {
+// Whether the request's plan closes this aisle. While it's being opened, that's the plan that the
+// motors follow. If it has none, but will once people have left and holds have ended, that's any
+// aisle that could then give it floor.
+spec fn needs_closed(rail: Rail, job: Job?, request: Request, aisle: Int) -> Bool {
   own = request.face.aisle()
   if aisle == own { return false }
+  if job is some(running) and running.aisle == own { return running.span.has(aisle) }
   if planner.plan(rail, own) is some(span) { return span.first <= aisle <= span.last }
   planner.plan(rail.vacated(), own) is not none and planner.could_give(rail.vacated(), aisle, own)
 }
@@ -85,11 +87,12 @@ spec fn needs_closed(rail: Rail, request: Request, aisle: Int) -> Bool {
 pub proof fn any_way_that_clears_is_reserved(
   rail: Rail,
   later: Rail,
+  job: Job?,
   request: Request,
   span: Span,
 ) {
   require 1 <= request.face.carriage <= rail.carriage_count()
-  require planner.plan(rail, request.face.aisle()) is none
+  require job?.aisle != request.face.aisle() and planner.plan(rail, request.face.aisle()) is none
   require later.offsets == rail.offsets and later.carriages == rail.carriages
   require every at, aisle in later.aisles {
     was = rail.aisles[at]
@@ -100,7 +103,7 @@ pub proof fn any_way_that_clears_is_reserved(
 
   require planner.is_shortest(later, request.face.aisle(), span)
   claim every aisle in span.first..span.last + 1 {
-    aisle == request.face.aisle() or needs_closed(rail, request, aisle)
+    aisle == request.face.aisle() or needs_closed(rail, job, request, aisle)
   }
 }
 
@@ -149,14 +152,14 @@ pub fn judge(rail: Rail, job: Job?, ready: [Request], waiting: [Request]) -> Lis
     invariant every aisle, older in reserved_by {
       if older is some(id) {
         any earlier in 0..at {
-          waiting[earlier].id == id and needs_closed(rail, waiting[earlier], aisle)
+          waiting[earlier].id == id and needs_closed(rail, job, waiting[earlier], aisle)
         }
       }
     }
 
     invariant every aisle, older in reserved_by {
       every earlier in 0..at {
-        if needs_closed(rail, waiting[earlier], aisle) {
+        if needs_closed(rail, job, waiting[earlier], aisle) {
           older is some(id) and Int(id) <= Int(waiting[earlier].id)
         }
       }
