@@ -43,8 +43,10 @@ pub spec fn is_sound(verdict: Verdict, rail: Rail, job: Job?, waiting: [Request]
   aisle = waiting[at].face.aisle()
   match verdict {
     :serve => can_hold(rail, job, aisle)
-    :start(span) =>
-      job is none and rail.gap(aisle) < aisle_width and planner.is_shortest(rail, aisle, span)
+    :start(span) => job is none
+      and rail.gap(aisle) < aisle_width
+      and planner.plan(rail, aisle) == span
+      and planner.is_shortest(rail, aisle, span)
     :opening => job is some(running) and running.aisle == aisle
     :motors_busy => job is some(running) and running.aisle != aisle
     :behind(id) => any earlier in 0..at {
@@ -137,6 +139,7 @@ pub spec fn can_hold(rail: Rail, job: Job?, aisle: Int) -> Bool {
 pub fn judge(rail: Rail, job: Job?, ready: [Request], waiting: [Request]) -> List<Verdict> {
   proved require every request in waiting { 1 <= request.face.carriage <= rail.carriage_count() }
   proved require is_oldest_first(waiting)
+  proved require if job is some(running) { running.span.last <= rail.carriage_count() }
   claim never panics
   claim result.size == waiting.size
   claim every at, verdict in result { is_sound(verdict, rail, job, waiting, at) }
@@ -166,7 +169,7 @@ pub fn judge(rail: Rail, job: Job?, ready: [Request], waiting: [Request]) -> Lis
     }
 
     aisle = request.face.aisle()
-    plan = planner.plan(rail, aisle)
+    plan = if job?.aisle == aisle { job?.span } else { planner.plan(rail, aisle) }
     older = reserved_by[aisle]
     goes_ahead = older is some(id) and may_go_ahead(request, id, ready)
     verdicts.push(verdict(job, aisle, plan, if goes_ahead { none } else { older }))
