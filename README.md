@@ -72,7 +72,8 @@ The proofs are about the controller (src/vault.stet and what it calls), for any 
 **Safety**
 - The gaps always add up to the same length, and none is negative.
 - No carriage rolls toward an aisle that has a counted person, an uncertain count, a box or a hold. A sealed aisle stays shut, and a locked or broken carriage stays where it is.
-- Whoever enters a gap is counted. A person, box, doubt, seal, lock or breakdown is forgotten only on the command that undoes it, at that place.
+- Whoever enters a gap is counted, and a dropped box, a glitch, a lock or a breakdown is always noted. If someone leaves an aisle where nobody was counted, its count becomes uncertain.
+- A person, box, doubt, seal, lock or breakdown is forgotten only on the command that undoes it, at that place.
 - The controller never trips the interlock, which is still checked at every step. A tick, a DONE and the end of a connection can't crash it.
 
 **Motors**

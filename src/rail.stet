@@ -209,6 +209,7 @@ spec fn is_at_carriage(event: Event?, carriage: Int, kind: CarriageEvent) -> Boo
 pub spec fn takes_note(before: Rail, after: Rail, event: Event) -> Bool {
   match event {
     :aisle(at, :enter) => after.aisles[at].people == before.aisles[at].people + 1
+    :aisle(at, :leave) => before.aisles[at].people > 0 or after.aisles[at].is_uncertain
     :aisle(at, :drop) => after.aisles[at].boxes == before.aisles[at].boxes + 1
     :aisle(at, :glitch) => after.aisles[at].is_uncertain
     :carriage(number, :lock) => after.carriages[number - 1].is_locked

@@ -70,6 +70,8 @@ pub type Vault {
             is_idle_or_newly_planned(self)
           }
   }
+  // With the claim on `connect`, no two clients get the same id.
+  claim every method { @last_client >= old @last_client }
   claim every method except [record] { forgets_nothing(old @rail, @rail, none) }
   // No request is lost, and only its client ends it.
   claim every method except [finish, disconnect, take_news] {
@@ -136,6 +138,8 @@ pub fn Vault.motor(self, number: Int) -> Side? { (try @job).motor(number) }
 // ## Changes
 
 pub fn Vault.connect(edit self) -> ClientId {
+  claim old @last_client < Int(result) <= @last_client
+
   @last_client += 1
   ClientId(@last_client)
 }
@@ -230,9 +234,15 @@ pub fn Vault.record(edit self, event: Event) fails Refusal {
   claim forgets_nothing(old @rail, @rail, event)
   claim if succeeds { takes_note(old @rail, @rail, event) }
 
-  // Nobody who steps into a gap is turned away uncounted.
-  claim if event is :aisle(at, :enter) and 0 <= at < @rail.aisles.size and old @rail.gap(at) > 0 {
-    succeeds
+  // No warning that could be true is turned away.
+  claim match event {
+    :aisle(at, :enter | :leave | :drop) => if 0 <= at < @rail.aisles.size
+        and old @rail.gap(at) > 0 {
+      succeeds
+    }
+    :aisle(at, :glitch) => if 0 <= at < @rail.aisles.size { succeeds }
+    :carriage(number, :lock | :break_down) => if 1 <= number <= @rail.carriage_count() { succeeds }
+    else => true
   }
 
   @rail.record(event)
