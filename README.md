@@ -86,12 +86,12 @@ The proofs are about the controller (src/vault.stet and what it calls), for any 
 - A request for a real face is refused only at the limits above. It waits until it's served, and only its own client can end it.
 - A request is announced only while its aisle is fully open, and it stays that way until the request ends. An aisle is held just as long as it has a ready request.
 - After each change, whoever still waits is waiting for room, for the motors, or for an older request that needs that aisle closed.
-- A request is never judged free to go ahead of such an older one, except by a holder's right to ask again (NOTES.md). While the older one is blocked, that covers every plan that it could get by people leaving and holds ending, whichever of them do.
-- An aisle that can't be opened has at least one obstacle listed, and each is real. `behind` names an older request that needs the aisle closed, and `motors` means that another aisle is opening.
+- A request is never judged free to go ahead of such an older one, except by a holder's right to ask again (NOTES.md). While the older one is blocked, that covers every plan that it could get, with the carriages where they are, whichever people leave and holds end.
+- An aisle that can't be opened has at least one obstacle listed, and each is real. `behind` names an older request that needs the aisle closed, or is blocked and may need that, and `motors` means that another aisle is opening.
 
 ## What's only tested
 Much of this is tested by long random sessions, against a model that knows only what clients see.
-- That later requests can't keep an older one waiting forever, even if clients overlap and renew their requests. That includes that the vault acts only on the requests that were judged free to go, oldest first.
+- That later requests can't keep an older one waiting forever, even if clients overlap and renew their requests, or one of two aisles stays in use. NOTES.md has the exceptions, as open questions. That includes that the vault acts only on the requests that were judged free to go, oldest first.
 - That the obstacles listed are all that's in the way, and that a plan counts as obstructed only when it is.
 - That the clock ticks every 250 ms, that each READY reaches its client, and that a connection's requests end with it.
 - Which aisle a face is in, the other refusals, the reading and wording of the protocol's lines, and that no command crashes its connection.
