@@ -9,7 +9,7 @@ const clients = 3
 data Ticket { client: Int, aisle: Int, is_ready: Bool = false }
 
 // The carriages that have moved for this aisle, and how many may.
-data Opening { aisle: Int, allowed: Int, moved: Set<Int> = Set() }
+data Opening { aisle: Int, allowed: Int, moved: Set<Int> = Set(), has_begun: Bool = false }
 
 type Model {
   spare: Int,
@@ -208,7 +208,8 @@ fn Model.count_carriages(edit self, shifts: [Int]) {
   }
 }
 
-// The count starts again for another aisle, or if a new obstacle may have stopped the motors.
+// The count starts again for another aisle, after any change before the first tick, or if a new
+// obstacle may have stopped the motors.
 fn Model.follow_opening(edit self, aisle: Int?, verb: Str) {
   now = aisle else {
     @opening = none
@@ -217,9 +218,11 @@ fn Model.follow_opening(edit self, aisle: Int?, verb: Str) {
 
   fewest = @fewest_carriages(now) else panic("an aisle is opening with no room for it")
   is_obstacle = verb is "ENTER" | "LEAVE" | "DROP" | "GLITCH" | "LOCK" | "BREAK" | "SEAL"
-  if @opening is some(was) and was.aisle == now {
-    if is_obstacle and @motors.is_empty() {
-      @opening = Opening { aisle: now, allowed: max(fewest, was.allowed - was.moved.size) }
+  if @opening is some(was) and was.aisle == now and (was.has_begun or verb == "TICK") {
+    @opening = if is_obstacle and @motors.is_empty() {
+      Opening { aisle: now, allowed: max(fewest, was.allowed - was.moved.size), has_begun: true }
+    } else {
+      Opening { ..was, has_begun: true }
     }
   } else {
     @opening = Opening { aisle: now, allowed: fewest }

@@ -99,6 +99,16 @@ test "an older request that becomes possible goes first, unless a motor has star
   expect vault.ready_ids() == [if ticks == 0 { older } else { newer }]
 }
 
+test "a canceled request whose motors haven't started doesn't pass its turn to a later one" {
+  var vault = Vault(Rail(5, 2))
+  first = vault.ask(ann, 2)
+  second = vault.open(bob, Face { carriage: 1, side: :left })
+  third = vault.ask(ClientId(3), 2)
+  vault.finish(ann, first)
+  vault.run()
+  expect vault.ready_ids() == [second, third] and vault.rail.gaps() == [900, 0, 900, 0, 0, 0]
+}
+
 test "a breakdown stops the motors, and a repair starts them again" {
   var vault = Vault(Rail(3, 1))
   id = vault.ask(ann, 1)
