@@ -1,14 +1,8 @@
 # Notes
 
 ## Open questions
-SPEC.md is a short brief, so these were decided here. The owner may want them otherwise.
-- **May a client renew its hold for as long as it likes?** Not while an older request waits for that floor, or rule 6 would be false. Once it holds the aisle only by repeats that it made during that wait, its next OPEN there is `behind` the older request. If it waits for that READY before it sends DONE, both wait. The alternative is to refuse that OPEN with an error.
-- **May a later request take floor that a blocked one will need?** It may, for an aisle that the older one isn't waiting to close. If that aisle has a box in it, or someone who stays, the floor is stuck there, and the older request now waits for that too. The alternative is to make the later request wait, perhaps for as long as the older one does.
-- **Should a plan change when a shorter way clears?** It does until its first motor starts, and not after that, even if turning back would move fewer carriages in all. "As few as possible" in rule 6 is judged at that moment, and again if something gets in the way. The alternative is to stop the motors and start again, which leaves narrow gaps behind, and lets someone who steps in and out delay an opening again and again.
-- **Should the vault survive a restart?** It doesn't. The people and the shelves are simulated together, so a restart begins a new simulation, with no seals or locks. A controller of real shelves would have to save those, and start with every head count uncertain.
-- **Who may unseal or unlock?** Any client. There's no sign-in, so the server listens only on the loopback address.
-- **Does asking for a sealed face break the seal?** No. The request waits until someone unseals that aisle.
-- **May a sealed section roll?** Yes, as one block, so that it doesn't cut the vault in two. Lock one of its carriages to keep it in place.
+- **May a later SECURE seal the last aisle that could take an older one's floor?** It may not, since the older one would wait with `no_room` forever because of a later request. When it could otherwise go ahead, the later one waits `behind` the older, whatever that one is waiting for, and it's the one that's left with `no_room`. The alternative is to let whichever is possible first win.
+- **Does a SECURE that's `behind` an older request keep later ones out of its section?** It does, even if that older request is waiting for a repair. The alternative is to let visitors in until the repair is done.
 
 ## Rules that must always hold
 1. An aisle never closes in on me or on a box that I dropped. If the head count is uncertain, it's as if I were inside.
@@ -18,14 +12,27 @@ SPEC.md is a short brief, so these were decided here. The owner may want them ot
 5. Once I'm told that my aisle is ready, it stays fully open until my request ends.
 6. My aisle is opened by moving as few carriages as possible. If I have to wait, I'm told what for, and later requests can't keep me waiting forever.
 7. No two motors start at the same moment.
+8. When I'm told `SECURED`, every aisle that I named is shut and sealed, with nobody and no box inside. A SECURE seals all of its section or none of it, and nothing outside it.
+9. Shutting never closes in on a person, a box, an uncertain count or a held aisle.
+10. A section is shut by moving as few carriages as possible.
+11. A SECURE never seals out someone who asked first, and later requests can't keep it waiting forever.
 
 ## Other rules
-- One aisle is opened at a time. Once its first motor has started, it's finished before an older request that has become possible.
+- The motors open one aisle or shut one section at a time. Once the first motor has started, that's finished before an older request that has become possible.
+- A plan is made afresh until its first motor starts, and then it's kept, even if a shorter way clears. "As few as possible" in rules 6 and 10 is judged at that moment, and again if something gets in the way.
 - The ticks of a TICK command count as separate moments for rule 7, though they pass at once. TICK works while the clock is running too.
-- If two plans move equally few carriages, the one that takes its floor from further left wins.
-- If nobody wants an aisle any more while it's opening, the motors stop where they are.
+- If two plans for an opening move equally few carriages, the one that takes its floor from further left wins.
+- If nobody wants an aisle opened or a section shut any more, the motors stop where they are.
 - A person or a box can get into any gap that isn't 0, however narrow.
-- A request may overtake an older one, but not for an aisle that the older one is waiting to close. If the older one is waiting for people or holds on both sides, that's the floor on both sides. A request that waits for anything but people and holds keeps nobody waiting.
-- A client that holds an aisle gets either face of it at once, whoever is waiting. But such a repeat earns no further one ahead of a request that was already waiting when the repeat was made.
-- When an aisle opens, every request that's waiting for it is served, however recent.
+- A request may overtake an older one, but not for an aisle that the older one is waiting to close. If the older one is waiting for people or holds on both sides, that's the floor on both sides. A request that waits for anything but people and holds keeps no request for a face waiting.
+- A later request may take floor that a blocked one will need, or seal the aisle that a blocked SECURE would have sent its floor to. If that leaves a box, someone who stays or a locked carriage in the older one's way, it waits for that too.
+- A client that holds an aisle gets either face of it at once, whoever is waiting. But such a repeat earns no further one ahead of a request that was already waiting when the repeat was made. That further OPEN waits `behind` the older request.
+- When an aisle is opened for a request, every request that's waiting for it is served, however recent.
+- SECUREs for the very same section share the motors, and are all `closing`.
+- If an aisle of a closing section is unsealed while an older request waits for it, the motors stop, and the SECURE waits `behind` that request.
+- A section is sealed as soon as it's shut and clear, whatever shut it. As with SEAL, motors that would have parted its carriages stop, and their work is planned again.
+- Asking for a sealed face doesn't break the seal. The request waits until someone unseals that aisle.
+- A sealed section rolls as one block, so that it doesn't cut the vault in two. Locking one of its carriages keeps it in place, and so does an uncertain count in it.
+- Any client may unseal or unlock. There's no sign-in, so the server listens only on the loopback address.
+- A restart begins a new simulation, with no seals or locks.
 - A client that takes over 30 seconds to finish a line gets `BYE idle`, and its requests end.

@@ -64,6 +64,8 @@ A request is `ready`, `opening`, or `waiting` with its reasons:
 
 Obstacles are listed for the left side and then the right, nearest first, and only as far as the floor that is needed. Clearing one side may be enough.
 
+**Send DONE for one aisle before you wait for another READY.** A client that waits for one READY while it holds another may wait forever, since its own hold may be what's in the way.
+
 A connection may have 20 requests, and the vault 500. They end when their connection does, but people and boxes stay. The server closes a connection after `ERR unknown`, and after `BYE idle` (ten minutes without a command), `BYE too_long` (a line over 256 bytes), `BYE full` or `BYE shutdown`.
 
 ## What's proved
@@ -91,7 +93,7 @@ The proofs are about the controller (src/vault.stet and what it calls), for any 
 
 ## What's only tested
 Much of this is tested by long random sessions, against a model that knows only what clients see.
-- That later requests can't keep an older one waiting forever, even if clients overlap and renew their requests, or one of two aisles stays in use. NOTES.md has the exceptions, as open questions. That includes that the vault acts only on the requests that were judged free to go, oldest first.
+- That later requests can't keep an older one waiting forever, even if clients overlap and renew their requests, or one of two aisles stays in use. NOTES.md has the exceptions. That includes that the vault acts only on the requests that were judged free to go, oldest first.
 - That the obstacles listed are all that's in the way, and that a plan counts as obstructed only when it is.
 - That the clock ticks every 250 ms, that each READY reaches its client, and that a connection's requests end with it.
 - Which aisle a face is in, the other refusals, the reading and wording of the protocol's lines, and that no command crashes its connection.
