@@ -1,9 +1,11 @@
 // Carries out a plan, a tick at a time. One motor starts in each tick, beginning with the carriage
-// that's furthest from the aisle, so that each has room to roll when its turn comes.
+// that's at the front of those that roll its way, so that each has room to roll when its turn
+// comes.
 part proofs/motors
 
 import ./planner { Span }
 import ./rail { aisle_width, Block, is_safe_change, Length, max_carriages, Rail, Side }
+import ./shutting { Section, Way }
 
 const distance_per_tick = 50
 
@@ -14,83 +16,143 @@ data Move {
   distance: Length,  // how far it still has to go
 }
 
-// The opening of one aisle.
+// What the motors are to do, with the plan for it.
+pub type Task = open(aisle: Int, span: Span) | shut(section: Section, way: Way)
+
+// Neighboring carriages that roll the same way, and come to rest side by side at the offset `stop`.
+// It's empty if `last` is just before `first`.
+data Train { first: Int, last: Int, stop: Int }
+
+fn Train.has(self, number: Int) -> Bool { @first <= number <= @last }
+
+// The two trains move apart to open an aisle, and together to shut a section.
+data Course { leftward: Train, rightward: Train }
+
+// The opening of one aisle, or the shutting of one section.
 pub type Job {
-  pub readonly aisle: Int,
-  pub readonly span: Span,
-  left_edge: Int,  // the offset at which the carriages on the aisle's left come to rest
+  pub readonly task: Task,
+  course: Course,
   moves: List<Move>,
   pub readonly turns_taken: Size = 0,
 }
-  claim 0 <= @span.first <= @aisle <= @span.last <= max_carriages
-  claim 0 <= @left_edge <= aisle_width
-  claim every move in @moves { move.distance > 0 and is_in_span(move.block, @span, @aisle) }
+  claim is_course_for(@course, @task)
+  claim every move in @moves { move.distance > 0 and is_on_course(move.block, @course) }
   claim is_in_turn_order(@moves)
-  // A job takes one tick for each carriage, and 17 more at most.
-  claim @is_done() or @turns_taken < @span.last - @span.first + 17
-  // Once its last motor has started, a block rolls at full speed, and at most an aisle's width.
+  // A job takes one tick for each carriage, and at most 17 more to open or 35 more to shut.
+  claim @is_done()
+    or @turns_taken < @task.carriage_count() + if @task is :open(..) { 17 } else { 35 }
+  // Once its last motor has started, a block rolls at full speed, and only so far.
   claim every move in @moves {
-    rolled = distance_per_tick * max(@turns_taken - last_turn(move.block, @span, @aisle), 0)
-    move.distance + rolled <= aisle_width
+    rolled = distance_per_tick * max(@turns_taken - @course.last_turn(move.block), 0)
+    move.distance + rolled <= @task.longest_roll()
   }
 
-// Whether the carriages are where the job expects them to be.
-pub spec fn Job.fits(self, rail: Rail) -> Bool {
-  @span.last <= rail.carriage_count()
-    and rail.offsets[@span.first] <= @left_edge <= rail.offsets[@aisle]
-    and rail.offsets[@aisle + 1] <= @left_edge + aisle_width <= rail.offsets[@span.last + 1]
-    and (every move in @moves { is_at_distance(move, rail.offsets, @left_edge) })
-    and (every number in @span.first + 1..@span.last + 1 {
-      rail.offsets[number] == @left_edge + (if number <= @aisle { 0 } else { aisle_width })
-        or any move in @moves { move.block.first <= number <= move.block.last }
-    })
+// Whether the plan is the planner's answer for the rail as it stands, and has something to move.
+pub spec fn Task.is_best(self, rail: Rail) -> Bool {
+  match self {
+    :open(aisle, span) => 0 <= aisle <= rail.carriage_count()
+      and planner.is_shortest(rail, aisle, span)
+      and rail.gap(aisle) < aisle_width
+    :shut(section, way) =>
+      shutting.is_best(rail, section, way) and section.is_clear(rail) and not section.is_shut(rail)
+  }
 }
 
-// `span` is the planner's answer for this aisle, which isn't fully open yet.
-pub fn Job.new(rail: Rail, aisle: Int, span: Span) -> Job {
-  proved require 0 <= aisle <= rail.carriage_count() and planner.is_shortest(rail, aisle, span)
-  proved require rail.gap(aisle) < aisle_width
+// Whether the carriage is one that the plan moves.
+pub spec fn Task.moves(self, number: Int) -> Bool {
+  match self {
+    :open(_, span) => span.first < number <= span.last
+    :shut(_, way) =>
+      way.row.first <= number < way.still.first or way.still.last < number <= way.row.last
+  }
+}
+
+// Whether the carriages are where the job expects them to be.
+pub spec fn Job.fits(self, rail: Rail) -> Bool { is_under_way(@course, @moves, rail.offsets) }
+
+pub fn Job.new(rail: Rail, task: Task) -> Job {
+  proved require task.is_best(rail)
   claim never panics
-  claim result.aisle == aisle and result.span == span and result.turns_taken == 0
+  claim result.task == task and result.turns_taken == 0
   claim result.fits(rail) and result.may_continue(rail) and not result.is_done()
 
-  // The left side gives what it can, and the right side gives the rest.
-  left_edge = max(rail.offsets[span.first], rail.offsets[aisle + 1] - aisle_width)
-  right_edge = left_edge + aisle_width
+  course = match task {
+    :open(aisle, span) => course_to_open(rail, aisle, span)
+    :shut(section, way) => course_to_shut(rail, section, way)
+  }
+
+  Job { task, course, moves: line_up(rail, course) }
+}
+
+fn course_to_open(rail: Rail, aisle: Int, span: Span) -> Course {
+  proved require Task.open(aisle, span).is_best(rail)
+  claim is_course_for(result, :open(aisle, span)) and can_set_off(result, rail, aisle_width)
 
   // No shorter span would do, so the carriages at both ends have some way to go.
   prove span.first == aisle or not planner.can_open(rail, aisle, span.first + 1, span.last)
   prove span.last == aisle or not planner.can_open(rail, aisle, span.first, span.last - 1)
 
+  // The left side gives what it can, and the right side gives the rest.
+  left_edge = max(rail.offsets[span.first], rail.offsets[aisle + 1] - aisle_width)
+  Course {
+    leftward: Train { first: span.first + 1, last: aisle, stop: left_edge },
+    rightward: Train { first: aisle + 1, last: span.last, stop: left_edge + aisle_width },
+  }
+}
+
+fn course_to_shut(rail: Rail, section: Section, way: Way) -> Course {
+  proved require Task.shut(section, way).is_best(rail)
+  claim is_course_for(result, :shut(section, way)) and can_set_off(result, rail, 2 * aisle_width)
+
+  stop = rail.offsets[way.still.first]
+  Course {
+    leftward: Train { first: way.still.last + 1, last: way.row.last, stop },
+    rightward: Train { first: way.row.first, last: way.still.first - 1, stop },
+  }
+}
+
+// The moves that bring both trains to their stops, in the order of their turns.
+fn line_up(rail: Rail, course: Course) -> List<Move> {
+  proved require can_set_off(course, rail, 2 * aisle_width)
+  claim never panics
+  claim is_under_way(course, result, rail.offsets) and is_in_turn_order(result)
+  claim every move in result {
+    move.distance > 0 and is_on_course(move.block, course) and rail.may_roll(move.block)
+  }
+
+  Course { leftward, rightward } = course
   var moves = List<Move>()
-  for block in blocks(rail, span.first + 1, aisle, :left) {
-    moves.push(Move { block, distance: Length(rail.offsets[block.first] - left_edge) })
+  for block in blocks(rail, leftward.first, leftward.last, :left) {
+    moves.push(Move { block, distance: Length(rail.offsets[block.first] - leftward.stop) })
   }
 
   // This step keeps the proof steady.
   prove every move in moves {
-    is_at_distance(move, rail.offsets, left_edge) and rail.may_roll(move.block)
+    is_at_distance(move, rail.offsets, course) and rail.may_roll(move.block)
   }
 
-  for block in reverse blocks(rail, aisle + 1, span.last, :right) {
-    moves.push(Move { block, distance: Length(right_edge - rail.offsets[block.first]) })
+  for block in reverse blocks(rail, rightward.first, rightward.last, :right) {
+    moves.push(Move { block, distance: Length(rightward.stop - rail.offsets[block.first]) })
   }
 
   // So do these.
   prove every move in moves {
-    is_at_distance(move, rail.offsets, left_edge) and rail.may_roll(move.block)
+    is_at_distance(move, rail.offsets, course) and rail.may_roll(move.block)
   }
 
-  prove every number in span.first + 1..span.last + 1 {
-    any move in moves { move.block.first <= number <= move.block.last }
+  prove every number in 0..rail.offsets.size {
+    if course.has(number) {
+      any move in moves { move.block.first <= number <= move.block.last }
+    }
   }
 
-  Job { aisle, span, left_edge, moves }
+  moves
 }
 
 // Splits the carriages from `first` to `last` at each aisle that isn't sealed.
 fn blocks(rail: Rail, first: Int, last: Int, toward: Side) -> List<Block> {
-  proved require 1 <= first <= last + 1 and last <= rail.carriage_count()
+  proved require 0 <= first <= last + 1 <= rail.offsets.size
+  proved require first > last or (1 <= first and last <= rail.carriage_count())
   claim never panics
   claim every block in result {
     first <= block.first <= block.last <= last
@@ -111,7 +173,7 @@ fn blocks(rail: Rail, first: Int, last: Int, toward: Side) -> List<Block> {
   var found = List<Block>(), start = first
   for number in first..last + 1 {
     invariant first <= start <= number and (number <= last or start == number)
-    invariant rail.offsets[start] == rail.offsets[number]
+    invariant number > last or rail.offsets[start] == rail.offsets[number]
     invariant start == first or start > last or not rail.aisles[start - 1].is_sealed
     invariant every done in first..start {
       any block in found { block.first <= done <= block.last }
@@ -127,18 +189,27 @@ fn blocks(rail: Rail, first: Int, last: Int, toward: Side) -> List<Block> {
 }
 
 // How many motors start before this carriage's.
-fn turn(number: Int, span: Span, aisle: Int) -> Int {
-  if number <= aisle { number - span.first - 1 } else { aisle - span.first + span.last - number }
+fn Course.turn(self, number: Int) -> Int {
+  if @leftward.has(number) { return number - @leftward.first }
+  @leftward.last + 1 - @leftward.first + @rightward.last - number
 }
 
-fn last_turn(block: Block, span: Span, aisle: Int) -> Int {
-  turn(if block.toward is :left { block.last } else { block.first }, span, aisle)
+fn Course.last_turn(self, block: Block) -> Int {
+  @turn(if block.toward is :left { block.last } else { block.first })
 }
+
+pub fn Job.opens(self, aisle: Int) -> Bool { @task is :open(own, _) and own == aisle }
+
+pub fn Job.shuts(self, section: Section) -> Bool { @task is :shut(own, _) and own == section }
 
 pub fn Job.is_done(self) -> Bool { @moves.is_empty() }
 
-// Whether the interlock allows all that's left to do. Ask again after every change to the rail.
-pub fn Job.may_continue(self, rail: Rail) -> Bool { @moves.all(move => rail.may_roll(move.block)) }
+// Whether the interlock allows all that's left to do, and a section that's being shut is clear
+// throughout. Ask again after every change to the rail.
+pub fn Job.may_continue(self, rail: Rail) -> Bool {
+  if @task is :shut(section, _) and not section.is_clear(rail) { return false }
+  @moves.all(move => rail.may_roll(move.block))
+}
 
 pub fn Job.will_narrow(self, aisle: Int) -> Bool {
   @moves.any(move => move.block.aisle_ahead() == aisle)
@@ -148,19 +219,25 @@ pub fn Job.tick(edit self, edit rail: Rail) {
   proved require @fits(rail) and @may_continue(rail) and not @is_done()
   claim never panics
   claim @fits(rail) and @may_continue(rail)
-  claim @aisle == old @aisle and @span == old @span and @turns_taken == old @turns_taken + 1
+  claim @task == old @task and @course == old @course and @turns_taken == old @turns_taken + 1
   claim every number, offset in old rail.offsets {
-    rail.offsets[number] == offset or @span.first < number <= @span.last
+    rail.offsets[number] == offset or @task.moves(number)
   }
 
   claim every number in 1..rail.carriage_count() + 1 {
     shift = rail.offsets[number] - old rail.offsets[number]
     if sets_off((old self).motor(number), @motor(number), shift) {
-      turn(number, @span, @aisle) == old @turns_taken and @span.first < number <= @span.last
+      @course.turn(number) == old @turns_taken and @course.has(number)
     }
   }
 
-  claim if @is_done() { rail.gap(@aisle) == aisle_width }
+  claim if @is_done() {
+    match @task {
+      :open(aisle, _) => rail.gap(aisle) == aisle_width
+      :shut(section, _) => section.is_shut(rail)
+    }
+  }
+
   claim is_safe_change(old rail, rail)
   claim rail.aisles == old rail.aisles and rail.carriages == old rail.carriages
 
@@ -181,14 +258,14 @@ pub fn Job.tick(edit self, edit rail: Rail) {
           }
     }
 
-    invariant every each in @moves { is_at_distance(each, rail.offsets, @left_edge) }
+    invariant every each in @moves { is_at_distance(each, rail.offsets, @course) }
     invariant every number, offset in start.offsets {
       rail.offsets[number] == offset or any was in before.moves {
         before.rolls_next(was.block) and was.block.first <= number <= was.block.last
       }
     }
 
-    if last_turn(move.block, @span, @aisle) < @turns_taken {
+    if @course.last_turn(move.block) < @turns_taken {
       step = min(move.distance, distance_per_tick)
       spec ahead = if move.block.toward is :left {
         move.block.first - 1
@@ -217,14 +294,14 @@ pub fn Job.motor(self, number: Int) -> Side? {
   claim never panics
   claim result
     == if (any move in @moves { move.block.first <= number <= move.block.last })
-        and turn(number, @span, @aisle) < @turns_taken {
-          if number <= @aisle { :left } else { :right }
+        and @course.turn(number) < @turns_taken {
+          if @course.leftward.has(number) { :left } else { :right }
         } else {
           none
         }
 
   move = try @moves.first_where(move => move.block.first <= number <= move.block.last)
-  if turn(number, @span, @aisle) < @turns_taken { move.block.toward } else { none }
+  if @course.turn(number) < @turns_taken { move.block.toward } else { none }
 }
 
 // Whether a motor started, given which way it ran before and after, and how far its carriage went.

@@ -2,7 +2,12 @@ import ./layouts { with_gaps }
 import ./planner
 
 fn job_for(rail: Rail, aisle: Int) -> Job {
-  Job(rail, aisle, planner.plan(rail, aisle) else panic("the aisle can be opened"))
+  Job(rail, :open(aisle, planner.plan(rail, aisle) else panic("the aisle can be opened")))
+}
+
+fn job_to_shut(rail: Rail, first: Int, last: Int) -> Job {
+  section = Section { first, last }
+  Job(rail, :shut(section, shutting.plan(rail, section) else panic("the section can be shut")))
 }
 
 fn Job.running(self, rail: Rail) -> List<Int> {
@@ -65,6 +70,31 @@ test "a job has to stop for someone in its way, but not for someone in the aisle
   expect not job.may_continue(rail)
 }
 
+test "a section is shut from both sides, with one motor starting in each tick" {
+  var rail = with_gaps([0, 0, 900, 0, 0, 0, 900, 0, 0]), job = job_to_shut(rail, 1, 7)
+  for running in [[7], [7, 8], [2, 7, 8], [1, 2, 7, 8]] {
+    job.tick(edit rail)
+    expect job.running(rail) == running
+  }
+
+  expect job.finish(edit rail) == 17
+  expect rail.gaps() == [900, 0, 0, 0, 0, 0, 0, 0, 900]
+}
+
+test "a carriage may roll the whole length of the spare floor to shut a section" {
+  var rail = with_gaps([1800, 0, 0]), job = job_to_shut(rail, 0, 1)
+  expect job.finish(edit rail) == 37 and rail.gaps() == [0, 0, 1800]
+}
+
+test "shutting has to stop for a doubt anywhere in the section, but not for someone beside it" {
+  var rail = with_gaps([0, 900, 0, 0, 0]), job = job_to_shut(rail, 1, 3)
+  job.tick(edit rail)
+  rail.record(:aisle(0, :enter))
+  expect job.may_continue(rail)
+  rail.record(:aisle(each(1, 2, 3), :glitch))
+  expect not job.may_continue(rail)
+}
+
 type Scrap = Int where 0 <= it <= 400
 
 test "a job opens its aisle by moving the carriages of its plan and no others" (
@@ -83,7 +113,7 @@ test "a job opens its aisle by moving the carriages of its plan and no others" (
   if span.carriage_count() == 0 { return }
 
   before = rail.offsets
-  var job = Job(rail, target, span)
+  var job = Job(rail, :open(target, span))
   _ = job.finish(edit rail)
   expect rail.gap(target) == aisle_width
   for number, offset in rail.offsets {

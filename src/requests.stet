@@ -1,5 +1,5 @@
 // Requests for shelf faces, and the rule for which of them goes next.
-import ./motors { Job }
+import ./motors { Job, Task }
 import ./planner { Span }
 import ./rail { aisle_width, Rail, Side }
 
@@ -32,7 +32,7 @@ pub fn Request.is_for(self, client: ClientId, aisle: Int) -> Bool {
 // What can be done for a waiting request now.
 pub type Verdict =
   | serve              // Its aisle is open.
-  | start(Span)        // The motors can start on this plan.
+  | start(Task)        // The motors can start on this plan.
   | opening            // The motors are opening its aisle.
   | motors_busy        // The motors are opening another aisle.
   | behind(RequestId)  // This older request needs its aisle closed first.
@@ -43,12 +43,13 @@ pub spec fn is_sound(verdict: Verdict, rail: Rail, job: Job?, waiting: [Request]
   aisle = waiting[at].face.aisle()
   match verdict {
     :serve => can_hold(rail, job, aisle)
-    :start(span) => job is none
-      and rail.gap(aisle) < aisle_width
+    :start(task) => job is none
+      and task is :open(own, span)
+      and own == aisle
       and planner.plan(rail, aisle) == span
-      and planner.is_shortest(rail, aisle, span)
-    :opening => job is some(running) and running.aisle == aisle
-    :motors_busy => job is some(running) and running.aisle != aisle
+      and task.is_best(rail)
+    :opening => is_opening(job, aisle)
+    :motors_busy => job is not none and not is_opening(job, aisle)
     :behind(id) => any earlier in 0..at {
       waiting[earlier].id == id and needs_closed(rail, job, waiting[earlier], aisle)
     }
@@ -79,7 +80,7 @@ pub spec fn must_wait(
 spec fn needs_closed(rail: Rail, job: Job?, request: Request, aisle: Int) -> Bool {
   own = request.face.aisle()
   if aisle == own { return false }
-  if job is some(running) and running.aisle == own { return running.span.has(aisle) }
+  if span_in_progress(job, own) is some(span) { return span.has(aisle) }
   if planner.plan(rail, own) is some(span) { return span.first <= aisle <= span.last }
   planner.plan(rail.vacated(), own) is not none and planner.could_give(rail.vacated(), aisle, own)
 }
@@ -94,7 +95,8 @@ pub proof fn any_way_that_clears_is_reserved(
   span: Span,
 ) {
   require 1 <= request.face.carriage <= rail.carriage_count()
-  require job?.aisle != request.face.aisle() and planner.plan(rail, request.face.aisle()) is none
+  require not is_opening(job, request.face.aisle())
+    and planner.plan(rail, request.face.aisle()) is none
   require later.offsets == rail.offsets and later.carriages == rail.carriages
   require every at, aisle in later.aisles {
     was = rail.aisles[at]
@@ -127,7 +129,7 @@ pub spec fn is_oldest_first(requests: [Request]) -> Bool {
 pub spec fn can_hold(rail: Rail, job: Job?, aisle: Int) -> Bool {
   0 <= aisle <= rail.carriage_count()
     and rail.gap(aisle) >= aisle_width
-    and not (job is some(running) and (running.aisle == aisle or running.will_narrow(aisle)))
+    and not (job is some(running) and (running.opens(aisle) or running.will_narrow(aisle)))
 }
 
 // Returns a verdict for each waiting request, in the same order.
@@ -139,7 +141,7 @@ pub spec fn can_hold(rail: Rail, job: Job?, aisle: Int) -> Bool {
 pub fn judge(rail: Rail, job: Job?, ready: [Request], waiting: [Request]) -> List<Verdict> {
   proved require every request in waiting { 1 <= request.face.carriage <= rail.carriage_count() }
   proved require is_oldest_first(waiting)
-  proved require if job is some(running) { running.span.last <= rail.carriage_count() }
+  proved require if job is some(running) { running.fits(rail) }
   claim never panics
   claim result.size == waiting.size
   claim every at, verdict in result { is_sound(verdict, rail, job, waiting, at) }
@@ -169,7 +171,7 @@ pub fn judge(rail: Rail, job: Job?, ready: [Request], waiting: [Request]) -> Lis
     }
 
     aisle = request.face.aisle()
-    plan = if job?.aisle == aisle { job?.span } else { planner.plan(rail, aisle) }
+    plan = span_in_progress(job, aisle) else planner.plan(rail, aisle)
     older = reserved_by[aisle]
     goes_ahead = older is some(id) and may_go_ahead(request, id, ready)
     verdicts.push(verdict(job, aisle, plan, if goes_ahead { none } else { older }))
@@ -194,10 +196,17 @@ fn may_go_ahead(request: Request, older: RequestId, ready: [Request]) -> Bool {
 }
 
 fn verdict(job: Job?, aisle: Int, plan: Span?, reserved_by: RequestId?) -> Verdict {
-  if job?.aisle == aisle { return :opening }
+  if is_opening(job, aisle) { return :opening }
   span = plan else return :blocked
   if reserved_by is some(older) { return :behind(older) }
   is_open = span.carriage_count() == 0
-  running = job else return if is_open { :serve } else { :start(span) }
+  running = job else return if is_open { :serve } else { :start(:open(aisle, span)) }
   if is_open and not running.will_narrow(aisle) { :serve } else { :motors_busy }
+}
+
+fn is_opening(job: Job?, aisle: Int) -> Bool { job is some(running) and running.opens(aisle) }
+
+// The plan that the motors are following, if it's this aisle that they're opening.
+fn span_in_progress(job: Job?, aisle: Int) -> Span? {
+  if job?.task is some(:open(own, span)) and own == aisle { span } else { none }
 }

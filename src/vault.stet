@@ -2,7 +2,6 @@
 // clock. Each change ends by serving or starting whatever it has made possible.
 import ./conditions
 import ./motors { Job }
-import ./planner
 import ./rail { aisle_width, Event, forgets_nothing, is_safe_change, Rail, Side, takes_note }
 import ./refusal { Refusal }
 import ./requests { ClientId, Face, Request, RequestId, Verdict }
@@ -37,15 +36,10 @@ pub type Vault {
   }
   // The motors run only for a request that waits, and the interlock allows all that's left to do.
   claim if @job is some(job) {
-    is_wanted(@waiting, job.aisle)
-      and job.fits(@rail)
-      and job.may_continue(@rail)
-      and not job.is_done()
+    is_awaited(@waiting, job) and job.fits(@rail) and job.may_continue(@rail) and not job.is_done()
   }
-  // When the first motor starts, no other way of opening the aisle moves fewer carriages.
-  claim if @job is some(job) and job.turns_taken == 0 {
-    planner.is_shortest(@rail, job.aisle, job.span)
-  }
+  // When the first motor starts, no other way of doing the task moves fewer carriages.
+  claim if @job is some(job) and job.turns_taken == 0 { job.task.is_best(@rail) }
   claim every method { is_safe_change(old @rail, @rail) }
   // No two motors start in one tick, and none starts between ticks.
   claim every method {
@@ -63,7 +57,7 @@ pub type Vault {
     @rail.offsets == old @rail.offsets
       and if old @job is some(job)
           and job.turns_taken > 0
-          and is_wanted(@waiting, job.aisle)
+          and is_awaited(@waiting, job)
           and job.may_continue(@rail) {
             @job == job
           } else {
@@ -98,10 +92,10 @@ spec fn is_kept(before: Vault, after: Vault, request: Request) -> Bool {
     and (not before.ready.has(request) or after.ready.has(request))
 }
 
-// A new job has no motor on, and no way of opening its aisle moves fewer carriages.
+// A new job has no motor on, and no way of doing its task moves fewer carriages.
 spec fn is_idle_or_newly_planned(vault: Vault) -> Bool {
   job = vault.job else return true
-  job.turns_taken == 0 and planner.is_shortest(vault.rail, job.aisle, job.span)
+  job.turns_taken == 0 and job.task.is_best(vault.rail)
 }
 
 spec fn starts(before: Vault, after: Vault, number: Int) -> Bool {
@@ -256,17 +250,16 @@ pub fn Vault.tick(edit self) {
 
   // Only the carriages of the plan move.
   claim every number, offset in old @rail.offsets {
-    @rail.offsets[number] == offset
-      or (old @job is some(job) and job.span.first < number <= job.span.last)
+    @rail.offsets[number] == offset or (old @job is some(job) and job.task.moves(number))
   }
 
   // A job keeps to its plan, until all who waited for its aisle are served.
   claim if old @job is some(was) {
     if @job is some(job) and job.turns_taken > 0 {
-      job.aisle == was.aisle and job.span == was.span and job.turns_taken == was.turns_taken + 1
+      job.task == was.task and job.turns_taken == was.turns_taken + 1
     } else {
       is_idle_or_newly_planned(self) and every request in old @waiting {
-        request.face.aisle() != was.aisle or @unannounced.has(request)
+        not was.opens(request.face.aisle()) or @unannounced.has(request)
       }
     }
   } else {
@@ -277,9 +270,9 @@ pub fn Vault.tick(edit self) {
   job.tick(edit @rail)
   if job.is_done() {
     // All who waited for this aisle share it, even if a request for another came between them.
-    aisle = job.aisle
+    served = @waiting.filter(request => job.opens(request.face.aisle()))
     @job = none
-    @serve(@waiting.filter(request => request.face.aisle() == aisle))
+    @serve(served)
   }
 
   @schedule()
@@ -328,9 +321,9 @@ fn Vault.start_oldest(edit self, verdicts: [Verdict]) {
     @job == old @job
   }
 
-  for at, verdict in verdicts {
-    if verdict is :start(span) {
-      @job = Job(@rail, @waiting[at].face.aisle(), span)
+  for verdict in verdicts {
+    if verdict is :start(task) {
+      @job = Job(@rail, task)
       return
     }
   }
@@ -357,8 +350,11 @@ fn Vault.serve(edit self, served: [Request]) {
 // `schedule` plans it afresh, in case a shorter way has cleared.
 fn reconsider(edit job: Job?, waiting: [Request]) {
   current = job else return
-  is_awaited = waiting.any(request => request.face.aisle() == current.aisle)
-  if current.turns_taken == 0 or not is_awaited { job = none }
+  if current.turns_taken == 0 or not is_awaited(waiting, current) { job = none }
+}
+
+fn is_awaited(waiting: [Request], job: Job) -> Bool {
+  waiting.any(request => job.opens(request.face.aisle()))
 }
 
 fn release_unused_aisles(edit rail: Rail, ready: [Request]) {
