@@ -1,6 +1,7 @@
-// Explains why an aisle can't be opened.
+// Explains why an aisle can't be opened, or a section can't be shut.
 import ./planner { floor_between }
 import ./rail { aisle_width, Rail }
+import ./shutting { Section }
 
 pub type Cause = sealed | occupied | uncertain | box | held | locked | broken
 
@@ -37,6 +38,41 @@ pub fn find(rail: Rail, aisle: Int) -> List<Obstacle> {
     last += 1
     add_carriage(edit found, rail, last)
     add_aisle(edit found, rail, last)
+  }
+
+  found
+}
+
+// Lists, from left to right, all that's in the section's aisles. If every way of shutting it is
+// blocked by something else, it lists what blocks each way too.
+pub fn find_for_section(rail: Rail, section: Section) -> List<Obstacle> {
+  proved require section.is_on(rail)
+  claim never panics
+  claim every obstacle in result { is_real(rail, obstacle) }
+
+  // A section that can't be shut always has a reason, unless its floor has nowhere to go.
+  claim if not section.is_clear(rail) { result.size > 0 }
+  claim if section.has_room(rail) and shutting.plan(rail, section) is none { result.size > 0 }
+
+  // Whatever blocks a way that uses both sides also blocks one that uses a single side.
+  row = shutting.row_of(rail, section)
+  is_stuck = shutting.plan_once_clear(rail, section) is none
+  shows_left = is_stuck and row.first > 0
+  shows_right = is_stuck and row.last <= rail.carriage_count()
+
+  var found = List<Obstacle>()
+  for number in row.first..row.last + 1 {
+    rolls_right = shows_left and rail.offsets[number] < rail.offsets[row.last]
+    rolls_left = shows_right and rail.offsets[number] > rail.offsets[row.first]
+    if rolls_right or rolls_left { add_carriage(edit found, rail, number) }
+
+    is_shown = if number < section.first {
+      shows_left
+    } else {
+      number <= section.last or shows_right
+    }
+
+    if is_shown and number < row.last { add_aisle(edit found, rail, number) }
   }
 
   found
