@@ -155,6 +155,111 @@ test "of the clients that ask at once for the only aisle, just the first gets it
   })
 }
 
+// Opens aisle 4 and gives it up, so that the gaps are 0 0 0 0 900 0 0 0 900.
+fn leave_aisle_4_open() {
+  expect send("ann", "OPEN 4R\nTICK 60\nDONE 1") == "OK 1\nOK\nREADY 1 4R\nOK"
+}
+
+fn sealed_aisles() -> List<Int> {
+  status = send("player", "STATUS")
+  status.lines()
+    .filter(line => line.contains(" sealed"))
+    .filter_map(line => line.words().get(1)?.to_int())
+}
+
+test "a sealed aisle is visited, and then secured again" {
+  with_server([], () => {
+    play(["SEAL 3 5", "UNSEAL 4"])
+    expect send("ann", "OPEN 4R\nTICK 60\nENTER 4") == "OK 1\nOK\nREADY 1 4R\nOK"
+    expect send("ann", "SECURE 4\nREQUESTS")
+      == "OK 2\nOK 2\nrequest 1 4R ready\nrequest 2 secure:4-4 waiting occupied:4 held:4"
+    expect send("ann", "LEAVE 4\nDONE 1\nREQUESTS") == "OK\nOK\nOK 1\nrequest 2 secure:4-4 closing"
+    expect send("ann", "TICK 60\nGAPS") == "OK\nSECURED 2\nOK 0 0 900 0 0 0 0 0 900"
+    expect sealed_aisles() == [3, 4, 5]
+    expect send("ann", "REQUESTS\nDONE 2") == "OK 0\nERR no_request"
+  })
+}
+
+test "a section's floor goes both ways if that moves fewer carriages" {
+  with_server([], () => {
+    expect send("ann", "OPEN 3R\nTICK 60\nOPEN 6R\nTICK 60\nDONE 1\nDONE 2\nGAPS")
+      == "OK 1\nOK\nREADY 1 3R\nOK 2\nOK\nREADY 2 6R\nOK\nOK\nOK 0 0 0 900 0 0 900 0 0"
+    expect send("ann", "SECURE 3 6\nTICK 1") == "OK 3\nOK"
+    expect send("ann", "STATUS").count("motor=") == 1
+    expect send("ann", "TICK 60\nGAPS") == "OK\nSECURED 3\nOK 0 0 900 0 0 0 0 900 0"
+  })
+}
+
+test "an aisle in use may take all of the floor, but some aisle has to be left unsealed" {
+  with_server([], () => {
+    expect send("ann", "SECURE 0 8\nSECURE 5 3\nSECURE 9") == "ERR no_room\nERR args\nERR no_aisle"
+    expect send("ann", "ENTER 8\nSECURE 0 7") == "OK\nOK 1"
+    expect send("ann", "TICK 60\nGAPS") == "OK\nSECURED 1\nOK 0 0 0 0 0 0 0 0 1800"
+    expect send("ann", "SECURE 8") == "ERR no_room"
+  })
+}
+
+test "a section waits while locked and broken carriages block every way" {
+  with_server([], () => {
+    leave_aisle_4_open()
+    play(["LOCK 4", "BREAK 5"])
+    expect send("ann", "SECURE 4\nREQUESTS")
+      == "OK 2\nOK 1\nrequest 2 secure:4-4 waiting locked:4 broken:5"
+    expect send("ann", "TICK 60\nGAPS") == "OK\nOK 0 0 0 0 900 0 0 0 900"
+    expect send("ann", "REPAIR 5\nTICK 60\nGAPS") == "OK\nOK\nSECURED 2\nOK 0 0 0 0 0 900 0 0 900"
+  })
+}
+
+test "shutting stops when someone steps in, and goes on when they've left" {
+  with_server([], () => {
+    leave_aisle_4_open()
+    expect send("ann", "SECURE 4\nTICK 6\nGAPS") == "OK 2\nOK\nOK 0 0 0 300 600 0 0 0 900"
+    expect send("ann", "ENTER 4\nTICK 60\nGAPS\nREQUESTS")
+      == "OK\nOK\nOK 0 0 0 300 600 0 0 0 900\nOK 1\nrequest 2 secure:4-4 waiting occupied:4"
+    expect sealed_aisles() == []
+    expect send("ann", "LEAVE 4\nTICK 11") == "OK\nOK"
+    expect send("ann", "TICK 1\nGAPS") == "OK\nSECURED 2\nOK 0 0 0 900 0 0 0 0 900"
+  })
+}
+
+test "a shut section needs no tick once it's clear, and a canceled SECURE seals nothing" {
+  with_server([], () => {
+    expect send("ann", "SECURE 3 5") == "OK 1\nSECURED 1"
+    expect send("ann", "SECURE 0\nTICK 6\nDONE 2\nTICK 60\nGAPS")
+      == "OK 2\nOK\nOK\nOK\nOK 600 300 0 0 0 0 0 0 900"
+    expect send("ann", "GLITCH 6\nSECURE 5 6\nREQUESTS")
+      == "OK\nOK 3\nOK 1\nrequest 3 secure:5-6 waiting uncertain:6"
+    expect sealed_aisles() == [3, 4, 5]
+    expect send("ann", "INSPECT 6") == "OK\nSECURED 3"
+  })
+}
+
+test "a SECURE ends with its connection, and its motors stop where they are" {
+  with_server([], () => {
+    expect send("ann", "SECURE 0\nTICK 6") == "OK 1\nOK"
+    close("ann")
+    expect send("bob", "TICK 60\nREQUESTS\nGAPS") == "OK\nOK 0\nOK 600 300 0 0 0 0 0 0 900"
+    expect sealed_aisles() == []
+  })
+}
+
+test "a SECURE waits with no_room if the other aisles are sealed after it asked" {
+  with_server(["--aisles", "1"], () => {
+    expect send("ann", "ENTER 8\nSECURE 8\nSEAL 0 7\nREQUESTS")
+      == "OK\nOK 1\nOK\nOK 1\nrequest 1 secure:8-8 waiting occupied:8"
+    expect send("ann", "LEAVE 8\nREQUESTS") == "OK\nOK 1\nrequest 1 secure:8-8 waiting no_room"
+    expect send("ann", "UNSEAL 2\nTICK 60\nGAPS") == "OK\nOK\nSECURED 1\nOK 0 0 900 0 0 0 0 0 0"
+  })
+}
+
+test "by the clock, a client is told that its section is secured without asking" {
+  with_running_clock(() => {
+    expect send("ann", "SECURE 0") == "OK 1"
+    expect receive("ann", 4s) == ""
+    expect receive("ann", 600ms) == "SECURED 1"
+  })
+}
+
 test "by the clock, three carriages take five seconds to open an aisle" {
   with_running_clock(() => {
     expect send("ann", "OPEN 3R") == "OK 1"

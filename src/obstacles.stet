@@ -46,7 +46,7 @@ pub fn find(rail: Rail, aisle: Int) -> List<Obstacle> {
 // Lists, from left to right, all that's in the section's aisles. If every way of shutting it is
 // blocked by something else, it lists what blocks each way too.
 pub fn find_for_section(rail: Rail, section: Section) -> List<Obstacle> {
-  proved require section.is_on(rail)
+  require 0 <= section.first <= section.last <= rail.carriage_count()
   claim never panics
   claim every obstacle in result { is_real(rail, obstacle) }
 

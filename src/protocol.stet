@@ -3,8 +3,15 @@ import ./conditions { AisleEvent, CarriageEvent }
 import ./rail { Event }
 import ./refusal { Refusal }
 import ./requests { Face, RequestId }
+import ./shutting { Section }
 
-pub type Command = open(Face) | done(RequestId) | query(Query) | event(Event) | tick(TickCount)
+pub type Command =
+  | open(Face)
+  | secure(Section)
+  | done(RequestId)
+  | query(Query)
+  | event(Event)
+  | tick(TickCount)
 
 type TickCount = Int where 1 <= it <= 1_000
 
@@ -16,6 +23,10 @@ pub fn parse(line: [u8]) -> Command fails Refusal {
   args = words[1..]
   match verb {
     "OPEN" => :open(parse_face(only(args)))
+    "SECURE" => {
+      (first, last) = parse_section(args)
+      :secure(Section { first, last })
+    }
     "DONE" => :done(RequestId(parse_number(only(args))))
     "GAPS" => query(args, :gaps)
     "REQUESTS" => query(args, :requests)

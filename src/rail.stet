@@ -170,6 +170,18 @@ pub fn Rail.vacated(self) -> Rail {
   Rail { ..self, aisles: @aisles.map(aisle => Aisle { ..aisle, people: 0, is_held: false }) }
 }
 
+// ## Sealing
+
+pub fn Rail.seal(edit self, first: Int, last: Int) {
+  proved require 0 <= first <= last <= @carriage_count() and @offsets[first] == @offsets[last + 1]
+  claim @offsets == old @offsets and @carriages == old @carriages
+  claim every at, was in old @aisles {
+    @aisles[at] == Aisle { ..was, is_sealed: was.is_sealed or first <= at <= last }
+  }
+
+  for at in first..last + 1 { @aisles[at].is_sealed = true }
+}
+
 // ## Events
 
 pub type Event =
@@ -237,7 +249,7 @@ pub fn Rail.record(edit self, event: Event) fails Refusal {
       @check_section(first, last)
       if @offsets[last + 1] > @offsets[first] { fail Refusal.not_closed }
       if @aisles[first..last + 1].any(aisle => aisle.is_occupied()) { fail Refusal.occupied }
-      for at in first..last + 1 { @aisles[at].is_sealed = true }
+      @seal(first, last)
     }
     :unseal(first, last) => {
       @check_section(first, last)
@@ -246,7 +258,7 @@ pub fn Rail.record(edit self, event: Event) fails Refusal {
   }
 }
 
-fn Rail.check_section(self, first: Int, last: Int) {
+pub fn Rail.check_section(self, first: Int, last: Int) {
   @check_aisle(first)
   @check_aisle(last)
   if first > last { fail Refusal.args }

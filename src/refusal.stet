@@ -8,5 +8,6 @@ pub type Refusal =
   | no_box       // There's no box in the aisle.
   | not_closed   // An aisle can't be sealed, because it has a gap.
   | occupied     // An aisle can't be sealed, because someone may be inside.
+  | no_room      // Every aisle outside the section is sealed, so its floor has nowhere to go.
   | no_request   // This client has no request with that id.
   | too_many     // This client, or the whole vault, has too many requests.

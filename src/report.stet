@@ -1,5 +1,5 @@
-// Words the replies to queries.
-import ./obstacles
+// Words the replies to queries, and the notices.
+import ./obstacles { Obstacle }
 import ./protocol { Query }
 import ./rail { Rail }
 import ./requests { Request, Verdict }
@@ -10,6 +10,14 @@ pub fn answer(vault: Vault, query: Query) -> Text {
     :gaps => "OK {vault.rail.gaps().map(gap => "{gap}").join(" ")}"
     :requests => listing(request_lines(vault))
     :status => listing(rail_lines(vault) + request_lines(vault))
+  }
+}
+
+// What a client is told when its request has been served.
+pub fn notice(request: Request) -> Text {
+  match request.goal {
+    :face(face) => "READY {Int(request.id)} {face.label()}"
+    :section(_) => "SECURED {Int(request.id)}"
   }
 }
 
@@ -67,18 +75,24 @@ fn request_lines(vault: Vault) -> List<Text> {
 }
 
 fn request_line(request: Request, state: Str) -> Text {
-  "request {Int(request.id)} {request.face.label()} {state}"
+  "request {Int(request.id)} {request.goal.label()} {state}"
 }
 
 fn progress(rail: Rail, request: Request, verdict: Verdict) -> Text {
   match verdict {
     :opening => "opening"
+    :closing => "closing"
+    :no_room => "waiting no_room"
     :motors_busy => "waiting motors"
     :behind(older) => "waiting behind:{Int(older)}"
-    :blocked => {
-      in_the_way = obstacles.find(rail, request.face.aisle())
-      "waiting {in_the_way.map(obstacle => obstacle.label()).join(" ")}"
-    }
-    :serve | :start(_) => panic("every change ends by acting on these")
+    :blocked => "waiting {in_the_way(rail, request).map(obstacle => obstacle.label()).join(" ")}"
+    :serve | :seal | :start(_) => panic("every change ends by acting on these")
+  }
+}
+
+fn in_the_way(rail: Rail, request: Request) -> List<Obstacle> {
+  match request.goal {
+    :face(face) => obstacles.find(rail, face.aisle())
+    :section(section) => obstacles.find_for_section(rail, section)
   }
 }

@@ -1,7 +1,8 @@
-// Requests for shelf faces, and the rule for which of them goes next.
+// Requests to open a face or to secure a section, and the rule for which of them goes next.
 import ./motors { Job, Task }
 import ./planner { Span }
 import ./rail { aisle_width, Rail, Side }
+import ./shutting { Section }
 
 pub type ClientId = distinct Int
 pub type RequestId = distinct Int
@@ -18,29 +19,65 @@ pub fn Face.aisle(self) -> Int {
 
 pub fn Face.label(self) -> Text { "{@carriage}{if @side is :left { "L" } else { "R" }}" }
 
+// A face is to be opened and held, and a section is to be shut and sealed.
+pub type Goal = face(Face) | section(Section)
+
+pub fn Goal.label(self) -> Text {
+  match self {
+    :face(face) => face.label()
+    :section(section) => "secure:{section.first}-{section.last}"
+  }
+}
+
+pub spec fn Goal.is_on(self, rail: Rail) -> Bool {
+  match self {
+    :face(face) => 1 <= face.carriage <= rail.carriage_count()
+    :section(section) => section.is_on(rail)
+  }
+}
+
 pub data Request {
   id: RequestId,
   client: ClientId,
-  face: Face,
+  goal: Goal,
   is_repeat: Bool,  // Its client already held the aisle when it asked.
 }
 
+// Whether it's for a face in this aisle.
+pub fn Request.wants(self, aisle: Int) -> Bool { @goal is :face(face) and face.aisle() == aisle }
+
 pub fn Request.is_for(self, client: ClientId, aisle: Int) -> Bool {
-  @client == client and @face.aisle() == aisle
+  @client == client and @wants(aisle)
 }
 
 // What can be done for a waiting request now.
 pub type Verdict =
   | serve              // Its aisle is open.
+  | seal               // Its section is shut and clear.
   | start(Task)        // The motors can start on this plan.
   | opening            // The motors are opening its aisle.
-  | motors_busy        // The motors are opening another aisle.
-  | behind(RequestId)  // This older request needs its aisle closed first.
-  | blocked            // There's no safe way to open its aisle.
+  | closing            // The motors are shutting its section.
+  | motors_busy        // The motors are working for another request.
+  | behind(RequestId)  // This older request has to go first.
+  | blocked            // There's no safe way to open its aisle, or to shut its section.
+  | no_room            // Its section is clear, but every other aisle is sealed.
 
 // Whether a verdict is true of the request at this place in line.
 pub spec fn is_sound(verdict: Verdict, rail: Rail, job: Job?, waiting: [Request], at: Int) -> Bool {
-  aisle = waiting[at].face.aisle()
+  match waiting[at].goal {
+    :face(face) => is_sound_for_aisle(verdict, rail, job, face.aisle(), waiting, at)
+    :section(section) => is_sound_for_section(verdict, rail, job, section)
+  }
+}
+
+spec fn is_sound_for_aisle(
+  verdict: Verdict,
+  rail: Rail,
+  job: Job?,
+  aisle: Int,
+  waiting: [Request],
+  at: Int,
+) -> Bool {
   match verdict {
     :serve => can_hold(rail, job, aisle)
     :start(task) => job is none
@@ -54,6 +91,20 @@ pub spec fn is_sound(verdict: Verdict, rail: Rail, job: Job?, waiting: [Request]
       waiting[earlier].id == id and needs_closed(rail, job, waiting[earlier], aisle)
     }
     :blocked => planner.plan(rail, aisle) is none
+    :seal | :closing | :no_room => false
+  }
+}
+
+spec fn is_sound_for_section(verdict: Verdict, rail: Rail, job: Job?, section: Section) -> Bool {
+  match verdict {
+    :seal => section.is_shut(rail) and section.is_clear(rail)
+    :start(task) => job is none and task is :shut(own, _) and own == section and task.is_best(rail)
+    :closing => is_closing(job, section)
+    :motors_busy => job is not none and not is_closing(job, section)
+    :blocked => shutting.plan(rail, section) is none
+      and (section.has_room(rail) or not section.is_clear(rail))
+    :no_room => section.is_clear(rail) and not section.has_room(rail)
+    :serve | :opening | :behind(_) => false
   }
 }
 
@@ -65,20 +116,24 @@ pub spec fn must_wait(
   waiting: [Request],
   at: Int,
 ) -> Bool {
-  aisle = waiting[at].face.aisle()
-  (job is not none and not can_hold(rail, job, aisle))
-    or planner.plan(rail, aisle) is none
-    or any earlier in 0..at {
-      needs_closed(rail, job, waiting[earlier], aisle)
-        and not is_excused(waiting[at], waiting[earlier].id, ready)
-    }
+  match waiting[at].goal {
+    :face(face) => (job is not none and not can_hold(rail, job, face.aisle()))
+      or planner.plan(rail, face.aisle()) is none
+      or any earlier in 0..at {
+        needs_closed(rail, job, waiting[earlier], face.aisle())
+          and not is_excused(waiting[at].client, face.aisle(), waiting[earlier].id, ready)
+      }
+    :section(section) =>
+      (job is not none and not section.is_shut(rail)) or shutting.plan(rail, section) is none
+  }
 }
 
 // Whether the request's plan closes this aisle. While it's being opened, that's the plan that the
 // motors follow. If it has none, but will once people have left and holds have ended, that's any
 // aisle that could then give it floor.
 spec fn needs_closed(rail: Rail, job: Job?, request: Request, aisle: Int) -> Bool {
-  own = request.face.aisle()
+  :face(face) = request.goal else return false
+  own = face.aisle()
   if aisle == own { return false }
   if span_in_progress(job, own) is some(span) { return span.has(aisle) }
   if planner.plan(rail, own) is some(span) { return span.first <= aisle <= span.last }
@@ -92,11 +147,11 @@ pub proof fn any_way_that_clears_is_reserved(
   later: Rail,
   job: Job?,
   request: Request,
+  face: Face,
   span: Span,
 ) {
-  require 1 <= request.face.carriage <= rail.carriage_count()
-  require not is_opening(job, request.face.aisle())
-    and planner.plan(rail, request.face.aisle()) is none
+  require request.goal == :face(face) and request.goal.is_on(rail)
+  require not is_opening(job, face.aisle()) and planner.plan(rail, face.aisle()) is none
   require later.offsets == rail.offsets and later.carriages == rail.carriages
   require every at, aisle in later.aisles {
     was = rail.aisles[at]
@@ -105,16 +160,16 @@ pub proof fn any_way_that_clears_is_reserved(
       and aisle.is_sealed == was.is_sealed
   }
 
-  require planner.is_shortest(later, request.face.aisle(), span)
+  require planner.is_shortest(later, face.aisle(), span)
   claim every aisle in span.first..span.last + 1 {
-    aisle == request.face.aisle() or needs_closed(rail, job, request, aisle)
+    aisle == face.aisle() or needs_closed(rail, job, request, aisle)
   }
 }
 
-spec fn is_excused(request: Request, older: RequestId, ready: [Request]) -> Bool {
+spec fn is_excused(client: ClientId, aisle: Int, older: RequestId, ready: [Request]) -> Bool {
   any held in ready {
-    held.client == request.client
-      and held.face.aisle() == request.face.aisle()
+    held.client == client
+      and held.wants(aisle)
       and not (held.is_repeat and Int(held.id) >= Int(older))
   }
 }
@@ -139,14 +194,14 @@ pub spec fn can_hold(rail: Rail, job: Job?, aisle: Int) -> Bool {
 // floor on both sides, since either may be the only one that ever clears. If it's waiting for more
 // than people and holds, such as for a repair, it reserves nothing.
 pub fn judge(rail: Rail, job: Job?, ready: [Request], waiting: [Request]) -> List<Verdict> {
-  proved require every request in waiting { 1 <= request.face.carriage <= rail.carriage_count() }
+  proved require every request in waiting { request.goal.is_on(rail) }
   proved require is_oldest_first(waiting)
   proved require if job is some(running) { running.fits(rail) }
   claim never panics
   claim result.size == waiting.size
   claim every at, verdict in result { is_sound(verdict, rail, job, waiting, at) }
   claim every at, verdict in result {
-    (verdict is :serve | :start(_)) != must_wait(rail, job, ready, waiting, at)
+    (verdict is :serve | :seal | :start(_)) != must_wait(rail, job, ready, waiting, at)
   }
 
   vacated = rail.vacated()
@@ -170,15 +225,23 @@ pub fn judge(rail: Rail, job: Job?, ready: [Request], waiting: [Request]) -> Lis
       }
     }
 
-    aisle = request.face.aisle()
-    plan = span_in_progress(job, aisle) else planner.plan(rail, aisle)
-    older = reserved_by[aisle]
-    goes_ahead = older is some(id) and may_go_ahead(request, id, ready)
-    verdicts.push(verdict(job, aisle, plan, if goes_ahead { none } else { older }))
+    needed = match request.goal {
+      :face(face) => {
+        aisle = face.aisle()
+        plan = span_in_progress(job, aisle) else planner.plan(rail, aisle)
+        older = reserved_by[aisle]
+        goes_ahead = older is some(id) and may_go_ahead(request.client, aisle, id, ready)
+        verdicts.push(verdict_for_aisle(job, aisle, plan, if goes_ahead { none } else { older }))
+        plan else planner.either_way(vacated, aisle) else continue
+      }
+      :section(section) => {
+        verdicts.push(verdict_for_section(rail, job, section))
+        continue
+      }
+    }
 
-    needed = plan else planner.either_way(vacated, aisle) else continue
     for other in needed.first..=needed.last {
-      if other != aisle and reserved_by[other] is none { reserved_by[other] = request.id }
+      if not request.wants(other) and reserved_by[other] is none { reserved_by[other] = request.id }
     }
   }
 
@@ -188,20 +251,41 @@ pub fn judge(rail: Rail, job: Job?, ready: [Request], waiting: [Request]) -> Lis
 // A client that holds the aisle may be waiting for its other face before it lets go of it. But a
 // repeat that came after the older request earns no further one, or a chain of them could go on
 // forever.
-fn may_go_ahead(request: Request, older: RequestId, ready: [Request]) -> Bool {
+fn may_go_ahead(client: ClientId, aisle: Int, older: RequestId, ready: [Request]) -> Bool {
   ready.any(
-    held => held.is_for(request.client, request.face.aisle())
-      and (not held.is_repeat or Int(held.id) < Int(older))
+    held => held.is_for(client, aisle) and (not held.is_repeat or Int(held.id) < Int(older))
   )
 }
 
-fn verdict(job: Job?, aisle: Int, plan: Span?, reserved_by: RequestId?) -> Verdict {
+fn verdict_for_aisle(job: Job?, aisle: Int, plan: Span?, reserved_by: RequestId?) -> Verdict {
   if is_opening(job, aisle) { return :opening }
   span = plan else return :blocked
   if reserved_by is some(older) { return :behind(older) }
   is_open = span.carriage_count() == 0
   running = job else return if is_open { :serve } else { :start(:open(aisle, span)) }
   if is_open and not running.will_narrow(aisle) { :serve } else { :motors_busy }
+}
+
+fn verdict_for_section(rail: Rail, job: Job?, section: Section) -> Verdict {
+  way = shutting.plan(rail, section) else {
+    return if section.is_clear(rail) and not section.has_room(rail) { :no_room } else { :blocked }
+  }
+
+  if section.is_shut(rail) { return :seal }
+  if is_closing(job, section) { return :closing }
+  if job is none { :start(:shut(section, way)) } else { :motors_busy }
+}
+
+// Whether the job is still working for one of the requests.
+pub fn is_awaited(job: Job, waiting: [Request]) -> Bool {
+  waiting.any(request => match request.goal {
+    :face(face) => job.opens(face.aisle())
+    :section(section) => job.shuts(section)
+  })
+}
+
+fn is_closing(job: Job?, section: Section) -> Bool {
+  job is some(running) and running.shuts(section)
 }
 
 fn is_opening(job: Job?, aisle: Int) -> Bool { job is some(running) and running.opens(aisle) }

@@ -5,7 +5,7 @@ import ./requests { ClientId }
 import ./vault { Vault }
 
 const tick_length = 250ms
-const request_ready = tasks.Notify.new()
+const request_served = tasks.Notify.new()
 
 pub shared port Shared = SharedState<Vault>
 
@@ -19,8 +19,8 @@ pub fn change<R: Owned, E>(apply: pure fn(edit Vault) -> R fails E uses nothing)
   })
 }
 
-// This is woken when one of the client's requests becomes ready.
-pub fn news_key(client: ClientId) -> tasks.Notify { request_ready.derive(Int(client)) }
+// This is woken when one of the client's requests is served.
+pub fn news_key(client: ClientId) -> tasks.Notify { request_served.derive(Int(client)) }
 
 pub fn has_news(client: ClientId) -> Bool {
   shared_state.read(Shared, vault => vault.unannounced.any(request => request.client == client))

@@ -1,5 +1,5 @@
 // Handles one connection: it reads each line, sends the reply, and tells the client when a request
-// is ready.
+// has been served.
 import net
 import shared_state
 import tasks
@@ -52,7 +52,7 @@ pub fn handle_connection(edit connection: listener.Connection) {
 fn announce(edit connection: listener.Connection, client: ClientId) {
   if not state.has_news(client) { return }
   for request in state.change(vault => vault.take_news(client)) {
-    connection.send("READY {Int(request.id)} {request.face.label()}\n")
+    connection.send("{report.notice(request)}\n")
   }
 }
 
@@ -60,6 +60,7 @@ fn run(client: ClientId, command: Command) -> Text {
   match command {
     :query(query) => return shared_state.read(Shared, vault => report.answer(vault, query))
     :open(face) => return "OK {Int(state.change(vault => vault.open(client, face)))}"
+    :secure(section) => return "OK {Int(state.change(vault => vault.secure(client, section)))}"
     :done(id) => state.change(vault => vault.finish(client, id))
     :event(event) => state.change(vault => vault.record(event))
     :tick(count) => state.change(vault => {

@@ -1,10 +1,11 @@
 // The controller: the rail, the requests and the motors together. Nothing here waits or reads a
-// clock. Each change ends by serving or starting whatever it has made possible.
+// clock. Each change ends by serving, sealing or starting whatever it has made possible.
 import ./conditions
 import ./motors { Job }
 import ./rail { aisle_width, Event, forgets_nothing, is_safe_change, Rail, Side, takes_note }
 import ./refusal { Refusal }
-import ./requests { ClientId, Face, Request, RequestId, Verdict }
+import ./requests { ClientId, Face, Goal, is_awaited, Request, RequestId, Verdict }
+import ./shutting { Section }
 
 const max_requests = 500
 const max_requests_per_client = 20
@@ -14,18 +15,29 @@ pub type Vault {
   pub readonly job: Job? = none,
   pub readonly waiting: List<Request> = [],  // oldest first
   pub readonly ready: List<Request> = [],
-  pub readonly unannounced: List<Request> = [],  // ready, but their clients haven't been told
+  pub readonly unannounced: List<Request> = [],  // served, but their clients haven't been told
   last_request: Int = 0,
   last_client: Int = 0,
 }
   // The aisle of a request that's ready is held open.
-  claim every request in @ready { is_held_open(@rail, request.face.aisle()) }
+  claim every request in @ready {
+    request.goal is :face(face) and is_held_open(@rail, face.aisle())
+  }
   // And no other aisle is held.
   claim every at, aisle in @rail.aisles {
     if aisle.is_held { is_wanted(@ready, at) }
   }
-  claim every request in @unannounced { @ready.has(request) }
-  claim every request in @waiting { 1 <= request.face.carriage <= @rail.carriage_count() }
+  // A request for a face stays ready once it's served, but one for a section has ended.
+  claim every request in @unannounced {
+    if request.goal is :face(_) {
+      @ready.has(request)
+    } else {
+      Int(request.id) <= @last_request
+        and (every other in @waiting { other.id != request.id })
+        and (every other in @ready { other.id != request.id })
+    }
+  }
+  claim every request in @waiting { request.goal.is_on(@rail) }
   claim requests.is_oldest_first(@waiting)
   // An id is never given out twice, and no request is both waiting and ready.
   claim every request in @waiting { Int(request.id) <= @last_request }
@@ -36,7 +48,7 @@ pub type Vault {
   }
   // The motors run only for a request that waits, and the interlock allows all that's left to do.
   claim if @job is some(job) {
-    is_awaited(@waiting, job) and job.fits(@rail) and job.may_continue(@rail) and not job.is_done()
+    is_awaited(job, @waiting) and job.fits(@rail) and job.may_continue(@rail) and not job.is_done()
   }
   // When the first motor starts, no other way of doing the task moves fewer carriages.
   claim if @job is some(job) and job.turns_taken == 0 { job.task.is_best(@rail) }
@@ -57,7 +69,7 @@ pub type Vault {
     @rail.offsets == old @rail.offsets
       and if old @job is some(job)
           and job.turns_taken > 0
-          and is_awaited(@waiting, job)
+          and is_awaited(job, @waiting)
           and job.may_continue(@rail) {
             @job == job
           } else {
@@ -71,13 +83,13 @@ pub type Vault {
   claim every method except [finish, disconnect, take_news] {
     every request: Request { is_kept(old self, self, request) }
   }
-  // No request is left waiting when it could be served or started. The two exceptions are steps
-  // of `schedule`.
-  claim every method except [serve, start_oldest] {
+  // No request is left waiting when it could be served or started. The exceptions are steps of
+  // `schedule`.
+  claim every method except [serve, seal, start_oldest] {
     if is_settled(old self) { is_settled(self) }
   }
   // No request appears by itself, or comes back once it has ended.
-  claim every method except [open] {
+  claim every method except [open, secure, add] {
     every request: Request {
       if @has(request) { (old self).has(request) }
     }
@@ -85,7 +97,8 @@ pub type Vault {
 
 spec fn Vault.has(self, request: Request) -> Bool { @waiting.has(request) or @ready.has(request) }
 
-// A request waits until it's served, and then it stays ready, with its news still to be told.
+// A request waits until it's served, and then its news is still to be told. One that's ready stays
+// so.
 spec fn is_kept(before: Vault, after: Vault, request: Request) -> Bool {
   (not before.waiting.has(request) or after.waiting.has(request) or after.unannounced.has(request))
     and (not before.unannounced.has(request) or after.unannounced.has(request))
@@ -104,13 +117,18 @@ spec fn starts(before: Vault, after: Vault, number: Int) -> Bool {
 }
 
 spec fn is_wanted(among: [Request], aisle: Int) -> Bool {
-  any request in among { request.face.aisle() == aisle }
+  any request in among { request.wants(aisle) }
 }
 
 spec fn is_settled(vault: Vault) -> Bool {
   every at in 0..vault.waiting.size {
     requests.must_wait(vault.rail, vault.job, vault.ready, vault.waiting, at)
   }
+}
+
+spec fn is_under_limits(vault: Vault, client: ClientId) -> Bool {
+  vault.waiting.size + vault.ready.size < 500
+    and (vault.waiting + vault.ready).count(each => each.client == client) < 20
 }
 
 spec fn is_held_open(rail: Rail, aisle: Int) -> Bool {
@@ -141,17 +159,15 @@ pub fn Vault.connect(edit self) -> ClientId {
 pub fn Vault.open(edit self, client: ClientId, face: Face) -> RequestId fails Refusal {
   // A request for a real face is refused only at a limit.
   claim succeeds
-    == (1 <= face.carriage <= @rail.carriage_count()
-      and old @waiting.size + old @ready.size < 500
-      and (old @waiting + old @ready).count(each => each.client == client) < 20)
+    == (1 <= face.carriage <= @rail.carriage_count() and is_under_limits(old self, client))
   claim if fails { identical(self, old self) }
   claim if succeeds {
     any request in @waiting + @unannounced {
       request.id == result
         and request.client == client
-        and request.face == face
+        and request.goal == :face(face)
         and request.is_repeat
-          == any held in old @ready { held.client == client and held.face.aisle() == face.aisle() }
+          == any held in old @ready { held.client == client and held.wants(face.aisle()) }
     }
   }
 
@@ -160,14 +176,49 @@ pub fn Vault.open(edit self, client: ClientId, face: Face) -> RequestId fails Re
   }
 
   @rail.check_carriage(face.carriage)
+  @add(client, :face(face), is_repeat: @ready.any(held => held.is_for(client, face.aisle())))
+}
+
+pub fn Vault.secure(edit self, client: ClientId, section: Section) -> RequestId fails Refusal {
+  // A request for a real section is refused only at a limit, or if its floor has nowhere to go.
+  claim succeeds
+    == (0 <= section.first <= section.last <= @rail.carriage_count()
+      and (any at, aisle in old @rail.aisles {
+        not aisle.is_sealed and (at < section.first or at > section.last)
+      })
+      and is_under_limits(old self, client))
+  claim if fails { identical(self, old self) }
+  claim if succeeds {
+    any request in @waiting + @unannounced {
+      request.id == result and request.client == client and request.goal == :section(section)
+    }
+  }
+
+  claim every request: Request {
+    if (old self).has(request) { fails or request.id != result }
+  }
+
+  @rail.check_section(section.first, section.last)
+  if not section.has_room(@rail) { fail Refusal.no_room }
+  @add(client, :section(section), is_repeat: false)
+}
+
+fn Vault.add(edit self, client: ClientId, goal: Goal, is_repeat: Bool) -> RequestId fails Refusal {
+  proved require goal.is_on(@rail)
+  claim succeeds == is_under_limits(old self, client)
+  claim if fails { identical(self, old self) }
+  claim if succeeds {
+    request = Request { id: result, client, goal, is_repeat }
+    Int(result) > old @last_request and (@waiting.has(request) or @unannounced.has(request))
+  }
+
   all = @waiting + @ready
   if all.size >= max_requests { fail Refusal.too_many }
   if all.count(each => each.client == client) >= max_requests_per_client { fail Refusal.too_many }
 
   @last_request += 1
   id = RequestId(@last_request)
-  is_repeat = @ready.any(held => held.is_for(client, face.aisle()))
-  @waiting.push(Request { id, client, face, is_repeat })
+  @waiting.push(Request { id, client, goal, is_repeat })
   @schedule()
   id
 }
@@ -193,7 +244,7 @@ pub fn Vault.finish(edit self, client: ClientId, id: RequestId) fails Refusal {
   @unannounced.retain(request => request.id != id)
   @ready.retain(request => request.id != id)
   release_unused_aisles(edit @rail, @ready)
-  reconsider(edit @job, @waiting)
+  reconsider(edit @job, @rail, @waiting)
   @schedule()
 }
 
@@ -207,13 +258,16 @@ pub fn Vault.disconnect(edit self, client: ClientId) {
   @unannounced.retain(request => request.client != client)
   @ready.retain(request => request.client != client)
   release_unused_aisles(edit @rail, @ready)
-  reconsider(edit @job, @waiting)
+  reconsider(edit @job, @rail, @waiting)
   @schedule()
 }
 
-// Returns the client's requests that have become ready since it last asked.
+// Returns the client's requests that have been served since it last asked.
 pub fn Vault.take_news(edit self, client: ClientId) -> List<Request> {
-  claim every request in result { @ready.has(request) and request.client == client }
+  claim every request in result {
+    request.client == client and (request.goal is :section(_) or @ready.has(request))
+  }
+
   claim result == (old @unannounced).filter(request => request.client == client)
   claim @unannounced == (old @unannounced).filter(request => request.client != client)
   claim @waiting == old @waiting and @ready == old @ready
@@ -240,8 +294,7 @@ pub fn Vault.record(edit self, event: Event) fails Refusal {
   }
 
   @rail.record(event)
-  if @job is some(job) and not job.may_continue(@rail) { @job = none }
-  reconsider(edit @job, @waiting)
+  reconsider(edit @job, @rail, @waiting)
   @schedule()
 }
 
@@ -259,7 +312,7 @@ pub fn Vault.tick(edit self) {
       job.task == was.task and job.turns_taken == was.turns_taken + 1
     } else {
       is_idle_or_newly_planned(self) and every request in old @waiting {
-        not was.opens(request.face.aisle()) or @unannounced.has(request)
+        not is_opened_by(request, was) or @unannounced.has(request)
       }
     }
   } else {
@@ -270,7 +323,8 @@ pub fn Vault.tick(edit self) {
   job.tick(edit @rail)
   if job.is_done() {
     // All who waited for this aisle share it, even if a request for another came between them.
-    served = @waiting.filter(request => job.opens(request.face.aisle()))
+    // A section that's now shut is sealed by `schedule`, as any other would be.
+    served = @waiting.filter(request => is_opened_by(request, job))
     @job = none
     @serve(served)
   }
@@ -287,7 +341,8 @@ fn Vault.schedule(edit self) {
   claim if old @job is none { is_idle_or_newly_planned(self) } else { @job == old @job }
   claim every request in old @unannounced { @unannounced.has(request) }
 
-  // Holding an aisle changes what the other requests can do, so they're then judged again.
+  // Holding or sealing an aisle changes what the other requests can do, so they're then judged
+  // again.
   loop {
     decreases @waiting.size
 
@@ -299,12 +354,14 @@ fn Vault.schedule(edit self) {
       if verdicts[at] is :serve { servable.push(request) }
     }
 
-    if servable.is_empty() {
+    if not servable.is_empty() {
+      @serve(servable)
+    } else if verdicts.find_where(verdict => verdict is :seal) is some(at) {
+      @seal(@waiting[at])
+    } else {
       prove every verdict in verdicts { verdict is not :serve }
       return @start_oldest(verdicts)
     }
-
-    @serve(servable)
   }
 }
 
@@ -331,14 +388,17 @@ fn Vault.start_oldest(edit self, verdicts: [Verdict]) {
 
 fn Vault.serve(edit self, served: [Request]) {
   proved require every request in served {
-    @waiting.has(request) and requests.can_hold(@rail, @job, request.face.aisle())
+    @waiting.has(request)
+      and request.goal is :face(face)
+      and requests.can_hold(@rail, @job, face.aisle())
   }
 
   claim @unannounced == old @unannounced + served
   claim served.is_empty() or @waiting.size < old @waiting.size
 
   for request in served {
-    @rail.hold(request.face.aisle())
+    :face(face) = request.goal else panic("only a face is held")
+    @rail.hold(face.aisle())
     @ready.push(request)
     @unannounced.push(request)
   }
@@ -346,15 +406,34 @@ fn Vault.serve(edit self, served: [Request]) {
   @waiting.retain(request => not served.has(request))
 }
 
-// Drops a job that's no longer wanted. One whose motors haven't started is dropped too, so that
-// `schedule` plans it afresh, in case a shorter way has cleared.
-fn reconsider(edit job: Job?, waiting: [Request]) {
-  current = job else return
-  if current.turns_taken == 0 or not is_awaited(waiting, current) { job = none }
+// Seals the request's section, which ends the request.
+fn Vault.seal(edit self, secured: Request) {
+  proved require @waiting.has(secured)
+  proved require secured.goal is :section(section)
+    and section.is_shut(@rail)
+    and section.is_clear(@rail)
+  claim @unannounced == old @unannounced + [secured] and @waiting.size < old @waiting.size
+
+  :section(section) = secured.goal else panic("only a section is sealed")
+  @rail.seal(section.first, section.last)
+  @unannounced.push(secured)
+  @waiting.retain(request => request != secured)
+  reconsider(edit @job, @rail, @waiting)
 }
 
-fn is_awaited(waiting: [Request], job: Job) -> Bool {
-  waiting.any(request => job.opens(request.face.aisle()))
+fn is_opened_by(request: Request, job: Job) -> Bool {
+  request.goal is :face(face) and job.opens(face.aisle())
+}
+
+// Drops a job that's obstructed or no longer wanted. One whose motors haven't started is dropped
+// too, so that `schedule` plans it afresh, in case a shorter way has cleared.
+fn reconsider(edit job: Job?, rail: Rail, waiting: [Request]) {
+  current = job else return
+  if current.turns_taken == 0
+      or not current.may_continue(rail)
+      or not is_awaited(current, waiting) {
+    job = none
+  }
 }
 
 fn release_unused_aisles(edit rail: Rail, ready: [Request]) {
@@ -364,6 +443,6 @@ fn release_unused_aisles(edit rail: Rail, ready: [Request]) {
   }
 
   for aisle in 0..rail.aisles.size {
-    if not ready.any(request => request.face.aisle() == aisle) { rail.release(aisle) }
+    if not ready.any(request => request.wants(aisle)) { rail.release(aisle) }
   }
 }

@@ -6,6 +6,12 @@ fn Vault.ask(edit self, client: ClientId, aisle: Int) -> RequestId {
   @open(client, Face { carriage: aisle, side: :right })
 }
 
+fn Vault.ask_to_secure(edit self, client: ClientId, first: Int, last: Int) -> RequestId {
+  @secure(client, Section { first, last })
+}
+
+fn Vault.news_ids(self) -> List<RequestId> { @unannounced.map(request => request.id) }
+
 fn Vault.run(edit self, ticks: Int = 100) {
   for _ in 0..ticks { @tick() }
 }
@@ -252,4 +258,70 @@ test "a client may have 20 requests, and the vault 500" {
   expect vault.ask(ClientId(26), 2) fails :too_many
   vault.disconnect(ann)
   expect vault.ask(ClientId(26), 2) == RequestId(501)
+}
+
+test "SECURE and OPEN share the limits" {
+  var vault = Vault(Rail(2, 1))
+  for _ in 0..10 {
+    _ = vault.ask(ann, 2)
+    _ = vault.ask_to_secure(ann, 2, 2)
+  }
+
+  expect vault.ask(ann, 2) fails :too_many
+  expect vault.ask_to_secure(ann, 0, 0) fails :too_many
+}
+
+test "shutting is planned afresh until its first motor starts, and then keeps to its plan" {
+  var vault = Vault(Rail(4, 1))
+  _ = vault.ask(ann, 2)
+  vault.run()
+  vault.disconnect(ann)
+  vault.record(:carriage(2, :lock))
+  id = vault.ask_to_secure(ann, 2, 3)
+  ticks = each(0, 1)
+  vault.run(ticks)
+  vault.record(:carriage(2, :unlock))
+  vault.run()
+  expect vault.news_ids() == [id] and vault.rail.gap(if ticks == 0 { 1 } else { 4 }) == 900
+}
+
+test "a shut section is sealed while the motors run, and the opening carries it along" {
+  var vault = Vault(Rail(8, 1))
+  opened = vault.ask(ann, 1)
+  vault.run(each(0, 2))
+  secured = vault.ask_to_secure(bob, 3, 4)
+  expect vault.news_ids() == [secured] and vault.verdicts() == [:opening]
+  vault.run()
+  expect vault.ready_ids() == [opened]
+}
+
+test "a section that an opening shuts is sealed in that tick" {
+  var vault = Vault(Rail(4, 1))
+  _ = vault.ask(ann, 1)
+  secured = vault.ask_to_secure(bob, 4, 4)
+  vault.run(17)
+  expect vault.verdicts() == [:opening, :motors_busy]
+  vault.tick()
+  expect vault.news_ids() == [secured] and vault.verdicts() == [:opening]
+}
+
+test "two requests for one section share the motors, and either may cancel" {
+  var vault = Vault(Rail(4, 1))
+  first = vault.ask_to_secure(ann, 4, 4)
+  second = vault.ask_to_secure(bob, 4, 4)
+  expect vault.verdicts() == [:closing, :closing]
+  vault.run(5)
+  cancels = each(false, true)
+  if cancels { vault.finish(ann, first) }
+  vault.run(13)
+  expect vault.news_ids() == if cancels { [second] } else { [first, second] }
+}
+
+test "a SECURED that hasn't been told yet survives a DONE, but not its connection" {
+  var vault = Vault(Rail(4, 1))
+  id = vault.ask_to_secure(ann, 1, 1)
+  expect vault.finish(ann, id) fails :no_request
+  expect vault.news_ids() == [id]
+  vault.disconnect(ann)
+  expect vault.news_ids() == [] and vault.rail.aisles[1].is_sealed
 }
