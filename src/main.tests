@@ -234,6 +234,57 @@ test "a shut section needs no tick once it's clear, and a canceled SECURE seals 
   })
 }
 
+test "later requests for a section's faces wait behind the SECURE, and then for its seal" {
+  with_server([], () => {
+    expect send("ann", "OPEN 8R") == "OK 1\nREADY 1 8R"
+    expect send("bob", "SECURE 7 8") == "OK 2"
+    expect send("cy", "OPEN 8R\nOPEN 1L\nREQUESTS") == """
+      OK 3
+      OK 4
+      READY 4 1L
+      OK 4
+      request 1 8R ready
+      request 4 1L ready
+      request 2 secure:7-8 waiting held:8
+      request 3 8R waiting behind:2
+      """
+
+    expect send("ann", "DONE 1\nTICK 60") == "OK\nOK"
+    expect receive("bob", 1s) == "SECURED 2"
+    expect send("cy", "GAPS\nREQUESTS")
+      == "OK 900 0 0 0 0 0 900 0 0\nOK 2\nrequest 4 1L ready\nrequest 3 8R waiting sealed:8"
+  })
+}
+
+test "a SECURE lets an older request for one of its faces go first, though it's shut" {
+  with_server(["--aisles", "1"], () => {
+    expect send("ann", "ENTER 8\nOPEN 2R") == "OK\nOK 1"
+    expect send("bob", "SECURE 2 3\nREQUESTS")
+      == "OK 2\nOK 2\nrequest 1 2R waiting occupied:8\nrequest 2 secure:2-3 waiting behind:1"
+    expect send("ann", "LEAVE 8\nTICK 60\nREQUESTS")
+      == "OK\nOK\nREADY 1 2R\nOK 2\nrequest 1 2R ready\nrequest 2 secure:2-3 waiting held:2"
+    expect send("ann", "DONE 1\nTICK 60") == "OK\nOK"
+    expect receive("bob", 1s) == "SECURED 2"
+    expect send("bob", "GAPS") == "OK 0 900 0 0 0 0 0 0 0"
+  })
+}
+
+test "if an aisle is asked for and secured at once, whoever asked first gets it" {
+  with_server([], () => {
+    (opened, secured) = simulate(
+      only: [],
+      () => tasks.all(() => send("ann", "OPEN 4R"), () => send("bob", "SECURE 4")),
+    )
+    play(["TICK 60"])
+    if opened == "OK 1" {
+      expect secured == "OK 2" and receive("ann", 1s) == "READY 1 4R" and sealed_aisles() == []
+    } else {
+      expect opened == "OK 2" and secured == "OK 1\nSECURED 1"
+      expect send("ann", "REQUESTS") == "OK 1\nrequest 2 4R waiting sealed:4"
+    }
+  })
+}
+
 test "a SECURE ends with its connection, and its motors stop where they are" {
   with_server([], () => {
     expect send("ann", "SECURE 0\nTICK 6") == "OK 1\nOK"

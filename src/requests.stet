@@ -66,7 +66,7 @@ pub type Verdict =
 pub spec fn is_sound(verdict: Verdict, rail: Rail, job: Job?, waiting: [Request], at: Int) -> Bool {
   match waiting[at].goal {
     :face(face) => is_sound_for_aisle(verdict, rail, job, face.aisle(), waiting, at)
-    :section(section) => is_sound_for_section(verdict, rail, job, section)
+    :section(section) => is_sound_for_section(verdict, rail, job, waiting[at], section, waiting)
   }
 }
 
@@ -95,16 +95,47 @@ spec fn is_sound_for_aisle(
   }
 }
 
-spec fn is_sound_for_section(verdict: Verdict, rail: Rail, job: Job?, section: Section) -> Bool {
+spec fn is_sound_for_section(
+  verdict: Verdict,
+  rail: Rail,
+  job: Job?,
+  request: Request,
+  section: Section,
+  waiting: [Request],
+) -> Bool {
   match verdict {
-    :seal => section.is_shut(rail) and section.is_clear(rail)
-    :start(task) => job is none and task is :shut(own, _) and own == section and task.is_best(rail)
+    :seal => section.is_shut(rail)
+      and section.is_clear(rail)
+      and has_turn(rail, section, request.id, waiting)
+    :start(task) => job is none
+      and task is :shut(own, _)
+      and own == section
+      and task.is_best(rail)
+      and has_turn(rail, section, request.id, waiting)
     :closing => is_closing(job, section)
     :motors_busy => job is not none and not is_closing(job, section)
+    :behind(id) => Int(id) < Int(request.id)
+      and any older in waiting { older.id == id and would_seal_out(rail, section, older) }
     :blocked => shutting.plan(rail, section) is none
       and (section.has_room(rail) or not section.is_clear(rail))
     :no_room => section.is_clear(rail) and not section.has_room(rail)
-    :serve | :opening | :behind(_) => false
+    :serve | :opening => false
+  }
+}
+
+// Whether sealing the section would leave this request waiting for an UNSEAL.
+pub spec fn would_seal_out(rail: Rail, section: Section, request: Request) -> Bool {
+  match request.goal {
+    :face(face) => section.has(face.aisle()) and rail.aisles.get(face.aisle())?.is_sealed == false
+    :section(other) => other.has_room(rail)
+      and every at, aisle in rail.aisles { aisle.is_sealed or section.has(at) or other.has(at) }
+  }
+}
+
+// Whether the request with this id may seal the section, as far as older requests are concerned.
+pub spec fn has_turn(rail: Rail, section: Section, id: RequestId, waiting: [Request]) -> Bool {
+  every older in waiting {
+    Int(older.id) >= Int(id) or not would_seal_out(rail, section, older)
   }
 }
 
@@ -123,17 +154,23 @@ pub spec fn must_wait(
         needs_closed(rail, job, waiting[earlier], face.aisle())
           and not is_excused(waiting[at].client, face.aisle(), waiting[earlier].id, ready)
       }
-    :section(section) =>
-      (job is not none and not section.is_shut(rail)) or shutting.plan(rail, section) is none
+    :section(section) => (job is not none and not section.is_shut(rail))
+      or shutting.plan(rail, section) is none
+      or not has_turn(rail, section, waiting[at].id, waiting)
   }
 }
 
 // Whether the request's plan closes this aisle. While it's being opened, that's the plan that the
 // motors follow. If it has none, but will once people have left and holds have ended, that's any
-// aisle that could then give it floor.
+// aisle that could then give it floor. A section needs its own aisles closed, if it can be shut
+// then.
 spec fn needs_closed(rail: Rail, job: Job?, request: Request, aisle: Int) -> Bool {
-  :face(face) = request.goal else return false
-  own = face.aisle()
+  own = match request.goal {
+    :face(face) => face.aisle()
+    :section(section) =>
+      return section.has(aisle) and shutting.plan(rail.vacated(), section) is not none
+  }
+
   if aisle == own { return false }
   if span_in_progress(job, own) is some(span) { return span.has(aisle) }
   if planner.plan(rail, own) is some(span) { return span.first <= aisle <= span.last }
@@ -193,6 +230,9 @@ pub spec fn can_hold(rail: Rail, job: Job?, aisle: Int) -> Bool {
 // a stream of visitors could keep that aisle open forever. An older request that's blocked reserves
 // floor on both sides, since either may be the only one that ever clears. If it's waiting for more
 // than people and holds, such as for a repair, it reserves nothing.
+//
+// A seal lasts, so a SECURE lets any older request that it would seal out go first, whatever that
+// one is waiting for.
 pub fn judge(rail: Rail, job: Job?, ready: [Request], waiting: [Request]) -> List<Verdict> {
   proved require every request in waiting { request.goal.is_on(rail) }
   proved require is_oldest_first(waiting)
@@ -235,8 +275,9 @@ pub fn judge(rail: Rail, job: Job?, ready: [Request], waiting: [Request]) -> Lis
         plan else planner.either_way(vacated, aisle) else continue
       }
       :section(section) => {
-        verdicts.push(verdict_for_section(rail, job, section))
-        continue
+        verdicts.push(verdict_for_section(rail, job, section, request.id, waiting))
+        if shutting.plan(vacated, section) is none { continue }
+        Span { first: section.first, last: section.last }
       }
     }
 
@@ -266,25 +307,62 @@ fn verdict_for_aisle(job: Job?, aisle: Int, plan: Span?, reserved_by: RequestId?
   if is_open and not running.will_narrow(aisle) { :serve } else { :motors_busy }
 }
 
-fn verdict_for_section(rail: Rail, job: Job?, section: Section) -> Verdict {
+fn verdict_for_section(
+  rail: Rail,
+  job: Job?,
+  section: Section,
+  id: RequestId,
+  waiting: [Request],
+) -> Verdict {
   way = shutting.plan(rail, section) else {
     return if section.is_clear(rail) and not section.has_room(rail) { :no_room } else { :blocked }
   }
 
-  if section.is_shut(rail) { return :seal }
-  if is_closing(job, section) { return :closing }
-  if job is none { :start(:shut(section, way)) } else { :motors_busy }
+  if older_visit(rail, section, id, waiting) is some(older) { return :behind(older) }
+  is_shut = section.is_shut(rail)
+  if job is some(running) and not running.shuts(section) and not is_shut { return :motors_busy }
+  if older_in_need_of_room(rail, section, id, waiting) is some(older) { return :behind(older) }
+  if is_shut { :seal } else if job is none { :start(:shut(section, way)) } else { :closing }
 }
 
-// Whether the job is still working for one of the requests.
-pub fn is_awaited(job: Job, waiting: [Request]) -> Bool {
+// The oldest request before this one for a face in an unsealed aisle of the section.
+fn older_visit(rail: Rail, section: Section, id: RequestId, waiting: [Request]) -> RequestId? {
+  waiting.first_where(
+    older => Int(older.id) < Int(id)
+      and older.goal is :face(face)
+      and section.has(face.aisle())
+      and not rail.aisles[face.aisle()].is_sealed
+  )?.id
+}
+
+// The oldest SECURE before this one whose floor can go nowhere but into the section.
+fn older_in_need_of_room(
+  rail: Rail,
+  section: Section,
+  id: RequestId,
+  waiting: [Request],
+) -> RequestId? {
+  now = shutting.unsealed_extent(rail, none)
+  afterward = shutting.unsealed_extent(rail, section)
+  waiting.first_where(
+    older => Int(older.id) < Int(id)
+      and older.goal is :section(other)
+      and other.covers(afterward)
+      and not other.covers(now)
+  )?.id
+}
+
+// Whether the job is still working for a request whose turn it is.
+pub fn is_awaited(job: Job, rail: Rail, waiting: [Request]) -> Bool {
   waiting.any(request => match request.goal {
     :face(face) => job.opens(face.aisle())
     :section(section) => job.shuts(section)
+      and older_visit(rail, section, request.id, waiting) is none
+      and older_in_need_of_room(rail, section, request.id, waiting) is none
   })
 }
 
-fn is_closing(job: Job?, section: Section) -> Bool {
+spec fn is_closing(job: Job?, section: Section) -> Bool {
   job is some(running) and running.shuts(section)
 }
 

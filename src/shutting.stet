@@ -22,6 +22,29 @@ pub fn Section.has_room(self, rail: Rail) -> Bool {
   any at, aisle in rail.aisles { not aisle.is_sealed and not @has(at) }
 }
 
+// The shortest section with all the aisles that would be unsealed if `sealed` were sealed too.
+pub fn unsealed_extent(rail: Rail, sealed: Section?) -> Section? {
+  claim never panics
+  claim every other: Section {
+    other.covers(result) == every at, aisle in rail.aisles {
+      aisle.is_sealed or (sealed is some(section) and section.has(at)) or other.has(at)
+    }
+  }
+
+  var extent: Section? = none
+  for at, aisle in rail.aisles {
+    if aisle.is_sealed or (sealed is some(section) and section.has(at)) { continue }
+    extent = Section { first: extent?.first else at, last: at }
+  }
+
+  extent
+}
+
+pub fn Section.covers(self, extent: Section?) -> Bool {
+  inner = extent else return true
+  @has(inner.first) and @has(inner.last)
+}
+
 // Neighboring carriages, with the walls counted as in a rail's offsets. Both ends are included.
 pub data Row { first: Int, last: Int }
 

@@ -48,7 +48,10 @@ pub type Vault {
   }
   // The motors run only for a request that waits, and the interlock allows all that's left to do.
   claim if @job is some(job) {
-    is_awaited(job, @waiting) and job.fits(@rail) and job.may_continue(@rail) and not job.is_done()
+    is_awaited(job, @rail, @waiting)
+      and job.fits(@rail)
+      and job.may_continue(@rail)
+      and not job.is_done()
   }
   // When the first motor starts, no other way of doing the task moves fewer carriages.
   claim if @job is some(job) and job.turns_taken == 0 { job.task.is_best(@rail) }
@@ -69,7 +72,7 @@ pub type Vault {
     @rail.offsets == old @rail.offsets
       and if old @job is some(job)
           and job.turns_taken > 0
-          and is_awaited(job, @waiting)
+          and is_awaited(job, @rail, @waiting)
           and job.may_continue(@rail) {
             @job == job
           } else {
@@ -425,13 +428,13 @@ fn is_opened_by(request: Request, job: Job) -> Bool {
   request.goal is :face(face) and job.opens(face.aisle())
 }
 
-// Drops a job that's obstructed or no longer wanted. One whose motors haven't started is dropped
-// too, so that `schedule` plans it afresh, in case a shorter way has cleared.
+// Drops a job that's obstructed, unwanted or out of turn. One whose motors haven't started is
+// dropped too, so that `schedule` plans it afresh, in case a shorter way has cleared.
 fn reconsider(edit job: Job?, rail: Rail, waiting: [Request]) {
   current = job else return
   if current.turns_taken == 0
       or not current.may_continue(rail)
-      or not is_awaited(current, waiting) {
+      or not is_awaited(current, rail, waiting) {
     job = none
   }
 }

@@ -325,3 +325,82 @@ test "a SECURED that hasn't been told yet survives a DONE, but not its connectio
   vault.disconnect(ann)
   expect vault.news_ids() == [] and vault.rail.aisles[1].is_sealed
 }
+
+test "a SECURE waits for an older request that needs a repair, but not for one that's sealed out" {
+  var vault = Vault(Rail(4, 1))
+  vault.record(:carriage(4, :break_down))
+  older = vault.ask(ann, 1)
+  id = vault.ask_to_secure(bob, 1, 2)
+  expect vault.verdicts() == [:blocked, :behind(older)]
+  vault.record(:seal(1, 1))
+  expect vault.news_ids() == [id]
+}
+
+test "shutting stops if an aisle of the section is unsealed for an older request" {
+  var vault = Vault(Rail(4, 1))
+  vault.record(:seal(3, 3))
+  older = vault.ask(ann, 3)
+  id = vault.ask_to_secure(bob, 3, 4)
+  vault.run(5)
+  vault.record(:unseal(3, 3))
+  expect vault.verdicts() == [:opening, :behind(older)]
+  vault.run()
+  expect vault.news_ids() == [older]
+  vault.finish(ann, older)
+  vault.run()
+  expect vault.news_ids() == [id]
+}
+
+test "a holder may ask again ahead of a SECURE, but can't keep that up" {
+  var vault = Vault(Rail(4, 1))
+  first = vault.ask(ann, 4)
+  id = vault.ask_to_secure(bob, 4, 4)
+  again = vault.ask(ann, 4)
+  vault.finish(ann, first)
+  _ = vault.ask(ann, 4)
+  expect vault.ready_ids() == [again] and vault.verdicts() == [:blocked, :behind(id)]
+  vault.finish(ann, again)
+  vault.run()
+  expect vault.news_ids() == [id]
+}
+
+test "a SECURE that waits for a repair, a box, an inspection or room keeps no visitor out" {
+  var vault = Vault(Rail(4, 1))
+  vault.record(:aisle(4, :enter))
+  _ = vault.ask_to_secure(ann, 3, 4)
+  vault.record(each(:carriage(3, :break_down), :aisle(4, :drop), :aisle(3, :glitch), :seal(0, 2)))
+  id = vault.ask(bob, 4)
+  expect vault.ready_ids() == [id]
+}
+
+test "a later SECURE doesn't seal the last aisle that could take an older one's floor" {
+  var vault = Vault(Rail(4, 1))
+  vault.record(:aisle(4, :drop))
+  older = vault.ask_to_secure(ann, 4, 4)
+  harmless = vault.ask_to_secure(bob, 0, 1)
+  _ = vault.ask_to_secure(bob, 2, 3)
+  expect vault.news_ids() == [harmless] and vault.verdicts() == [:blocked, :behind(older)]
+  vault.record(:aisle(4, :pickup))
+  vault.run()
+  expect vault.news_ids() == [harmless, older] and vault.verdicts() == [:no_room]
+}
+
+test "two later SECUREs that become possible together leave an older one some room" {
+  var vault = Vault(Rail(4, 1))
+  vault.record(:aisle(4, :drop))
+  vault.record(:aisle(2, :glitch))
+  older = vault.ask_to_secure(ann, 4, 4)
+  first = vault.ask_to_secure(bob, 0, 2)
+  _ = vault.ask_to_secure(bob, 2, 3)
+  vault.record(:aisle(2, :inspect))
+  expect vault.news_ids() == [first] and vault.verdicts() == [:blocked, :behind(older)]
+}
+
+test "a SECURE that already has no room holds up no other" {
+  var vault = Vault(Rail(4, 1))
+  vault.record(:aisle(4, :drop))
+  _ = vault.ask_to_secure(ann, 2, 4)
+  vault.record(:seal(0, 1))
+  id = vault.ask_to_secure(bob, 2, 3)
+  expect vault.news_ids() == [id]
+}
