@@ -5,8 +5,16 @@ import ./rail { AisleCount, CarriageCount, Rail }
 import ./vault { Vault }
 
 const clients = 3
+const aisle_causes: List<Text> = ["occupied", "uncertain", "box", "held"]
 
 data Ticket { client: Int, aisle: Int, is_ready: Bool = false }
+
+// A SECURE that hasn't ended.
+data Securing { client: Int, aisles: List<Int> }
+
+// Where the carriages may end up for this section. There's more than one layout only if the
+// motors may have been stopped and given a new plan.
+data Closing { aisles: List<Int>, layouts: List<List<Int>>, has_begun: Bool = false }
 
 // The carriages that have moved for this aisle, and how many may.
 data Opening { aisle: Int, allowed: Int, moved: Set<Int> = Set(), has_begun: Bool = false }
@@ -16,8 +24,10 @@ type Model {
   gaps: List<Int>,
   motors: Map<Int, Int> = Map(),  // for each that's on, -1 if it runs left and 1 if right
   opening: Opening? = none,
+  closing: Closing? = none,
   facts: Map<Text, Int> = Map(),  // such as "occupied:3", with how many times over it's true
   tickets: Map<Int, Ticket> = Map(),
+  securing: Map<Int, Securing> = Map(),
   waiting: Map<Int, List<Text>> = Map(),  // the reasons that STATUS last gave
 }
 
@@ -39,7 +49,7 @@ fn Model.can_give(self, other: Int, aisle: Int, cleared: [Text]) -> Bool {
   for between in min(other, aisle)..=max(other, aisle) {
     if between > min(other, aisle) { in_the_way += ["locked:{between}", "broken:{between}"] }
     if between != aisle {
-      for cause in ["occupied", "uncertain", "box", "held"] { in_the_way.push("{cause}:{between}") }
+      for cause in aisle_causes { in_the_way.push("{cause}:{between}") }
     }
   }
 
@@ -65,15 +75,116 @@ fn Model.has_room(self, aisle: Int, cleared: [Text]) -> Bool {
   @fewest_carriages(aisle, cleared) is not none
 }
 
+// The floor to the left of each carriage, with the walls at both ends.
+fn layout_of(gaps: [Int]) -> List<Int> { List.filled_by(gaps.size + 1, at => gaps[..at].sum()) }
+
+fn Model.unsealed_outside(self, aisles: [Int]) -> List<Int> {
+  List
+    .filled_by(@gaps.size, at => at)
+    .filter(at => not aisles.has(at) and not @is_true("sealed:{at}"))
+}
+
+// The layout after each way of shutting, from the least floor sent left to the most.
+fn Model.ways_to_shut(self, aisles: [Int]) -> List<List<Int>> {
+  left = @unsealed_outside(aisles).filter(at => at < aisles[0]).max()
+  right = @unsealed_outside(aisles).filter(at => at > aisles[0]).min()
+  floor = aisles.sum(at => @gaps[at])
+  var ways = List<List<Int>>()
+  for to_left in 0..=floor by 50 {
+    var gaps = List.filled_by(@gaps.size, at => if aisles.has(at) { 0 } else { @gaps[at] })
+    if left is some(at) { gaps[at] += to_left }
+    if right is some(at) { gaps[at] += floor - to_left }
+    if gaps.sum() == @spare { ways.push(layout_of(gaps)) }
+  }
+
+  ways
+}
+
+// What's in the way of this layout, apart from what's in the section.
+fn Model.blockers(self, aisles: [Int], way: [Int]) -> List<Text> {
+  var facts = List<Text>()
+  for carriage, offset in layout_of(@gaps) {
+    if way[carriage] == offset { continue }
+    facts += ["locked:{carriage}", "broken:{carriage}"]
+    ahead = if way[carriage] < offset { carriage - 1 } else { carriage }
+    if not aisles.has(ahead) { facts += aisle_causes.map(cause => "{cause}:{ahead}") }
+  }
+
+  facts.filter(fact => @is_true(fact))
+}
+
+fn Model.best_way(self, aisles: [Int]) -> List<Int> {
+  now = layout_of(@gaps)
+  free = @ways_to_shut(aisles).filter(way => @blockers(aisles, way).is_empty()).reversed()
+  free.min_by(way => List.filled_by(now.size, at => way[at] != now[at]).count(moves => moves))
+    else panic("a section is closing with no way to shut it")
+}
+
+// The obstacles that a SECURE has to list.
+fn Model.obstacles(self, aisles: [Int]) -> List<Text> {
+  blockers = @ways_to_shut(aisles).map(way => @blockers(aisles, way))
+  is_stuck = blockers.all(facts => not facts.is_empty())
+  var listed = List<Text>()
+  for at in 0..@gaps.size {
+    for cause in ["locked", "broken", "occupied", "uncertain", "box", "held"] {
+      fact = "{cause}:{at}"
+      is_inside = aisles.has(at) and aisle_causes.has(cause) and @is_true(fact)
+      if is_inside or (is_stuck and blockers.any(facts => facts.has(fact))) { listed.push(fact) }
+    }
+  }
+
+  listed
+}
+
+// The oldest request for a face that this SECURE would seal out.
+fn Model.older_visit(self, id: Int) -> Int? {
+  @tickets.keys()
+    .filter(older => {
+      aisle = @tickets[older].aisle
+      older < id and @securing[id].aisles.has(aisle) and not @is_true("sealed:{aisle}")
+    })
+    .min()
+}
+
+// The oldest SECURE that this one would leave with no room.
+fn Model.older_in_need_of_room(self, id: Int) -> Int? {
+  @securing.keys()
+    .filter(older => {
+      room = @unsealed_outside(@securing[older].aisles)
+      older < id and not room.is_empty() and room.all(at => @securing[id].aisles.has(at))
+    })
+    .min()
+}
+
+// Why a SECURE has to wait. It has no reason to if the list is empty.
+fn Model.reasons_to_wait(self, id: Int) -> List<Text> {
+  aisles = @securing[id].aisles
+  obstacles = @obstacles(aisles)
+  if not obstacles.is_empty() { return obstacles }
+  if @unsealed_outside(aisles).is_empty() { return ["no_room"] }
+  if @older_visit(id) is some(older) { return ["behind:{older}"] }
+  is_busy = @opening is not none or (@closing is some(closing) and closing.aisles != aisles)
+  if is_busy and aisles.any(at => @gaps[at] > 0) { return ["motors"] }
+  if @older_in_need_of_room(id) is some(older) { return ["behind:{older}"] }
+  []
+}
+
+fn Model.client_of(self, id: Int) -> Int? {
+  @tickets.get(id)?.client else @securing.get(id)?.client
+}
+
+fn Model.ids(self) -> List<Int> { @tickets.keys() + @securing.keys() }
+
 // Why the command has to be refused, or none if it has to be accepted.
 fn Model.refusal(self, client: Int, verb: Str, argument: Str) -> Text? {
   match verb {
-    "OPEN" if @tickets.count((_, ticket) => ticket.client == client) >= 20 => "too_many"
-    "DONE" if @tickets.get(number(argument))?.client != client => "no_request"
+    "SEAL" | "UNSEAL" | "SECURE" if section(argument).has(@gaps.size) => "no_aisle"
+    "SECURE" if @unsealed_outside(section(argument)).is_empty() => "no_room"
+    "OPEN" | "SECURE" if @ids().count(id => @client_of(id) == client) >= 20 => "too_many"
+    "DONE" if @client_of(number(argument)) != client => "no_request"
     "ENTER" | "LEAVE" | "DROP" if @gaps[number(argument)] == 0 => "closed"
     "PICKUP" if not @is_true("box:{argument}") => "no_box"
     "LOCK" | "BREAK" if argument == "0" => "no_carriage"
-    "SEAL" | "UNSEAL" if section(argument).has(@gaps.size) => "no_aisle"
     "SEAL" if section(argument).any(at => @gaps[at] > 0) => "not_closed"
     "SEAL" if section(argument).any(at => @is_true("uncertain:{at}")) => "occupied"
     else => none
@@ -92,10 +203,17 @@ fn Model.act(edit self, client: Int, verb: Str, argument: Str) {
   match verb {
     "OPEN" => {
       aisle = number(argument[..argument.size - 1]) - if argument.ends_with("L") { 1 } else { 0 }
-      expect not @tickets.has(number(reply[3..]))
+      expect not @ids().has(number(reply[3..]))
       @tickets[number(reply[3..])] = Ticket { client, aisle }
     }
-    "DONE" => _ = @tickets.swap_remove(number(argument))
+    "SECURE" => {
+      expect not @ids().has(number(reply[3..]))
+      @securing[number(reply[3..])] = Securing { client, aisles: section(argument) }
+    }
+    "DONE" => {
+      _ = @tickets.swap_remove(number(argument))
+      _ = @securing.swap_remove(number(argument))
+    }
     "ENTER" => @facts.increment("occupied:{argument}")
     "LEAVE" if @is_true("occupied:{argument}") => @facts["occupied:{argument}"] -= 1
     "LEAVE" | "GLITCH" => @facts["uncertain:{argument}"] = 1
@@ -122,6 +240,7 @@ fn section(argument: Str) -> List<Int> {
 fn Model.observe(edit self, verb: Str) {
   is_tick = verb == "TICK"
   var gaps = List<Int>(), motors = Map<Int, Int>(), opening: Int? = none
+  var closing: List<Int>? = none
   @waiting = Map()
   status = send(0, "STATUS")
   for line in status.lines() {
@@ -131,6 +250,7 @@ fn Model.observe(edit self, verb: Str) {
       ["carriage", name, ..] if line.ends_with("motor=left") => motors[number(name)] = -1
       ["carriage", name, ..] if line.ends_with("motor=right") => motors[number(name)] = 1
       ["request", id, _, "opening"] => opening = @tickets[number(id)].aisle
+      ["request", id, _, "closing"] => closing = @securing[number(id)].aisles
       ["request", id, _, "waiting", ..] => @waiting[number(id)] = words[4..].map(word => "{word}")
       else => {}
     }
@@ -141,21 +261,55 @@ fn Model.observe(edit self, verb: Str) {
   @check_no_harm(gaps)
   shifts = List.filled_by(gaps.size, at => gaps[..at].sum() - @gaps[..at].sum())
   expect @count_starts(motors, shifts) <= if is_tick { 1 } else { 0 }
-  @count_carriages(shifts)
+  if @closing is none { @count_carriages(shifts) } else { @check_closing(gaps) }
   @gaps = gaps
   @motors = motors
 
+  // The order of the notices matters, since each seal changes what the next SECURE may do.
+  served = shared_state.read(Shared, vault => vault.unannounced.map(request => Int(request.id)))
   for client in 1..=clients {
-    for request in state.change(vault => vault.take_news(ClientId(client))) {
-      edit ticket = @tickets[Int(request.id)]
-      expect ticket.client == client and not ticket.is_ready and gaps[ticket.aisle] >= 900
-      ticket.is_ready = true
-    }
+    told = state.change(vault => vault.take_news(ClientId(client))).map(request => Int(request.id))
+    expect told == served.filter(id => @client_of(id) == client)
   }
 
+  has_sealed = served.any(id => @securing.has(id))
+  for id in served {
+    if @securing.has(id) { @note_secured(id) } else { @note_ready(id) }
+  }
+
+  is_obstacle =
+    has_sealed or verb is "ENTER" | "LEAVE" | "DROP" | "GLITCH" | "LOCK" | "BREAK" | "SEAL"
   @check_status(status.lines())
-  @follow_opening(opening, verb)
-  for id, reasons in @waiting { @check_reasons(id, reasons, is_opening: opening is not none) }
+  @follow_opening(opening, is_tick, is_obstacle)
+  @follow_closing(closing, is_tick, is_obstacle)
+  for id, reasons in @waiting {
+    if @tickets.has(id) { @check_reasons(id, reasons) }
+  }
+
+  for id, securing in @securing {
+    expect (@waiting.get(id) else []) == @reasons_to_wait(id)
+    if not @waiting.has(id) { expect securing.aisles.any(at => gaps[at] > 0) }
+  }
+}
+
+fn Model.note_ready(edit self, id: Int) {
+  edit ticket = @tickets[id]
+  expect not ticket.is_ready and @gaps[ticket.aisle] >= 900
+  ticket.is_ready = true
+}
+
+fn Model.note_secured(edit self, id: Int) {
+  aisles = @securing[id].aisles
+  expect aisles.all(at => @gaps[at] == 0) and @obstacles(aisles).is_empty()
+  expect @older_visit(id) is none and @older_in_need_of_room(id) is none
+  if @closing is some(closing) and closing.aisles == aisles {
+    expect closing.layouts.has(layout_of(@gaps))
+    @closing = none
+  }
+
+  for at in aisles { @facts["sealed:{at}"] = 1 }
+
+  _ = @securing.swap_remove(id)
 }
 
 // STATUS shows all that's true and nothing else, and every request that hasn't ended.
@@ -184,7 +338,7 @@ fn Model.check_status(self, lines: [Str]) {
   }
 
   expect facts == expected
-  expect is_ready == Map.of(@tickets.keys(), id => (id, @tickets[id].is_ready))
+  expect is_ready == Map.of(@ids(), id => (id, @tickets.get(id)?.is_ready == true))
 }
 
 // A motor that starts and stops within one tick shows only by its carriage.
@@ -210,15 +364,14 @@ fn Model.count_carriages(edit self, shifts: [Int]) {
 
 // The count starts again for another aisle, after any change before the first tick, or if a new
 // obstacle may have stopped the motors.
-fn Model.follow_opening(edit self, aisle: Int?, verb: Str) {
+fn Model.follow_opening(edit self, aisle: Int?, is_tick: Bool, is_obstacle: Bool) {
   now = aisle else {
     @opening = none
     return
   }
 
   fewest = @fewest_carriages(now) else panic("an aisle is opening with no room for it")
-  is_obstacle = verb is "ENTER" | "LEAVE" | "DROP" | "GLITCH" | "LOCK" | "BREAK" | "SEAL"
-  if @opening is some(was) and was.aisle == now and (was.has_begun or verb == "TICK") {
+  if @opening is some(was) and was.aisle == now and (was.has_begun or is_tick) {
     @opening = if is_obstacle and @motors.is_empty() {
       Opening { aisle: now, allowed: max(fewest, was.allowed - was.moved.size), has_begun: true }
     } else {
@@ -229,11 +382,37 @@ fn Model.follow_opening(edit self, aisle: Int?, verb: Str) {
   }
 }
 
+// Each carriage that moves is on its way to where the plan puts it.
+fn Model.check_closing(edit self, gaps: [Int]) {
+  (before, after) = (layout_of(@gaps), layout_of(gaps))
+  edit closing = @closing else panic("a section is closing")
+  for at, offset in after {
+    closing.layouts.retain(end => min(before[at], end[at]) <= offset <= max(before[at], end[at]))
+  }
+
+  expect not closing.layouts.is_empty()
+}
+
+fn Model.follow_closing(edit self, section: List<Int>?, is_tick: Bool, is_obstacle: Bool) {
+  aisles = section else {
+    @closing = none
+    return
+  }
+
+  var closing = Closing { aisles, layouts: [@best_way(aisles)] }
+  if @closing is some(was) and was.aisles == aisles and (was.has_begun or is_tick) {
+    // A new plan may itself be made afresh, for as long as no motor is on.
+    may_be_new = @motors.is_empty() and (is_obstacle or was.layouts.size > 1)
+    closing.layouts = if may_be_new { was.layouts + closing.layouts } else { was.layouts }
+    closing.has_begun = true
+  }
+
+  @closing = closing
+}
+
 fn Model.check_no_harm(self, gaps: [Int]) {
   for at, gap in gaps {
-    if ["occupied", "uncertain", "box", "held"].any(cause => @is_true("{cause}:{at}")) {
-      expect gap >= @gaps[at]
-    }
+    if aisle_causes.any(cause => @is_true("{cause}:{at}")) { expect gap >= @gaps[at] }
 
     if @is_true("sealed:{at}") { expect gap == 0 }
     rolled = (gaps[..at].sum() - @gaps[..at].sum()).abs()
@@ -242,16 +421,21 @@ fn Model.check_no_harm(self, gaps: [Int]) {
 }
 
 // The reasons have to be true, and to be all that's in the way.
-fn Model.check_reasons(self, id: Int, reasons: [Text], is_opening: Bool) {
+fn Model.check_reasons(self, id: Int, reasons: [Text]) {
   aisle = @tickets[id].aisle
   if not @has_room(aisle, []) {
     expect reasons.all(reason => @is_true(reason)) and @has_room(aisle, reasons)
   } else if reasons == ["motors"] {
-    expect is_opening
+    expect @opening is not none or @closing is not none
   } else {
     expect reasons.size == 1 and reasons[0].starts_with("behind:")
     older = number(reasons[0].trim_prefix("behind:"))
-    expect older < id and not @tickets[older].is_ready
+    expect older < id
+    if @securing.get(older) is some(securing) {
+      expect securing.aisles.has(aisle)
+    } else {
+      expect not @tickets[older].is_ready
+    }
   }
 }
 
@@ -291,9 +475,10 @@ fn Model.take_random_step(edit self, edit rng: random.Rng) {
   place = "{rng.below(@gaps.size)}"
   match rng.below(20) {
     0..=2 => @act(client, "OPEN", @random_face(edit rng))
-    3..=5 => if rng.choice(@tickets.keys()) is some(id) {
-      if client != @tickets[id].client { @act(client, "DONE", "{id}") }
-      @act(@tickets[id].client, "DONE", "{id}")
+    3..=5 => if rng.choice(@ids()) is some(id) {
+      owner = @client_of(id) else panic("it hasn't ended")
+      if client != owner { @act(client, "DONE", "{id}") }
+      @act(owner, "DONE", "{id}")
     }
     6..=8 => @act(client, ["ENTER", "ENTER", "ENTER", "DROP", "LEAVE"][rng.below(5)], place)
     9 => @act(client, ["LOCK", "BREAK", "GLITCH", "INSPECT", "PICKUP"][rng.below(5)], place)
@@ -306,6 +491,7 @@ fn Model.take_random_step(edit self, edit rng: random.Rng) {
     14 => {
       disconnect(ClientId(client))
       @tickets.retain((_, ticket) => ticket.client != client)
+      @securing.retain((_, securing) => securing.client != client)
       @observe("disconnect")
     }
     else => @tick(rng.below(10))
@@ -338,6 +524,76 @@ test "whatever clients do, nobody is harmed, the fewest carriages move, and all 
     }
 
     expect model.tickets.size == 0
+  }
+}
+
+test "with SECUREs among them, each seals just its section by the best way, and all are served" {
+  set_time_limit(120s)
+  var rng = random.new(each(0..60))
+  rail = random_rail(edit rng)
+  var model = new_model(rail)
+  with Shared = shared_state.new(Vault(rail)) {
+    for _ in 0..300 {
+      first = rng.below(model.gaps.size)
+      aisles = "{first} {first + rng.below(model.gaps.size + 1 - first)}"
+      match rng.below(12) {
+        0 | 1 => model.act(rng.below(clients) + 1, "SECURE", aisles)
+        2 => model.act(1, "UNSEAL", aisles)
+        else => model.take_random_step(edit rng)
+      }
+    }
+
+    // Each round is long enough to shut one section, however the carriages stand.
+    for _ in 0..model.ids().size + 1 {
+      while model.true_facts().first() is some(fact) { model.clear("{fact}") }
+
+      for id, ticket in copy model.tickets {
+        if ticket.is_ready { model.act(ticket.client, "DONE", "{id}") }
+      }
+
+      model.tick(45)
+    }
+
+    expect model.ids() == []
+  }
+}
+
+// Every request for a face is ended within one stay of its READY, but first its client asks for
+// that aisle again. Other SECUREs come too, and nobody unseals anything.
+test "however later requests overlap, a SECURE is soon served" {
+  set_time_limit(120s)
+  var rng = random.new(each(0..40))
+  rail = random_rail(edit rng)
+  var model = new_model(rail), ends_at = Map<Int, Int>()
+  with Shared = shared_state.new(Vault(rail)) {
+    first = rng.below(model.gaps.size)
+    last = first + rng.below(min(model.gaps.size - first, model.gaps.size - 1))
+    _ = model.ask(1, first)
+    _ = model.ask(2, last)
+    model.act(3, "SECURE", "{first} {last}")
+
+    // Each of the three may wait for a later request's motors, two stays and its own motors.
+    longest_stay = 15
+    var now = 0
+    while model.securing.has(3) {
+      expect now < 3 * (45 + 2 * longest_stay + 45)
+      client = rng.below(clients) + 1
+      match rng.below(16) {
+        0..=2 => model.act(client, "OPEN", model.random_face(edit rng))
+        3 => model.act(client, "SECURE", "{rng.below(model.gaps.size)}")
+        else => {}
+      }
+
+      for id, ticket in copy model.tickets {
+        if ticket.is_ready and ends_at.get_or_insert(id, now + rng.below(longest_stay)) <= now {
+          _ = model.ask(ticket.client, ticket.aisle)
+          model.act(ticket.client, "DONE", "{id}")
+        }
+      }
+
+      model.tick(1)
+      now += 1
+    }
   }
 }
 
