@@ -352,13 +352,31 @@ fn older_in_need_of_room(
   )?.id
 }
 
+fn may_seal(rail: Rail, section: Section, id: RequestId, waiting: [Request]) -> Bool {
+  proved require every request in waiting { request.goal.is_on(rail) }
+  claim never panics
+  claim result == has_turn(rail, section, id, waiting)
+
+  older_visit(rail, section, id, waiting) is none
+    and older_in_need_of_room(rail, section, id, waiting) is none
+}
+
+// The first request whose verdict is :seal. Each seal calls for new verdicts, and this is much
+// quicker than judging everyone each time.
+pub fn next_to_seal(rail: Rail, waiting: [Request]) -> Request? {
+  waiting.first_where(
+    request => request.goal is :section(section)
+      and section.is_shut(rail)
+      and section.is_clear(rail)
+      and may_seal(rail, section, request.id, waiting)
+  )
+}
+
 // Whether the job is still working for a request whose turn it is.
 pub fn is_awaited(job: Job, rail: Rail, waiting: [Request]) -> Bool {
   waiting.any(request => match request.goal {
     :face(face) => job.opens(face.aisle())
-    :section(section) => job.shuts(section)
-      and older_visit(rail, section, request.id, waiting) is none
-      and older_in_need_of_room(rail, section, request.id, waiting) is none
+    :section(section) => job.shuts(section) and may_seal(rail, section, request.id, waiting)
   })
 }
 

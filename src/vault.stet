@@ -349,6 +349,11 @@ fn Vault.schedule(edit self) {
   loop {
     decreases @waiting.size
 
+    if requests.next_to_seal(@rail, @waiting) is some(request) {
+      @seal(request)
+      continue
+    }
+
     verdicts = @verdicts()
     var servable = List<Request>()
     for at, request in @waiting {
@@ -357,14 +362,12 @@ fn Vault.schedule(edit self) {
       if verdicts[at] is :serve { servable.push(request) }
     }
 
-    if not servable.is_empty() {
-      @serve(servable)
-    } else if verdicts.find_where(verdict => verdict is :seal) is some(at) {
-      @seal(@waiting[at])
-    } else {
-      prove every verdict in verdicts { verdict is not :serve }
+    if servable.is_empty() {
+      prove every verdict in verdicts { verdict is not :serve | :seal }
       return @start_oldest(verdicts)
     }
+
+    @serve(servable)
   }
 }
 

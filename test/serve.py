@@ -38,7 +38,7 @@ class Client:
     def ask(self, line):
         """Returns the first line of the reply, and keeps the notices that come before it."""
         self.send(line)
-        while (reply := self.read()).startswith("READY"):
+        while (reply := self.read()).startswith(("READY", "SECURED")):
             self.notices.append(reply)
         return reply
 
@@ -59,24 +59,28 @@ def a_face_opens_by_the_real_clock():
         assert client.ask("GAPS") == "OK 0 0 0 900 0 0 0 0 900"
 
 
-def fill_with_requests():
-    """Has 25 clients make 20 requests each, all at once, for aisles 1 to 99."""
+def open_any_face(n):
+    return f"OPEN {n % 99 + 1}R"
+
+
+def fill_with_requests(request=open_any_face):
+    """Has 25 clients make 20 requests each, all at once. None may be served yet."""
     clients = [Client() for _ in range(25)]
     for at, client in enumerate(clients):
-        client.send("\n".join(f"OPEN {(at * 20 + n) % 99 + 1}R" for n in range(20)))
+        client.send("\n".join(request(at * 20 + n) for n in range(20)))
     replies = {client.read() for client in clients for _ in range(20)}
     assert replies == {f"OK {n}" for n in range(1, 501)}
     assert Client().ask("OPEN 1R") == "ERR too_many"
     return clients
 
 
-def the_longest_report():
+def the_longest_report(request):
     with server("--carriages", "100", "--manual-clock"):
         player = Client()
         for n in range(1, 101):
             for verb in "LOCK", "BREAK", "GLITCH":
                 assert player.ask(f"{verb} {n}") == "OK"
-        clients = fill_with_requests()
+        clients = fill_with_requests(request)
         for client in clients:
             client.send("STATUS")
         for client in clients:
@@ -100,7 +104,25 @@ def the_fullest_vault_serves_everyone():
         assert clients[0].ask("REQUESTS") == "OK 0"
 
 
+def the_fullest_vault_secures_every_section(request, gaps):
+    with server("--carriages", "100", "--manual-clock"):
+        player = Client()
+        assert player.ask("GLITCH 50") == "OK"
+        clients = fill_with_requests(request)
+        assert player.ask("INSPECT 50") == "OK"
+        assert player.ask("TICK 1000") == "OK"
+        notices = {client.read() for client in clients for _ in range(20)}
+        assert notices == {f"SECURED {n}" for n in range(1, 501)}
+        assert player.ask("GAPS") == "OK " + " ".join(map(str, gaps))
+        assert player.ask("REQUESTS") == "OK 0"
+
+
 bad_flags_are_refused()
 a_face_opens_by_the_real_clock()
-the_longest_report()
+the_longest_report(open_any_face)
+the_longest_report(lambda n: "SECURE 0 99")
 the_fullest_vault_serves_everyone()
+the_fullest_vault_secures_every_section(lambda n: "SECURE 0 99", [0] * 100 + [1800])
+the_fullest_vault_secures_every_section(
+    lambda n: f"SECURE {n % 50 + 1} {99 - n % 49}", [900] + [0] * 99 + [900]
+)
