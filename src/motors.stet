@@ -121,29 +121,26 @@ fn line_up(rail: Rail, course: Course) -> List<Move> {
   }
 
   Course { leftward, rightward } = course
-  var moves = List<Move>()
-  for block in blocks(rail, leftward.first, leftward.last, :left) {
-    moves.push(Move { block, distance: Length(rail.offsets[block.first] - leftward.stop) })
-  }
+  left = blocks(rail, leftward.first, leftward.last, :left)
+  right = blocks(rail, rightward.first, rightward.last, :right)
+  moves = List.filled_by(left.size + right.size, at => {
+    block = if at < left.size { left[at] } else { right[left.size + right.size - 1 - at] }
+    stop = if block.toward is :left { leftward.stop } else { rightward.stop }
+    Move { block, distance: Length((rail.offsets[block.first] - stop).abs()) }
+  })
 
-  // This step keeps the proof steady.
+  prove every at, block in left { moves[at].block == block }
+  prove every at, block in right { moves[moves.size - 1 - at].block == block }
   prove every move in moves {
     is_at_distance(move, rail.offsets, course) and rail.may_roll(move.block)
   }
 
-  for block in reverse blocks(rail, rightward.first, rightward.last, :right) {
-    moves.push(Move { block, distance: Length(rightward.stop - rail.offsets[block.first]) })
+  prove every number in leftward.first..leftward.last + 1 {
+    any move in moves { move.block.first <= number <= move.block.last }
   }
 
-  // So do these.
-  prove every move in moves {
-    is_at_distance(move, rail.offsets, course) and rail.may_roll(move.block)
-  }
-
-  prove every number in 0..rail.offsets.size {
-    if course.has(number) {
-      any move in moves { move.block.first <= number <= move.block.last }
-    }
+  prove every number in rightward.first..rightward.last + 1 {
+    any move in moves { move.block.first <= number <= move.block.last }
   }
 
   moves
@@ -236,6 +233,10 @@ pub fn Job.tick(edit self, edit rail: Rail) {
       :open(aisle, _) => rail.gap(aisle) == aisle_width
       :shut(section, _) => section.is_shut(rail)
     }
+  }
+
+  claim every move in @moves {
+    any was in old @moves { was.block == move.block }
   }
 
   claim is_safe_change(old rail, rail)

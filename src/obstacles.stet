@@ -62,6 +62,20 @@ pub fn find_for_section(rail: Rail, section: Section) -> List<Obstacle> {
 
   var found = List<Obstacle>()
   for number in row.first..row.last + 1 {
+    invariant found.size > 0 or every done in row.first..number {
+      not (section.has(done) and rail.aisles[done].is_protected())
+    }
+
+    invariant found.size > 0 or not shows_left or every done in row.first..number {
+      rail.offsets[done] == rail.offsets[row.last] or shutting.is_free(rail, section, done, :right)
+    }
+
+    invariant found.size > 0 or not shows_right or every done in row.first..number {
+      (rail.offsets[done] == rail.offsets[row.first]
+          or shutting.is_free(rail, section, done, :left))
+        and (done <= section.last or done == row.last or not rail.aisles[done].is_protected())
+    }
+
     rolls_right = shows_left and rail.offsets[number] < rail.offsets[row.last]
     rolls_left = shows_right and rail.offsets[number] > rail.offsets[row.first]
     if rolls_right or rolls_left { add_carriage(edit found, rail, number) }
@@ -74,6 +88,9 @@ pub fn find_for_section(rail: Rail, section: Section) -> List<Obstacle> {
 
     if is_shown and number < row.last { add_aisle(edit found, rail, number) }
   }
+
+  prove not shows_left or not shutting.can_meet(rail, section, row, rail.offsets[row.last])
+  prove not shows_right or not shutting.can_meet(rail, section, row, rail.offsets[row.first])
 
   found
 }

@@ -148,7 +148,7 @@ pub proof fn no_safe_layout_moves_fewer(before: Rail, after: Rail, aisle: Int) {
 }
 
 // How many carriages with numbers below `end` aren't where they were.
-spec fn moved_count(before: Rail, after: Rail, end: Int) -> Int {
+pub spec fn moved_count(before: Rail, after: Rail, end: Int) -> Int {
   claim result >= 0
 
   if end <= 0 { return 0 }

@@ -104,9 +104,7 @@ spec fn is_sound_for_section(
   waiting: [Request],
 ) -> Bool {
   match verdict {
-    :seal => section.is_shut(rail)
-      and section.is_clear(rail)
-      and has_turn(rail, section, request.id, waiting)
+    :seal => is_due_to_seal(rail, request, waiting)
     :start(task) => job is none
       and task is :shut(own, _)
       and own == section
@@ -154,10 +152,21 @@ pub spec fn must_wait(
         needs_closed(rail, job, waiting[earlier], face.aisle())
           and not is_excused(waiting[at].client, face.aisle(), waiting[earlier].id, ready)
       }
-    :section(section) => (job is not none and not section.is_shut(rail))
-      or shutting.plan(rail, section) is none
-      or not has_turn(rail, section, waiting[at].id, waiting)
+    :section(section) => section_must_wait(rail, job, waiting[at].id, section, waiting)
   }
+}
+
+// A section that's shut already doesn't wait for the motors.
+spec fn section_must_wait(
+  rail: Rail,
+  job: Job?,
+  id: RequestId,
+  section: Section,
+  waiting: [Request],
+) -> Bool {
+  (job is not none and not section.is_shut(rail))
+    or shutting.plan(rail, section) is none
+    or not has_turn(rail, section, id, waiting)
 }
 
 // Whether the request's plan closes this aisle. While it's being opened, that's the plan that the
@@ -189,18 +198,42 @@ pub proof fn any_way_that_clears_is_reserved(
 ) {
   require request.goal == :face(face) and request.goal.is_on(rail)
   require not is_opening(job, face.aisle()) and planner.plan(rail, face.aisle()) is none
-  require later.offsets == rail.offsets and later.carriages == rail.carriages
-  require every at, aisle in later.aisles {
-    was = rail.aisles[at]
-    aisle.boxes == was.boxes
-      and aisle.is_uncertain == was.is_uncertain
-      and aisle.is_sealed == was.is_sealed
-  }
-
+  require differs_by_visits(rail, later)
   require planner.is_shortest(later, face.aisle(), span)
   claim every aisle in span.first..span.last + 1 {
     aisle == face.aisle() or needs_closed(rail, job, request, aisle)
   }
+}
+
+// The same goes for a section that's blocked by people and holds.
+pub proof fn a_section_that_may_clear_is_reserved(
+  rail: Rail,
+  later: Rail,
+  job: Job?,
+  request: Request,
+  section: Section,
+) {
+  require request.goal == :section(section)
+    and section.is_on(rail)
+    and differs_by_visits(rail, later)
+  require shutting.plan(later, section) is not none
+  claim every aisle in section.first..section.last + 1 { needs_closed(rail, job, request, aisle) }
+
+  way = shutting.plan(later, section) else return
+  prove shutting.row_of(rail.vacated(), section) == way.row
+  prove shutting.can_meet(rail.vacated(), section, way.row, rail.offsets[way.still.first])
+}
+
+// Whether two rails differ only in their people and their holds.
+spec fn differs_by_visits(rail: Rail, later: Rail) -> Bool {
+  later.offsets == rail.offsets
+    and later.carriages == rail.carriages
+    and every at, aisle in later.aisles {
+      was = rail.aisles[at]
+      aisle.boxes == was.boxes
+        and aisle.is_uncertain == was.is_uncertain
+        and aisle.is_sealed == was.is_sealed
+    }
 }
 
 spec fn is_excused(client: ClientId, aisle: Int, older: RequestId, ready: [Request]) -> Bool {
@@ -224,6 +257,41 @@ pub spec fn can_hold(rail: Rail, job: Job?, aisle: Int) -> Bool {
     and not (job is some(running) and (running.opens(aisle) or running.will_narrow(aisle)))
 }
 
+// Each verdict is true, and it lets its request go ahead just when that needn't wait.
+pub spec fn are_verdicts_on(
+  verdicts: [Verdict],
+  rail: Rail,
+  job: Job?,
+  ready: [Request],
+  waiting: [Request],
+) -> Bool {
+  verdicts.size == waiting.size
+    and (every at, verdict in verdicts { is_sound(verdict, rail, job, waiting, at) })
+    and every at, verdict in verdicts {
+      (verdict is :serve | :seal | :start(_)) != must_wait(rail, job, ready, waiting, at)
+    }
+}
+
+// Starting the motors frees nobody who had to wait, and the rest now wait for the motors.
+pub proof fn all_wait_once_started(
+  verdicts: [Verdict],
+  rail: Rail,
+  job: Job,
+  ready: [Request],
+  waiting: [Request],
+) {
+  require every request in waiting { request.goal.is_on(rail) }
+  require are_verdicts_on(verdicts, rail, none, ready, waiting) and verdicts.has(:start(job.task))
+  require every verdict in verdicts { verdict is not :serve | :seal }
+  claim every at in 0..waiting.size { must_wait(rail, job, ready, waiting, at) }
+
+  prove every request in waiting {
+    every aisle in 0..rail.aisles.size {
+      needs_closed(rail, job, request, aisle) == needs_closed(rail, none, request, aisle)
+    }
+  }
+}
+
 // Returns a verdict for each waiting request, in the same order.
 //
 // A request may overtake an older one, but not for an aisle that the older one needs to close, or
@@ -238,11 +306,7 @@ pub fn judge(rail: Rail, job: Job?, ready: [Request], waiting: [Request]) -> Lis
   proved require is_oldest_first(waiting)
   proved require if job is some(running) { running.fits(rail) }
   claim never panics
-  claim result.size == waiting.size
-  claim every at, verdict in result { is_sound(verdict, rail, job, waiting, at) }
-  claim every at, verdict in result {
-    (verdict is :serve | :seal | :start(_)) != must_wait(rail, job, ready, waiting, at)
-  }
+  claim are_verdicts_on(result, rail, job, ready, waiting)
 
   vacated = rail.vacated()
   var reserved_by: List<RequestId?> = List.filled(rail.aisles.size, none)
@@ -275,7 +339,7 @@ pub fn judge(rail: Rail, job: Job?, ready: [Request], waiting: [Request]) -> Lis
         plan else planner.either_way(vacated, aisle) else continue
       }
       :section(section) => {
-        verdicts.push(verdict_for_section(rail, job, section, request.id, waiting))
+        verdicts.push(verdict_for_section(rail, job, request, section, waiting))
         if shutting.plan(vacated, section) is none { continue }
         Span { first: section.first, last: section.last }
       }
@@ -310,10 +374,18 @@ fn verdict_for_aisle(job: Job?, aisle: Int, plan: Span?, reserved_by: RequestId?
 fn verdict_for_section(
   rail: Rail,
   job: Job?,
+  request: Request,
   section: Section,
-  id: RequestId,
   waiting: [Request],
 ) -> Verdict {
+  proved require waiting.has(request) and request.goal == :section(section)
+  proved require every other in waiting { other.goal.is_on(rail) }
+  claim never panics
+  claim is_sound_for_section(result, rail, job, request, section, waiting)
+  claim (result is :serve | :seal | :start(_))
+    != section_must_wait(rail, job, request.id, section, waiting)
+
+  id = request.id
   way = shutting.plan(rail, section) else {
     return if section.is_clear(rail) and not section.has_room(rail) { :no_room } else { :blocked }
   }
@@ -364,6 +436,16 @@ fn may_seal(rail: Rail, section: Section, id: RequestId, waiting: [Request]) -> 
 // The first request whose verdict is :seal. Each seal calls for new verdicts, and this is much
 // quicker than judging everyone each time.
 pub fn next_to_seal(rail: Rail, waiting: [Request]) -> Request? {
+  proved require every request in waiting { request.goal.is_on(rail) }
+  claim never panics
+  claim if result is some(request) {
+    waiting.has(request) and is_due_to_seal(rail, request, waiting)
+  }
+
+  claim if result is none {
+    every request in waiting { not is_due_to_seal(rail, request, waiting) }
+  }
+
   waiting.first_where(
     request => request.goal is :section(section)
       and section.is_shut(rail)
@@ -372,12 +454,33 @@ pub fn next_to_seal(rail: Rail, waiting: [Request]) -> Request? {
   )
 }
 
+pub spec fn is_due_to_seal(rail: Rail, request: Request, waiting: [Request]) -> Bool {
+  request.goal is :section(section)
+    and section.is_on(rail)
+    and section.is_shut(rail)
+    and section.is_clear(rail)
+    and has_turn(rail, section, request.id, waiting)
+}
+
 // Whether the job is still working for a request whose turn it is.
 pub fn is_awaited(job: Job, rail: Rail, waiting: [Request]) -> Bool {
+  proved require every request in waiting { request.goal.is_on(rail) }
+  claim never panics
+  claim result == has_purpose(job, rail, waiting)
+
   waiting.any(request => match request.goal {
     :face(face) => job.opens(face.aisle())
     :section(section) => job.shuts(section) and may_seal(rail, section, request.id, waiting)
   })
+}
+
+pub spec fn has_purpose(job: Job, rail: Rail, waiting: [Request]) -> Bool {
+  match job.task {
+    :open(aisle, _) => any request in waiting { request.wants(aisle) }
+    :shut(section, _) => any request in waiting {
+      request.goal == :section(section) and has_turn(rail, section, request.id, waiting)
+    }
+  }
 }
 
 spec fn is_closing(job: Job?, section: Section) -> Bool {

@@ -1,5 +1,8 @@
 // Decides which carriages to move to shut a section. They close up on those that stay where they
 // are, so the floor goes to the nearest unsealed aisle on one side of the section, or on both.
+part proofs/shutting
+
+import ./planner { moved_count }
 import ./rail { Rail, Side }
 
 // Neighboring aisles. Both `first` and `last` are included.
@@ -26,18 +29,32 @@ pub fn Section.has_room(self, rail: Rail) -> Bool {
 pub fn unsealed_extent(rail: Rail, sealed: Section?) -> Section? {
   claim never panics
   claim every other: Section {
-    other.covers(result) == every at, aisle in rail.aisles {
-      aisle.is_sealed or (sealed is some(section) and section.has(at)) or other.has(at)
-    }
+    other.covers(result)
+      == every at in 0..rail.aisles.size { other.has(at) or not stays_unsealed(rail, sealed, at) }
   }
 
   var extent: Section? = none
-  for at, aisle in rail.aisles {
-    if aisle.is_sealed or (sealed is some(section) and section.has(at)) { continue }
-    extent = Section { first: extent?.first else at, last: at }
+  for at in 0..rail.aisles.size {
+    invariant every done in 0..at {
+      not stays_unsealed(rail, sealed, done) or (extent is some(found) and found.has(done))
+    }
+
+    invariant if extent is some(found) {
+      0 <= found.first <= found.last < at
+        and stays_unsealed(rail, sealed, found.first)
+        and stays_unsealed(rail, sealed, found.last)
+    }
+
+    if stays_unsealed(rail, sealed, at) {
+      extent = Section { first: extent?.first else at, last: at }
+    }
   }
 
   extent
+}
+
+fn stays_unsealed(rail: Rail, sealed: Section?, aisle: Int) -> Bool {
+  not rail.aisles[aisle].is_sealed and not (sealed is some(section) and section.has(aisle))
 }
 
 pub fn Section.covers(self, extent: Section?) -> Bool {
@@ -134,9 +151,35 @@ pub fn plan_once_clear(rail: Rail, section: Section) -> Way? {
   while right_limit < row.last and is_free(rail, section, right_limit, :right) { right_limit += 1 }
   while left_limit > row.first and is_free(rail, section, left_limit, :left) { left_limit -= 1 }
 
+  prove every offset: Int {
+    can_meet(rail, section, row, offset)
+        == (rail.offsets[left_limit] <= offset <= rail.offsets[right_limit])
+      or offset < rail.offsets[row.first]
+      or offset > rail.offsets[row.last]
+  }
+
   // Between those limits, find the most carriages that are side by side already.
   var best: Row? = none, first = row.first
   for last in row.first..row.last + 1 {
+    invariant row.first <= first <= max(last - 1, row.first)
+    invariant last == row.first or rail.offsets[first] == rail.offsets[last - 1]
+    invariant first == row.first or rail.offsets[first - 1] < rail.offsets[first]
+    invariant if best is some(still) {
+      row.first <= still.first <= still.last < last
+        and still.first <= first
+        and rail.offsets[still.first] == rail.offsets[still.last]
+        and rail.offsets[left_limit] <= rail.offsets[still.first] <= rail.offsets[right_limit]
+    }
+
+    invariant every end in row.first..last {
+      every start in row.first..end + 1 {
+        if rail.offsets[start] == rail.offsets[end]
+            and rail.offsets[left_limit] <= rail.offsets[end] <= rail.offsets[right_limit] {
+          best is some(still) and is_no_worse(still, start, end)
+        }
+      }
+    }
+
     offset = rail.offsets[last]
     if rail.offsets[first] < offset { first = last }
     is_as_long = if best is some(still) { last - first >= still.last - still.first } else { true }
@@ -146,4 +189,30 @@ pub fn plan_once_clear(rail: Rail, section: Section) -> Way? {
   }
 
   Way { row, still: try best }
+}
+
+// Take any layout at all that has a clear section shut, and that harms nobody. Then there's a plan,
+// and it moves no more carriages than that layout does.
+pub proof fn no_safe_layout_moves_fewer(before: Rail, after: Rail, section: Section) {
+  require section.is_on(before) and section.is_clear(before)
+  require rail.is_safe_change(before, after) and section.is_shut(after)
+  claim plan(before, section) is not none
+  claim every way: Way {
+    if is_best(before, section, way) {
+      way.carriage_count() <= moved_count(before, after, before.offsets.size)
+    }
+  }
+
+  row = row_of(before, section)
+  offset = after.offsets[section.first]
+  side_by_side(before, after, section, row, row.first, row.last)
+  prove can_meet(before, section, row, offset)
+
+  // The carriages that this layout leaves still are neighbors, so `plan` has considered them.
+  first = first_reaching(before, row, offset)
+  end = first_reaching(before, row, offset + 1)
+  others_moved(before, after, row, first, end, before.offsets.size)
+  if first == end {
+    prove can_meet(before, section, row, before.offsets[min(first, row.last)])
+  }
 }

@@ -1,5 +1,7 @@
 // The controller: the rail, the requests and the motors together. Nothing here waits or reads a
 // clock. Each change ends by serving, sealing or starting whatever it has made possible.
+part proofs/vault
+
 import ./conditions
 import ./motors { Job }
 import ./rail { aisle_width, Event, forgets_nothing, is_safe_change, Rail, Side, takes_note }
@@ -48,10 +50,16 @@ pub type Vault {
   }
   // The motors run only for a request that waits, and the interlock allows all that's left to do.
   claim if @job is some(job) {
-    is_awaited(job, @rail, @waiting)
+    requests.has_purpose(job, @rail, @waiting)
       and job.fits(@rail)
       and job.may_continue(@rail)
       and not job.is_done()
+  }
+  // Nothing moves for a section while anything is in any of its aisles.
+  claim if @job?.task is some(:shut(section, _)) {
+    every at, aisle in @rail.aisles {
+      if section.first <= at <= section.last { is_empty(aisle) }
+    }
   }
   // When the first motor starts, no other way of doing the task moves fewer carriages.
   claim if @job is some(job) and job.turns_taken == 0 { job.task.is_best(@rail) }
@@ -68,27 +76,20 @@ pub type Vault {
     every number in 1..@rail.carriage_count() + 1 { not starts(old self, self, number) }
   }
   // Only a tick moves anything. No other change stops motors that are still wanted and safe.
-  claim every method except [tick] {
-    @rail.offsets == old @rail.offsets
-      and if old @job is some(job)
-          and job.turns_taken > 0
-          and is_awaited(job, @rail, @waiting)
-          and job.may_continue(@rail) {
-            @job == job
-          } else {
-            is_idle_or_newly_planned(self)
-          }
-  }
+  claim every method except [tick] { @rail.offsets == old @rail.offsets }
+  claim every method except [tick] { keeps_job(old self, self) }
   // With the claim on `connect`, no two clients get the same id.
   claim every method { @last_client >= old @last_client }
   claim every method except [record] { forgets_nothing(old @rail, @rail, none) }
+  claim every method { tells_only_of_secured_sections(old self, self) }
+  claim every method except [record] { seals_only_for_requests(old self, self, none) }
   // No request is lost, and only its client ends it.
   claim every method except [finish, disconnect, take_news] {
     every request: Request { is_kept(old self, self, request) }
   }
   // No request is left waiting when it could be served or started. The exceptions are steps of
   // `schedule`.
-  claim every method except [serve, seal, start_oldest] {
+  claim every method except [serve_all, serve, seal] {
     if is_settled(old self) { is_settled(self) }
   }
   // No request appears by itself, or comes back once it has ended.
@@ -106,6 +107,64 @@ spec fn is_kept(before: Vault, after: Vault, request: Request) -> Bool {
   (not before.waiting.has(request) or after.waiting.has(request) or after.unannounced.has(request))
     and (not before.unannounced.has(request) or after.unannounced.has(request))
     and (not before.ready.has(request) or after.ready.has(request))
+}
+
+spec fn is_empty(aisle: conditions.Aisle) -> Bool {
+  aisle.people == 0 and not aisle.is_uncertain and aisle.boxes == 0 and not aisle.is_held
+}
+
+// A SECURE is served only if every aisle that it named is shut, sealed and empty.
+spec fn tells_only_of_secured_sections(before: Vault, after: Vault) -> Bool {
+  every request in after.unannounced {
+    if request.goal is :section(section) and not before.unannounced.has(request) {
+      every at, aisle in after.rail.aisles {
+        if section.first <= at <= section.last {
+          after.rail.gap(at) == 0 and aisle.is_sealed and is_empty(aisle)
+        }
+      }
+    }
+  }
+}
+
+// An aisle is sealed only by a SEAL that names it, or for a SECURE that names it and is served in
+// the same change. Whoever that SECURE leaves waiting for the aisle asked after it.
+spec fn seals_only_for_requests(before: Vault, after: Vault, event: Event?) -> Bool {
+  every at, aisle in after.rail.aisles {
+    not aisle.is_sealed
+      or (before.rail.aisles.get(at)?.is_sealed == true
+        and not (event is some(:unseal(first, last)) and first <= at <= last))
+      or (event is some(:seal(first, last)) and first <= at <= last)
+      or any request in after.unannounced {
+        not before.unannounced.has(request)
+          and request.goal is :section(section)
+          and section.first <= at <= section.last
+          and every other in after.waiting {
+            not other.wants(at) or Int(other.id) > Int(request.id)
+          }
+      }
+  }
+}
+
+spec fn has_secured(before: Vault, after: Vault) -> Bool {
+  any request in after.unannounced {
+    request.goal is :section(_) and not before.unannounced.has(request)
+  }
+}
+
+// A started job goes on if it's wanted and safe. A SECURE that lost its turn could get it back when
+// another request is served, so that case is left out.
+spec fn keeps_job(before: Vault, after: Vault) -> Bool {
+  job = before.job else return is_idle_or_newly_planned(after)
+  if job.turns_taken == 0 { return is_idle_or_newly_planned(after) }
+  after.job == job
+    or (is_idle_or_newly_planned(after)
+      and (not job.may_continue(after.rail)
+        or not requests.has_purpose(job, after.rail, after.waiting)
+        or (job.task is :shut(..) and has_served(before, after))))
+}
+
+spec fn has_served(before: Vault, after: Vault) -> Bool {
+  any request in after.unannounced { not before.unannounced.has(request) }
 }
 
 // A new job has no motor on, and no way of doing its task moves fewer carriages.
@@ -248,7 +307,9 @@ pub fn Vault.finish(edit self, client: ClientId, id: RequestId) fails Refusal {
   @ready.retain(request => request.id != id)
   release_unused_aisles(edit @rail, @ready)
   reconsider(edit @job, @rail, @waiting)
+  spec changed = self
   @schedule()
+  proof job_is_kept(old self, changed, self)
 }
 
 pub fn Vault.disconnect(edit self, client: ClientId) {
@@ -262,7 +323,9 @@ pub fn Vault.disconnect(edit self, client: ClientId) {
   @ready.retain(request => request.client != client)
   release_unused_aisles(edit @rail, @ready)
   reconsider(edit @job, @rail, @waiting)
+  spec changed = self
   @schedule()
+  proof job_is_kept(old self, changed, self)
 }
 
 // Returns the client's requests that have been served since it last asked.
@@ -284,6 +347,7 @@ pub fn Vault.record(edit self, event: Event) fails Refusal {
   claim never panics except [conditions.Aisle.record]  // Its counts can overflow, at 2^56.
   claim forgets_nothing(old @rail, @rail, event)
   claim if succeeds { takes_note(old @rail, @rail, event) }
+  claim seals_only_for_requests(old self, self, if succeeds { event } else { none })
 
   // No warning that could be true is turned away.
   claim match event {
@@ -298,7 +362,9 @@ pub fn Vault.record(edit self, event: Event) fails Refusal {
 
   @rail.record(event)
   reconsider(edit @job, @rail, @waiting)
+  spec changed = self
   @schedule()
+  proof job_is_kept(old self, changed, self)
 }
 
 pub fn Vault.tick(edit self) {
@@ -309,13 +375,16 @@ pub fn Vault.tick(edit self) {
     @rail.offsets[number] == offset or (old @job is some(job) and job.task.moves(number))
   }
 
-  // A job keeps to its plan, until all who waited for its aisle are served.
+  // An opening keeps to its plan until all who waited for its aisle are served, or a seal obstructs
+  // it. A shutting keeps to its plan until a section is sealed.
   claim if old @job is some(was) {
     if @job is some(job) and job.turns_taken > 0 {
       job.task == was.task and job.turns_taken == was.turns_taken + 1
     } else {
-      is_idle_or_newly_planned(self) and every request in old @waiting {
-        not is_opened_by(request, was) or @unannounced.has(request)
+      is_idle_or_newly_planned(self) and match was.task {
+        :open(aisle, _) => (has_secured(old self, self) and not was.may_continue(@rail))
+          or every request in old @waiting { not request.wants(aisle) or @unannounced.has(request) }
+        :shut(..) => has_secured(old self, self)
       }
     }
   } else {
@@ -324,15 +393,24 @@ pub fn Vault.tick(edit self) {
 
   edit job = @job else return
   job.tick(edit @rail)
+  spec ticked = job
   if job.is_done() {
     // All who waited for this aisle share it, even if a request for another came between them.
     // A section that's now shut is sealed by `schedule`, as any other would be.
     served = @waiting.filter(request => is_opened_by(request, job))
     @job = none
+    prove ticked.task is :open(..) or (served.is_empty() and can_secure(self))
     @serve(served)
+    prove ticked.task is :open(..) or can_secure(self)
   }
 
+  spec changed = self
   @schedule()
+  prove every number in 1..@rail.carriage_count() + 1 {
+    @motor(number) is none or @motor(number) == ticked.motor(number)
+  }
+
+  prove if has_secured(changed, self) { has_secured(old self, self) }
 }
 
 // ## Scheduling
@@ -340,53 +418,70 @@ pub fn Vault.tick(edit self) {
 fn Vault.schedule(edit self) {
   claim never panics
   claim terminates
-  claim is_settled(self)
-  claim if old @job is none { is_idle_or_newly_planned(self) } else { @job == old @job }
-  claim every request in old @unannounced { @unannounced.has(request) }
+  claim is_settled(self) and only_serves(old self, self)
+  claim old @job is none or @job == old @job or has_secured(old self, self)
+  claim if can_secure(old self) { has_secured(old self, self) }
+
+  spec start = self
+  verdicts = @serve_all()
+  spec served = self
+  @start_oldest(verdicts)
+  proof seals_add_up(start, served, self, none)
+}
+
+// Serves every request that needs no motor, and returns the verdicts on those that are left.
+fn Vault.serve_all(edit self) -> List<Verdict> {
+  claim never panics
+  claim terminates
+  claim only_serves(old self, self) and stops_only_for_seals(old self, self)
+  claim if can_secure(old self) { has_secured(old self, self) }
+  claim requests.are_verdicts_on(result, @rail, @job, @ready, @waiting)
+  claim every verdict in result { verdict is not :serve | :seal }
 
   // Holding or sealing an aisle changes what the other requests can do, so they're then judged
   // again.
+  spec start = self
   loop {
     decreases @waiting.size
+    invariant only_serves(start, self) and stops_only_for_seals(start, self)
+    invariant seals_only_for_requests(start, self, none)
+    invariant not can_secure(start) or can_secure(self) or has_secured(start, self)
 
+    spec before = self
     if requests.next_to_seal(@rail, @waiting) is some(request) {
       @seal(request)
-      continue
+    } else {
+      verdicts = @verdicts()
+      var servable = List<Request>()
+      for at, request in @waiting {
+        invariant servable.is_empty() == every verdict in verdicts[..at] { verdict is not :serve }
+
+        if verdicts[at] is :serve { servable.push(request) }
+      }
+
+      if servable.is_empty() { return verdicts }
+      @serve(servable)
     }
 
-    verdicts = @verdicts()
-    var servable = List<Request>()
-    for at, request in @waiting {
-      invariant servable.is_empty() == every verdict in verdicts[..at] { verdict is not :serve }
-
-      if verdicts[at] is :serve { servable.push(request) }
-    }
-
-    if servable.is_empty() {
-      prove every verdict in verdicts { verdict is not :serve | :seal }
-      return @start_oldest(verdicts)
-    }
-
-    @serve(servable)
+    proof serving_adds_up(start, before, self)
+    proof seals_add_up(start, before, self, none)
   }
 }
 
 fn Vault.start_oldest(edit self, verdicts: [Verdict]) {
-  proved require verdicts.size == @waiting.size
-  proved require every at, verdict in verdicts {
-    requests.is_sound(verdict, @rail, @job, @waiting, at)
-  }
-
-  claim @rail == old @rail and @waiting == old @waiting and @ready == old @ready
-  claim if verdicts.any(verdict => verdict is :start(_)) {
-    @job is not none
-  } else {
-    @job == old @job
-  }
+  proved require requests.are_verdicts_on(verdicts, @rail, @job, @ready, @waiting)
+  proved require every verdict in verdicts { verdict is not :serve | :seal }
+  claim @rail == old @rail
+    and @waiting == old @waiting
+    and @ready == old @ready
+    and @unannounced == old @unannounced
+  claim is_settled(self) and (old @job is none or @job == old @job)
 
   for verdict in verdicts {
     if verdict is :start(task) {
-      @job = Job(@rail, task)
+      job = Job(@rail, task)
+      proof requests.all_wait_once_started(verdicts, @rail, job, @ready, @waiting)
+      @job = job
       return
     }
   }
@@ -400,6 +495,8 @@ fn Vault.serve(edit self, served: [Request]) {
   }
 
   claim @unannounced == old @unannounced + served
+  claim only_serves(old self, self) and @job == old @job
+  claim served.size > 0 or (@rail == old @rail and @waiting == old @waiting)
   claim served.is_empty() or @waiting.size < old @waiting.size
 
   for request in served {
@@ -410,15 +507,14 @@ fn Vault.serve(edit self, served: [Request]) {
   }
 
   @waiting.retain(request => not served.has(request))
+  proof purpose_outlasts_holds(@job, old @rail, @rail, old @waiting, @waiting)
 }
 
 // Seals the request's section, which ends the request.
 fn Vault.seal(edit self, secured: Request) {
-  proved require @waiting.has(secured)
-  proved require secured.goal is :section(section)
-    and section.is_shut(@rail)
-    and section.is_clear(@rail)
-  claim @unannounced == old @unannounced + [secured] and @waiting.size < old @waiting.size
+  proved require @waiting.has(secured) and requests.is_due_to_seal(@rail, secured, @waiting)
+  claim has_secured(old self, self) and @waiting.size < old @waiting.size
+  claim only_serves(old self, self) and stops_only_for_seals(old self, self)
 
   :section(section) = secured.goal else panic("only a section is sealed")
   @rail.seal(section.first, section.last)
@@ -434,6 +530,11 @@ fn is_opened_by(request: Request, job: Job) -> Bool {
 // Drops a job that's obstructed, unwanted or out of turn. One whose motors haven't started is
 // dropped too, so that `schedule` plans it afresh, in case a shorter way has cleared.
 fn reconsider(edit job: Job?, rail: Rail, waiting: [Request]) {
+  proved require every request in waiting { request.goal.is_on(rail) }
+  proved require if job is some(running) { running.fits(rail) }
+  claim never panics
+  claim job == kept_job(old job, rail, waiting)
+
   current = job else return
   if current.turns_taken == 0
       or not current.may_continue(rail)

@@ -1,0 +1,101 @@
+// What the steps of scheduling do, and lemmas that join one step to the next.
+part of vault
+
+// Requests have gone from waiting to served, and the rail has only gained holds and seals.
+spec fn only_serves(before: Vault, after: Vault) -> Bool {
+  only_holds_and_seals(before.rail, after.rail)
+    and (every request in after.waiting { before.waiting.has(request) })
+    and (every request in before.unannounced { after.unannounced.has(request) })
+    and (every request in after.unannounced {
+      before.unannounced.has(request) or before.waiting.has(request)
+    })
+    and (has_served(before, after)
+      or (after.rail == before.rail and after.waiting == before.waiting))
+}
+
+spec fn only_holds_and_seals(before: Rail, after: Rail) -> Bool {
+  after.offsets == before.offsets
+    and after.carriages == before.carriages
+    and every at, was in before.aisles {
+      now = after.aisles[at]
+      now.people == was.people
+        and now.boxes == was.boxes
+        and now.is_uncertain == was.is_uncertain
+        and (now.is_held or not was.is_held)
+        and (now.is_sealed or not was.is_sealed)
+    }
+}
+
+// Of the jobs that have started, a seal stops an opening only by obstructing it.
+spec fn stops_only_for_seals(before: Vault, after: Vault) -> Bool {
+  job = before.job else return after.job is none
+  after.job == job
+    or (after.job is none
+      and has_secured(before, after)
+      and (job.turns_taken == 0 or job.task is :shut(..) or not job.may_continue(after.rail)))
+}
+
+spec fn can_secure(vault: Vault) -> Bool {
+  any request in vault.waiting { requests.is_due_to_seal(vault.rail, request, vault.waiting) }
+}
+
+proof fn serving_adds_up(first: Vault, second: Vault, third: Vault) {
+  require only_serves(first, second) and stops_only_for_seals(first, second)
+  require only_serves(second, third) and stops_only_for_seals(second, third)
+  claim only_serves(first, third) and stops_only_for_seals(first, third)
+  claim if has_secured(first, second) or has_secured(second, third) { has_secured(first, third) }
+}
+
+proof fn seals_add_up(first: Vault, second: Vault, third: Vault, event: Event?) {
+  require every request in first.unannounced { second.unannounced.has(request) }
+  require seals_only_for_requests(first, second, event) and only_serves(second, third)
+  require seals_only_for_requests(second, third, none)
+  claim seals_only_for_requests(first, third, event)
+}
+
+// A change reconsiders the job, and then schedules.
+proof fn job_is_kept(before: Vault, changed: Vault, after: Vault) {
+  require changed.rail.offsets == before.rail.offsets
+  require changed.job == kept_job(before.job, changed.rail, changed.waiting)
+  require every request in changed.waiting { not before.unannounced.has(request) }
+  require only_serves(changed, after) and keeps_job(changed, after)
+  claim keeps_job(before, after)
+}
+
+spec fn kept_job(job: Job?, rail: Rail, waiting: [Request]) -> Job? {
+  was = try job
+  goes_on = was.turns_taken > 0
+    and was.fits(rail)
+    and was.may_continue(rail)
+    and requests.has_purpose(was, rail, waiting)
+  if goes_on { was } else { none }
+}
+
+// Serving requests for other aisles takes away neither a job's own request nor that one's turn.
+proof fn purpose_outlasts_holds(
+  job: Job?,
+  before: Rail,
+  after: Rail,
+  waiting: [Request],
+  left: [Request],
+) {
+  require after.aisles.size == before.aisles.size
+  require every at, aisle in after.aisles { aisle.is_sealed == before.aisles[at].is_sealed }
+  require every request in left { waiting.has(request) }
+  require every request in waiting {
+    left.has(request)
+      or (request.goal is :face(face)
+        and not (job is some(running) and running.opens(face.aisle())))
+  }
+
+  claim if job is some(running) and requests.has_purpose(running, before, waiting) {
+    requests.has_purpose(running, after, left)
+  }
+
+  running = job else return
+  :shut(section, _) = running.task else return
+  prove every request in left {
+    requests.would_seal_out(after, section, request)
+      == requests.would_seal_out(before, section, request)
+  }
+}
