@@ -2,6 +2,7 @@
 
 ## Open questions
 - **May a later SECURE seal the last aisle that could take an older one's floor?** It may not, since the older one would wait with `no_room` forever because of a later request. When it could otherwise go ahead, the later one waits `behind` the older, whatever that one is waiting for, and it's the one that's left with `no_room`. The alternative is to let whichever is possible first win.
+- **May a later SECURE seal the aisle that an older one would have sent its floor to?** It may, if there's another. The older one then has more carriages to move, and if one of those is locked or broken, it may have to wait for that. This follows the rule on taking floor that a blocked request will need. The alternative is to make the later one wait, even if it's already shut.
 - **Does a SECURE that's `behind` an older request keep later ones out of its section?** It does, even if that older request is waiting for a repair. The alternative is to let visitors in until the repair is done.
 
 ## Rules that must always hold
@@ -25,7 +26,7 @@
 - If nobody wants an aisle opened or a section shut any more, the motors stop where they are.
 - A person or a box can get into any gap that isn't 0, however narrow.
 - A request may overtake an older one, but not for an aisle that the older one is waiting to close. If the older one is waiting for people or holds on both sides, that's the floor on both sides. A request that waits for anything but people and holds keeps no request for a face waiting.
-- A later request may take floor that a blocked one will need, or seal the aisle that a blocked SECURE would have sent its floor to. If that leaves a box, someone who stays or a locked carriage in the older one's way, it waits for that too.
+- A later request may take floor that a blocked one will need. If that leaves a box or someone who stays in the older one's way, it waits for that too.
 - A client that holds an aisle gets either face of it at once, whoever is waiting. But such a repeat earns no further one ahead of a request that was already waiting when the repeat was made. That further OPEN waits `behind` the older request.
 - When an aisle is opened for a request, every request that's waiting for it is served, however recent.
 - SECUREs for the very same section share the motors, and are all `closing`.

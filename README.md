@@ -1,5 +1,5 @@
 # Rolling Vault Shelves
-A TCP server that simulates motorized shelving with room for only one or two aisles. Clients ask for shelf faces, and it opens their aisles by moving the fewest carriages, around people, dropped boxes, sealed sections, and locked or broken carriages.
+A TCP server that simulates motorized shelving with room for only one or two aisles. Clients ask for shelf faces, and it opens their aisles by moving the fewest carriages, around people, dropped boxes, sealed sections, and locked or broken carriages. They can also ask for a section to be shut and sealed.
 
     stet build
     tmp/main --port 7000 --carriages 4
@@ -29,12 +29,41 @@ Connect with a tool such as `nc 127.0.0.1 7000`, and type the lines that are mar
     OK
     READY 2 4L
 
+## A visit to a sealed aisle
+This is a new server with 8 carriages. Aisles 3 to 5 are sealed, and the will is on face 4R.
+
+    > SEAL 3 5
+    OK
+    > UNSEAL 4
+    OK
+    > OPEN 4R
+    OK 1
+    READY 1 4R
+    > ENTER 4
+    OK
+    > SECURE 4
+    OK 2
+    > REQUESTS
+    OK 2
+    request 1 4R ready
+    request 2 secure:4-4 waiting occupied:4 held:4
+    > LEAVE 4
+    OK
+    > DONE 1
+    OK
+    SECURED 2
+    > GAPS
+    OK 0 0 900 0 0 0 0 0 900
+
+Aisles 3 to 5 are sealed again. Send SECURE before DONE, as here, so that nobody who asks later gets the aisle in between.
+
 ## The protocol
-A command is one line. Its reply is `OK …` or `ERR word` (src/refusal.stet explains each word), and a listing is `OK n` followed by n lines. A refused command changes nothing. `READY id face` can arrive between any two replies.
+A command is one line. Its reply is `OK …` or `ERR word` (src/refusal.stet explains each word), and a listing is `OK n` followed by n lines. A refused command changes nothing. The notices `READY id face` and `SECURED id` can arrive between any two replies.
 
 | Command | What it does |
 |-|-|
 | `OPEN face` | Asks for a face, such as `3L`, and replies `OK id`. From its `READY`, the aisle is held open. |
+| `SECURE first [last]` | Asks for these aisles to be shut and sealed, and replies `OK id`, or `ERR no_room` if every other aisle is sealed. With its `SECURED`, the request ends by itself. If it's canceled, it seals nothing. |
 | `DONE id` | Ends or cancels one of this connection's requests. |
 | `GAPS` | Replies with every gap in millimeters, from aisle 0. |
 | `REQUESTS` | Lists the requests that are ready, and then the others, oldest first. |
@@ -52,21 +81,24 @@ These commands play the people and the machinery:
 | `BREAK carriage`, `REPAIR carriage` | A carriage breaks down or is repaired. |
 | `TICK n` | From 1 to 1,000 ticks pass at once. |
 
-A request is `ready`, `opening`, or `waiting` with its reasons:
+A SECURE sends its section's floor to the nearest unsealed aisle on the left, on the right, or both, whichever moves the fewest carriages. In a tie, more goes to the left. That aisle may be in use, and may end up wider than 900 mm. Nothing moves while any aisle of the section is occupied, uncertain, held or has a box. A section that's already shut and clear is sealed at once, even while the motors are busy. A SECURE waits for older requests for faces in its unsealed aisles, and later ones wait for it, with the exceptions in NOTES.md.
+
+A request is listed by its face, or as `secure:first-last`. It's `ready`, `opening`, `closing`, or `waiting` with its reasons:
 
 | Reason | Meaning |
 |-|-|
 | `occupied:A`, `uncertain:A`, `box:A`, `held:A` | Aisle A is in the way, and mustn't narrow. |
 | `locked:C`, `broken:C` | Carriage C is in the way. |
 | `sealed:A` | The request's own aisle is sealed. |
-| `behind:ID` | That older request needs this aisle closed first, or will if this side is the first to clear. |
-| `motors` | Another aisle is being opened. |
+| `no_room` | Every aisle outside the section is sealed. |
+| `behind:ID` | That older request needs this aisle closed first, or will if this side is the first to clear. For a SECURE, it's a request for a face in the section, or a SECURE whose floor has nowhere else to go. |
+| `motors` | Another aisle is being opened, or another section shut. |
 
-Obstacles are listed for the left side and then the right, nearest first, and only as far as the floor that is needed. Clearing one side may be enough.
+A face's obstacles are listed for the left side and then the right, nearest first, and only as far as the floor that is needed. Clearing one side may be enough. A section's are listed from left to right: all that's in its aisles and, only if every way of shutting is blocked by something else, what blocks each. Failing those, it gets the first that applies of `no_room`, `behind` and `motors`. It's `behind` another SECURE only when nothing else is keeping it.
 
 **Send DONE for one aisle before you wait for another READY.** A client that waits for one READY while it holds another may wait forever, since its own hold may be what's in the way.
 
-A connection may have 20 requests, and the vault 500. They end when their connection does, but people and boxes stay. The server closes a connection after `ERR unknown`, and after `BYE idle` (ten minutes without a command), `BYE too_long` (a line over 256 bytes), `BYE full` or `BYE shutdown`.
+A connection may have 20 requests, and the vault 500, of both kinds together. They end when their connection does, but people and boxes stay. The server closes a connection after `ERR unknown`, and after `BYE idle` (ten minutes without a command), `BYE too_long` (a line over 256 bytes), `BYE full` or `BYE shutdown`.
 
 ## What's proved
 The proofs are about the controller (src/vault.stet and what it calls), for any sequence of changes. They stop short of the protocol and the clock.
@@ -80,26 +112,34 @@ The proofs are about the controller (src/vault.stet and what it calls), for any 
 
 **Motors**
 - If any safe layout has an aisle open, the planner finds a plan, and no safe layout moves fewer carriages than that plan does.
-- The motors move only that plan's carriages. "Fewest" is for the vault as it stands when the first motor starts, so an opening that's obstructed and planned again may move more in all.
+- The same goes for shutting a clear section. Of the ways that move equally few, the plan is the one that sends most floor to the left.
+- The motors move only that plan's carriages. "Fewest" is for the vault as it stands when the first motor starts, so work that's obstructed and planned again may move more in all.
 - Unless it's obstructed or no longer wanted, an opening whose first motor has started keeps to its plan, takes at most 17 ticks more than it has carriages, and serves everyone who waited for that aisle.
+- A shutting takes at most 35 ticks more than it has carriages, and runs only while nothing is in any aisle of its section. Once started, it stops early only if it's obstructed, canceled or loses its turn, or in a change that serves another request.
 - At most one motor starts in a tick, and nothing starts or moves between ticks.
 
 **Requests**
-- A request for a real face is refused only at the limits above. It waits until it's served, and only its own client can end it.
-- A request is announced only while its aisle is fully open, and it stays that way until the request ends. An aisle is held just as long as it has a ready request.
-- After each change, whoever still waits is waiting for room, for the motors, or for an older request that needs that aisle closed.
-- A request is never judged free to go ahead of such an older one, except by a holder's right to ask again (NOTES.md). While the older one is blocked, that covers every plan that it could get, with the carriages where they are, whichever people leave and holds end.
-- An aisle that can't be opened has at least one obstacle listed, and each is real. `behind` names an older request that needs the aisle closed, or is blocked and may need that, and `motors` means that another aisle is opening.
+- A request for a real face or section is refused only at the limits above, or for `no_room`. It waits until it's served, and only its own client can end it.
+- A request for a face is announced only while its aisle is fully open, and it stays that way until the request ends. An aisle is held just as long as it has a ready request.
+- After each change, whoever still waits is waiting for room, for the motors, or for an older request that needs that aisle closed or would be sealed out.
+- A request for a face is never judged free to go ahead of an older one that needs its aisle closed, except by a holder's right to ask again (NOTES.md). While the older one is blocked, that covers every plan that it could get, with the carriages where they are, whichever people leave and holds end.
+- An aisle that can't be opened, or a section that has room but can't be shut, has at least one obstacle listed, and each is real. `behind` names an older request that needs the aisle closed, is blocked and may need that, or would be sealed out. `motors` means that the motors are working on something else, and `no_room` that every other aisle is sealed.
+
+**Sealing**
+- At the moment that a SECURE is served, every aisle that it named is shut and sealed, with no counted person, doubt, box or hold. Any client can unseal it after that, even before the notice is read.
+- An aisle becomes sealed only by a SEAL that names it, or for a SECURE that names it and is served in the same change. So a SECURE seals all of its section or none of it, and nothing outside it.
+- A SECURE never seals an aisle that an older request is waiting for.
+- No SECURE is left waiting once its section is shut and clear, unless it would seal out an older request.
 
 ## What's only tested
 Much of this is tested by long random sessions, against a model that knows only what clients see.
-- That later requests can't keep an older one waiting forever, even if clients overlap and renew their requests, or one of two aisles stays in use. NOTES.md has the exceptions. That includes that the vault acts only on the requests that were judged free to go, oldest first.
-- That the obstacles listed are all that's in the way, and that a plan counts as obstructed only when it is.
-- That the clock ticks every 250 ms, that each READY reaches its client, and that a connection's requests end with it.
+- That later requests can't keep an older OPEN or SECURE waiting forever, even if clients overlap and renew their requests, or one of two aisles stays in use. NOTES.md has the exceptions. That includes that the vault acts only on the requests that were judged free to go, oldest first.
+- That the obstacles listed are all that's in the way, that a section's reasons are just those above and in that order, and that a plan counts as obstructed only when it is.
+- That the clock ticks every 250 ms, that each READY and SECURED reaches its client, and that a connection's requests end with it.
 - Which aisle a face is in, the other refusals, the reading and wording of the protocol's lines, and that no command crashes its connection.
 
 ## The code
 - **rail** has the layout and the interlock, and **conditions** has what's known of one aisle or carriage.
-- **planner** picks the carriages, **motors** moves them, and **obstacles** explains a wait.
+- **planner** picks the carriages that open an aisle, and **shutting** those that shut a section. **motors** moves them, and **obstacles** explains a wait.
 - **requests** decides who goes next, and **vault** ties these together. None of them waits or reads a clock. src/proofs/ has their lemmas and helper terms.
 - **state** shares the vault and runs the clock. **talk** handles a connection, with **protocol** and **report**.
