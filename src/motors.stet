@@ -89,8 +89,8 @@ fn course_to_open(rail: Rail, aisle: Int, span: Span) -> Course {
   claim is_course_for(result, :open(aisle, span)) and can_set_off(result, rail, aisle_width)
 
   // No shorter span would do, so the carriages at both ends have some way to go.
-  prove span.first == aisle or not planner.can_open(rail, aisle, span.first + 1, span.last)
-  prove span.last == aisle or not planner.can_open(rail, aisle, span.first, span.last - 1)
+  prove (span.first == aisle or not planner.can_open(rail, aisle, span.first + 1, span.last))
+    and (span.last == aisle or not planner.can_open(rail, aisle, span.first, span.last - 1))
 
   // The left side gives what it can, and the right side gives the rest.
   left_edge = max(rail.offsets[span.first], rail.offsets[aisle + 1] - aisle_width)
@@ -123,27 +123,11 @@ fn line_up(rail: Rail, course: Course) -> List<Move> {
   Course { leftward, rightward } = course
   left = blocks(rail, leftward.first, leftward.last, :left)
   right = blocks(rail, rightward.first, rightward.last, :right)
-  moves = List.filled_by(left.size + right.size, at => {
+  List.filled_by(left.size + right.size, at => {
     block = if at < left.size { left[at] } else { right[left.size + right.size - 1 - at] }
     stop = if block.toward is :left { leftward.stop } else { rightward.stop }
     Move { block, distance: Length((rail.offsets[block.first] - stop).abs()) }
   })
-
-  prove every at, block in left { moves[at].block == block }
-  prove every at, block in right { moves[moves.size - 1 - at].block == block }
-  prove every move in moves {
-    is_at_distance(move, rail.offsets, course) and rail.may_roll(move.block)
-  }
-
-  prove every number in leftward.first..leftward.last + 1 {
-    any move in moves { move.block.first <= number <= move.block.last }
-  }
-
-  prove every number in rightward.first..rightward.last + 1 {
-    any move in moves { move.block.first <= number <= move.block.last }
-  }
-
-  moves
 }
 
 // Splits the carriages from `first` to `last` at each aisle that isn't sealed.

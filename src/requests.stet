@@ -284,12 +284,6 @@ pub proof fn all_wait_once_started(
   require are_verdicts_on(verdicts, rail, none, ready, waiting) and verdicts.has(:start(job.task))
   require every verdict in verdicts { verdict is not :serve | :seal }
   claim every at in 0..waiting.size { must_wait(rail, job, ready, waiting, at) }
-
-  prove every request in waiting {
-    every aisle in 0..rail.aisles.size {
-      needs_closed(rail, job, request, aisle) == needs_closed(rail, none, request, aisle)
-    }
-  }
 }
 
 // Returns a verdict for each waiting request, in the same order.

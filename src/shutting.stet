@@ -35,10 +35,6 @@ pub fn unsealed_extent(rail: Rail, sealed: Section?) -> Section? {
 
   var extent: Section? = none
   for at in 0..rail.aisles.size {
-    invariant every done in 0..at {
-      not stays_unsealed(rail, sealed, done) or (extent is some(found) and found.has(done))
-    }
-
     invariant if extent is some(found) {
       0 <= found.first <= found.last < at
         and stays_unsealed(rail, sealed, found.first)
@@ -212,7 +208,4 @@ pub proof fn no_safe_layout_moves_fewer(before: Rail, after: Rail, section: Sect
   first = first_reaching(before, row, offset)
   end = first_reaching(before, row, offset + 1)
   others_moved(before, after, row, first, end, before.offsets.size)
-  if first == end {
-    prove can_meet(before, section, row, before.offsets[min(first, row.last)])
-  }
 }

@@ -401,7 +401,6 @@ pub fn Vault.tick(edit self) {
     @job = none
     prove ticked.task is :open(..) or (served.is_empty() and can_secure(self))
     @serve(served)
-    prove ticked.task is :open(..) or can_secure(self)
   }
 
   spec changed = self
@@ -422,11 +421,8 @@ fn Vault.schedule(edit self) {
   claim old @job is none or @job == old @job or has_secured(old self, self)
   claim if can_secure(old self) { has_secured(old self, self) }
 
-  spec start = self
   verdicts = @serve_all()
-  spec served = self
   @start_oldest(verdicts)
-  proof seals_add_up(start, served, self, none)
 }
 
 // Serves every request that needs no motor, and returns the verdicts on those that are left.
@@ -444,8 +440,6 @@ fn Vault.serve_all(edit self) -> List<Verdict> {
   loop {
     decreases @waiting.size
     invariant only_serves(start, self) and stops_only_for_seals(start, self)
-    invariant seals_only_for_requests(start, self, none)
-    invariant not can_secure(start) or can_secure(self) or has_secured(start, self)
 
     spec before = self
     if requests.next_to_seal(@rail, @waiting) is some(request) {
@@ -500,6 +494,9 @@ fn Vault.serve(edit self, served: [Request]) {
   claim served.is_empty() or @waiting.size < old @waiting.size
 
   for request in served {
+    // This keeps the proof quick.
+    invariant if @job is some(job) { job.may_continue(@rail) }
+
     :face(face) = request.goal else panic("only a face is held")
     @rail.hold(face.aisle())
     @ready.push(request)

@@ -44,6 +44,9 @@ proof fn serving_adds_up(first: Vault, second: Vault, third: Vault) {
   require only_serves(second, third) and stops_only_for_seals(second, third)
   claim only_serves(first, third) and stops_only_for_seals(first, third)
   claim if has_secured(first, second) or has_secured(second, third) { has_secured(first, third) }
+
+  // This step keeps the proof quick.
+  if first.job is some(job) { motors.stays_obstructed(job, second.rail, third.rail) }
 }
 
 proof fn seals_add_up(first: Vault, second: Vault, third: Vault, event: Event?) {
