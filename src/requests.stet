@@ -303,48 +303,43 @@ pub fn judge(rail: Rail, job: Job?, ready: [Request], waiting: [Request]) -> Lis
   claim are_verdicts_on(result, rail, job, ready, waiting)
 
   vacated = rail.vacated()
-  var reserved_by: List<RequestId?> = List.filled(rail.aisles.size, none)
-  var verdicts = List<Verdict>()
+  var reservations = List<Reservation>(), verdicts = List<Verdict>()
   for at, request in waiting {
-    invariant verdicts.size == at and reserved_by.size == rail.aisles.size
-    invariant every aisle, older in reserved_by {
-      if older is some(id) {
-        any earlier in 0..at {
-          waiting[earlier].id == id and needs_closed(rail, job, waiting[earlier], aisle)
-        }
+    invariant verdicts.size == at and reservations.size == at
+    invariant every earlier, reservation in reservations {
+      reservation.request == waiting[earlier] and every aisle in 0..rail.aisles.size {
+        reservation.has(aisle) == needs_closed(rail, job, waiting[earlier], aisle)
       }
     }
 
-    invariant every aisle, older in reserved_by {
-      every earlier in 0..at {
-        if needs_closed(rail, job, waiting[earlier], aisle) {
-          older is some(id) and Int(id) <= Int(waiting[earlier].id)
-        }
-      }
-    }
-
-    needed = match request.goal {
+    needed: Span? = match request.goal {
       :face(face) => {
         aisle = face.aisle()
         plan = span_in_progress(job, aisle) else planner.plan(rail, aisle)
-        older = reserved_by[aisle]
-        goes_ahead = older is some(id) and may_go_ahead(request.client, aisle, id, ready)
-        verdicts.push(verdict_for_aisle(job, aisle, plan, if goes_ahead { none } else { older }))
-        plan else planner.either_way(vacated, aisle) else continue
+        verdicts.push(verdict_for_aisle(job, request, aisle, plan, reservations, ready))
+        plan else planner.either_way(vacated, aisle)
       }
       :section(section) => {
         verdicts.push(verdict_for_section(rail, job, request, section, waiting))
-        if shutting.plan(vacated, section) is none { continue }
-        Span { first: section.first, last: section.last }
+        shutting.plan(vacated, section).map(_ => Span { first: section.first, last: section.last })
       }
     }
 
-    for other in needed.first..=needed.last {
-      if not request.wants(other) and reserved_by[other] is none { reserved_by[other] = request.id }
-    }
+    reservations.push(Reservation { request, needed })
   }
 
   verdicts
+}
+
+// A waiting request needs these aisles closed, apart from its own.
+data Reservation { request: Request, needed: Span? }
+
+fn Reservation.has(self, aisle: Int) -> Bool {
+  @needed is some(span) and span.has(aisle) and not @request.wants(aisle)
+}
+
+fn Reservation.keeps_out(self, visit: Request, aisle: Int, ready: [Request]) -> Bool {
+  @has(aisle) and not may_go_ahead(visit.client, aisle, @request.id, ready)
 }
 
 // A client that holds the aisle may be waiting for its other face before it lets go of it. But a
@@ -356,10 +351,20 @@ fn may_go_ahead(client: ClientId, aisle: Int, older: RequestId, ready: [Request]
   )
 }
 
-fn verdict_for_aisle(job: Job?, aisle: Int, plan: Span?, reserved_by: RequestId?) -> Verdict {
+fn verdict_for_aisle(
+  job: Job?,
+  request: Request,
+  aisle: Int,
+  plan: Span?,
+  reservations: [Reservation],
+  ready: [Request],
+) -> Verdict {
   if is_opening(job, aisle) { return :opening }
   span = plan else return :blocked
-  if reserved_by is some(older) { return :behind(older) }
+  if reservations.first_where(each => each.keeps_out(request, aisle, ready)) is some(ahead) {
+    return :behind(ahead.request.id)
+  }
+
   is_open = span.carriage_count() == 0
   running = job else return if is_open { :serve } else { :start(:open(aisle, span)) }
   if is_open and not running.will_narrow(aisle) { :serve } else { :motors_busy }
