@@ -303,6 +303,93 @@ test "a SECURE waits with no_room if the other aisles are sealed after it asked"
   })
 }
 
+test "an urgent request goes first" {
+  with_server(["--aisles", "1"], () => {
+    expect send("ann", "ENTER 8\nOPEN 2R") == "OK\nOK 1"
+    expect send("bob", "OPEN 5R\nHURRY 2\nREQUESTS")
+      == "OK 2\nOK\nOK 2\nrequest 2 5R waiting occupied:8\nrequest 1 2R waiting occupied:8"
+    play(["LEAVE 8", "TICK 60"])
+    expect receive("bob", 1s) == "READY 2 5R"
+    expect send("ann", "GAPS\nREQUESTS")
+      == "OK 0 0 0 0 0 900 0 0 0\nOK 2\nrequest 2 5R ready\nrequest 1 2R waiting held:5"
+    expect send("bob", "DONE 2\nTICK 60") == "OK\nOK"
+    expect receive("ann", 1s) == "READY 1 2R"
+  })
+}
+
+test "an opening whose first motor hasn't started gives way to an urgent request" {
+  with_server([], () => {
+    expect send("ann", "OPEN 2R\nOPEN 6R\nHURRY 2\nREQUESTS")
+      == "OK 1\nOK 2\nOK\nOK 2\nrequest 2 6R opening\nrequest 1 2R waiting motors"
+    expect send("ann", "TICK 60\nGAPS") == "OK\nREADY 2 6R\nREADY 1 2R\nOK 0 0 900 0 0 0 900 0 0"
+  })
+}
+
+test "an opening whose first motor has started is finished before an urgent request" {
+  with_server([], () => {
+    expect send("ann", "OPEN 2R\nTICK 1\nOPEN 6R\nHURRY 2\nREQUESTS")
+      == "OK 1\nOK\nOK 2\nOK\nOK 2\nrequest 2 6R waiting motors\nrequest 1 2R opening"
+    expect send("ann", "TICK 60\nGAPS") == "OK\nREADY 1 2R\nREADY 2 6R\nOK 0 0 900 0 0 0 900 0 0"
+  })
+}
+
+test "an urgent request whose aisle is open needs no tick" {
+  with_server(["--aisles", "1"], () => {
+    expect send("ann", "ENTER 8\nOPEN 2R") == "OK\nOK 1"
+    expect send("bob", "OPEN 8R\nREQUESTS")
+      == "OK 2\nOK 2\nrequest 1 2R waiting occupied:8\nrequest 2 8R waiting behind:1"
+    expect send("bob", "HURRY 2") == "OK\nREADY 2 8R"
+    expect send("ann", "REQUESTS")
+      == "OK 2\nrequest 2 8R ready\nrequest 1 2R waiting occupied:8 held:8"
+  })
+}
+
+test "urgent requests go oldest first, whichever was hurried first" {
+  with_server(["--aisles", "1"], () => {
+    (first, second) = ("request 1 2R waiting occupied:8", "request 2 5R waiting occupied:8")
+    expect send("ann", "ENTER 8\nOPEN 2R\nOPEN 5R") == "OK\nOK 1\nOK 2"
+    expect send("ann", "HURRY 2\nREQUESTS") == "OK\nOK 2\n{second}\n{first}"
+    expect send("ann", "HURRY 1\nREQUESTS") == "OK\nOK 2\n{first}\n{second}"
+    expect send("ann", "HURRY 2\nREQUESTS") == "OK\nOK 2\n{first}\n{second}"
+    expect send("ann", "LEAVE 8\nTICK 60") == "OK\nOK\nREADY 1 2R"
+  })
+}
+
+test "an urgent SECURE gets the motors first" {
+  with_server([], () => {
+    expect send("ann", "OPEN 6R\nSECURE 0\nHURRY 2\nREQUESTS")
+      == "OK 1\nOK 2\nOK\nOK 2\nrequest 2 secure:0-0 closing\nrequest 1 6R waiting motors"
+    expect send("ann", "TICK 17") == "OK"
+    expect send("ann", "TICK 1") == "OK\nSECURED 2"
+    expect send("ann", "TICK 60\nGAPS") == "OK\nREADY 1 6R\nOK 0 900 0 0 0 0 900 0 0"
+  })
+}
+
+test "only its own client can hurry a request, and one that's ready isn't announced again" {
+  with_server([], () => {
+    expect send("ann", "OPEN 8R") == "OK 1\nREADY 1 8R"
+    expect send("ann", "HURRY 1") == "OK"
+    expect send("bob", "HURRY 1") == "ERR no_request"
+    expect send("ann", "HURRY 7") == "ERR no_request"
+    expect send("ann", "HURRY\nHURRY x\nHURRY 1 2") == "ERR args\nERR args\nERR args"
+    expect send("ann", "DONE 1\nHURRY 1") == "OK\nERR no_request"
+  })
+}
+
+test "if clients ask and hurry at once, the line is the same whoever's HURRY comes first" {
+  with_server(["--aisles", "1"], () => {
+    expect send("ann", "OPEN 7R") == "OK 1"
+    replies = simulate(only: [], () => tasks.map_index(3, i => {
+      opened = send("client-{i}", "OPEN {i + 1}R")
+      send("client-{i}", "HURRY 1\nHURRY {opened.trim_prefix("OK ")}")
+    }))
+
+    expect replies.all(reply => reply == "ERR no_request\nOK")
+    listing = send("ann", "REQUESTS")
+    expect listing.lines()[1..].filter_map(line => line.words().get(1)?.to_int()) == [2, 3, 4, 1]
+  })
+}
+
 test "by the clock, a client is told that its section is secured without asking" {
   with_running_clock(() => {
     expect send("ann", "SECURE 0") == "OK 1"

@@ -9,6 +9,7 @@ pub type Command =
   | open(Face)
   | secure(Section)
   | done(RequestId)
+  | hurry(RequestId)
   | query(Query)
   | event(Event)
   | tick(TickCount)
@@ -28,6 +29,7 @@ pub fn parse(line: [u8]) -> Command fails Refusal {
       :secure(Section { first, last })
     }
     "DONE" => :done(RequestId(parse_number(only(args))))
+    "HURRY" => :hurry(RequestId(parse_number(only(args))))
     "GAPS" => query(args, :gaps)
     "REQUESTS" => query(args, :requests)
     "STATUS" => query(args, :status)

@@ -63,7 +63,7 @@ fn carriage_notes(vault: Vault, number: Int) -> Text {
   notes
 }
 
-// The requests that are ready, and then those that wait, oldest first.
+// The requests that are ready, and then those that wait, in their order in line.
 fn request_lines(vault: Vault) -> List<Text> {
   var lines = vault.ready.map(request => request_line(request, "ready"))
   for at, verdict in vault.verdicts() {
@@ -84,7 +84,7 @@ fn progress(rail: Rail, request: Request, verdict: Verdict) -> Text {
     :closing => "closing"
     :no_room => "waiting no_room"
     :motors_busy => "waiting motors"
-    :behind(older) => "waiting behind:{Int(older)}"
+    :behind(other) => "waiting behind:{Int(other)}"
     :blocked => "waiting {in_the_way(rail, request).map(obstacle => obstacle.label()).join(" ")}"
     :serve | :seal | :start(_) => panic("every change ends by acting on these")
   }

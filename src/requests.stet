@@ -41,6 +41,12 @@ pub data Request {
   client: ClientId,
   goal: Goal,
   is_repeat: Bool,  // Its client already held the aisle when it asked.
+  is_urgent: Bool = false,
+}
+
+// The order of the line: the urgent requests and then the rest, each oldest first.
+pub fn Request.is_ahead_of(self, other: Request) -> Bool {
+  if @is_urgent == other.is_urgent { Int(@id) < Int(other.id) } else { @is_urgent }
 }
 
 // Whether it's for a face in this aisle.
@@ -48,6 +54,17 @@ pub fn Request.wants(self, aisle: Int) -> Bool { @goal is :face(face) and face.a
 
 pub fn Request.is_for(self, client: ClientId, aisle: Int) -> Bool {
   @client == client and @wants(aisle)
+}
+
+// The line once the request with this id has been hurried.
+pub fn hurried(waiting: [Request], id: RequestId) -> List<Request> {
+  var line = waiting.map(request => request.after_hurry(id))
+  line.sort_with((first, second) => first.is_ahead_of(second))
+  line
+}
+
+fn Request.after_hurry(self, id: RequestId) -> Request {
+  if @id == id { Request { ..self, is_urgent: true } } else { self }
 }
 
 // What can be done for a waiting request now.
@@ -58,7 +75,7 @@ pub type Verdict =
   | opening            // The motors are opening its aisle.
   | closing            // The motors are shutting its section.
   | motors_busy        // The motors are working for another request.
-  | behind(RequestId)  // This older request has to go first.
+  | behind(RequestId)  // This request has to go first.
   | blocked            // There's no safe way to open its aisle, or to shut its section.
   | no_room            // Its section is clear, but every other aisle is sealed.
 
@@ -244,9 +261,11 @@ spec fn is_excused(client: ClientId, aisle: Int, older: RequestId, ready: [Reque
   }
 }
 
-pub spec fn is_oldest_first(requests: [Request]) -> Bool {
+pub spec fn is_in_line_order(requests: [Request]) -> Bool {
   every later in 0..requests.size {
-    every earlier in 0..later { Int(requests[earlier].id) < Int(requests[later].id) }
+    every earlier in 0..later {
+      requests[earlier].is_ahead_of(requests[later]) and requests[earlier].id != requests[later].id
+    }
   }
 }
 
@@ -288,8 +307,8 @@ pub proof fn all_wait_once_started(
 
 // Returns a verdict for each waiting request, in the same order.
 //
-// A request may overtake an older one, but not for an aisle that the older one needs to close, or
-// a stream of visitors could keep that aisle open forever. An older request that's blocked reserves
+// A request may overtake one that's ahead of it, but not for an aisle that that one needs to close,
+// or a stream of visitors could keep that aisle open forever. A request that's blocked reserves
 // floor on both sides, since either may be the only one that ever clears. If it's waiting for more
 // than people and holds, such as for a repair, it reserves nothing.
 //
@@ -297,7 +316,7 @@ pub proof fn all_wait_once_started(
 // one is waiting for.
 pub fn judge(rail: Rail, job: Job?, ready: [Request], waiting: [Request]) -> List<Verdict> {
   proved require every request in waiting { request.goal.is_on(rail) }
-  proved require is_oldest_first(waiting)
+  proved require is_in_line_order(waiting)
   proved require if job is some(running) { running.fits(rail) }
   claim never panics
   claim are_verdicts_on(result, rail, job, ready, waiting)

@@ -62,6 +62,7 @@ fn run(client: ClientId, command: Command) -> Text {
     :open(face) => return "OK {Int(state.change(vault => vault.open(client, face)))}"
     :secure(section) => return "OK {Int(state.change(vault => vault.secure(client, section)))}"
     :done(id) => state.change(vault => vault.finish(client, id))
+    :hurry(id) => state.change(vault => vault.hurry(client, id))
     :event(event) => state.change(vault => vault.record(event))
     :tick(count) => state.change(vault => {
       for _ in 0..count { vault.tick() }

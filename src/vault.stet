@@ -15,7 +15,7 @@ const max_requests_per_client = 20
 pub type Vault {
   pub readonly rail: Rail,
   pub readonly job: Job? = none,
-  pub readonly waiting: List<Request> = [],  // oldest first
+  pub readonly waiting: List<Request> = [],  // in their order in line
   pub readonly ready: List<Request> = [],
   pub readonly unannounced: List<Request> = [],  // served, but their clients haven't been told
   last_request: Int = 0,
@@ -40,7 +40,7 @@ pub type Vault {
     }
   }
   claim every request in @waiting { request.goal.is_on(@rail) }
-  claim requests.is_oldest_first(@waiting)
+  claim requests.is_in_line_order(@waiting)
   // An id is never given out twice, and no request is both waiting and ready.
   claim every request in @waiting { Int(request.id) <= @last_request }
   claim every request in @ready {
@@ -84,7 +84,7 @@ pub type Vault {
   claim every method { tells_only_of_secured_sections(old self, self) }
   claim every method except [record] { seals_only_for_requests(old self, self, none) }
   // No request is lost, and only its client ends it.
-  claim every method except [finish, disconnect, take_news] {
+  claim every method except [finish, disconnect, take_news, hurry] {
     every request: Request { is_kept(old self, self, request) }
   }
   // No request is left waiting when it could be served or started. The exceptions are steps of
@@ -93,7 +93,7 @@ pub type Vault {
     if is_settled(old self) { is_settled(self) }
   }
   // No request appears by itself, or comes back once it has ended.
-  claim every method except [open, secure, add] {
+  claim every method except [open, secure, add, hurry] {
     every request: Request {
       if @has(request) { (old self).has(request) }
     }
@@ -298,10 +298,7 @@ pub fn Vault.finish(edit self, client: ClientId, id: RequestId) fails Refusal {
     }
   }
 
-  if not (@waiting + @ready).any(request => request.id == id and request.client == client) {
-    fail Refusal.no_request
-  }
-
+  @check_owner(client, id)
   @waiting.retain(request => request.id != id)
   @unannounced.retain(request => request.id != id)
   @ready.retain(request => request.id != id)
@@ -310,6 +307,21 @@ pub fn Vault.finish(edit self, client: ClientId, id: RequestId) fails Refusal {
   spec changed = self
   @schedule()
   proof job_is_kept(old self, changed, self)
+}
+
+// Makes a request urgent, unless it's ready or urgent already.
+pub fn Vault.hurry(edit self, client: ClientId, id: RequestId) fails Refusal {
+  @check_owner(client, id)
+  if not @waiting.any(request => request.id == id and not request.is_urgent) { return }
+  @waiting = requests.hurried(@waiting, id)
+  reconsider(edit @job, @rail, @waiting)
+  @schedule()
+}
+
+fn Vault.check_owner(self, client: ClientId, id: RequestId) fails Refusal {
+  if not (@waiting + @ready).any(request => request.id == id and request.client == client) {
+    fail Refusal.no_request
+  }
 }
 
 pub fn Vault.disconnect(edit self, client: ClientId) {
@@ -422,7 +434,7 @@ fn Vault.schedule(edit self) {
   claim if can_secure(old self) { has_secured(old self, self) }
 
   verdicts = @serve_all()
-  @start_oldest(verdicts)
+  @start_first(verdicts)
 }
 
 // Serves every request that needs no motor, and returns the verdicts on those that are left.
@@ -462,7 +474,7 @@ fn Vault.serve_all(edit self) -> List<Verdict> {
   }
 }
 
-fn Vault.start_oldest(edit self, verdicts: [Verdict]) {
+fn Vault.start_first(edit self, verdicts: [Verdict]) {
   proved require requests.are_verdicts_on(verdicts, @rail, @job, @ready, @waiting)
   proved require every verdict in verdicts { verdict is not :serve | :seal }
   claim @rail == old @rail

@@ -6,6 +6,12 @@ fn Vault.ask(edit self, client: ClientId, aisle: Int) -> RequestId {
   @open(client, Face { carriage: aisle, side: :right })
 }
 
+fn Vault.ask_urgently(edit self, client: ClientId, aisle: Int) -> RequestId {
+  id = @ask(client, aisle)
+  @hurry(client, id)
+  id
+}
+
 fn Vault.ask_to_secure(edit self, client: ClientId, first: Int, last: Int) -> RequestId {
   @secure(client, Section { first, last })
 }
@@ -403,4 +409,36 @@ test "a SECURE that already has no room holds up no other" {
   vault.record(:seal(0, 1))
   id = vault.ask_to_secure(bob, 2, 3)
   expect vault.news_ids() == [id]
+}
+
+test "a blocked urgent request reserves its floor, unless it's waiting for a repair" {
+  var vault = Vault(Rail(4, 1))
+  vault.record(:aisle(4, :enter))
+  urgent = vault.ask_urgently(ann, 1)
+  visit = vault.ask(bob, 4)
+  expect vault.verdicts() == [:blocked, :behind(urgent)]
+  vault.record(:carriage(3, :break_down))
+  expect vault.ready_ids() == [visit]
+}
+
+test "an urgent request at the front doesn't let a holder's repeats past an older request" {
+  var vault = Vault(Rail(4, 1))
+  first = vault.ask(ann, 4)
+  older = vault.ask(bob, 1)
+  repeat = vault.ask(ann, 4)
+  vault.finish(ann, first)
+  _ = vault.ask_urgently(bob, 2)
+  further = vault.ask(ann, 4)
+  expect vault.verdicts() == [:blocked, :blocked, :behind(older)]
+  vault.hurry(ann, further)
+  expect vault.ready_ids() == [repeat, further]
+}
+
+test "an ordinary request shares the aisle that's opened for an urgent one" {
+  var vault = Vault(Rail(4, 1))
+  _ = vault.ask(ann, 1)
+  ordinary = vault.ask(ann, 2)
+  urgent = vault.ask_urgently(bob, 2)
+  vault.run()
+  expect vault.ready_ids() == [urgent, ordinary]
 }
