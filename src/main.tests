@@ -365,6 +365,25 @@ test "an urgent SECURE gets the motors first" {
   })
 }
 
+test "an urgent SECURE doesn't seal out someone who asked first, and still keeps later ones out" {
+  with_server(["--aisles", "1"], () => {
+    expect send("ann", "ENTER 8\nOPEN 2R") == "OK\nOK 1"
+    expect send("bob", "SECURE 2 3\nHURRY 2\nREQUESTS")
+      == "OK 2\nOK\nOK 2\nrequest 2 secure:2-3 waiting behind:1\nrequest 1 2R waiting occupied:8"
+    expect send("cy", "LEAVE 8\nOPEN 3R\nREQUESTS") == """
+      OK
+      OK 3
+      OK 3
+      request 2 secure:2-3 waiting behind:1
+      request 1 2R opening
+      request 3 3R waiting behind:2
+      """
+
+    expect send("ann", "TICK 60\nDONE 1\nTICK 60") == "OK\nREADY 1 2R\nOK\nOK"
+    expect receive("bob", 1s) == "SECURED 2"
+  })
+}
+
 test "only its own client can hurry a request, and one that's ready isn't announced again" {
   with_server([], () => {
     expect send("ann", "OPEN 8R") == "OK 1\nREADY 1 8R"

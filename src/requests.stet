@@ -312,8 +312,8 @@ pub proof fn all_wait_once_started(
 // floor on both sides, since either may be the only one that ever clears. If it's waiting for more
 // than people and holds, such as for a repair, it reserves nothing.
 //
-// A seal lasts, so a SECURE lets any older request that it would seal out go first, whatever that
-// one is waiting for.
+// A seal lasts, so even an urgent SECURE lets any older request that it would seal out go first,
+// whatever that one is waiting for.
 pub fn judge(rail: Rail, job: Job?, ready: [Request], waiting: [Request]) -> List<Verdict> {
   proved require every request in waiting { request.goal.is_on(rail) }
   proved require is_in_line_order(waiting)
@@ -344,21 +344,37 @@ pub fn judge(rail: Rail, job: Job?, ready: [Request], waiting: [Request]) -> Lis
       }
     }
 
-    reservations.push(Reservation { request, needed })
+    reservations.push(Reservation { request, needed, gives_way: gives_way(rail, request, waiting) })
   }
 
   verdicts
 }
 
 // A waiting request needs these aisles closed, apart from its own.
-data Reservation { request: Request, needed: Span? }
+data Reservation { request: Request, needed: Span?, gives_way: Bool }
 
 fn Reservation.has(self, aisle: Int) -> Bool {
   @needed is some(span) and span.has(aisle) and not @request.wants(aisle)
 }
 
 fn Reservation.keeps_out(self, visit: Request, aisle: Int, ready: [Request]) -> Bool {
-  @has(aisle) and not may_go_ahead(visit.client, aisle, @request.id, ready)
+  @has(aisle)
+    and not (@gives_way and (visit.is_urgent or Int(visit.id) < Int(@request.id)))
+    and not may_go_ahead(visit.client, aisle, @request.id, ready)
+}
+
+// Whether it's an urgent SECURE that has to let an ordinary request go first, or another SECURE,
+// which may be doing so itself. It then holds up only later, ordinary requests. Any other might be
+// holding up the one that it's waiting for, and they'd all wait forever.
+fn gives_way(rail: Rail, request: Request, waiting: [Request]) -> Bool {
+  if not request.is_urgent { return false }
+  :section(section) = request.goal else return false
+  older_in_need_of_room(rail, section, request.id, waiting) is not none
+    or waiting.any(
+      older => Int(older.id) < Int(request.id)
+        and not older.is_urgent
+        and older.visits(rail, section)
+    )
 }
 
 // A client that holds the aisle may be waiting for its other face before it lets go of it. But a
@@ -415,17 +431,18 @@ fn verdict_for_section(
   if is_shut { :seal } else if job is none { :start(:shut(section, way)) } else { :closing }
 }
 
-// The oldest request before this one for a face in an unsealed aisle of the section.
-fn older_visit(rail: Rail, section: Section, id: RequestId, waiting: [Request]) -> RequestId? {
-  waiting.first_where(
-    older => Int(older.id) < Int(id)
-      and older.goal is :face(face)
-      and section.has(face.aisle())
-      and not rail.aisles[face.aisle()].is_sealed
-  )?.id
+// Whether it's for a face in an unsealed aisle of the section.
+fn Request.visits(self, rail: Rail, section: Section) -> Bool {
+  @goal is :face(face) and section.has(face.aisle()) and not rail.aisles[face.aisle()].is_sealed
 }
 
-// The oldest SECURE before this one whose floor can go nowhere but into the section.
+// Of the requests older than this one, the first in line that visits the section.
+fn older_visit(rail: Rail, section: Section, id: RequestId, waiting: [Request]) -> RequestId? {
+  waiting.first_where(older => Int(older.id) < Int(id) and older.visits(rail, section))?.id
+}
+
+// Of the SECUREs older than this one, the first in line whose floor can go nowhere but into the
+// section.
 fn older_in_need_of_room(
   rail: Rail,
   section: Section,

@@ -442,3 +442,37 @@ test "an ordinary request shares the aisle that's opened for an urgent one" {
   vault.run()
   expect vault.ready_ids() == [urgent, ordinary]
 }
+
+test "an urgent SECURE doesn't hold up a request that its older visitor is waiting for" {
+  var vault = Vault(Rail(4, 1))
+  vault.record(:carriage(4, :lock))
+  older = vault.ask(ann, 3)
+  secure = vault.ask_to_secure(bob, 2, 3)
+  vault.hurry(bob, secure)
+  urgent = vault.ask_urgently(ann, 2)
+  vault.record(:carriage(4, :unlock))
+  expect vault.verdicts() == [:behind(older), :opening, :behind(urgent)]
+}
+
+test "two urgent SECUREs, an urgent visit and an older one don't wait for each other in a circle" {
+  var vault = Vault(Rail(4, 1))
+  vault.record(:carriage(4, :lock))
+  older = vault.ask(ann, 3)
+  secure = vault.ask_to_secure(bob, 3, 4)
+  vault.hurry(bob, secure)
+  vault.hurry(bob, vault.ask_to_secure(bob, 0, 2))
+  urgent = vault.ask_urgently(ann, 2)
+  vault.record(:carriage(4, :unlock))
+  expect vault.verdicts() == [:behind(older), :behind(secure), :opening, :behind(urgent)]
+}
+
+test "an urgent SECURE doesn't seal the last aisle that could take an older one's floor" {
+  var vault = Vault(Rail(4, 1))
+  vault.record(:aisle(4, :drop))
+  older = vault.ask_to_secure(ann, 4, 4)
+  vault.hurry(bob, vault.ask_to_secure(bob, 0, 3))
+  expect vault.verdicts() == [:behind(older), :blocked]
+  vault.record(:aisle(4, :pickup))
+  vault.run()
+  expect vault.news_ids() == [older]
+}
