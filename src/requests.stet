@@ -121,7 +121,7 @@ spec fn is_sound_for_section(
   waiting: [Request],
 ) -> Bool {
   match verdict {
-    :seal => is_due_to_seal(rail, request, waiting)
+    :seal => is_due_to_seal(rail, request, waiting, none)
     :start(task) => job is none
       and task is :shut(own, _)
       and own == section
@@ -154,7 +154,19 @@ pub spec fn has_turn(rail: Rail, section: Section, id: RequestId, waiting: [Requ
   }
 }
 
-// A request waits only for the motors, for room, or for an older request.
+// Whether sealing the section would seal out a request for a face that's ahead in line.
+spec fn has_visit_ahead(
+  rail: Rail,
+  section: Section,
+  request: Request,
+  waiting: [Request],
+) -> Bool {
+  any other in waiting {
+    other.goal is :face(_) and other.is_ahead_of(request) and would_seal_out(rail, section, other)
+  }
+}
+
+// A request waits only for the motors, for room, or for a request that's older or ahead of it.
 pub spec fn must_wait(
   rail: Rail,
   job: Job?,
@@ -424,8 +436,12 @@ fn verdict_for_section(
     return if section.is_clear(rail) and not section.has_room(rail) { :no_room } else { :blocked }
   }
 
-  if older_visit(rail, section, id, waiting) is some(older) { return :behind(older) }
   is_shut = section.is_shut(rail)
+  has_motors = job is some(running) and running.shuts(section) and not is_shut
+  if prior_visit(rail, section, request, waiting, has_motors) is some(visit) {
+    return :behind(visit)
+  }
+
   if job is some(running) and not running.shuts(section) and not is_shut { return :motors_busy }
   if older_in_need_of_room(rail, section, id, waiting) is some(older) { return :behind(older) }
   if is_shut { :seal } else if job is none { :start(:shut(section, way)) } else { :closing }
@@ -436,9 +452,19 @@ fn Request.visits(self, rail: Rail, section: Section) -> Bool {
   @goal is :face(face) and section.has(face.aisle()) and not rail.aisles[face.aisle()].is_sealed
 }
 
-// Of the requests older than this one, the first in line that visits the section.
-fn older_visit(rail: Rail, section: Section, id: RequestId, waiting: [Request]) -> RequestId? {
-  waiting.first_where(older => Int(older.id) < Int(id) and older.visits(rail, section))?.id
+// The first in line that has to visit the section before this SECURE seals it. That's any older
+// visitor and, until the SECURE has the motors, any that has been hurried past it.
+fn prior_visit(
+  rail: Rail,
+  section: Section,
+  request: Request,
+  waiting: [Request],
+  has_motors: Bool,
+) -> RequestId? {
+  waiting.first_where(
+    other => other.visits(rail, section)
+      and (Int(other.id) < Int(request.id) or (not has_motors and other.is_ahead_of(request)))
+  )?.id
 }
 
 // Of the SECUREs older than this one, the first in line whose floor can go nowhere but into the
@@ -459,42 +485,57 @@ fn older_in_need_of_room(
   )?.id
 }
 
-fn may_seal(rail: Rail, section: Section, id: RequestId, waiting: [Request]) -> Bool {
-  proved require every request in waiting { request.goal.is_on(rail) }
+fn may_seal(
+  rail: Rail,
+  section: Section,
+  request: Request,
+  waiting: [Request],
+  has_motors: Bool,
+) -> Bool {
+  proved require every other in waiting { other.goal.is_on(rail) }
   claim never panics
-  claim result == has_turn(rail, section, id, waiting)
+  claim result
+    == (has_turn(rail, section, request.id, waiting)
+      and (has_motors or not has_visit_ahead(rail, section, request, waiting)))
 
-  older_visit(rail, section, id, waiting) is none
-    and older_in_need_of_room(rail, section, id, waiting) is none
+  prior_visit(rail, section, request, waiting, has_motors) is none
+    and older_in_need_of_room(rail, section, request.id, waiting) is none
 }
 
 // The first request whose verdict is :seal. Each seal calls for new verdicts, and this is much
-// quicker than judging everyone each time.
-pub fn next_to_seal(rail: Rail, waiting: [Request]) -> Request? {
+// quicker than judging everyone each time. `just_shut` is a section that the motors finished in
+// this tick, whose SECUREs still count as having them.
+pub fn next_to_seal(rail: Rail, waiting: [Request], just_shut: Section?) -> Request? {
   proved require every request in waiting { request.goal.is_on(rail) }
   claim never panics
   claim if result is some(request) {
-    waiting.has(request) and is_due_to_seal(rail, request, waiting)
+    waiting.has(request) and is_due_to_seal(rail, request, waiting, just_shut)
   }
 
   claim if result is none {
-    every request in waiting { not is_due_to_seal(rail, request, waiting) }
+    every request in waiting { not is_due_to_seal(rail, request, waiting, just_shut) }
   }
 
   waiting.first_where(
     request => request.goal is :section(section)
       and section.is_shut(rail)
       and section.is_clear(rail)
-      and may_seal(rail, section, request.id, waiting)
+      and may_seal(rail, section, request, waiting, has_motors: just_shut == section)
   )
 }
 
-pub spec fn is_due_to_seal(rail: Rail, request: Request, waiting: [Request]) -> Bool {
+pub spec fn is_due_to_seal(
+  rail: Rail,
+  request: Request,
+  waiting: [Request],
+  just_shut: Section?,
+) -> Bool {
   request.goal is :section(section)
     and section.is_on(rail)
     and section.is_shut(rail)
     and section.is_clear(rail)
     and has_turn(rail, section, request.id, waiting)
+    and (just_shut == section or not has_visit_ahead(rail, section, request, waiting))
 }
 
 // Whether the job is still working for a request whose turn it is.
@@ -505,7 +546,8 @@ pub fn is_awaited(job: Job, rail: Rail, waiting: [Request]) -> Bool {
 
   waiting.any(request => match request.goal {
     :face(face) => job.opens(face.aisle())
-    :section(section) => job.shuts(section) and may_seal(rail, section, request.id, waiting)
+    :section(section) =>
+      job.shuts(section) and may_seal(rail, section, request, waiting, has_motors: true)
   })
 }
 

@@ -406,17 +406,18 @@ pub fn Vault.tick(edit self) {
   edit job = @job else return
   job.tick(edit @rail)
   spec ticked = job
+  just_shut: Section? = if job.is_done() and job.task is :shut(section, _) { section } else { none }
   if job.is_done() {
     // All who waited for this aisle share it, even if a request for another came between them.
-    // A section that's now shut is sealed by `schedule`, as any other would be.
+    // A section that's now shut is sealed by `schedule`, in turn with any others.
     served = @waiting.filter(request => is_opened_by(request, job))
     @job = none
-    prove ticked.task is :open(..) or (served.is_empty() and can_secure(self))
+    prove ticked.task is :open(..) or (served.is_empty() and can_secure(self, just_shut))
     @serve(served)
   }
 
   spec changed = self
-  @schedule()
+  @schedule(just_shut)
   prove every number in 1..@rail.carriage_count() + 1 {
     @motor(number) is none or @motor(number) == ticked.motor(number)
   }
@@ -426,23 +427,23 @@ pub fn Vault.tick(edit self) {
 
 // ## Scheduling
 
-fn Vault.schedule(edit self) {
+fn Vault.schedule(edit self, just_shut: Section? = none) {
   claim never panics
   claim terminates
   claim is_settled(self) and only_serves(old self, self)
   claim old @job is none or @job == old @job or has_secured(old self, self)
-  claim if can_secure(old self) { has_secured(old self, self) }
+  claim if can_secure(old self, just_shut) { has_secured(old self, self) }
 
-  verdicts = @serve_all()
+  verdicts = @serve_all(just_shut)
   @start_first(verdicts)
 }
 
 // Serves every request that needs no motor, and returns the verdicts on those that are left.
-fn Vault.serve_all(edit self) -> List<Verdict> {
+fn Vault.serve_all(edit self, just_shut: Section?) -> List<Verdict> {
   claim never panics
   claim terminates
   claim only_serves(old self, self) and stops_only_for_seals(old self, self)
-  claim if can_secure(old self) { has_secured(old self, self) }
+  claim if can_secure(old self, just_shut) { has_secured(old self, self) }
   claim requests.are_verdicts_on(result, @rail, @job, @ready, @waiting)
   claim every verdict in result { verdict is not :serve | :seal }
 
@@ -454,7 +455,7 @@ fn Vault.serve_all(edit self) -> List<Verdict> {
     invariant only_serves(start, self) and stops_only_for_seals(start, self)
 
     spec before = self
-    if requests.next_to_seal(@rail, @waiting) is some(request) {
+    if requests.next_to_seal(@rail, @waiting, just_shut) is some(request) {
       @seal(request)
     } else {
       verdicts = @verdicts()
@@ -521,7 +522,9 @@ fn Vault.serve(edit self, served: [Request]) {
 
 // Seals the request's section, which ends the request.
 fn Vault.seal(edit self, secured: Request) {
-  proved require @waiting.has(secured) and requests.is_due_to_seal(@rail, secured, @waiting)
+  proved require @waiting.has(secured)
+  proved require secured.goal is :section(own)
+    and requests.is_due_to_seal(@rail, secured, @waiting, own)
   claim has_secured(old self, self) and @waiting.size < old @waiting.size
   claim only_serves(old self, self) and stops_only_for_seals(old self, self)
 

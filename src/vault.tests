@@ -476,3 +476,37 @@ test "an urgent SECURE doesn't seal the last aisle that could take an older one'
   vault.run()
   expect vault.news_ids() == [older]
 }
+
+test "an ordinary SECURE doesn't seal out an urgent request, though its section is shut" {
+  var vault = Vault(Rail(4, 1))
+  vault.record(:aisle(2, :glitch))
+  secure = vault.ask_to_secure(ann, 1, 2)
+  urgent = vault.ask_urgently(bob, 1)
+  vault.record(:aisle(2, :inspect))
+  expect vault.verdicts() == [:opening, :behind(urgent)]
+  vault.run()
+  vault.finish(bob, urgent)
+  vault.run()
+  expect vault.news_ids() == [secure]
+}
+
+test "a shutting whose first motor hasn't started gives way to an urgent visit to its section" {
+  var vault = Vault(Rail(4, 1))
+  _ = vault.ask_to_secure(ann, 3, 4)
+  urgent = vault.ask_urgently(bob, each(3, 4))
+  vault.run()
+  expect vault.news_ids() == [urgent]
+}
+
+test "a shutting that has started is finished and sealed, even if an urgent request wants in" {
+  var vault = Vault(Rail(4, 1))
+  secure = vault.ask_to_secure(ann, 3, 4)
+  vault.tick()
+  aisle = each(1, 3, 4)
+  _ = vault.ask_urgently(bob, aisle)
+  vault.record(:aisle(0, :inspect))
+  expect vault.verdicts() == [:motors_busy, :closing]
+  vault.run(18)
+  expect vault.news_ids() == [secure]
+  expect vault.verdicts() == [if aisle == 1 { :opening } else { :blocked }]
+}

@@ -35,8 +35,10 @@ spec fn stops_only_for_seals(before: Vault, after: Vault) -> Bool {
       and (job.turns_taken == 0 or job.task is :shut(..) or not job.may_continue(after.rail)))
 }
 
-spec fn can_secure(vault: Vault) -> Bool {
-  any request in vault.waiting { requests.is_due_to_seal(vault.rail, request, vault.waiting) }
+spec fn can_secure(vault: Vault, just_shut: Section?) -> Bool {
+  any request in vault.waiting {
+    requests.is_due_to_seal(vault.rail, request, vault.waiting, just_shut)
+  }
 }
 
 proof fn serving_adds_up(first: Vault, second: Vault, third: Vault) {
