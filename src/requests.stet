@@ -4,6 +4,10 @@ import ./planner { Span }
 import ./rail { aisle_width, Rail, Side }
 import ./shutting { Section }
 
+// A request is overdue once this many later ones have been hurried. It's enough for all the rest of
+// a full vault to go first.
+const overdue_after = 500
+
 pub type ClientId = distinct Int
 pub type RequestId = distinct Int
 
@@ -42,11 +46,15 @@ pub data Request {
   goal: Goal,
   is_repeat: Bool,  // Its client already held the aisle when it asked.
   is_urgent: Bool = false,
+  times_passed: Size = 0,  // how many later requests were hurried before it had priority
 }
 
-// The order of the line: the urgent requests and then the rest, each oldest first.
+// An overdue request takes its turn with the urgent ones, or they could keep it waiting forever.
+fn Request.has_priority(self) -> Bool { @is_urgent or @times_passed >= overdue_after }
+
+// The order of the line: the requests with priority and then the ordinary ones, each oldest first.
 pub fn Request.is_ahead_of(self, other: Request) -> Bool {
-  if @is_urgent == other.is_urgent { Int(@id) < Int(other.id) } else { @is_urgent }
+  if @has_priority() == other.has_priority() { Int(@id) < Int(other.id) } else { @has_priority() }
 }
 
 // Whether it's for a face in this aisle.
@@ -64,7 +72,9 @@ pub fn hurried(waiting: [Request], id: RequestId) -> List<Request> {
 }
 
 fn Request.after_hurry(self, id: RequestId) -> Request {
-  if @id == id { Request { ..self, is_urgent: true } } else { self }
+  if @id == id { return Request { ..self, is_urgent: true } }
+  if Int(@id) > Int(id) or @has_priority() { return self }
+  Request { ..self, times_passed: @times_passed + 1 }
 }
 
 // What can be done for a waiting request now.
@@ -371,20 +381,20 @@ fn Reservation.has(self, aisle: Int) -> Bool {
 
 fn Reservation.keeps_out(self, visit: Request, aisle: Int, ready: [Request]) -> Bool {
   @has(aisle)
-    and not (@gives_way and (visit.is_urgent or Int(visit.id) < Int(@request.id)))
+    and not (@gives_way and (visit.has_priority() or Int(visit.id) < Int(@request.id)))
     and not may_go_ahead(visit.client, aisle, @request.id, ready)
 }
 
-// Whether it's an urgent SECURE that has to let an ordinary request go first, or another SECURE,
-// which may be doing so itself. It then holds up only later, ordinary requests. Any other might be
-// holding up the one that it's waiting for, and they'd all wait forever.
+// Whether it's a SECURE with priority that has to let an ordinary request go first, or another
+// SECURE, which may be doing so itself. It then holds up only later, ordinary requests. Any other
+// might be holding up the one that it's waiting for, and they'd all wait forever.
 fn gives_way(rail: Rail, request: Request, waiting: [Request]) -> Bool {
-  if not request.is_urgent { return false }
+  if not request.has_priority() { return false }
   :section(section) = request.goal else return false
   older_in_need_of_room(rail, section, request.id, waiting) is not none
     or waiting.any(
       older => Int(older.id) < Int(request.id)
-        and not older.is_urgent
+        and not older.has_priority()
         and older.visits(rail, section)
     )
 }

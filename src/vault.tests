@@ -510,3 +510,28 @@ test "a shutting that has started is finished and sealed, even if an urgent requ
   expect vault.news_ids() == [secure]
   expect vault.verdicts() == [if aisle == 1 { :opening } else { :blocked }]
 }
+
+test "a stream of urgent requests can't keep an OPEN or a SECURE waiting forever" {
+  var vault = Vault(Rail(4, 1))
+  var held = vault.ask(ClientId(3), 4)
+  older = if each(false, true) { vault.ask_to_secure(bob, 4, 4) } else { vault.ask(bob, 1) }
+  for count in 1..=500 {
+    next = vault.ask_urgently(ClientId(3 + count), 4)
+    expect vault.verdicts() == if count < 500 { [:blocked] } else { [:blocked, :behind(older)] }
+    vault.finish(ClientId(2 + count), held)
+    held = next
+  }
+
+  vault.run()
+  expect vault.news_ids() == [older]
+}
+
+test "hurrying a request that's ready or urgent changes nothing, and makes nobody overdue" {
+  var vault = Vault(Rail(4, 1))
+  vault.record(:carriage(4, :lock))
+  _ = vault.ask(ann, 1)
+  id = vault.ask_urgently(bob, each(2, 4))
+  before = vault
+  vault.hurry(bob, id)
+  expect vault == before
+}
