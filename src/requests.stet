@@ -447,8 +447,9 @@ fn verdict_for_section(
   }
 
   is_shut = section.is_shut(rail)
-  has_motors = job is some(running) and running.shuts(section) and not is_shut
-  if prior_visit(rail, section, request, waiting, has_motors) is some(visit) {
+  has_begun =
+    job is some(running) and running.shuts(section) and running.turns_taken > 0 and not is_shut
+  if prior_visit(rail, section, request, waiting, has_begun) is some(visit) {
     return :behind(visit)
   }
 
@@ -463,17 +464,17 @@ fn Request.visits(self, rail: Rail, section: Section) -> Bool {
 }
 
 // The first in line that has to visit the section before this SECURE seals it. That's any older
-// visitor and, until the SECURE has the motors, any that has been hurried past it.
+// visitor and, until the shutting has begun, any that has been hurried past it.
 fn prior_visit(
   rail: Rail,
   section: Section,
   request: Request,
   waiting: [Request],
-  has_motors: Bool,
+  has_begun: Bool,
 ) -> RequestId? {
   waiting.first_where(
     other => other.visits(rail, section)
-      and (Int(other.id) < Int(request.id) or (not has_motors and other.is_ahead_of(request)))
+      and (Int(other.id) < Int(request.id) or (not has_begun and other.is_ahead_of(request)))
   )?.id
 }
 
@@ -500,21 +501,21 @@ fn may_seal(
   section: Section,
   request: Request,
   waiting: [Request],
-  has_motors: Bool,
+  has_begun: Bool,
 ) -> Bool {
   proved require every other in waiting { other.goal.is_on(rail) }
   claim never panics
   claim result
     == (has_turn(rail, section, request.id, waiting)
-      and (has_motors or not has_visit_ahead(rail, section, request, waiting)))
+      and (has_begun or not has_visit_ahead(rail, section, request, waiting)))
 
-  prior_visit(rail, section, request, waiting, has_motors) is none
+  prior_visit(rail, section, request, waiting, has_begun) is none
     and older_in_need_of_room(rail, section, request.id, waiting) is none
 }
 
 // The first request whose verdict is :seal. Each seal calls for new verdicts, and this is much
 // quicker than judging everyone each time. `just_shut` is a section that the motors finished in
-// this tick, whose SECUREs still count as having them.
+// this tick, which is sealed even if a visitor was hurried while they ran.
 pub fn next_to_seal(rail: Rail, waiting: [Request], just_shut: Section?) -> Request? {
   proved require every request in waiting { request.goal.is_on(rail) }
   claim never panics
@@ -530,7 +531,7 @@ pub fn next_to_seal(rail: Rail, waiting: [Request], just_shut: Section?) -> Requ
     request => request.goal is :section(section)
       and section.is_shut(rail)
       and section.is_clear(rail)
-      and may_seal(rail, section, request, waiting, has_motors: just_shut == section)
+      and may_seal(rail, section, request, waiting, has_begun: just_shut == section)
   )
 }
 
@@ -557,7 +558,7 @@ pub fn is_awaited(job: Job, rail: Rail, waiting: [Request]) -> Bool {
   waiting.any(request => match request.goal {
     :face(face) => job.opens(face.aisle())
     :section(section) =>
-      job.shuts(section) and may_seal(rail, section, request, waiting, has_motors: true)
+      job.shuts(section) and may_seal(rail, section, request, waiting, has_begun: true)
   })
 }
 

@@ -28,6 +28,7 @@ type Model {
   facts: Map<Text, Int> = Map(),  // such as "occupied:3", with how many times over it's true
   tickets: Map<Int, Ticket> = Map(),
   securing: Map<Int, Securing> = Map(),
+  urgent: Set<Int> = Set(),               // No session is long enough for a request to be overdue.
   waiting: Map<Int, List<Text>> = Map(),  // the reasons that STATUS last gave
 }
 
@@ -136,24 +137,31 @@ fn Model.obstacles(self, aisles: [Int]) -> List<Text> {
   listed
 }
 
-// The oldest request for a face that this SECURE would seal out.
-fn Model.older_visit(self, id: Int) -> Int? {
+// Sorting by this gives the order of the line.
+fn Model.place(self, id: Int) -> (Bool, Int) { (not @urgent.has(id), id) }
+
+// The first request for a face that this SECURE mustn't seal out. One that's only ahead of it by a
+// HURRY doesn't stop a shutting that has begun.
+fn Model.prior_visit(self, id: Int) -> Int? {
+  aisles = @securing[id].aisles
+  has_begun = @closing is some(closing) and closing.aisles == aisles and closing.has_begun
   @tickets.keys()
-    .filter(older => {
-      aisle = @tickets[older].aisle
-      older < id and @securing[id].aisles.has(aisle) and not @is_true("sealed:{aisle}")
+    .filter(other => {
+      aisle = @tickets[other].aisle
+      is_prior = other < id or (not has_begun and @place(other) < @place(id))
+      is_prior and aisles.has(aisle) and not @is_true("sealed:{aisle}")
     })
-    .min()
+    .min_by(other => @place(other))
 }
 
-// The oldest SECURE that this one would leave with no room.
+// Of the older SECUREs, the first in line that this one would leave with no room.
 fn Model.older_in_need_of_room(self, id: Int) -> Int? {
   @securing.keys()
     .filter(older => {
       room = @unsealed_outside(@securing[older].aisles)
       older < id and not room.is_empty() and room.all(at => @securing[id].aisles.has(at))
     })
-    .min()
+    .min_by(older => @place(older))
 }
 
 // Why a SECURE has to wait. It has no reason to if the list is empty.
@@ -162,7 +170,7 @@ fn Model.reasons_to_wait(self, id: Int) -> List<Text> {
   obstacles = @obstacles(aisles)
   if not obstacles.is_empty() { return obstacles }
   if @unsealed_outside(aisles).is_empty() { return ["no_room"] }
-  if @older_visit(id) is some(older) { return ["behind:{older}"] }
+  if @prior_visit(id) is some(visit) { return ["behind:{visit}"] }
   is_busy = @opening is not none or (@closing is some(closing) and closing.aisles != aisles)
   if is_busy and aisles.any(at => @gaps[at] > 0) { return ["motors"] }
   if @older_in_need_of_room(id) is some(older) { return ["behind:{older}"] }
@@ -181,7 +189,7 @@ fn Model.refusal(self, client: Int, verb: Str, argument: Str) -> Text? {
     "SEAL" | "UNSEAL" | "SECURE" if section(argument).has(@gaps.size) => "no_aisle"
     "SECURE" if @unsealed_outside(section(argument)).is_empty() => "no_room"
     "OPEN" | "SECURE" if @ids().count(id => @client_of(id) == client) >= 20 => "too_many"
-    "DONE" if @client_of(number(argument)) != client => "no_request"
+    "DONE" | "HURRY" if @client_of(number(argument)) != client => "no_request"
     "ENTER" | "LEAVE" | "DROP" if @gaps[number(argument)] == 0 => "closed"
     "PICKUP" if not @is_true("box:{argument}") => "no_box"
     "LOCK" | "BREAK" if argument == "0" => "no_carriage"
@@ -214,6 +222,7 @@ fn Model.act(edit self, client: Int, verb: Str, argument: Str) {
       _ = @tickets.swap_remove(number(argument))
       _ = @securing.swap_remove(number(argument))
     }
+    "HURRY" => _ = @urgent.add(number(argument))
     "ENTER" => @facts.increment("occupied:{argument}")
     "LEAVE" if @is_true("occupied:{argument}") => @facts["occupied:{argument}"] -= 1
     "LEAVE" | "GLITCH" => @facts["uncertain:{argument}"] = 1
@@ -284,8 +293,10 @@ fn Model.observe(edit self, verb: Str) {
   @follow_closing(closing, is_tick, is_obstacle)
   for id, reasons in @waiting {
     if @tickets.has(id) { @check_reasons(id, reasons) }
+    @check_no_circle(id)
   }
 
+  if verb == "HURRY" { @check_who_has_motors() }
   for id, securing in @securing {
     expect (@waiting.get(id) else []) == @reasons_to_wait(id)
     if not @waiting.has(id) { expect securing.aisles.any(at => gaps[at] > 0) }
@@ -301,7 +312,7 @@ fn Model.note_ready(edit self, id: Int) {
 fn Model.note_secured(edit self, id: Int) {
   aisles = @securing[id].aisles
   expect aisles.all(at => @gaps[at] == 0) and @obstacles(aisles).is_empty()
-  expect @older_visit(id) is none and @older_in_need_of_room(id) is none
+  expect @prior_visit(id) is none and @older_in_need_of_room(id) is none
   if @closing is some(closing) and closing.aisles == aisles {
     expect closing.layouts.has(layout_of(@gaps))
     @closing = none
@@ -339,6 +350,9 @@ fn Model.check_status(self, lines: [Str]) {
 
   expect facts == expected
   expect is_ready == Map.of(@ids(), id => (id, @tickets.get(id)?.is_ready == true))
+  ready = is_ready.keys().filter(id => is_ready[id])
+  expect is_ready.keys()
+    == ready + @ids().filter(id => not is_ready[id]).sorted_by(id => @place(id))
 }
 
 // A motor that starts and stops within one tick shows only by its carriage.
@@ -429,12 +443,31 @@ fn Model.check_reasons(self, id: Int, reasons: [Text]) {
     expect @opening is not none or @closing is not none
   } else {
     expect reasons.size == 1 and reasons[0].starts_with("behind:")
-    older = number(reasons[0].trim_prefix("behind:"))
-    expect older < id
-    if @securing.get(older) is some(securing) {
+    ahead = number(reasons[0].trim_prefix("behind:"))
+    expect @place(ahead) < @place(id)
+    if @securing.get(ahead) is some(securing) {
       expect securing.aisles.has(aisle)
     } else {
-      expect not @tickets[older].is_ready
+      expect not @tickets[ahead].is_ready
+    }
+  }
+}
+
+fn Model.check_no_circle(self, id: Int) {
+  var seen = Set<Int>(), next = id
+  while @waiting.get(next) is some([reason]) and reason.strip_prefix("behind:") is some(other) {
+    expect seen.add(next)
+    next = number(other)
+  }
+}
+
+// Motors that haven't started are for a request that's ahead of all who wait only for them.
+fn Model.check_who_has_motors(self) {
+  if @opening?.has_begun == true or @closing?.has_begun == true { return }
+  moving = @ids().filter(id => not @waiting.has(id) and @tickets.get(id)?.is_ready != true)
+  for id, reasons in @waiting {
+    if reasons == ["motors"] and (@tickets.has(id) or @older_in_need_of_room(id) is none) {
+      expect moving.any(other => @place(other) < @place(id))
     }
   }
 }
@@ -470,16 +503,20 @@ fn Model.clear(edit self, fact: Str) {
 
 fn Model.true_facts(self) -> List<Text> { @facts.keys().filter(fact => @is_true(fact)) }
 
+// Has the client try the command on any request, and then its owner, if that's someone else.
+fn Model.act_on_a_request(edit self, edit rng: random.Rng, client: Int, verb: Str) {
+  id = rng.choice(@ids()) else return
+  owner = @client_of(id) else panic("it hasn't ended")
+  if client != owner { @act(client, verb, "{id}") }
+  @act(owner, verb, "{id}")
+}
+
 fn Model.take_random_step(edit self, edit rng: random.Rng) {
   client = rng.below(clients) + 1
   place = "{rng.below(@gaps.size)}"
   match rng.below(20) {
     0..=2 => @act(client, "OPEN", @random_face(edit rng))
-    3..=5 => if rng.choice(@ids()) is some(id) {
-      owner = @client_of(id) else panic("it hasn't ended")
-      if client != owner { @act(client, "DONE", "{id}") }
-      @act(owner, "DONE", "{id}")
-    }
+    3..=5 => @act_on_a_request(edit rng, client, "DONE")
     6..=8 => @act(client, ["ENTER", "ENTER", "ENTER", "DROP", "LEAVE"][rng.below(5)], place)
     9 => @act(client, ["LOCK", "BREAK", "GLITCH", "INSPECT", "PICKUP"][rng.below(5)], place)
     10 => {
@@ -527,9 +564,8 @@ test "whatever clients do, nobody is harmed, the fewest carriages move, and all 
   }
 }
 
-test "with SECUREs among them, each seals just its section by the best way, and all are served" {
-  set_time_limit(120s)
-  var rng = random.new(each(0..60))
+fn play_with_sections(seed: Int, hurries: Bool) {
+  var rng = random.new(seed)
   rail = random_rail(edit rng)
   var model = new_model(rail)
   with Shared = shared_state.new(Vault(rail)) {
@@ -539,6 +575,8 @@ test "with SECUREs among them, each seals just its section by the best way, and 
       match rng.below(12) {
         0 | 1 => model.act(rng.below(clients) + 1, "SECURE", aisles)
         2 => model.act(1, "UNSEAL", aisles)
+        3 | 4 if hurries => model.act(rng.below(clients) + 1, "OPEN", model.random_face(edit rng))
+        5 | 6 if hurries => model.act_on_a_request(edit rng, rng.below(clients) + 1, "HURRY")
         else => model.take_random_step(edit rng)
       }
     }
@@ -556,6 +594,16 @@ test "with SECUREs among them, each seals just its section by the best way, and 
 
     expect model.ids() == []
   }
+}
+
+test "with SECUREs among them, each seals just its section by the best way, and all are served" {
+  set_time_limit(120s)
+  play_with_sections(each(0..60), hurries: false)
+}
+
+test "with HURRYs too, the line keeps its order, nobody is sealed out, and all are served" {
+  set_time_limit(120s)
+  play_with_sections(each(0..40), hurries: true)
 }
 
 // Every request for a face is ended within one stay of its READY, but first its client asks for

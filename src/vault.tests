@@ -535,3 +535,12 @@ test "hurrying a request that's ready or urgent changes nothing, and makes nobod
   vault.hurry(bob, id)
   expect vault == before
 }
+
+test "an ordinary SECURE stays behind an urgent visitor while a shutting is only planned" {
+  var vault = Vault(Rail(4, 1))
+  _ = vault.ask_to_secure(ann, 4, 4)
+  secure = vault.ask_to_secure(bob, 4, 4)
+  vault.hurry(bob, secure)
+  urgent = vault.ask_urgently(bob, 4)
+  expect vault.verdicts() == [:closing, :behind(secure), :behind(urgent)]
+}
