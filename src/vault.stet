@@ -274,9 +274,9 @@ fn Vault.add(edit self, client: ClientId, goal: Goal, is_repeat: Bool) -> Reques
     Int(result) > old @last_request and (@waiting.has(request) or @unannounced.has(request))
   }
 
-  all = @waiting + @ready
-  if all.size >= max_requests { fail Refusal.too_many }
-  if all.count(each => each.client == client) >= max_requests_per_client { fail Refusal.too_many }
+  if @waiting.size + @ready.size >= max_requests { fail Refusal.too_many }
+  own = @waiting.count(each => each.client == client) + @ready.count(each => each.client == client)
+  if own >= max_requests_per_client { fail Refusal.too_many }
 
   @last_request += 1
   id = RequestId(@last_request)

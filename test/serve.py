@@ -117,6 +117,15 @@ def the_fullest_vault_secures_every_section(request, gaps):
         assert player.ask("REQUESTS") == "OK 0"
 
 
+def the_fullest_vault_hurries_all_but_the_oldest(request):
+    with server("--carriages", "100", "--manual-clock"):
+        clients = fill_with_requests(request)
+        for n in range(500, 1, -1):
+            assert any(client.ask(f"HURRY {n}") == "OK" for client in clients)
+        assert clients[0].ask("REQUESTS") == "OK 500"
+        assert [int(clients[0].read().split()[1]) for _ in range(500)] == [*range(2, 501), 1]
+
+
 bad_flags_are_refused()
 a_face_opens_by_the_real_clock()
 the_longest_report(open_any_face)
@@ -126,3 +135,5 @@ the_fullest_vault_secures_every_section(lambda n: "SECURE 0 99", [0] * 100 + [18
 the_fullest_vault_secures_every_section(
     lambda n: f"SECURE {n % 50 + 1} {99 - n % 49}", [900] + [0] * 99 + [900]
 )
+the_fullest_vault_hurries_all_but_the_oldest(open_any_face)
+the_fullest_vault_hurries_all_but_the_oldest(lambda n: "SECURE 0 99")
