@@ -66,6 +66,14 @@ pub fn Request.is_for(self, client: ClientId, aisle: Int) -> Bool {
 
 // The line once the request with this id has been hurried.
 pub fn hurried(waiting: [Request], id: RequestId) -> List<Request> {
+  proved require is_in_line_order(waiting)
+  claim never panics
+  claim is_in_line_order(result)
+  claim every was in waiting { result.has(once_hurried(was, id)) }
+  claim every request in result {
+    any was in waiting { request == once_hurried(was, id) }
+  }
+
   var line = waiting.map(request => request.after_hurry(id))
   line.sort_with((first, second) => first.is_ahead_of(second))
   line
@@ -75,6 +83,16 @@ fn Request.after_hurry(self, id: RequestId) -> Request {
   if @id == id { return Request { ..self, is_urgent: true } }
   if Int(@id) > Int(id) or @has_priority() { return self }
   Request { ..self, times_passed: @times_passed + 1 }
+}
+
+// A HURRY makes only its own request urgent, and counts against each older, ordinary one.
+pub spec fn once_hurried(was: Request, id: RequestId) -> Request {
+  is_passed = Int(was.id) < Int(id) and not was.is_urgent and was.times_passed < 500
+  Request {
+    ..was,
+    is_urgent: was.is_urgent or was.id == id,
+    times_passed: if is_passed { was.times_passed + 1 } else { was.times_passed },
+  }
 }
 
 // What can be done for a waiting request now.
@@ -137,10 +155,14 @@ spec fn is_sound_for_section(
       and own == section
       and task.is_best(rail)
       and has_turn(rail, section, request.id, waiting)
+      and not has_visit_ahead(rail, section, request, waiting)
     :closing => is_closing(job, section)
     :motors_busy => job is not none and not is_closing(job, section)
-    :behind(id) => Int(id) < Int(request.id)
-      and any older in waiting { older.id == id and would_seal_out(rail, section, older) }
+    :behind(id) => any other in waiting {
+      other.id == id
+        and would_seal_out(rail, section, other)
+        and (Int(id) < Int(request.id) or (other.goal is :face(_) and other.is_ahead_of(request)))
+    }
     :blocked => shutting.plan(rail, section) is none
       and (section.has_room(rail) or not section.is_clear(rail))
     :no_room => section.is_clear(rail) and not section.has_room(rail)
@@ -190,8 +212,9 @@ pub spec fn must_wait(
       or any earlier in 0..at {
         needs_closed(rail, job, waiting[earlier], face.aisle())
           and not is_excused(waiting[at].client, face.aisle(), waiting[earlier].id, ready)
+          and not lets_past(rail, waiting[earlier], waiting[at], waiting)
       }
-    :section(section) => section_must_wait(rail, job, waiting[at].id, section, waiting)
+    :section(section) => section_must_wait(rail, job, waiting[at], section, waiting)
   }
 }
 
@@ -199,13 +222,28 @@ pub spec fn must_wait(
 spec fn section_must_wait(
   rail: Rail,
   job: Job?,
-  id: RequestId,
+  request: Request,
   section: Section,
   waiting: [Request],
 ) -> Bool {
   (job is not none and not section.is_shut(rail))
     or shutting.plan(rail, section) is none
-    or not has_turn(rail, section, id, waiting)
+    or not has_turn(rail, section, request.id, waiting)
+    or has_visit_ahead(rail, section, request, waiting)
+}
+
+// A SECURE that's held back keeps only later, ordinary requests waiting.
+spec fn lets_past(rail: Rail, ahead: Request, request: Request, waiting: [Request]) -> Bool {
+  is_held_back(rail, ahead, waiting) and (request.has_priority() or Int(request.id) < Int(ahead.id))
+}
+
+// Whether it's a SECURE with priority that would seal out an older ordinary request or SECURE.
+spec fn is_held_back(rail: Rail, request: Request, waiting: [Request]) -> Bool {
+  request.has_priority() and request.goal is :section(section) and any older in waiting {
+    Int(older.id) < Int(request.id)
+      and would_seal_out(rail, section, older)
+      and (older.goal is :section(_) or not older.has_priority())
+  }
 }
 
 // Whether the request's plan closes this aisle. While it's being opened, that's the plan that the
@@ -291,6 +329,17 @@ pub spec fn is_in_line_order(requests: [Request]) -> Bool {
   }
 }
 
+// Nobody is ahead of an urgent or overdue request but an older one of those, and nobody else is
+// ahead of an older request.
+pub proof fn only_priority_passes(line: [Request], earlier: Int, later: Int) {
+  require is_in_line_order(line) and 0 <= earlier < later < line.size
+
+  spec is_older = Int(line[earlier].id) < Int(line[later].id)
+  spec may_pass = line[earlier].is_urgent or line[earlier].times_passed >= 500
+  claim is_older or may_pass
+  claim if line[later].is_urgent or line[later].times_passed >= 500 { is_older and may_pass }
+}
+
 // Whether the aisle is open, and the motors will leave it that way.
 pub spec fn can_hold(rail: Rail, job: Job?, aisle: Int) -> Bool {
   0 <= aisle <= rail.carriage_count()
@@ -347,17 +396,37 @@ pub fn judge(rail: Rail, job: Job?, ready: [Request], waiting: [Request]) -> Lis
   var reservations = List<Reservation>(), verdicts = List<Verdict>()
   for at, request in waiting {
     invariant verdicts.size == at and reservations.size == at
-    invariant every earlier, reservation in reservations {
-      reservation.request == waiting[earlier] and every aisle in 0..rail.aisles.size {
-        reservation.has(aisle) == needs_closed(rail, job, waiting[earlier], aisle)
+    invariant every earlier in 0..at {
+      reservations[earlier].request == waiting[earlier]
+        and reservations[earlier].gives_way == is_held_back(rail, waiting[earlier], waiting)
+    }
+
+    invariant every earlier in 0..at {
+      every aisle in 0..rail.aisles.size {
+        reservations[earlier].has(aisle) == needs_closed(rail, job, waiting[earlier], aisle)
       }
+    }
+
+    invariant every done, verdict in verdicts { is_sound(verdict, rail, job, waiting, done) }
+    invariant every done, verdict in verdicts {
+      (verdict is :serve | :seal | :start(_)) != must_wait(rail, job, ready, waiting, done)
     }
 
     needed: Span? = match request.goal {
       :face(face) => {
         aisle = face.aisle()
         plan = span_in_progress(job, aisle) else planner.plan(rail, aisle)
+        prove every earlier in 0..at {
+          reservations[earlier].keeps_out(request, aisle, ready)
+            == (needs_closed(rail, job, waiting[earlier], aisle)
+              and not is_excused(request.client, aisle, waiting[earlier].id, ready)
+              and not lets_past(rail, waiting[earlier], request, waiting))
+        }
+
         verdicts.push(verdict_for_aisle(job, request, aisle, plan, reservations, ready))
+        prove is_sound(verdicts[at], rail, job, waiting, at)
+        prove (verdicts[at] is :serve | :seal | :start(_))
+          != must_wait(rail, job, ready, waiting, at)
         plan else planner.either_way(vacated, aisle)
       }
       :section(section) => {
@@ -389,6 +458,10 @@ fn Reservation.keeps_out(self, visit: Request, aisle: Int, ready: [Request]) -> 
 // SECURE, which may be doing so itself. It then holds up only later, ordinary requests. Any other
 // might be holding up the one that it's waiting for, and they'd all wait forever.
 fn gives_way(rail: Rail, request: Request, waiting: [Request]) -> Bool {
+  proved require every other in waiting { other.goal.is_on(rail) }
+  claim never panics
+  claim result == is_held_back(rail, request, waiting)
+
   if not request.has_priority() { return false }
   :section(section) = request.goal else return false
   older_in_need_of_room(rail, section, request.id, waiting) is not none
@@ -403,6 +476,8 @@ fn gives_way(rail: Rail, request: Request, waiting: [Request]) -> Bool {
 // repeat that came after the older request earns no further one, or a chain of them could go on
 // forever.
 fn may_go_ahead(client: ClientId, aisle: Int, older: RequestId, ready: [Request]) -> Bool {
+  claim result == is_excused(client, aisle, older, ready)
+
   ready.any(
     held => held.is_for(client, aisle) and (not held.is_repeat or Int(held.id) < Int(older))
   )
@@ -439,7 +514,7 @@ fn verdict_for_section(
   claim never panics
   claim is_sound_for_section(result, rail, job, request, section, waiting)
   claim (result is :serve | :seal | :start(_))
-    != section_must_wait(rail, job, request.id, section, waiting)
+    != section_must_wait(rail, job, request, section, waiting)
 
   id = request.id
   way = shutting.plan(rail, section) else {

@@ -6,7 +6,7 @@ import ./conditions
 import ./motors { Job }
 import ./rail { aisle_width, Event, forgets_nothing, is_safe_change, Rail, Side, takes_note }
 import ./refusal { Refusal }
-import ./requests { ClientId, Face, Goal, is_awaited, Request, RequestId, Verdict }
+import ./requests { ClientId, Face, Goal, is_awaited, once_hurried, Request, RequestId, Verdict }
 import ./shutting { Section }
 
 const max_requests = 500
@@ -83,7 +83,7 @@ pub type Vault {
   claim every method except [record] { forgets_nothing(old @rail, @rail, none) }
   claim every method { tells_only_of_secured_sections(old self, self) }
   claim every method except [record] { seals_only_for_requests(old self, self, none) }
-  // No request is lost, and only its client ends it.
+  // No request is lost, and only its client ends it. `hurry` has its own form of this claim.
   claim every method except [finish, disconnect, take_news, hurry] {
     every request: Request { is_kept(old self, self, request) }
   }
@@ -92,7 +92,7 @@ pub type Vault {
   claim every method except [serve_all, serve, seal] {
     if is_settled(old self) { is_settled(self) }
   }
-  // No request appears by itself, or comes back once it has ended.
+  // No request appears by itself, or comes back once it has ended. See `hurry` too.
   claim every method except [open, secure, add, hurry] {
     every request: Request {
       if @has(request) { (old self).has(request) }
@@ -311,11 +311,35 @@ pub fn Vault.finish(edit self, client: ClientId, id: RequestId) fails Refusal {
 
 // Makes a request urgent, unless it's ready or urgent already.
 pub fn Vault.hurry(edit self, client: ClientId, id: RequestId) fails Refusal {
+  claim never panics
+  claim succeeds
+    == any request in old @waiting + old @ready { request.id == id and request.client == client }
+
+  // It loses no request, and adds none.
+  claim if succeeds
+      and (any request in old @waiting { request.id == id and not request.is_urgent }) {
+    every was in old @waiting {
+      @waiting.has(once_hurried(was, id)) or @unannounced.has(once_hurried(was, id))
+    }
+  } else {
+    identical(self, old self)
+  }
+
+  claim every request in old @ready { @ready.has(request) }
+  claim every request in old @unannounced { @unannounced.has(request) }
+  claim every request: Request {
+    if @has(request) {
+      (old self).has(request) or any was in old @waiting { request == once_hurried(was, id) }
+    }
+  }
+
   @check_owner(client, id)
   if not @waiting.any(request => request.id == id and not request.is_urgent) { return }
   @waiting = requests.hurried(@waiting, id)
   reconsider(edit @job, @rail, @waiting)
+  spec changed = self
   @schedule()
+  proof job_is_kept(old self, changed, self)
 }
 
 fn Vault.check_owner(self, client: ClientId, id: RequestId) fails Refusal {
