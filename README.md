@@ -57,6 +57,29 @@ This is a new server with 8 carriages. Aisles 3 to 5 are sealed, and the will is
 
 Aisles 3 to 5 are sealed again. Send SECURE before DONE, as here, so that nobody who asks later gets the aisle in between.
 
+## An urgent request
+This is a new server with 8 carriages and `--aisles 1`. Request 1 is waiting for the floor of aisle 8, and a deed on face 8R is needed now.
+
+    > ENTER 8
+    OK
+    > OPEN 2R
+    OK 1
+    > OPEN 8R
+    OK 2
+    > REQUESTS
+    OK 2
+    request 1 2R waiting occupied:8
+    request 2 8R waiting behind:1
+    > HURRY 2
+    OK
+    READY 2 8R
+
+The line has the urgent requests first and then the ordinary ones, each oldest first, whichever was hurried first. An urgent request gets the motors first, and doesn't wait `behind` ordinary ones. This takes effect at once, but an opening or a shutting whose first motor has started is finished first, even if that seals the urgent request's aisle. If an urgent request is blocked, others may overtake it as they would any blocked request.
+
+Two of the vault's rules outrank a HURRY:
+- **Nobody who asked first is sealed out.** An urgent SECURE still waits `behind` an older request for a face in its unsealed aisles, or an older SECURE whose floor has nowhere else to go.
+- **Nobody waits forever.** Once 500 later requests have been made urgent while a request waits, it's *overdue*, and takes its turn as if it were urgent.
+
 ## The protocol
 A command is one line. Its reply is `OK …` or `ERR word` (src/refusal.stet explains each word), and a listing is `OK n` followed by n lines. A refused command changes nothing. The notices `READY id face` and `SECURED id` can arrive between any two replies.
 
@@ -65,8 +88,9 @@ A command is one line. Its reply is `OK …` or `ERR word` (src/refusal.stet exp
 | `OPEN face` | Asks for a face, such as `3L`, and replies `OK id`. From its `READY`, the aisle is held open. |
 | `SECURE first [last]` | Asks for these aisles to be shut and sealed, and replies `OK id`, or `ERR no_room` if every other aisle is sealed. With its `SECURED`, the request ends by itself. If it's canceled, it seals nothing. |
 | `DONE id` | Ends or cancels one of this connection's requests. |
+| `HURRY id` | Makes one of this connection's requests urgent, whether it's for a face or a section. Its errors are DONE's. If the request is ready or urgent already, nothing changes. |
 | `GAPS` | Replies with every gap in millimeters, from aisle 0. |
-| `REQUESTS` | Lists the requests that are ready, and then the others, oldest first. |
+| `REQUESTS` | Lists the requests that are ready, and then the others in their order in line. |
 | `STATUS` | Lists each aisle, each carriage that's locked, broken or has its motor on, and the requests. |
 | `SEAL first [last]`, `UNSEAL first [last]` | Seals or unseals these aisles. Only shut, unoccupied aisles can be sealed. A sealed section rolls as one. |
 | `LOCK carriage`, `UNLOCK carriage` | Keeps a carriage in place, or frees it. |
@@ -81,7 +105,7 @@ These commands play the people and the machinery:
 | `BREAK carriage`, `REPAIR carriage` | A carriage breaks down or is repaired. |
 | `TICK n` | From 1 to 1,000 ticks pass at once. |
 
-A SECURE sends its section's floor to the nearest unsealed aisle on the left, on the right, or both, whichever moves the fewest carriages. In a tie, more goes to the left. That aisle may be in use, and may end up wider than 900 mm. Nothing moves while any aisle of the section is occupied, uncertain, held or has a box. A section that's already shut and clear is sealed at once, even while the motors are busy. A SECURE waits for older requests for faces in its unsealed aisles, and later ones wait for it, with the exceptions in NOTES.md.
+A SECURE sends its section's floor to the nearest unsealed aisle on the left, on the right, or both, whichever moves the fewest carriages. In a tie, more goes to the left. That aisle may be in use, and may end up wider than 900 mm. Nothing moves while any aisle of the section is occupied, uncertain, held or has a box. A section that's already shut and clear is sealed at once, even while the motors are busy. A SECURE waits for requests for faces in its unsealed aisles that are older or ahead of it in line, and the rest wait for it, with the exceptions in NOTES.md.
 
 A request is listed by its face, or as `secure:first-last`. It's `ready`, `opening`, `closing`, or `waiting` with its reasons:
 
@@ -91,7 +115,7 @@ A request is listed by its face, or as `secure:first-last`. It's `ready`, `openi
 | `locked:C`, `broken:C` | Carriage C is in the way. |
 | `sealed:A` | The request's own aisle is sealed. |
 | `no_room` | Every aisle outside the section is sealed. |
-| `behind:ID` | That older request needs this aisle closed first, or will if this side is the first to clear. For a SECURE, it's a request for a face in the section, or a SECURE whose floor has nowhere else to go. |
+| `behind:ID` | That request, which is older or has been hurried, needs this aisle closed first, or will if this side is the first to clear. For a SECURE, it's a request for a face in the section, or a SECURE whose floor has nowhere else to go. |
 | `motors` | Another aisle is being opened, or another section shut. |
 
 A face's obstacles are listed for the left side and then the right, nearest first, and only as far as the floor that is needed. Clearing one side may be enough. A section's are listed from left to right: all that's in its aisles and, only if every way of shutting is blocked by something else, what blocks each. Failing those, it gets the first that applies of `no_room`, `behind` and `motors`. It's `behind` another SECURE only when nothing else is keeping it.
@@ -108,32 +132,38 @@ The proofs are about the controller (src/vault.stet and what it calls), for any 
 - No carriage rolls toward an aisle that has a counted person, an uncertain count, a box or a hold. A sealed aisle stays shut, and a locked or broken carriage stays where it is.
 - Whoever enters a gap is counted, and a dropped box, a glitch, a lock or a breakdown is always noted. If someone leaves an aisle where nobody was counted, its count becomes uncertain.
 - A person, box, doubt, seal, lock or breakdown is forgotten only on the command that undoes it, at that place.
-- The controller never trips the interlock, which is still checked at every step. A tick, a DONE and the end of a connection can't crash it.
+- The controller never trips the interlock, which is still checked at every step. A tick, a DONE, a HURRY and the end of a connection can't crash it.
 
 **Motors**
 - If any safe layout has an aisle open, the planner finds a plan, and no safe layout moves fewer carriages than that plan does.
 - The same goes for shutting a clear section. Of the ways that move equally few, the plan is the one that sends most floor to the left.
 - The motors move only that plan's carriages. "Fewest" is for the vault as it stands when the first motor starts, so work that's obstructed and planned again may move more in all.
 - Unless it's obstructed or no longer wanted, an opening whose first motor has started keeps to its plan, takes at most 17 ticks more than it has carriages, and serves everyone who waited for that aisle.
-- A shutting takes at most 35 ticks more than it has carriages, and runs only while nothing is in any aisle of its section. Once started, it stops early only if it's obstructed, canceled or loses its turn, or in a change that serves another request.
+- A shutting takes at most 35 ticks more than it has carriages, and runs only while nothing is in any aisle of its section. Once started, it stops early only if it's obstructed, canceled or loses its turn to an older request, or in a change that serves another request.
 - At most one motor starts in a tick, and nothing starts or moves between ticks.
 
 **Requests**
 - A request for a real face or section is refused only at the limits above, or for `no_room`. It waits until it's served, and only its own client can end it.
 - A request for a face is announced only while its aisle is fully open, and it stays that way until the request ends. An aisle is held just as long as it has a ready request.
-- After each change, whoever still waits is waiting for room, for the motors, or for an older request that needs that aisle closed or would be sealed out.
-- A request for a face is never judged free to go ahead of an older one that needs its aisle closed, except by a holder's right to ask again (NOTES.md). While the older one is blocked, that covers every plan that it could get, with the carriages where they are, whichever people leave and holds end.
-- An aisle that can't be opened, or a section that has room but can't be shut, has at least one obstacle listed, and each is real. `behind` names an older request that needs the aisle closed, is blocked and may need that, or would be sealed out. `motors` means that the motors are working on something else, and `no_room` that every other aisle is sealed.
+- After each change, whoever still waits is waiting for room, for the motors, or for a request that needs that aisle closed or would be sealed out, and is older or ahead in line.
+- A request for a face is never judged free to overtake one ahead of it in line that needs its aisle closed, except by a holder's right to ask again, or if that's an urgent SECURE that has to give way (both in NOTES.md). While the one ahead is blocked, that covers every plan that it could get, with the carriages where they are, whichever people leave and holds end.
+- An aisle that can't be opened, or a section that has room but can't be shut, has at least one obstacle listed, and each is real. `behind` names a request, older or ahead in line, that needs the aisle closed, is blocked and may need that, or would be sealed out. `motors` means that the motors are working on something else, and `no_room` that every other aisle is sealed.
+
+**Hurrying**
+- A HURRY is accepted just when its client has that request. One that's refused, or is for a request that's ready or urgent, changes nothing.
+- A HURRY makes its own request urgent, and no other. It cancels none, moves no carriage and starts no motor.
+- The line always has the urgent and overdue requests first and then the rest, each oldest first.
 
 **Sealing**
 - At the moment that a SECURE is served, every aisle that it named is shut and sealed, with no counted person, doubt, box or hold. Any client can unseal it after that, even before the notice is read.
 - An aisle becomes sealed only by a SEAL that names it, or for a SECURE that names it and is served in the same change. So a SECURE seals all of its section or none of it, and nothing outside it.
-- A SECURE never seals an aisle that an older request is waiting for.
-- No SECURE is left waiting once its section is shut and clear, unless it would seal out an older request.
+- A SECURE, even an urgent one, never seals an aisle that an older request is waiting for.
+- No SECURE is left waiting once its section is shut and clear, unless it would seal out an older request, or a visitor that's ahead of it in line.
 
 ## What's only tested
 Much of this is tested by long random sessions, against a model that knows only what clients see.
-- That later requests can't keep an older OPEN or SECURE waiting forever, even if clients overlap and renew their requests, or one of two aisles stays in use. NOTES.md has the exceptions. That includes that the vault acts only on the requests that were judged free to go, oldest first.
+- That later requests can't keep an older OPEN or SECURE waiting forever, even if clients overlap and renew their requests, keep hurrying new ones, or one of two aisles stays in use. NOTES.md has the exceptions. That includes that the vault acts only on the requests that were judged free to go, in their order in line, and that requests never wait for each other in a circle.
+- That an urgent request gets the motors first, and that no answer changes if nobody sends HURRY.
 - That the obstacles listed are all that's in the way, that a section's reasons are just those above and in that order, and that a plan counts as obstructed only when it is.
 - That the clock ticks every 250 ms, that each READY and SECURED reaches its client, and that a connection's requests end with it.
 - Which aisle a face is in, the other refusals, the reading and wording of the protocol's lines, and that no command crashes its connection.
