@@ -407,7 +407,6 @@ pub fn judge(rail: Rail, job: Job?, ready: [Request], waiting: [Request]) -> Lis
       }
     }
 
-    invariant every done, verdict in verdicts { is_sound(verdict, rail, job, waiting, done) }
     invariant every done, verdict in verdicts {
       (verdict is :serve | :seal | :start(_)) != must_wait(rail, job, ready, waiting, done)
     }

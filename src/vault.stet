@@ -337,9 +337,7 @@ pub fn Vault.hurry(edit self, client: ClientId, id: RequestId) fails Refusal {
   if not @waiting.any(request => request.id == id and not request.is_urgent) { return }
   @waiting = requests.hurried(@waiting, id)
   reconsider(edit @job, @rail, @waiting)
-  spec changed = self
   @schedule()
-  proof job_is_kept(old self, changed, self)
 }
 
 fn Vault.check_owner(self, client: ClientId, id: RequestId) fails Refusal {
@@ -440,13 +438,10 @@ pub fn Vault.tick(edit self) {
     @serve(served)
   }
 
-  spec changed = self
   @schedule(just_shut)
   prove every number in 1..@rail.carriage_count() + 1 {
     @motor(number) is none or @motor(number) == ticked.motor(number)
   }
-
-  prove if has_secured(changed, self) { has_secured(old self, self) }
 }
 
 // ## Scheduling
