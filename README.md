@@ -55,7 +55,7 @@ This is a new server with 8 carriages. Aisles 3 to 5 are sealed, and the will is
     > GAPS
     OK 0 0 900 0 0 0 0 0 900
 
-Aisles 3 to 5 are sealed again. Send SECURE before DONE, as here, so that nobody who asks later gets the aisle in between.
+Aisles 3 to 5 are sealed again. Send SECURE before DONE, as here, so that those who ask later wait for the seal. They can still get in first if they're hurried, if the aisle is still being opened, or if the SECURE is waiting for more than people and holds, such as a box.
 
 ## An urgent request
 This is a new server with 8 carriages and `--aisles 1`. Request 1 is waiting for the floor of aisle 8, and a deed on face 8R is needed now.
@@ -74,11 +74,11 @@ This is a new server with 8 carriages and `--aisles 1`. Request 1 is waiting for
     OK
     READY 2 8R
 
-The line has the urgent requests first and then the ordinary ones, each oldest first, whichever was hurried first. An urgent request gets the motors first, and doesn't wait `behind` ordinary ones. This takes effect at once, but an opening or a shutting whose first motor has started is finished first, even if that seals the urgent request's aisle. If an urgent request is blocked, others may overtake it as they would any blocked request.
+The line has the urgent requests first and then the ordinary ones, each oldest first, whichever was hurried first. An urgent request gets the motors first, and doesn't wait `behind` ordinary ones. This takes effect at once, but an opening or a shutting whose first motor has started is finished first, even if that seals the urgent request's aisle. Work that has to stop, as for a person or a new seal, doesn't keep its turn. If an urgent request is blocked, others may overtake it as they would any blocked request.
 
 Two of the vault's rules outrank a HURRY:
 - **Nobody who asked first is sealed out.** An urgent SECURE still waits `behind` an older request for a face in its unsealed aisles, or an older SECURE whose floor has nowhere else to go.
-- **Nobody waits forever.** Once 500 later requests have been made urgent while a request waits, it's *overdue*, and takes its turn as if it were urgent.
+- **A stream of urgent requests can't keep anyone waiting forever.** Once 500 later requests have been made urgent while a request waits, it's *overdue*, and takes its turn as if it were urgent.
 
 ## The protocol
 A command is one line. Its reply is `OK …` or `ERR word` (src/refusal.stet explains each word), and a listing is `OK n` followed by n lines. A refused command changes nothing. The notices `READY id face` and `SECURED id` can arrive between any two replies.
@@ -125,29 +125,35 @@ A face's obstacles are listed for the left side and then the right, nearest firs
 A connection may have 20 requests, and the vault 500, of both kinds together. They end when their connection does, but people and boxes stay. The server closes a connection after `ERR unknown`, and after `BYE idle` (ten minutes without a command), `BYE too_long` (a line over 256 bytes), `BYE full` or `BYE shutdown`.
 
 ## What's proved
-The proofs are about the controller (src/vault.stet and what it calls), for any sequence of changes. They stop short of the protocol and the clock.
+The proofs are about the controller (src/vault.stet and what it calls), for any sequence of changes. They stop short of the protocol and the clock. Below, a request is *served* when its READY or SECURED is due, and work is *obstructed* when a person, box, doubt, hold, lock, breakdown or new seal gets in its way. That seal may be a later SECURE's.
 
 **Safety**
 - The gaps always add up to the same length, and none is negative.
 - No carriage rolls toward an aisle that has a counted person, an uncertain count, a box or a hold. A sealed aisle stays shut, and a locked or broken carriage stays where it is.
 - Whoever enters a gap is counted, and a dropped box, a glitch, a lock or a breakdown is always noted. If someone leaves an aisle where nobody was counted, its count becomes uncertain.
 - A person, box, doubt, seal, lock or breakdown is forgotten only on the command that undoes it, at that place.
-- The controller never trips the interlock, which is still checked at every step. A tick, a DONE, a HURRY and the end of a connection can't crash it.
+- A last safety check runs before each move, and the controller never trips it.
+- A tick, a DONE, a HURRY and the end of a connection can't crash the controller.
 
 **Motors**
 - If any safe layout has an aisle open, the planner finds a plan, and no safe layout moves fewer carriages than that plan does.
 - The same goes for shutting a clear section. Of the ways that move equally few, the plan is the one that sends most floor to the left.
 - The motors move only that plan's carriages. "Fewest" is for the vault as it stands when the first motor starts, so work that's obstructed and planned again may move more in all.
 - Unless it's obstructed or no longer wanted, an opening whose first motor has started keeps to its plan, takes at most 17 ticks more than it has carriages, and serves everyone who waited for that aisle.
-- A shutting takes at most 35 ticks more than it has carriages, and runs only while nothing is in any aisle of its section. Once started, it stops early only if it's obstructed, canceled or loses its turn to an older request, or in a change that serves another request.
+- A shutting takes at most 35 ticks more than it has carriages, and runs only while nothing is in any aisle of its section. Once started, it goes on unless it's obstructed, canceled or would seal out an older request. The proof of that leaves out the moment when another request is served.
 - At most one motor starts in a tick, and nothing starts or moves between ticks.
 
 **Requests**
 - A request for a real face or section is refused only at the limits above, or for `no_room`. It waits until it's served, and only its own client can end it.
 - A request for a face is announced only while its aisle is fully open, and it stays that way until the request ends. An aisle is held just as long as it has a ready request.
-- After each change, whoever still waits is waiting for room, for the motors, or for a request that needs that aisle closed or would be sealed out, and is older or ahead in line.
-- A request for a face is never judged free to overtake one ahead of it in line that needs its aisle closed, except by a holder's right to ask again, or if that's an urgent SECURE that has to give way (both in NOTES.md). While the one ahead is blocked, that covers every plan that it could get, with the carriages where they are, whichever people leave and holds end.
-- An aisle that can't be opened, or a section that has room but can't be shut, has at least one obstacle listed, and each is real. `behind` names a request, older or ahead in line, that needs the aisle closed, is blocked and may need that, or would be sealed out. `motors` means that the motors are working on something else, and `no_room` that every other aisle is sealed.
+- Nobody waits without a cause: something is in the way, the floor has nowhere to go, the motors are busy, or a request that's older or ahead in line has to go first.
+- The rule for taking turns holds back a request for a face if one ahead of it in line needs that aisle closed. If the one ahead is waiting for people or holds, that's any aisle that could give it floor, with the carriages where they are. That the controller follows this rule is only tested. The rule has four exceptions, which NOTES.md spells out:
+  - When an aisle is opened, everyone who's waiting for it is served, however late they asked.
+  - A client that holds an aisle may ask for it again.
+  - A request that's blocked by more than people and holds, such as a box or a broken carriage, keeps nobody out.
+  - An urgent SECURE that has to let another request go first keeps out only later, ordinary ones.
+- A blocked request has at least one obstacle listed, unless it's a SECURE with no room, and each one is really there.
+- The other reasons are true too. `behind` names a request, older or ahead in line, that needs the aisle closed, may need that, or would be sealed out. `motors` means that the motors are working on something else, and `no_room` that every other aisle is sealed.
 
 **Hurrying**
 - A HURRY is accepted just when its client has that request. One that's refused, or is for a request that's ready or urgent, changes nothing.
@@ -157,14 +163,15 @@ The proofs are about the controller (src/vault.stet and what it calls), for any 
 **Sealing**
 - At the moment that a SECURE is served, every aisle that it named is shut and sealed, with no counted person, doubt, box or hold. Any client can unseal it after that, even before the notice is read.
 - An aisle becomes sealed only by a SEAL that names it, or for a SECURE that names it and is served in the same change. So a SECURE seals all of its section or none of it, and nothing outside it.
-- A SECURE, even an urgent one, never seals an aisle that an older request is waiting for.
+- A SECURE, even an urgent one, never seals an aisle that an older request for a face is waiting for. A plain SEAL may.
 - No SECURE is left waiting once its section is shut and clear, unless it would seal out an older request, or a visitor that's ahead of it in line.
 
 ## What's only tested
 Much of this is tested by long random sessions, against a model that knows only what clients see.
-- That later requests can't keep an older OPEN or SECURE waiting forever, even if clients overlap and renew their requests, keep hurrying new ones, or one of two aisles stays in use. NOTES.md has the exceptions. That includes that the vault acts only on the requests that were judged free to go, in their order in line, and that requests never wait for each other in a circle.
+- That later requests can't keep an older OPEN or SECURE waiting forever, even if clients overlap and renew their requests, keep hurrying new ones, or one of two aisles stays in use. NOTES.md and REVIEWS.md have the exceptions.
+- That the controller follows the rule for taking turns, that those who are free to go do so in their order in line, and that requests never wait for each other in a circle.
 - That an urgent request gets the motors first, and that no answer changes if nobody sends HURRY.
-- That the obstacles listed are all that's in the way, that a section's reasons are just those above and in that order, and that a plan counts as obstructed only when it is.
+- That the obstacles listed are just those that are in the way, that a section's reasons are just those above and in that order, and that a plan counts as obstructed only when it is.
 - That the clock ticks every 250 ms, that each READY and SECURED reaches its client, and that a connection's requests end with it.
 - Which aisle a face is in, the other refusals, the reading and wording of the protocol's lines, and that no command crashes its connection.
 
