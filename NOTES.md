@@ -1,9 +1,7 @@
 # Notes
 
 ## Open questions
-- **May an urgent SECURE seal out an ordinary request that asked first?** It may not. The ticket for HURRY says that an urgent request doesn't wait `behind` ordinary ones, but rule 11 outranks it. So the SECURE is listed first, and still waits `behind` an older request for one of its unsealed faces, or an older SECURE that it would leave with no room. The alternative is to exempt urgent SECUREs from rule 11.
-- **May a stream of urgent requests keep an ordinary one waiting forever?** It may not, by rules 6 and 11, though the ticket puts every urgent request first. Once 500 later requests have been hurried while it waits, a request is *overdue*, and takes its turn as the urgent ones do. The number is our choice, and is the smallest that lets all the rest of a full vault go first. The alternatives are a smaller number, or to exempt HURRY from those rules, since whoever is passed can send HURRY too.
-- **Does a shutting that has started still seal its section, if a later request for a face in it is hurried?** It does, since it's "finished first", and the urgent request then waits with `sealed:A`. The alternative is to shut the section, open it again for the visit, and seal it afterward.
+None.
 
 ## Rules that must always hold
 1. An aisle never closes in on me or on a box that I dropped. If the head count is uncertain, it's as if I were inside.
@@ -22,18 +20,22 @@
 14. If nobody sends HURRY, every answer is as it would be without that command.
 
 ## Other rules
-- The motors open one aisle or shut one section at a time. Once the first motor has started, that's finished before a request that has been hurried, or an older one that has become possible.
+- The motors open one aisle or shut one section at a time. Once the first motor has started, that's finished before a request that has been hurried, or an older one that has become possible. Such a shutting seals its section even if a later request for a face in it is hurried, and that request then waits with `sealed:A`.
 - A plan is made afresh until its first motor starts, and then it's kept, even if a shorter way clears. "As few as possible" in rules 6 and 10 is judged at that moment, and again if something gets in the way.
 - The ticks of a TICK command count as separate moments for rule 7, though they pass at once. TICK works while the clock is running too.
 - If two plans for an opening move equally few carriages, the one that takes its floor from further left wins.
 - If nobody wants an aisle opened or a section shut any more, the motors stop where they are.
 - A person or a box can get into any gap that isn't 0, however narrow.
+- A held aisle never narrows, however wide it is. So one hold on an aisle of 1,800 mm takes up the room for two.
 - A request may overtake one that's ahead of it in line, but not for an aisle that that one is waiting to close. If it's waiting for people or holds on both sides, that's the floor on both sides. A request that waits for anything but people and holds keeps no request for a face waiting.
 - A request may take floor that a blocked one ahead of it will need. If that leaves a box or someone who stays in the blocked one's way, it waits for that too.
 - A later SECURE may not seal the last aisle that could take an older one's floor. When it could otherwise go ahead, it waits `behind` the older, whatever that one is waiting for, and it's the one that's left with `no_room`.
 - A SECURE may seal the aisle that one ahead of it would have sent its floor to, if there's another. That one then has more carriages to move, and may have to wait for one that's locked or broken.
+- A later visitor may get into a section ahead of its SECURE in the ways that README.md lists.
 - A SECURE that's `behind` another request keeps later ones out of its section, even if that request is waiting for a repair.
 - Until its first motor starts, an ordinary SECURE waits `behind` an urgent request for one of its unsealed faces, as it would behind an older one, whatever that request is waiting for.
+- An urgent SECURE is listed first, but still waits `behind` an older request for one of its unsealed faces, or an older SECURE that it would leave with no room.
+- Once 500 later requests have been hurried while it waits, a request is *overdue*, and takes its turn as the urgent ones do. That's the smallest number that lets all the rest of a full vault go first.
 - While an urgent SECURE has to let an ordinary request or another SECURE go first, it keeps only later, ordinary requests out of its section. Otherwise requests could wait for each other in a circle.
 - A client that holds an aisle gets either face of it at once, whoever is waiting. But such a repeat earns no further one ahead of a request that was already waiting when the repeat was made. That further OPEN waits `behind` the older request, unless it's hurried past it.
 - When an aisle is opened for a request, every request that's waiting for it is served, however recent, in their order in line.
@@ -45,3 +47,4 @@
 - Any client may unseal or unlock. There's no sign-in, so the server listens only on the loopback address.
 - A restart begins a new simulation, with no seals or locks.
 - A client that takes over 30 seconds to finish a line gets `BYE idle`, and its requests end.
+- A blank line, or one that isn't a command, gets `ERR unknown` and closes the connection, even if it has requests.
