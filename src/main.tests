@@ -460,6 +460,27 @@ test "a client that's silent for ten minutes loses its aisle" {
   })
 }
 
+test "a client that waits quietly keeps its request, and has ten minutes from its notice" {
+  with_server([], () => {
+    expect send("ann", "ENTER 8") == "OK"
+    expect send("bob", "SECURE 8") == "OK 1"
+    expect send("cy", "OPEN 1L") == "OK 2\nREADY 2 1L"
+    for minute in 1..=25 {
+      wait(1m)
+      expect send("ann", "GAPS") == "OK 900 0 0 0 0 0 0 0 900"
+      if minute <= 10 {
+        expect receive("cy", 1ms) == if minute == 10 { "BYE idle" } else { "" }
+      }
+    }
+
+    expect send("ann", "REQUESTS") == "OK 1\nrequest 1 secure:8-8 waiting occupied:8"
+    expect send("ann", "LEAVE 8\nTICK 60\nGAPS") == "OK\nOK\nOK 900 0 0 0 0 0 0 900 0"
+    expect receive("bob", 1s) == "SECURED 1"
+    expect receive("bob", 598s) == ""
+    expect receive("bob", 3s) == "BYE idle"
+  })
+}
+
 test "a refused command leaves the connection open" {
   with_server([], () => {
     expect send("ann", "ENTER 9\nENTER 1\nLOCK\nLOCK 1") == "ERR no_aisle\nERR closed\nERR args\nOK"
