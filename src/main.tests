@@ -1,4 +1,5 @@
 // These tests run the real main on a simulated network and clock.
+import random
 import tasks
 import server/scenarios { checkpoint, close, send_sigterm, wait, write_bytes }
 
@@ -478,6 +479,59 @@ test "a client that waits quietly keeps its request, and has ten minutes from it
     expect receive("bob", 1s) == "SECURED 1"
     expect receive("bob", 598s) == ""
     expect receive("bob", 3s) == "BYE idle"
+  })
+}
+
+// What a client knows of its own requests, and for how long no command or notice has passed.
+type Caller { waiting: List<Int> = [], held: List<Int> = [], quiet_for: Duration = 0s }
+
+fn Caller.hear(edit self, lines: Str) {
+  for line in lines.lines() {
+    @quiet_for = 0s
+    id = line.words().get(1)?.to_int() else continue
+    @waiting.retain(other => other != id)
+    if line.starts_with("OK") { @waiting.push(id) }
+    if line.starts_with("READY") { @held.push(id) }
+  }
+}
+
+test "whatever a client waits for or holds, it's closed just when it has been idle for ten minutes" {
+  var rng = random.new(each(0..40)), ann = Caller {}
+  with_server([], () => {
+    play(["GLITCH 4", "SEAL 2"])
+    for step in 0..40 {
+      match if step == 0 { 0 } else { rng.below(8) } {
+        0 | 1 => ann.hear(send("ann", ["OPEN 2R", "SECURE 4", "OPEN 8R", "LOCK 99"][rng.below(4)]))
+        2 | 3 => if rng.choice(ann.held + ann.waiting) is some(id) {
+          ann.held.retain(other => other != id)
+          ann.waiting.retain(other => other != id)
+          ann.hear(send("ann", "DONE {id}"))
+        }
+        4 => {
+          close("player")
+          play([["INSPECT 4", "UNSEAL 2"][rng.below(2)], "TICK 60"])
+          ann.hear(receive("ann", 1ms))
+        }
+        else => {
+          pause = [3m, 3m, 570s, 25m][rng.below(4)]
+          wait(pause)
+          ann.quiet_for += pause
+          is_idle = ann.quiet_for > 10m and (ann.waiting.is_empty() or not ann.held.is_empty())
+          expect receive("ann", 1ms) == if is_idle { "BYE idle" } else { "" }
+          if is_idle { return }
+        }
+      }
+    }
+  })
+}
+
+test "a client that's waiting still has only 30 seconds to finish a line" {
+  with_server([], () => {
+    expect send("ann", "ENTER 8\nSECURE 8") == "OK\nOK 1"
+    wait(each(0m, 25m))
+    expect write_bytes("ann", "GA", 29s).bytes() == ""
+    expect receive("ann", 2s) == "BYE idle"
+    expect send("bob", "REQUESTS") == "OK 0"
   })
 }
 
