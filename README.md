@@ -122,7 +122,9 @@ A face's obstacles are listed for the left side and then the right, nearest firs
 
 **Send DONE for one aisle before you wait for another READY.** A client that waits for one READY while it holds another may wait forever, since its own hold may be what's in the way.
 
-A connection may have 20 requests, and the vault 500, of both kinds together. They end when their connection does, but people and boxes stay. The server closes a connection after `ERR unknown`, and after `BYE idle` (ten minutes without a command), `BYE too_long` (a line over 256 bytes), `BYE full` or `BYE shutdown`.
+A connection may have 20 requests, and the vault 500, of both kinds together. They end when their connection does, but people and boxes stay. The server closes a connection after `ERR unknown`, and after `BYE idle`, `BYE too_long` (a line over 256 bytes), `BYE full` or `BYE shutdown`.
+
+A connection gets `BYE idle` after ten minutes without a command, a READY or a SECURED. But while it has a request that's yet to be served, and holds no aisle, it may wait quietly for as long as that takes. **To keep an aisle, send a command such as `GAPS` every few minutes,** even while you're waiting for another request.
 
 ## What's proved
 The proofs are about the controller (src/vault.stet and what it calls), for any sequence of changes. They stop short of the protocol and the clock. Below, a request is *served* when its READY or SECURED is due, and work is *obstructed* when a person, box, doubt, hold, lock, breakdown or new seal gets in its way. That seal may be a later SECURE's.
@@ -172,7 +174,7 @@ Much of this is tested by long random sessions, against a model that knows only 
 - That the controller follows the rule for taking turns, that those who are free to go do so in their order in line, and that requests never wait for each other in a circle.
 - That an urgent request gets the motors first, and that no answer changes if nobody sends HURRY.
 - That the obstacles listed are just those that are in the way, that a section's reasons are just those above and in that order, and that a plan counts as obstructed only when it is.
-- That the clock ticks every 250 ms, that each READY and SECURED reaches its client, and that a connection's requests end with it.
+- That the clock ticks every 250 ms, that each READY and SECURED reaches its client, that a connection is closed as idle just when it should be, and that its requests end with it.
 - Which aisle a face is in, the other refusals, the reading and wording of the protocol's lines, and that no command crashes its connection.
 
 ## The code

@@ -10,12 +10,13 @@ import ./requests { ClientId }
 import ./state { Shared }
 
 const max_line_size = 256
+const max_idle_time = 10m
 
 // The longest reply is about 2 MB, and building it takes a few times that.
 const memory_per_connection = 12 << 20
 
 pub const options: listener.Options = listener.Options {
-  idle_timeout: 10m,
+  idle_timeout: max_idle_time,
   request_read_timeout: 30s,
   shutdown_timeout: 4s,
   files_per_connection: 0,
@@ -30,8 +31,13 @@ fn disconnect(client: ClientId) { state.change(vault => vault.disconnect(client)
 
 pub fn handle_connection(edit connection: listener.Connection) {
   session = Session { client: state.change(vault => vault.connect()) }
+  var last_line_at = Clock.monotonic()
   loop {
     announce(edit connection, session.client)
+
+    // Each round follows a command or a notice, so the client's time starts again now. The listener
+    // counts it from the last input.
+    connection.idle_timeout = idle_allowance(session.client) + (Clock.monotonic() - last_line_at)
     connection.mark_idle()  // A shutdown doesn't wait for a connection that is between requests.
     line = connection.read_line_or(
       max_line_size,
@@ -39,6 +45,7 @@ pub fn handle_connection(edit connection: listener.Connection) {
       () => state.has_news(session.client),
     ) else continue
 
+    last_line_at = Clock.monotonic()
     reply = run(session.client, protocol.parse(line)) catch refusal {
       // The client may be speaking another protocol, so its later lines mustn't run as commands.
       if refusal is :unknown { return connection.send("ERR unknown\n") }
@@ -47,6 +54,16 @@ pub fn handle_connection(edit connection: listener.Connection) {
 
     connection.send("{reply}\n")
   }
+}
+
+// A client that's waiting isn't idle, unless it holds an aisle, which it may have forgotten.
+fn idle_allowance(client: ClientId) -> Duration {
+  is_only_waiting = shared_state.read(
+    Shared,
+    vault => vault.waiting.any(request => request.client == client)
+      and not vault.ready.any(request => request.client == client),
+  )
+  if is_only_waiting { forever } else { max_idle_time }
 }
 
 fn announce(edit connection: listener.Connection, client: ClientId) {
