@@ -410,6 +410,50 @@ test "if clients ask and hurry at once, the line is the same whoever's HURRY com
   })
 }
 
+test "when a disconnect frees two requests, the later doesn't take the aisle that another needs" {
+  with_server([], () => {
+    expect send("ann", "OPEN 1L\nOPEN 4R\nENTER 8") == "OK 1\nREADY 1 1L\nOK 2\nOK"
+    expect send("bob", "OPEN 1L") == "OK 3"
+    expect send("cy", "OPEN 3R") == "OK 4"
+    expect send("di", "OPEN 8R") == "OK 5"
+    close("ann")
+    expect receive("bob", 1s) == "READY 3 1L"
+    expect receive("di", 1s) == ""
+    expect send("cy", "REQUESTS") == """
+      OK 3
+      request 3 1L ready
+      request 4 3R waiting held:0 occupied:8
+      request 5 8R waiting behind:4
+      """
+
+    expect send("cy", "LEAVE 8\nTICK 60\nGAPS") == "OK\nOK\nREADY 4 3R\nOK 900 0 0 900 0 0 0 0 0"
+  })
+}
+
+test "when a DONE frees two requests, the later doesn't take the aisle that another needs" {
+  with_server([], () => {
+    expect send("ann", "OPEN 2R\nTICK 60\nDONE 1\nENTER 8\nSECURE 2 8")
+      == "OK 1\nOK\nREADY 1 2R\nOK\nOK\nOK 2"
+    expect send("bob", "OPEN 2R") == "OK 3"
+    expect send("cy", "OPEN 3R") == "OK 4"
+    if each(false, true) {
+      for at, client in ["ann", "bob", "cy"] { expect send(client, "HURRY {at + 2}") == "OK" }
+    }
+
+    expect send("di", "OPEN 8R") == "OK 5"
+    expect send("ann", "DONE 2") == "OK"
+    expect receive("bob", 1s) == "READY 3 2R"
+    expect send("di", "REQUESTS") == """
+      OK 3
+      request 3 2R ready
+      request 4 3R waiting held:2 occupied:8
+      request 5 8R waiting behind:4
+      """
+
+    expect send("cy", "LEAVE 8\nTICK 60\nGAPS") == "OK\nOK\nREADY 4 3R\nOK 0 0 900 900 0 0 0 0 0"
+  })
+}
+
 test "by the clock, a client is told that its section is secured without asking" {
   with_running_clock(() => {
     expect send("ann", "SECURE 0") == "OK 1"
