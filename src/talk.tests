@@ -282,9 +282,13 @@ fn Model.observe(edit self, verb: Str) {
   }
 
   has_sealed = served.any(id => @securing.has(id))
+  var newcomers = List<Int>()
   for id in served {
+    if @is_newcomer(id, is_tick) { newcomers.push(id) }
     if @securing.has(id) { @note_secured(id) } else { @note_ready(id) }
   }
+
+  for id in newcomers { @check_no_turn_taken(id) }
 
   is_obstacle =
     has_sealed or verb is "ENTER" | "LEAVE" | "DROP" | "GLITCH" | "LOCK" | "BREAK" | "SEAL"
@@ -300,6 +304,35 @@ fn Model.observe(edit self, verb: Str) {
   for id, securing in @securing {
     expect (@waiting.get(id) else []) == @reasons_to_wait(id)
     if not @waiting.has(id) { expect securing.aisles.any(at => gaps[at] > 0) }
+  }
+}
+
+// Whether it's for a face in an aisle that wasn't opened for it, and that its client doesn't hold.
+fn Model.is_newcomer(self, id: Int, is_tick: Bool) -> Bool {
+  ticket = @tickets.get(id) else return false
+  not (is_tick and @opening?.aisle == ticket.aisle)
+    and not @tickets.any((_, held) => held == Ticket { ..ticket, is_ready: true })
+}
+
+// What will be over once all people have left and all holds have ended.
+fn Model.visits(self) -> List<Text> {
+  List.filled_by(@gaps.size, at => at).flat_map(at => ["occupied:{at}", "held:{at}"])
+}
+
+// Nobody who's ahead of a newcomer, and needs only visits to end, is left waiting for its hold.
+fn Model.check_no_turn_taken(self, id: Int) {
+  aisle = @tickets[id].aisle
+  for other, reasons in @waiting {
+    if @place(other) > @place(id) or not reasons.has("held:{aisle}") { continue }
+    if @securing.get(other) is some(securing) {
+      may_be_giving_way = @urgent.has(other) and (@urgent.has(id) or id < other)
+      expect may_be_giving_way
+        or not securing.aisles.has(aisle)
+        or reasons.any(reason => not @visits().has(reason))
+        or @unsealed_outside(securing.aisles).is_empty()
+    } else {
+      expect not @can_give(aisle, @tickets[other].aisle, @visits())
+    }
   }
 }
 
@@ -511,6 +544,13 @@ fn Model.act_on_a_request(edit self, edit rng: random.Rng, client: Int, verb: St
   @act(owner, verb, "{id}")
 }
 
+fn Model.disconnect(edit self, client: Int) {
+  disconnect(ClientId(client))
+  @tickets.retain((_, ticket) => ticket.client != client)
+  @securing.retain((_, securing) => securing.client != client)
+  @observe("disconnect")
+}
+
 fn Model.take_random_step(edit self, edit rng: random.Rng) {
   client = rng.below(clients) + 1
   place = "{rng.below(@gaps.size)}"
@@ -525,12 +565,7 @@ fn Model.take_random_step(edit self, edit rng: random.Rng) {
       @act(client, verb, if rng.below(3) == 0 { place } else { "{place} {last}" })
     }
     11..=13 => if rng.choice(@true_facts()) is some(fact) { @clear(fact) }
-    14 => {
-      disconnect(ClientId(client))
-      @tickets.retain((_, ticket) => ticket.client != client)
-      @securing.retain((_, securing) => securing.client != client)
-      @observe("disconnect")
-    }
+    14 => @disconnect(client)
     else => @tick(rng.below(10))
   }
 }
@@ -604,6 +639,39 @@ test "with SECUREs among them, each seals just its section by the best way, and 
 test "with HURRYs too, the line keeps its order, nobody is sealed out, and all are served" {
   set_time_limit(120s)
   play_with_sections(each(0..40), hurries: true)
+}
+
+// Client 1 asks first, so the others' requests pile up behind its own until it disconnects.
+test "however many requests are freed at once, none takes the turn of one that's ahead of it" {
+  set_time_limit(120s)
+  var rng = random.new(each(0..40))
+  rail = Rail(CarriageCount(rng.below(5) + 3), 2)
+  var model = new_model(rail)
+  with Shared = shared_state.new(Vault(rail)) {
+    for _ in 0..15 {
+      open_aisles = List.filled_by(model.gaps.size, at => at).filter(at => model.gaps[at] > 0)
+      model.act(1, "ENTER", "{open_aisles[rng.below(open_aisles.size)]}")
+      model.act(1, "SECURE", "{rng.below(2)} {model.gaps.size - 1 - rng.below(2)}")
+      for count in 0..8 {
+        client = if count < 2 { 1 } else { rng.below(clients - 1) + 2 }
+        if rng.below(2) == 0 {
+          _ = model.ask(client, open_aisles[rng.below(open_aisles.size)])
+        } else {
+          model.act(client, "OPEN", model.random_face(edit rng))
+        }
+
+        if rng.below(8) == 0 { model.act_on_a_request(edit rng, client, "HURRY") }
+      }
+
+      for client in 1..=clients {
+        model.disconnect(client)
+        if rng.choice(model.true_facts()) is some(fact) { model.clear(fact) }
+        model.tick(rng.below(2) * 25)
+      }
+
+      while model.true_facts().first() is some(fact) { model.clear("{fact}") }
+    }
+  }
 }
 
 // Every request for a face is ended within one stay of its READY, but first its client asks for

@@ -486,7 +486,7 @@ fn Vault.serve_all(edit self, just_shut: Section?) -> List<Verdict> {
       }
 
       if servable.is_empty() { return verdicts }
-      @serve(servable)
+      for request in servable { @serve_in_turn(request) }
     }
 
     proof serving_adds_up(start, before, self)
@@ -511,6 +511,19 @@ fn Vault.start_first(edit self, verdicts: [Verdict]) {
       return
     }
   }
+}
+
+// Every READY comes from here, apart from those for an aisle that the motors have just opened.
+fn Vault.serve_in_turn(edit self, request: Request) {
+  // The rule for taking turns lets it go, with all the holds that have been granted so far.
+  proved require request.goal is :face(face) and requests.can_hold(@rail, @job, face.aisle())
+  proved require any at, each in @waiting {
+    each == request and not requests.must_wait(@rail, @job, @ready, @waiting, at)
+  }
+
+  claim only_serves(old self, self) and @job == old @job and @waiting.size < old @waiting.size
+
+  @serve([request])
 }
 
 fn Vault.serve(edit self, served: [Request]) {
