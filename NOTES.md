@@ -19,6 +19,7 @@ None.
 13. HURRY cancels nobody's request, and no carriage moves until the next tick.
 14. If nobody sends HURRY, every answer is as it would be without that command.
 15. If I hold no aisle, waiting quietly never ends my request.
+16. Nobody behind me in line gets an aisle that I'm waiting to close, however many requests are freed at once. README.md lists the exceptions.
 
 ## Other rules
 - The motors open one aisle or shut one section at a time. Once the first motor has started, that's finished before a request that has been hurried, or an older one that has become possible. Such a shutting seals its section even if a later request for a face in it is hurried, and that request then waits with `sealed:A`.

@@ -149,7 +149,7 @@ The proofs are about the controller (src/vault.stet and what it calls), for any 
 - A request for a real face or section is refused only at the limits above, or for `no_room`. It waits until it's served, and only its own client can end it.
 - A request for a face is announced only while its aisle is fully open, and it stays that way until the request ends. An aisle is held just as long as it has a ready request.
 - Nobody waits without a cause: something is in the way, the floor has nowhere to go, the motors are busy, or a request that's older or ahead in line has to go first.
-- The rule for taking turns holds back a request for a face if one ahead of it in line needs that aisle closed. If the one ahead is waiting for people or holds, that's any aisle that could give it floor, with the carriages where they are. That the controller follows this rule is only tested. The rule has four exceptions, which NOTES.md spells out:
+- The rule for taking turns holds back a request for a face if one ahead of it in line needs that aisle closed. If the one ahead is waiting for people or holds, that's any aisle that could give it floor, with the carriages where they are. Each READY follows this rule, counting the holds that were granted just before it. The rule has four exceptions, which NOTES.md spells out:
   - When an aisle is opened, everyone who's waiting for it is served, however late they asked.
   - A client that holds an aisle may ask for it again.
   - A request that's blocked by more than people and holds, such as a box or a broken carriage, keeps nobody out.
@@ -171,7 +171,7 @@ The proofs are about the controller (src/vault.stet and what it calls), for any 
 ## What's only tested
 Much of this is tested by long random sessions, against a model that knows only what clients see.
 - That later requests can't keep an older OPEN or SECURE waiting forever, even if clients overlap and renew their requests, keep hurrying new ones, or one of two aisles stays in use. NOTES.md and REVIEWS.md have the exceptions.
-- That the controller follows the rule for taking turns, that those who are free to go do so in their order in line, and that requests never wait for each other in a circle.
+- That those who are free to go do so in their order in line, and that requests never wait for each other in a circle.
 - That an urgent request gets the motors first, and that no answer changes if nobody sends HURRY.
 - That the obstacles listed are just those that are in the way, that a section's reasons are just those above and in that order, and that a plan counts as obstructed only when it is.
 - That the clock ticks every 250 ms, that each READY and SECURED reaches its client, that a connection is closed as idle just when it should be, and that its requests end with it.

@@ -466,8 +466,8 @@ fn Vault.serve_all(edit self, just_shut: Section?) -> List<Verdict> {
   claim requests.are_verdicts_on(result, @rail, @job, @ready, @waiting)
   claim every verdict in result { verdict is not :serve | :seal }
 
-  // Holding or sealing an aisle changes what the other requests can do, so they're then judged
-  // again.
+  // Holding or sealing an aisle changes what the other requests can do, so one is served at a time,
+  // and the rest are then judged again.
   spec start = self
   loop {
     decreases @waiting.size
@@ -478,15 +478,8 @@ fn Vault.serve_all(edit self, just_shut: Section?) -> List<Verdict> {
       @seal(request)
     } else {
       verdicts = @verdicts()
-      var servable = List<Request>()
-      for at, request in @waiting {
-        invariant servable.is_empty() == every verdict in verdicts[..at] { verdict is not :serve }
-
-        if verdicts[at] is :serve { servable.push(request) }
-      }
-
-      if servable.is_empty() { return verdicts }
-      for request in servable { @serve_in_turn(request) }
+      at = verdicts.find(:serve) else return verdicts
+      @serve_in_turn(@waiting[at])
     }
 
     proof serving_adds_up(start, before, self)

@@ -126,6 +126,18 @@ def the_fullest_vault_hurries_all_but_the_oldest(request):
         assert [int(clients[0].read().split()[1]) for _ in range(500)] == [*range(2, 501), 1]
 
 
+def one_done_frees_the_fullest_vault():
+    with server("--carriages", "100", "--manual-clock"):
+        player = Client()
+        assert player.ask("ENTER 100") == "OK"
+        clients = [Client() for _ in range(25)]
+        for n in range(500):
+            assert clients[n // 20].ask("OPEN 100R" if n > 0 else "SECURE 100") == f"OK {n + 1}"
+        assert clients[0].ask("DONE 1") == "OK"
+        for n in range(1, 500):
+            assert clients[n // 20].read() == f"READY {n + 1} 100R"
+
+
 bad_flags_are_refused()
 a_face_opens_by_the_real_clock()
 the_longest_report(open_any_face)
@@ -137,3 +149,4 @@ the_fullest_vault_secures_every_section(
 )
 the_fullest_vault_hurries_all_but_the_oldest(open_any_face)
 the_fullest_vault_hurries_all_but_the_oldest(lambda n: "SECURE 0 99")
+one_done_frees_the_fullest_vault()
