@@ -454,6 +454,26 @@ test "when a DONE frees two requests, the later doesn't take the aisle that anot
   })
 }
 
+test "a SECURE doesn't wait for a later, urgent visitor who's locked out" {
+  with_server([], () => {
+    expect send("ann", "LOCK 4\nLOCK 5\nGLITCH 4\nSECURE 3 5") == "OK\nOK\nOK\nOK 1"
+    expect send("bob", "OPEN 4R\nHURRY 2") == "OK 2\nOK"
+    expect send("ann", "INSPECT 4") == "OK\nSECURED 1"
+    expect send("bob", "REQUESTS") == "OK 1\nrequest 2 4R waiting sealed:4 locked:4 locked:5"
+  })
+}
+
+test "a SECURE waits for a later, urgent visitor for as long as only people are in its way" {
+  with_server([], () => {
+    expect send("ann", "ENTER 0\nENTER 8\nGLITCH 4\nSECURE 3 5") == "OK\nOK\nOK\nOK 1"
+    expect send("bob", "OPEN 4R\nHURRY 2") == "OK 2\nOK"
+    expect send("ann", "INSPECT 4\nREQUESTS")
+      == "OK\nOK 2\nrequest 2 4R waiting occupied:0 occupied:8\nrequest 1 secure:3-5 waiting behind:2"
+    expect send("ann", "LOCK 4") == "OK"
+    expect send("ann", "LOCK 5") == "OK\nSECURED 1"
+  })
+}
+
 test "by the clock, a client is told that its section is secured without asking" {
   with_running_clock(() => {
     expect send("ann", "SECURE 0") == "OK 1"
