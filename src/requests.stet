@@ -161,7 +161,7 @@ spec fn is_sound_for_section(
     :behind(id) => any other in waiting {
       other.id == id
         and would_seal_out(rail, section, other)
-        and (Int(id) < Int(request.id) or (other.goal is :face(_) and other.is_ahead_of(request)))
+        and (Int(id) < Int(request.id) or (can_visit(rail, other) and other.is_ahead_of(request)))
     }
     :blocked => shutting.plan(rail, section) is none
       and (section.has_room(rail) or not section.is_clear(rail))
@@ -186,7 +186,12 @@ pub spec fn has_turn(rail: Rail, section: Section, id: RequestId, waiting: [Requ
   }
 }
 
-// Whether sealing the section would seal out a request for a face that's ahead in line.
+// Whether it's for a face whose aisle could be opened if all people left and all holds ended.
+spec fn can_visit(rail: Rail, request: Request) -> Bool {
+  request.goal is :face(face) and planner.plan(rail.vacated(), face.aisle()) is not none
+}
+
+// Whether sealing the section would seal out a visitor that's ahead in line, and could get in.
 spec fn has_visit_ahead(
   rail: Rail,
   section: Section,
@@ -194,7 +199,7 @@ spec fn has_visit_ahead(
   waiting: [Request],
 ) -> Bool {
   any other in waiting {
-    other.goal is :face(_) and other.is_ahead_of(request) and would_seal_out(rail, section, other)
+    can_visit(rail, other) and other.is_ahead_of(request) and would_seal_out(rail, section, other)
   }
 }
 

@@ -141,14 +141,15 @@ fn Model.obstacles(self, aisles: [Int]) -> List<Text> {
 fn Model.place(self, id: Int) -> (Bool, Int) { (not @urgent.has(id), id) }
 
 // The first request for a face that this SECURE mustn't seal out. One that's only ahead of it by a
-// HURRY doesn't stop a shutting that has begun.
+// HURRY doesn't stop a shutting that has begun, and counts only if it needs just visits to end.
 fn Model.prior_visit(self, id: Int) -> Int? {
   aisles = @securing[id].aisles
   has_begun = @closing is some(closing) and closing.aisles == aisles and closing.has_begun
   @tickets.keys()
     .filter(other => {
       aisle = @tickets[other].aisle
-      is_prior = other < id or (not has_begun and @place(other) < @place(id))
+      is_prior =
+        other < id or (not has_begun and @place(other) < @place(id) and @has_room(aisle, @visits()))
       is_prior and aisles.has(aisle) and not @is_true("sealed:{aisle}")
     })
     .min_by(other => @place(other))
@@ -299,6 +300,8 @@ fn Model.observe(edit self, verb: Str) {
     if @tickets.has(id) { @check_reasons(id, reasons) }
     @check_no_circle(id)
   }
+
+  @check_nobody_is_starved()
 
   if verb == "HURRY" { @check_who_has_motors() }
   for id, securing in @securing {
@@ -494,6 +497,15 @@ fn Model.check_no_circle(self, id: Int) {
   }
 }
 
+// With nobody inside, nothing held and the motors idle, no wait will end by itself. So none may be
+// for a later request.
+fn Model.check_nobody_is_starved(self) {
+  if @waiting.size < @ids().size or @visits().any(fact => @is_true(fact)) { return }
+  for id, reasons in @waiting {
+    if reasons[0].strip_prefix("behind:") is some(other) { expect number(other) < id }
+  }
+}
+
 // Motors that haven't started are for a request that's ahead of all who wait only for them.
 fn Model.check_who_has_motors(self) {
   if @opening?.has_begun == true or @closing?.has_begun == true { return }
@@ -639,6 +651,43 @@ test "with SECUREs among them, each seals just its section by the best way, and 
 test "with HURRYs too, the line keeps its order, nobody is sealed out, and all are served" {
   set_time_limit(120s)
   play_with_sections(each(0..40), hurries: true)
+}
+
+// A doubt in every aisle keeps the requests waiting until they've all been made.
+test "whatever is locked or broken, nobody is left waiting for a later request" {
+  set_time_limit(120s)
+  var rng = random.new(each(0..100))
+  rail = random_rail(edit rng)
+  var model = new_model(rail)
+  with Shared = shared_state.new(Vault(rail)) {
+    size = model.gaps.size
+    for _ in 0..2 {
+      model.act(1, ["LOCK", "BREAK"][rng.below(2)], "{rng.below(size - 1) + 1}")
+    }
+
+    for aisle in 0..size { model.act(1, "GLITCH", "{aisle}") }
+
+    for _ in 0..6 {
+      (client, first) = (rng.below(clients) + 1, rng.below(size))
+      if rng.below(2) == 0 {
+        model.act(client, "OPEN", model.random_face(edit rng))
+      } else {
+        model.act(client, "SECURE", "{first} {min(first + rng.below(3), size - 1)}")
+      }
+    }
+
+    for _ in 0..4 { model.act_on_a_request(edit rng, 1, "HURRY") }
+
+    for aisle in 0..size { model.act(1, "INSPECT", "{aisle}") }
+
+    while model.waiting.size < model.ids().size {
+      for id, ticket in copy model.tickets {
+        if ticket.is_ready { model.act(ticket.client, "DONE", "{id}") }
+      }
+
+      model.tick(1)
+    }
+  }
 }
 
 // Client 1 asks first, so the others' requests pile up behind its own until it disconnects.
