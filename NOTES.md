@@ -35,7 +35,7 @@ None.
 - A SECURE may seal the aisle that one ahead of it would have sent its floor to, if there's another. That one then has more carriages to move, and may have to wait for one that's locked or broken.
 - A later visitor may get into a section ahead of its SECURE in the ways that README.md lists.
 - A SECURE that's `behind` another request keeps later ones out of its section, even if that request is waiting for a repair.
-- Until its first motor starts, an ordinary SECURE waits `behind` an urgent request for one of its unsealed faces, as it would behind an older one, whatever that request is waiting for.
+- A SECURE waits `behind` an older request for one of its unsealed faces, whatever that request is waiting for. Until its first motor starts, an ordinary SECURE waits for a later, urgent one too, but only if that aisle could be opened were all people to leave and all holds to end. A box or an uncertain count is taken to stay. Otherwise it goes ahead, and the visitor waits with `sealed:A`.
 - An urgent SECURE is listed first, but still waits `behind` an older request for one of its unsealed faces, or an older SECURE that it would leave with no room.
 - Once 500 later requests have been hurried while it waits, a request is *overdue*, and takes its turn as the urgent ones do. That's the smallest number that lets all the rest of a full vault go first.
 - While an urgent SECURE has to let an ordinary request or another SECURE go first, it keeps only later, ordinary requests out of its section. Otherwise requests could wait for each other in a circle.

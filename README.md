@@ -105,7 +105,7 @@ These commands play the people and the machinery:
 | `BREAK carriage`, `REPAIR carriage` | A carriage breaks down or is repaired. |
 | `TICK n` | From 1 to 1,000 ticks pass at once. |
 
-A SECURE sends its section's floor to the nearest unsealed aisle on the left, on the right, or both, whichever moves the fewest carriages. In a tie, more goes to the left. That aisle may be in use, and may end up wider than 900 mm. Nothing moves while any aisle of the section is occupied, uncertain, held or has a box. A section that's already shut and clear is sealed at once, even while the motors are busy. A SECURE waits for requests for faces in its unsealed aisles that are older or ahead of it in line, and the rest wait for it, with the exceptions in NOTES.md.
+A SECURE sends its section's floor to the nearest unsealed aisle on the left, on the right, or both, whichever moves the fewest carriages. In a tie, more goes to the left. That aisle may be in use, and may end up wider than 900 mm. Nothing moves while any aisle of the section is occupied, uncertain, held or has a box. A section that's already shut and clear is sealed at once, even while the motors are busy. A SECURE waits for older requests for faces in its unsealed aisles, and for those that have been hurried past it, if their aisles could be opened once all people leave and all holds end. The rest wait for it, with the exceptions in NOTES.md.
 
 A request is listed by its face, or as `secure:first-last`. It's `ready`, `opening`, `closing`, or `waiting` with its reasons:
 
@@ -166,7 +166,7 @@ The proofs are about the controller (src/vault.stet and what it calls), for any 
 - At the moment that a SECURE is served, every aisle that it named is shut and sealed, with no counted person, doubt, box or hold. Any client can unseal it after that, even before the notice is read.
 - An aisle becomes sealed only by a SEAL that names it, or for a SECURE that names it and is served in the same change. So a SECURE seals all of its section or none of it, and nothing outside it.
 - A SECURE, even an urgent one, never seals an aisle that an older request for a face is waiting for. A plain SEAL may.
-- No SECURE is left waiting once its section is shut and clear, unless it would seal out an older request, or a visitor that's ahead of it in line.
+- No SECURE is left waiting once its section is shut and clear, unless it would seal out an older request, or a visitor that's ahead of it in line and needs only people to leave and holds to end.
 
 ## What's only tested
 Much of this is tested by long random sessions, against a model that knows only what clients see.

@@ -398,6 +398,7 @@ pub fn judge(rail: Rail, job: Job?, ready: [Request], waiting: [Request]) -> Lis
   claim are_verdicts_on(result, rail, job, ready, waiting)
 
   vacated = rail.vacated()
+  locked_out = locked_out_aisles(rail, waiting)
   var reservations = List<Reservation>(), verdicts = List<Verdict>()
   for at, request in waiting {
     invariant verdicts.size == at and reservations.size == at
@@ -434,7 +435,7 @@ pub fn judge(rail: Rail, job: Job?, ready: [Request], waiting: [Request]) -> Lis
         plan else planner.either_way(vacated, aisle)
       }
       :section(section) => {
-        verdicts.push(verdict_for_section(rail, job, request, section, waiting))
+        verdicts.push(verdict_for_section(rail, job, request, section, waiting, locked_out))
         shutting.plan(vacated, section).map(_ => Span { first: section.first, last: section.last })
       }
     }
@@ -512,9 +513,11 @@ fn verdict_for_section(
   request: Request,
   section: Section,
   waiting: [Request],
+  locked_out: Set<Int>,
 ) -> Verdict {
   proved require waiting.has(request) and request.goal == :section(section)
   proved require every other in waiting { other.goal.is_on(rail) }
+  proved require are_locked_out(locked_out, rail, waiting)
   claim never panics
   claim is_sound_for_section(result, rail, job, request, section, waiting)
   claim (result is :serve | :seal | :start(_))
@@ -528,7 +531,7 @@ fn verdict_for_section(
   is_shut = section.is_shut(rail)
   has_begun =
     job is some(running) and running.shuts(section) and running.turns_taken > 0 and not is_shut
-  if prior_visit(rail, section, request, waiting, has_begun) is some(visit) {
+  if prior_visit(rail, section, request, waiting, locked_out, has_begun) is some(visit) {
     return :behind(visit)
   }
 
@@ -542,18 +545,51 @@ fn Request.visits(self, rail: Rail, section: Section) -> Bool {
   @goal is :face(face) and section.has(face.aisle()) and not rail.aisles[face.aisle()].is_sealed
 }
 
+// Of the aisles that requests with priority are waiting for, those that couldn't be opened even if
+// all people left and all holds ended. It's too slow to work this out again for each SECURE.
+fn locked_out_aisles(rail: Rail, waiting: [Request]) -> Set<Int> {
+  proved require every request in waiting { request.goal.is_on(rail) }
+  claim never panics
+  claim are_locked_out(result, rail, waiting)
+
+  var aisles = Set<Int>()
+  for request in waiting {
+    invariant every aisle in aisles { 0 <= aisle <= rail.carriage_count() }
+
+    if request.has_priority() and request.goal is :face(face) { _ = aisles.add(face.aisle()) }
+  }
+
+  vacated = rail.vacated()
+  aisles.retain(aisle => planner.plan(vacated, aisle) is none)
+  aisles
+}
+
+spec fn are_locked_out(aisles: Set<Int>, rail: Rail, waiting: [Request]) -> Bool {
+  every request in waiting {
+    if request.has_priority() and request.goal is :face(face) {
+      aisles.has(face.aisle()) != can_visit(rail, request)
+    }
+  }
+}
+
+fn Request.wants_any(self, aisles: Set<Int>) -> Bool {
+  @goal is :face(face) and aisles.has(face.aisle())
+}
+
 // The first in line that has to visit the section before this SECURE seals it. That's any older
-// visitor and, until the shutting has begun, any that has been hurried past it.
+// visitor and, until the shutting has begun, any that has been hurried past it and could get in.
 fn prior_visit(
   rail: Rail,
   section: Section,
   request: Request,
   waiting: [Request],
+  locked_out: Set<Int>,
   has_begun: Bool,
 ) -> RequestId? {
   waiting.first_where(
     other => other.visits(rail, section)
-      and (Int(other.id) < Int(request.id) or (not has_begun and other.is_ahead_of(request)))
+      and (Int(other.id) < Int(request.id)
+        or (not has_begun and other.is_ahead_of(request) and not other.wants_any(locked_out)))
   )?.id
 }
 
@@ -580,15 +616,17 @@ fn may_seal(
   section: Section,
   request: Request,
   waiting: [Request],
+  locked_out: Set<Int>,
   has_begun: Bool,
 ) -> Bool {
   proved require every other in waiting { other.goal.is_on(rail) }
+  proved require has_begun or are_locked_out(locked_out, rail, waiting)
   claim never panics
   claim result
     == (has_turn(rail, section, request.id, waiting)
       and (has_begun or not has_visit_ahead(rail, section, request, waiting)))
 
-  prior_visit(rail, section, request, waiting, has_begun) is none
+  prior_visit(rail, section, request, waiting, locked_out, has_begun) is none
     and older_in_need_of_room(rail, section, request.id, waiting) is none
 }
 
@@ -606,11 +644,12 @@ pub fn next_to_seal(rail: Rail, waiting: [Request], just_shut: Section?) -> Requ
     every request in waiting { not is_due_to_seal(rail, request, waiting, just_shut) }
   }
 
+  locked_out = locked_out_aisles(rail, waiting)
   waiting.first_where(
     request => request.goal is :section(section)
       and section.is_shut(rail)
       and section.is_clear(rail)
-      and may_seal(rail, section, request, waiting, has_begun: just_shut == section)
+      and may_seal(rail, section, request, waiting, locked_out, has_begun: just_shut == section)
   )
 }
 
@@ -637,7 +676,7 @@ pub fn is_awaited(job: Job, rail: Rail, waiting: [Request]) -> Bool {
   waiting.any(request => match request.goal {
     :face(face) => job.opens(face.aisle())
     :section(section) =>
-      job.shuts(section) and may_seal(rail, section, request, waiting, has_begun: true)
+      job.shuts(section) and may_seal(rail, section, request, waiting, Set(), has_begun: true)
   })
 }
 

@@ -472,6 +472,8 @@ fn Vault.serve_all(edit self, just_shut: Section?) -> List<Verdict> {
   loop {
     decreases @waiting.size
     invariant only_serves(start, self) and stops_only_for_seals(start, self)
+    invariant tells_only_of_secured_sections(start, self)
+    invariant if can_secure(start, just_shut) { has_secured(start, self) or identical(self, start) }
 
     spec before = self
     if requests.next_to_seal(@rail, @waiting, just_shut) is some(request) {
