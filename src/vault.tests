@@ -544,3 +544,20 @@ test "an ordinary SECURE stays behind an urgent visitor while a shutting is only
   urgent = vault.ask_urgently(bob, 4)
   expect vault.verdicts() == [:closing, :behind(secure), :behind(urgent)]
 }
+
+test "an urgent SECURE that waits for a locked-out visitor doesn't keep older requests waiting" {
+  var vault = Vault(Rail(8, 2))
+  for number in [4, 5] { vault.record(:carriage(number, :lock)) }
+
+  vault.record(:aisle(8, :glitch))
+  older = if each(false, true) { vault.ask(ann, 7) } else { vault.ask_to_secure(ann, 5, 8) }
+  locked_out = vault.ask_urgently(bob, 4)
+  vault.hurry(bob, vault.ask_to_secure(bob, 4, 5))
+  urgent = vault.ask_urgently(bob, 5)
+  vault.record(:aisle(8, :inspect))
+  vault.run()
+  expect vault.news_ids() == [urgent]
+  vault.finish(bob, urgent)
+  vault.run()
+  expect vault.news_ids() == [older] and vault.waiting[0].id == locked_out
+}
