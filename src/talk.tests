@@ -653,32 +653,36 @@ test "with HURRYs too, the line keeps its order, nobody is sealed out, and all a
   play_with_sections(each(0..40), hurries: true)
 }
 
-// A doubt in every aisle keeps the requests waiting until they've all been made.
+// People and a doubt keep the requests waiting until they've all been made. They crowd around
+// the stuck carriages, and most of the later ones are hurried.
 test "whatever is locked or broken, nobody is left waiting for a later request" {
   set_time_limit(120s)
-  var rng = random.new(each(0..100))
-  rail = random_rail(edit rng)
+  var rng = random.new(each(0..400))
+  rail = Rail(CarriageCount(rng.below(4) + 3), AisleCount(rng.below(2) + 1))
   var model = new_model(rail)
   with Shared = shared_state.new(Vault(rail)) {
     size = model.gaps.size
-    for _ in 0..2 {
-      model.act(1, ["LOCK", "BREAK"][rng.below(2)], "{rng.below(size - 1) + 1}")
+    stuck = rng.below(size - 2) + 1
+    for carriage in stuck..=stuck + min(rng.below(4), 1) {
+      model.act(1, ["LOCK", "BREAK"][rng.below(2)], "{carriage}")
     }
 
-    for aisle in 0..size { model.act(1, "GLITCH", "{aisle}") }
+    for aisle in [0, size - 1] { model.act(1, "ENTER", "{aisle}") }
 
-    for _ in 0..6 {
-      (client, first) = (rng.below(clients) + 1, rng.below(size))
-      if rng.below(2) == 0 {
-        model.act(client, "OPEN", model.random_face(edit rng))
+    model.act(1, "GLITCH", "{stuck}")
+    for count in 0..8 {
+      near = min(stuck - 1 + rng.below(4), size - 1)
+      if rng.below(3) > 0 {
+        _ = model.ask(1, near)
       } else {
-        model.act(client, "SECURE", "{first} {min(first + rng.below(3), size - 1)}")
+        model.act(1, "SECURE", "{min(near, stuck + rng.below(2))} {max(near, stuck)}")
       }
+
+      if count >= 2 and rng.below(8) > 0 { model.act(1, "HURRY", "{model.ids().max() else 0}") }
     }
 
-    for _ in 0..4 { model.act_on_a_request(edit rng, 1, "HURRY") }
-
-    for aisle in 0..size { model.act(1, "INSPECT", "{aisle}") }
+    model.act(1, "INSPECT", "{stuck}")
+    for aisle in [0, size - 1] { model.act(1, "LEAVE", "{aisle}") }
 
     while model.waiting.size < model.ids().size {
       for id, ticket in copy model.tickets {
