@@ -1,7 +1,7 @@
 # Notes
 
 ## Open questions
-None.
+- **May an urgent visitor pass an urgent SECURE that's waiting for a locked-out visitor?** It may, but only while an ordinary request that a HURRY has passed is waiting too. Otherwise those three later requests could keep the ordinary one waiting until the carriages are unlocked, against rules 6 and 11. The alternative is to keep the visitor out, and leave the ordinary request's client to send HURRY.
 
 ## Rules that must always hold
 1. An aisle never closes in on me or on a box that I dropped. If the head count is uncertain, it's as if I were inside.
@@ -34,11 +34,11 @@ None.
 - A later SECURE may not seal the last aisle that could take an older one's floor. When it could otherwise go ahead, it waits `behind` the older, whatever that one is waiting for, and it's the one that's left with `no_room`.
 - A SECURE may seal the aisle that one ahead of it would have sent its floor to, if there's another. That one then has more carriages to move, and may have to wait for one that's locked or broken.
 - A later visitor may get into a section ahead of its SECURE in the ways that README.md lists.
-- A SECURE that's `behind` another request keeps later ones out of its section, even if that request is waiting for a repair.
+- A SECURE that's `behind` another request keeps later ones out of its section, even if that request is waiting for a repair. An urgent SECURE has the exceptions below.
 - A SECURE waits `behind` an older request for one of its unsealed faces, whatever that request is waiting for. Until its first motor starts, an ordinary SECURE waits for a later, urgent one too, but only if that aisle could be opened were all people to leave and all holds to end. A box or an uncertain count is taken to stay. Otherwise it goes ahead, and the visitor waits with `sealed:A`.
 - An urgent SECURE is listed first, but still waits `behind` an older request for one of its unsealed faces, or an older SECURE that it would leave with no room.
 - Once 500 later requests have been hurried while it waits, a request is *overdue*, and takes its turn as the urgent ones do. That's the smallest number that lets all the rest of a full vault go first.
-- While an urgent SECURE has to let an ordinary request or another SECURE go first, it keeps only later, ordinary requests out of its section. Otherwise requests could wait for each other in a circle.
+- While an urgent SECURE has to let an ordinary request or another SECURE go first, it keeps only later, ordinary requests out of its section. Otherwise requests could wait for each other in a circle. It does the same while it waits for an urgent visitor who needs more than people to leave and holds to end, if an ordinary request that a HURRY has passed is waiting.
 - A client that holds an aisle gets either face of it at once, whoever is waiting. But such a repeat earns no further one ahead of a request that was already waiting when the repeat was made. That further OPEN waits `behind` the older request, unless it's hurried past it.
 - When an aisle is opened for a request, every request that's waiting for it is served, however recent, in their order in line.
 - SECUREs for the very same section share the motors, and are all `closing`.

@@ -242,12 +242,16 @@ spec fn lets_past(rail: Rail, ahead: Request, request: Request, waiting: [Reques
   is_held_back(rail, ahead, waiting) and (request.has_priority() or Int(request.id) < Int(ahead.id))
 }
 
-// Whether it's a SECURE with priority that would seal out an older ordinary request or SECURE.
+// Whether it's a SECURE with priority that would seal out an older ordinary request or SECURE. A
+// visitor who can't get in counts too, while a request that has been passed is still ordinary.
 spec fn is_held_back(rail: Rail, request: Request, waiting: [Request]) -> Bool {
   request.has_priority() and request.goal is :section(section) and any older in waiting {
     Int(older.id) < Int(request.id)
       and would_seal_out(rail, section, older)
-      and (older.goal is :section(_) or not older.has_priority())
+      and (older.goal is :section(_)
+        or not older.has_priority()
+        or (not can_visit(rail, older)
+          and any other in waiting { other.times_passed > 0 and not other.has_priority() }))
   }
 }
 
@@ -440,7 +444,11 @@ pub fn judge(rail: Rail, job: Job?, ready: [Request], waiting: [Request]) -> Lis
       }
     }
 
-    reservations.push(Reservation { request, needed, gives_way: gives_way(rail, request, waiting) })
+    reservations.push(Reservation {
+      request,
+      needed,
+      gives_way: gives_way(rail, request, waiting, locked_out),
+    })
   }
 
   verdicts
@@ -462,18 +470,23 @@ fn Reservation.keeps_out(self, visit: Request, aisle: Int, ready: [Request]) -> 
 // Whether it's a SECURE with priority that has to let an ordinary request go first, or another
 // SECURE, which may be doing so itself. It then holds up only later, ordinary requests. Any other
 // might be holding up the one that it's waiting for, and they'd all wait forever.
-fn gives_way(rail: Rail, request: Request, waiting: [Request]) -> Bool {
+//
+// The same goes if it's waiting for a visitor who's locked out, and someone has been passed. The
+// urgent requests behind it could otherwise keep that older one waiting forever.
+fn gives_way(rail: Rail, request: Request, waiting: [Request], locked_out: Set<Int>) -> Bool {
   proved require every other in waiting { other.goal.is_on(rail) }
+  proved require are_locked_out(locked_out, rail, waiting)
   claim never panics
   claim result == is_held_back(rail, request, waiting)
 
   if not request.has_priority() { return false }
   :section(section) = request.goal else return false
+  is_anyone_passed = waiting.any(other => other.times_passed > 0 and not other.has_priority())
   older_in_need_of_room(rail, section, request.id, waiting) is not none
     or waiting.any(
       older => Int(older.id) < Int(request.id)
-        and not older.has_priority()
         and older.visits(rail, section)
+        and (not older.has_priority() or (is_anyone_passed and older.wants_any(locked_out)))
     )
 }
 

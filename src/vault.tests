@@ -549,12 +549,12 @@ test "an urgent SECURE that waits for a locked-out visitor doesn't keep older re
   var vault = Vault(Rail(8, 2))
   for number in [4, 5] { vault.record(:carriage(number, :lock)) }
 
-  vault.record(:aisle(8, :glitch))
-  older = if each(false, true) { vault.ask(ann, 7) } else { vault.ask_to_secure(ann, 5, 8) }
+  vault.record(:aisle(7, :glitch))
+  older = if each(false, true) { vault.ask(ann, 6) } else { vault.ask_to_secure(ann, 5, 7) }
   locked_out = vault.ask_urgently(bob, 4)
   vault.hurry(bob, vault.ask_to_secure(bob, 4, 5))
   urgent = vault.ask_urgently(bob, 5)
-  vault.record(:aisle(8, :inspect))
+  vault.record(:aisle(7, :inspect))
   vault.run()
   expect vault.news_ids() == [urgent]
   vault.finish(bob, urgent)
