@@ -474,6 +474,40 @@ test "a SECURE waits for a later, urgent visitor for as long as only people are 
   })
 }
 
+test "a later request doesn't take the last floor from one that's waiting for the motors" {
+  with_server([], () => {
+    is_urgent = each(false, true)
+    expect send("ann", "OPEN 2R") == "OK 1"
+    if is_urgent { play(["TICK 1"]) }
+    expect send("bob", "OPEN 3R") == "OK 2"
+    if is_urgent { expect send("bob", "HURRY 2") == "OK" }
+    expect send("cy", "OPEN 8R") == "OK 3"
+    expect send("cy", "REQUESTS").lines().sorted() == [
+      "OK 3",
+      "request 1 2R opening",
+      "request 2 3R waiting motors",
+      "request 3 8R waiting behind:2",
+    ]
+
+    play(["TICK 60"])
+    expect receive("ann", 1s) == "READY 1 2R" and receive("bob", 1s) == "READY 2 3R"
+    expect send("cy", "GAPS\nREQUESTS") == """
+      OK 0 0 900 900 0 0 0 0 0
+      OK 3
+      request 1 2R ready
+      request 2 3R ready
+      request 3 8R waiting held:3
+      """
+  })
+}
+
+test "an open aisle is ready at once if nobody is waiting for the motors" {
+  with_server([], () => {
+    expect send("ann", "OPEN 2R\nTICK 1") == "OK 1\nOK"
+    expect send("cy", "OPEN 8R") == "OK 2\nREADY 2 8R"
+  })
+}
+
 test "by the clock, a client is told that its section is secured without asking" {
   with_running_clock(() => {
     expect send("ann", "SECURE 0") == "OK 1"

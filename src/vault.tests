@@ -561,3 +561,47 @@ test "an urgent SECURE that waits for a locked-out visitor doesn't keep older re
   vault.run()
   expect vault.news_ids() == [older] and vault.waiting[0].id == locked_out
 }
+
+test "when one change frees them all, none overtakes a request that's left waiting for the motors" {
+  var vault = Vault(Rail(8, 2))
+  vault.record(:aisle(8, :enter))
+  secure = vault.ask_to_secure(ann, 1, 8)
+  first = vault.ask(bob, 2)
+  is_shared = each(false, true)
+  second = vault.ask(bob, if is_shared { 2 } else { 3 })
+  last = vault.ask(ClientId(3), 8)
+  vault.finish(ann, secure)
+  expect vault.verdicts()
+    == if is_shared { [:opening, :opening] } else { [:opening, :motors_busy, :behind(second)] }
+  vault.run()
+  expect vault.ready_ids() == if is_shared { [last, first, second] } else { [first, second] }
+}
+
+test "a holder may ask again while another request waits for the motors, but can't keep that up" {
+  var vault = Vault(Rail(8, 2))
+  first = vault.ask(ann, 8)
+  _ = vault.ask(bob, 2)
+  older = vault.ask(bob, 3)
+  again = vault.ask(ann, 8)
+  vault.finish(ann, first)
+  _ = vault.ask(ann, 8)
+  _ = vault.ask(ClientId(3), 8)
+  expect vault.ready_ids() == [again]
+  expect vault.verdicts() == [:opening, :motors_busy, :behind(older), :behind(older)]
+}
+
+test "a request that's hurried past one that waits for the motors is served at once" {
+  var vault = Vault(Rail(8, 2))
+  _ = vault.ask(ann, 2)
+  _ = vault.ask(ann, 3)
+  id = vault.ask_urgently(bob, 8)
+  expect vault.ready_ids() == [id]
+}
+
+test "a SECURE that waits for the motors keeps nobody from an aisle outside its section" {
+  var vault = Vault(Rail(8, 2))
+  _ = vault.ask(ann, 2)
+  _ = vault.ask_to_secure(ann, 0, 0)
+  id = vault.ask(bob, 8)
+  expect vault.ready_ids() == [id] and vault.verdicts() == [:opening, :motors_busy]
+}
