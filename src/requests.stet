@@ -108,9 +108,9 @@ pub type Verdict =
   | no_room            // Its section is clear, but every other aisle is sealed.
 
 // Whether a verdict is true of the request at this place in line.
-pub spec fn is_sound(verdict: Verdict, rail: Rail, job: Job?, waiting: [Request], at: Int) -> Bool {
+pub spec fn is_sound(verdict: Verdict, rail: Rail, job: Job?, ready: [Request], waiting: [Request], at: Int) -> Bool {
   match waiting[at].goal {
-    :face(face) => is_sound_for_aisle(verdict, rail, job, face.aisle(), waiting, at)
+    :face(face) => is_sound_for_aisle(verdict, rail, job, face.aisle(), ready, waiting, at)
     :section(section) => is_sound_for_section(verdict, rail, job, waiting[at], section, waiting)
   }
 }
@@ -120,6 +120,7 @@ spec fn is_sound_for_aisle(
   rail: Rail,
   job: Job?,
   aisle: Int,
+  ready: [Request],
   waiting: [Request],
   at: Int,
 ) -> Bool {
@@ -133,7 +134,9 @@ spec fn is_sound_for_aisle(
     :opening => is_opening(job, aisle)
     :motors_busy => job is not none and not is_opening(job, aisle)
     :behind(id) => any earlier in 0..at {
-      waiting[earlier].id == id and needs_closed(rail, job, waiting[earlier], aisle)
+      waiting[earlier].id == id
+        and (needs_closed(rail, job, waiting[earlier], aisle)
+          or (can_hold(rail, job, aisle) and waits_for_motors(rail, job, ready, waiting, earlier)))
     }
     :blocked => planner.plan(rail, aisle) is none
     :seal | :closing | :no_room => false
@@ -214,13 +217,45 @@ pub spec fn must_wait(
   match waiting[at].goal {
     :face(face) => (job is not none and not can_hold(rail, job, face.aisle()))
       or planner.plan(rail, face.aisle()) is none
+      or is_kept_out(rail, job, ready, waiting, at, face.aisle())
       or any earlier in 0..at {
-        needs_closed(rail, job, waiting[earlier], face.aisle())
+        waits_for_motors(rail, job, ready, waiting, earlier)
           and not is_excused(waiting[at].client, face.aisle(), waiting[earlier].id, ready)
-          and not lets_past(rail, waiting[earlier], waiting[at], waiting)
       }
     :section(section) => section_must_wait(rail, job, waiting[at], section, waiting)
   }
+}
+
+// Whether a request that's ahead of this place in line needs the aisle closed.
+spec fn is_kept_out(
+  rail: Rail,
+  job: Job?,
+  ready: [Request],
+  waiting: [Request],
+  at: Int,
+  aisle: Int,
+) -> Bool {
+  any earlier in 0..at {
+    needs_closed(rail, job, waiting[earlier], aisle)
+      and not is_excused(waiting[at].client, aisle, waiting[earlier].id, ready)
+      and not lets_past(rail, waiting[earlier], waiting[at], waiting)
+  }
+}
+
+// Whether it's for a face, and all that's keeping it is that the motors have other work.
+spec fn waits_for_motors(
+  rail: Rail,
+  job: Job?,
+  ready: [Request],
+  waiting: [Request],
+  at: Int,
+) -> Bool {
+  :face(face) = waiting[at].goal else return false
+  job is some(running)
+    and not running.opens(face.aisle())
+    and not can_hold(rail, job, face.aisle())
+    and planner.plan(rail, face.aisle()) is not none
+    and not is_kept_out(rail, job, ready, waiting, at, face.aisle())
 }
 
 // A section that's shut already doesn't wait for the motors.
@@ -365,7 +400,7 @@ pub spec fn are_verdicts_on(
   waiting: [Request],
 ) -> Bool {
   verdicts.size == waiting.size
-    and (every at, verdict in verdicts { is_sound(verdict, rail, job, waiting, at) })
+    and (every at, verdict in verdicts { is_sound(verdict, rail, job, ready, waiting, at) })
     and every at, verdict in verdicts {
       (verdict is :serve | :seal | :start(_)) != must_wait(rail, job, ready, waiting, at)
     }
@@ -433,7 +468,7 @@ pub fn judge(rail: Rail, job: Job?, ready: [Request], waiting: [Request]) -> Lis
         }
 
         verdicts.push(verdict_for_aisle(job, request, aisle, plan, reservations, ready))
-        prove is_sound(verdicts[at], rail, job, waiting, at)
+        prove is_sound(verdicts[at], rail, job, ready, waiting, at)
         prove (verdicts[at] is :serve | :seal | :start(_))
           != must_wait(rail, job, ready, waiting, at)
         plan else planner.either_way(vacated, aisle)

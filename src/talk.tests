@@ -322,11 +322,14 @@ fn Model.visits(self) -> List<Text> {
   List.filled_by(@gaps.size, at => at).flat_map(at => ["occupied:{at}", "held:{at}"])
 }
 
-// Nobody who's ahead of a newcomer, and needs only visits to end, is left waiting for its hold.
+// Nobody who's ahead of a newcomer is left waiting for the motors to open an aisle, or for the
+// newcomer's hold if it needs only visits to end.
 fn Model.check_no_turn_taken(self, id: Int) {
   aisle = @tickets[id].aisle
   for other, reasons in @waiting {
-    if @place(other) > @place(id) or not reasons.has("held:{aisle}") { continue }
+    if @place(other) > @place(id) { continue }
+    expect reasons != ["motors"] or @securing.has(other)
+    if not reasons.has("held:{aisle}") { continue }
     if @securing.get(other) is some(securing) {
       may_be_giving_way = @urgent.has(other) and (@urgent.has(id) or id < other)
       expect may_be_giving_way

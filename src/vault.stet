@@ -510,10 +510,13 @@ fn Vault.start_first(edit self, verdicts: [Verdict]) {
 
 // Every READY comes from here, apart from those for an aisle that the motors have just opened.
 fn Vault.serve_in_turn(edit self, request: Request) {
-  // The rule for taking turns lets it go, with all the holds that have been granted so far.
+  // It's the first in line that the rule for taking turns lets go, with all the holds that have been
+  // granted so far. So anyone ahead of it who could have the motors has them, or is waiting for them.
   proved require request.goal is :face(face) and requests.can_hold(@rail, @job, face.aisle())
   proved require any at, each in @waiting {
-    each == request and not requests.must_wait(@rail, @job, @ready, @waiting, at)
+    each == request
+      and not requests.must_wait(@rail, @job, @ready, @waiting, at)
+      and every earlier in 0..at { requests.must_wait(@rail, @job, @ready, @waiting, earlier) }
   }
 
   claim only_serves(old self, self) and @job == old @job and @waiting.size < old @waiting.size
