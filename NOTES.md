@@ -29,7 +29,8 @@
 - If nobody wants an aisle opened or a section shut any more, the motors stop where they are.
 - A person or a box can get into any gap that isn't 0, however narrow.
 - A held aisle never narrows, however wide it is. So one hold on an aisle of 1,800 mm takes up the room for two.
-- A request may overtake one that's ahead of it in line, but not for an aisle that that one is waiting to close. If it's waiting for people or holds on both sides, that's the floor on both sides. A request that waits for anything but people and holds keeps no request for a face waiting.
+- A request may overtake one that's ahead of it in line, but not for an aisle that that one is waiting to close. If it's waiting for people or holds on both sides, that's the floor on both sides. A request that's blocked by anything but people and holds keeps no request for a face waiting.
+- While a request for a face waits only for the motors, one that's behind it in line waits `behind` it if it would otherwise be served at once, even for an aisle that another client holds. That goes too when one command frees them all. A holder's repeat is still served, and so is everyone who's waiting for an aisle that has just been opened. A request that's `opening`, or a SECURE that waits for the motors, has no such effect.
 - A request may take floor that a blocked one ahead of it will need. If that leaves a box or someone who stays in the blocked one's way, it waits for that too.
 - A later SECURE may not seal the last aisle that could take an older one's floor. When it could otherwise go ahead, it waits `behind` the older, whatever that one is waiting for, and it's the one that's left with `no_room`.
 - A SECURE may seal the aisle that one ahead of it would have sent its floor to, if there's another. That one then has more carriages to move, and may have to wait for one that's locked or broken.

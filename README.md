@@ -115,7 +115,7 @@ A request is listed by its face, or as `secure:first-last`. It's `ready`, `openi
 | `locked:C`, `broken:C` | Carriage C is in the way. |
 | `sealed:A` | The request's own aisle is sealed. |
 | `no_room` | Every aisle outside the section is sealed. |
-| `behind:ID` | That request, which is older or has been hurried, needs this aisle closed first, or will if this side is the first to clear. For a SECURE, it's a request for a face in the section, or a SECURE whose floor has nowhere else to go. |
+| `behind:ID` | That request, which is older or has been hurried, needs this aisle closed first, or will if this side is the first to clear. Or this aisle is open, and that request is for a face and waits only for the motors. For a SECURE, it's a request for a face in the section, or a SECURE whose floor has nowhere else to go. |
 | `motors` | Another aisle is being opened, or another section shut. |
 
 A face's obstacles are listed for the left side and then the right, nearest first, and only as far as the floor that is needed. Clearing one side may be enough. A section's are listed from left to right: all that's in its aisles and, only if every way of shutting is blocked by something else, what blocks each. Failing those, it gets the first that applies of `no_room`, `behind` and `motors`. It's `behind` another SECURE only when nothing else is keeping it.
@@ -149,13 +149,13 @@ The proofs are about the controller (src/vault.stet and what it calls), for any 
 - A request for a real face or section is refused only at the limits above, or for `no_room`. It waits until it's served, and only its own client can end it.
 - A request for a face is announced only while its aisle is fully open, and it stays that way until the request ends. An aisle is held just as long as it has a ready request.
 - Nobody waits without a cause: something is in the way, the floor has nowhere to go, the motors are busy, or a request that's older or ahead in line has to go first.
-- The rule for taking turns holds back a request for a face if one ahead of it in line needs that aisle closed. If the one ahead is waiting for people or holds, that's any aisle that could give it floor, with the carriages where they are. Each READY follows this rule, counting the holds that were granted just before it. The rule has four exceptions, which NOTES.md spells out:
+- The rule for taking turns holds back a request for a face if one ahead of it in line needs that aisle closed. If the one ahead is waiting for people or holds, that's any aisle that could give it floor, with the carriages where they are. If the one ahead is for a face and waits only for the motors, it's any open aisle. Each READY follows this rule, counting the holds that were granted just before it, and goes to the first in line that's free to go. The rule has four exceptions, which NOTES.md spells out:
   - When an aisle is opened, everyone who's waiting for it is served, however late they asked.
   - A client that holds an aisle may ask for it again.
   - A request that's blocked by more than people and holds, such as a box or a broken carriage, keeps nobody out.
   - An urgent SECURE that has to let another request go first keeps out only later, ordinary ones.
 - A blocked request has at least one obstacle listed, unless it's a SECURE with no room, and each one is really there.
-- The other reasons are true too. `behind` names a request, older or ahead in line, that needs the aisle closed, may need that, or would be sealed out. `motors` means that the motors are working on something else, and `no_room` that every other aisle is sealed.
+- The other reasons are true too. `behind` names a request, older or ahead in line, that needs the aisle closed, may need that, waits only for the motors, or would be sealed out. `motors` means that the motors are working on something else, and `no_room` that every other aisle is sealed.
 
 **Hurrying**
 - A HURRY is accepted just when its client has that request. One that's refused, or is for a request that's ready or urgent, changes nothing.
@@ -171,7 +171,7 @@ The proofs are about the controller (src/vault.stet and what it calls), for any 
 ## What's only tested
 Much of this is tested by long random sessions, against a model that knows only what clients see.
 - That later requests can't keep an older OPEN or SECURE waiting forever, even if clients overlap and renew their requests, keep hurrying new ones, or one of two aisles stays in use. NOTES.md and REVIEWS.md have the exceptions.
-- That those who are free to go do so in their order in line, and that requests never wait for each other in a circle.
+- That the motors and the seals go to those who are free in their order in line, and that requests never wait for each other in a circle.
 - That an urgent request gets the motors first, and that no answer changes if nobody sends HURRY.
 - That the obstacles listed are just those that are in the way, that a section's reasons are just those above and in that order, and that a plan counts as obstructed only when it is.
 - That the clock ticks every 250 ms, that each READY and SECURED reaches its client, that a connection is closed as idle just when it should be, and that its requests end with it.

@@ -108,7 +108,14 @@ pub type Verdict =
   | no_room            // Its section is clear, but every other aisle is sealed.
 
 // Whether a verdict is true of the request at this place in line.
-pub spec fn is_sound(verdict: Verdict, rail: Rail, job: Job?, ready: [Request], waiting: [Request], at: Int) -> Bool {
+pub spec fn is_sound(
+  verdict: Verdict,
+  rail: Rail,
+  job: Job?,
+  ready: [Request],
+  waiting: [Request],
+  at: Int,
+) -> Bool {
   match waiting[at].goal {
     :face(face) => is_sound_for_aisle(verdict, rail, job, face.aisle(), ready, waiting, at)
     :section(section) => is_sound_for_section(verdict, rail, job, waiting[at], section, waiting)
@@ -406,26 +413,13 @@ pub spec fn are_verdicts_on(
     }
 }
 
-// Starting the motors frees nobody who had to wait, and the rest now wait for the motors.
-pub proof fn all_wait_once_started(
-  verdicts: [Verdict],
-  rail: Rail,
-  job: Job,
-  ready: [Request],
-  waiting: [Request],
-) {
-  require every request in waiting { request.goal.is_on(rail) }
-  require are_verdicts_on(verdicts, rail, none, ready, waiting) and verdicts.has(:start(job.task))
-  require every verdict in verdicts { verdict is not :serve | :seal }
-  claim every at in 0..waiting.size { must_wait(rail, job, ready, waiting, at) }
-}
-
 // Returns a verdict for each waiting request, in the same order.
 //
 // A request may overtake one that's ahead of it, but not for an aisle that that one needs to close,
 // or a stream of visitors could keep that aisle open forever. A request that's blocked reserves
 // floor on both sides, since either may be the only one that ever clears. If it's waiting for more
-// than people and holds, such as for a repair, it reserves nothing.
+// than people and holds, such as for a repair, it reserves nothing. One that waits only for the
+// motors to open its aisle lets nobody behind it take an open one.
 //
 // A seal lasts, so even an urgent SECURE lets any older request that it would seal out go first,
 // whatever that one is waiting for.
@@ -444,6 +438,8 @@ pub fn judge(rail: Rail, job: Job?, ready: [Request], waiting: [Request]) -> Lis
     invariant every earlier in 0..at {
       reservations[earlier].request == waiting[earlier]
         and reservations[earlier].gives_way == is_held_back(rail, waiting[earlier], waiting)
+        and reservations[earlier].waits_for_motors
+          == waits_for_motors(rail, job, ready, waiting, earlier)
     }
 
     invariant every earlier in 0..at {
@@ -452,6 +448,7 @@ pub fn judge(rail: Rail, job: Job?, ready: [Request], waiting: [Request]) -> Lis
       }
     }
 
+    invariant every done, verdict in verdicts { is_sound(verdict, rail, job, ready, waiting, done) }
     invariant every done, verdict in verdicts {
       (verdict is :serve | :seal | :start(_)) != must_wait(rail, job, ready, waiting, done)
     }
@@ -483,6 +480,7 @@ pub fn judge(rail: Rail, job: Job?, ready: [Request], waiting: [Request]) -> Lis
       request,
       needed,
       gives_way: gives_way(rail, request, waiting, locked_out),
+      waits_for_motors: request.goal is :face(_) and verdicts[at] is :motors_busy,
     })
   }
 
@@ -490,7 +488,7 @@ pub fn judge(rail: Rail, job: Job?, ready: [Request], waiting: [Request]) -> Lis
 }
 
 // A waiting request needs these aisles closed, apart from its own.
-data Reservation { request: Request, needed: Span?, gives_way: Bool }
+data Reservation { request: Request, needed: Span?, gives_way: Bool, waits_for_motors: Bool }
 
 fn Reservation.has(self, aisle: Int) -> Bool {
   @needed is some(span) and span.has(aisle) and not @request.wants(aisle)
@@ -500,6 +498,11 @@ fn Reservation.keeps_out(self, visit: Request, aisle: Int, ready: [Request]) -> 
   @has(aisle)
     and not (@gives_way and (visit.has_priority() or Int(visit.id) < Int(@request.id)))
     and not may_go_ahead(visit.client, aisle, @request.id, ready)
+}
+
+// The motors are still moving the floor, so a request that waits for them may need any open aisle.
+fn Reservation.keeps_floor_from(self, visit: Request, aisle: Int, ready: [Request]) -> Bool {
+  @waits_for_motors and not may_go_ahead(visit.client, aisle, @request.id, ready)
 }
 
 // Whether it's a SECURE with priority that has to let an ordinary request go first, or another
@@ -552,7 +555,10 @@ fn verdict_for_aisle(
 
   is_open = span.carriage_count() == 0
   running = job else return if is_open { :serve } else { :start(:open(aisle, span)) }
-  if is_open and not running.will_narrow(aisle) { :serve } else { :motors_busy }
+  if not is_open or running.will_narrow(aisle) { return :motors_busy }
+  ahead = reservations.first_where(each => each.keeps_floor_from(request, aisle, ready))
+    else return :serve
+  :behind(ahead.request.id)
 }
 
 fn verdict_for_section(

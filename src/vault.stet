@@ -89,7 +89,7 @@ pub type Vault {
   }
   // No request is left waiting when it could be served or started. The exceptions are steps of
   // `schedule`.
-  claim every method except [serve_all, serve, seal] {
+  claim every method except [serve_in_turn, serve, seal] {
     if is_settled(old self) { is_settled(self) }
   }
   // No request appears by itself, or comes back once it has ended. See `hurry` too.
@@ -446,31 +446,17 @@ pub fn Vault.tick(edit self) {
 
 // ## Scheduling
 
+// Acts on one request at a time, until all that are left have to wait. A hold, a seal or a new job
+// changes what the others can do, so they're judged again each time.
 fn Vault.schedule(edit self, just_shut: Section? = none) {
   claim never panics
   claim terminates
-  claim is_settled(self) and only_serves(old self, self)
-  claim old @job is none or @job == old @job or has_secured(old self, self)
+  claim is_settled(self) and only_serves(old self, self) and stops_only_for_seals(old self, self)
   claim if can_secure(old self, just_shut) { has_secured(old self, self) }
 
-  verdicts = @serve_all(just_shut)
-  @start_first(verdicts)
-}
-
-// Serves every request that needs no motor, and returns the verdicts on those that are left.
-fn Vault.serve_all(edit self, just_shut: Section?) -> List<Verdict> {
-  claim never panics
-  claim terminates
-  claim only_serves(old self, self) and stops_only_for_seals(old self, self)
-  claim if can_secure(old self, just_shut) { has_secured(old self, self) }
-  claim requests.are_verdicts_on(result, @rail, @job, @ready, @waiting)
-  claim every verdict in result { verdict is not :serve | :seal }
-
-  // Holding or sealing an aisle changes what the other requests can do, so one is served at a time,
-  // and the rest are then judged again.
   spec start = self
   loop {
-    decreases @waiting.size
+    decreases 2 * @waiting.size + if @job is none { 1 } else { 0 }
     invariant only_serves(start, self) and stops_only_for_seals(start, self)
     invariant tells_only_of_secured_sections(start, self)
     invariant if can_secure(start, just_shut) { has_secured(start, self) or identical(self, start) }
@@ -480,8 +466,12 @@ fn Vault.serve_all(edit self, just_shut: Section?) -> List<Verdict> {
       @seal(request)
     } else {
       verdicts = @verdicts()
-      at = verdicts.find(:serve) else return verdicts
-      @serve_in_turn(@waiting[at])
+      at = verdicts.find_where(verdict => verdict is :serve | :start(_)) else return
+      if verdicts[at] is :start(task) {
+        @job = Job(@rail, task)
+      } else {
+        @serve_in_turn(@waiting[at])
+      }
     }
 
     proof serving_adds_up(start, before, self)
@@ -489,29 +479,11 @@ fn Vault.serve_all(edit self, just_shut: Section?) -> List<Verdict> {
   }
 }
 
-fn Vault.start_first(edit self, verdicts: [Verdict]) {
-  proved require requests.are_verdicts_on(verdicts, @rail, @job, @ready, @waiting)
-  proved require every verdict in verdicts { verdict is not :serve | :seal }
-  claim @rail == old @rail
-    and @waiting == old @waiting
-    and @ready == old @ready
-    and @unannounced == old @unannounced
-  claim is_settled(self) and (old @job is none or @job == old @job)
-
-  for verdict in verdicts {
-    if verdict is :start(task) {
-      job = Job(@rail, task)
-      proof requests.all_wait_once_started(verdicts, @rail, job, @ready, @waiting)
-      @job = job
-      return
-    }
-  }
-}
-
 // Every READY comes from here, apart from those for an aisle that the motors have just opened.
 fn Vault.serve_in_turn(edit self, request: Request) {
-  // It's the first in line that the rule for taking turns lets go, with all the holds that have been
-  // granted so far. So anyone ahead of it who could have the motors has them, or is waiting for them.
+  // It's the first in line that the rule for taking turns lets go, with all the holds that have
+  // been granted so far. So anyone ahead of it who could have the motors has them, or is waiting
+  // for them.
   proved require request.goal is :face(face) and requests.can_hold(@rail, @job, face.aisle())
   proved require any at, each in @waiting {
     each == request
@@ -519,9 +491,11 @@ fn Vault.serve_in_turn(edit self, request: Request) {
       and every earlier in 0..at { requests.must_wait(@rail, @job, @ready, @waiting, earlier) }
   }
 
-  claim only_serves(old self, self) and @job == old @job and @waiting.size < old @waiting.size
+  claim only_serves(old self, self) and stops_only_for_seals(old self, self)
+  claim @waiting.size < old @waiting.size
 
   @serve([request])
+  reconsider(edit @job, @rail, @waiting)
 }
 
 fn Vault.serve(edit self, served: [Request]) {

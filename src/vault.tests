@@ -573,6 +573,7 @@ test "when one change frees them all, none overtakes a request that's left waiti
   vault.finish(ann, secure)
   expect vault.verdicts()
     == if is_shared { [:opening, :opening] } else { [:opening, :motors_busy, :behind(second)] }
+  vault.record(:aisle(8, :leave))
   vault.run()
   expect vault.ready_ids() == if is_shared { [last, first, second] } else { [first, second] }
 }

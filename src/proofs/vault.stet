@@ -28,12 +28,15 @@ spec fn only_holds_and_seals(before: Rail, after: Rail) -> Bool {
 
 // Of the jobs that have started, a seal stops an opening only by obstructing it.
 spec fn stops_only_for_seals(before: Vault, after: Vault) -> Bool {
-  job = before.job else return after.job is none
+  if not has_started(before) { return not has_started(after) }
+  job = before.job else return false
   after.job == job
-    or (after.job is none
+    or (not has_started(after)
       and has_secured(before, after)
-      and (job.turns_taken == 0 or job.task is :shut(..) or not job.may_continue(after.rail)))
+      and (job.task is :shut(..) or not job.may_continue(after.rail)))
 }
+
+spec fn has_started(vault: Vault) -> Bool { vault.job is some(job) and job.turns_taken > 0 }
 
 spec fn can_secure(vault: Vault, just_shut: Section?) -> Bool {
   any request in vault.waiting {
