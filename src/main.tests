@@ -508,6 +508,36 @@ test "an open aisle is ready at once if nobody is waiting for the motors" {
   })
 }
 
+test "a SECURE waits for a started opening that would part its carriages, and for no other" {
+  with_server(["--aisles", "1"], () => {
+    expect send("ann", "OPEN 2R\nTICK 1") == "OK 1\nOK"
+    expect send("bob", "OPEN 6R\nHURRY 2") == "OK 2\nOK"
+    expect send("cy", "SECURE 4\nREQUESTS") == """
+      OK 3
+      OK 3
+      request 2 6R waiting motors
+      request 1 2R opening
+      request 3 secure:4-4 waiting motors
+      """
+
+    expect send("cy", "SECURE 0 1") == "OK 4\nSECURED 4"
+    expect send("cy", "TICK 60\nGAPS") == "OK\nSECURED 3\nOK 0 0 900 0 0 0 0 0 0"
+    expect receive("ann", 1s) == "READY 1 2R"
+    expect send("bob", "REQUESTS") == "OK 2\nrequest 1 2R ready\nrequest 2 6R waiting held:2"
+  })
+}
+
+test "securing and unsealing over and over doesn't slow an opening" {
+  with_server(["--aisles", "1"], () => {
+    expect send("ann", "SEAL 7\nOPEN 1R") == "OK\nOK 1"
+    for tick in 1..=24 {
+      aisle = if tick % 2 == 1 { 3 } else { 4 }
+      _ = send("bob", "SECURE {aisle}\nUNSEAL {aisle}\nTICK 1")
+      expect receive("ann", 1ms) == if tick == 24 { "READY 1 1R" } else { "" }
+    }
+  })
+}
+
 test "by the clock, a client is told that its section is secured without asking" {
   with_running_clock(() => {
     expect send("ann", "SECURE 0") == "OK 1"

@@ -606,3 +606,52 @@ test "a SECURE that waits for the motors keeps nobody from an aisle outside its 
   id = vault.ask(bob, 8)
   expect vault.ready_ids() == [id] and vault.verdicts() == [:opening, :motors_busy]
 }
+
+test "an urgent SECURE waits for a started opening, but only until its carriages have stopped" {
+  var vault = Vault(Rail(8, 1))
+  _ = vault.ask(ann, 2)
+  vault.tick()
+  secure = vault.ask_to_secure(bob, 4, 4)
+  vault.hurry(bob, secure)
+  expect vault.verdicts() == [:motors_busy, :opening]
+  vault.run(20)
+  expect vault.news_ids() == []
+  vault.tick()
+  expect vault.news_ids() == [secure] and vault.verdicts() == [:opening]
+}
+
+test "an older SECURE doesn't seal the aisle that the motors have started to open" {
+  var vault = Vault(Rail(8, 1))
+  vault.record(:aisle(1, :glitch))
+  secure = vault.ask_to_secure(ann, 1, 2)
+  visit = vault.ask(bob, 2)
+  vault.tick()
+  vault.record(:aisle(1, :inspect))
+  expect vault.verdicts() == [:motors_busy, :opening]
+  vault.run()
+  vault.finish(bob, visit)
+  vault.run()
+  expect vault.news_ids() == [secure]
+}
+
+test "a SECURE waits for a started shutting that would part its carriages" {
+  var vault = Vault(Rail(8, 1))
+  first = vault.ask_to_secure(ann, 5, 8)
+  vault.tick()
+  second = vault.ask_to_secure(bob, each(4, 6), 6)
+  expect vault.verdicts() == [:closing, :motors_busy]
+  vault.run()
+  expect vault.news_ids().sorted_by(id => Int(id)) == [first, second]
+}
+
+test "a section that's rolling as one is sealed at once, and a SEAL still stops the motors" {
+  var vault = Vault(Rail(8, 1))
+  vault.record(:seal(4, 4))
+  _ = vault.ask(ann, 2)
+  vault.tick()
+  vault.record(:unseal(4, 4))
+  secure = vault.ask_to_secure(bob, 4, 4)
+  expect vault.news_ids() == [secure] and vault.motor(8) == :right
+  vault.record(:seal(5, 5))
+  expect vault.motor(8) is none
+}
