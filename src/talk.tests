@@ -272,6 +272,7 @@ fn Model.observe(edit self, verb: Str) {
   shifts = List.filled_by(gaps.size, at => gaps[..at].sum() - @gaps[..at].sum())
   expect @count_starts(motors, shifts) <= if is_tick { 1 } else { 0 }
   if @closing is none { @count_carriages(shifts) } else { @check_closing(gaps) }
+  @check_opening_goes_on(verb, gaps, motors, opening)
   @gaps = gaps
   @motors = motors
 
@@ -282,7 +283,6 @@ fn Model.observe(edit self, verb: Str) {
     expect told == served.filter(id => @client_of(id) == client)
   }
 
-  has_sealed = served.any(id => @securing.has(id))
   var newcomers = List<Int>()
   for id in served {
     if @is_newcomer(id, is_tick) { newcomers.push(id) }
@@ -291,8 +291,7 @@ fn Model.observe(edit self, verb: Str) {
 
   for id in newcomers { @check_no_turn_taken(id) }
 
-  is_obstacle =
-    has_sealed or verb is "ENTER" | "LEAVE" | "DROP" | "GLITCH" | "LOCK" | "BREAK" | "SEAL"
+  is_obstacle = verb is "ENTER" | "LEAVE" | "DROP" | "GLITCH" | "LOCK" | "BREAK" | "SEAL"
   @check_status(status.lines())
   @follow_opening(opening, is_tick, is_obstacle)
   @follow_closing(closing, is_tick, is_obstacle)
@@ -404,6 +403,18 @@ fn Model.count_starts(self, motors: Map<Int, Int>, shifts: [Int]) -> Int {
   }
 
   starts
+}
+
+// No request and no tick stops an opening whose motors are running, unless it's finished.
+fn Model.check_opening_goes_on(self, verb: Str, gaps: [Int], motors: Map<Int, Int>, now: Int?) {
+  was = @opening else return
+  if @motors.is_empty() { return }
+  match verb {
+    "OPEN" | "SECURE" | "HURRY" | "UNSEAL" | "INSPECT" | "PICKUP" | "UNLOCK" | "REPAIR" =>
+      expect now == was.aisle and motors == @motors
+    "TICK" => expect now == was.aisle or gaps[was.aisle] == 900
+    else => {}
+  }
 }
 
 fn Model.count_carriages(edit self, shifts: [Int]) {
@@ -766,6 +777,33 @@ test "however later requests overlap, a SECURE is soon served" {
       model.tick(1)
       now += 1
     }
+  }
+}
+
+test "however sections are secured, hurried and unsealed, work that has started ends on time" {
+  set_time_limit(120s)
+  var rng = random.new(each(0..60))
+  rail = Rail(CarriageCount(rng.below(5) + 4), AisleCount(rng.below(2) + 1))
+  var model = new_model(rail)
+  with Shared = shared_state.new(Vault(rail)) {
+    last = model.gaps.size - 1
+    model.act(1, "SEAL", "{last - 1}")
+    if rng.below(2) == 0 {
+      _ = model.ask(1, rng.below(2) + 1)
+    } else {
+      model.act(1, "SECURE", "2 {last}")
+    }
+
+    // It takes a tick for each carriage, and 17 more.
+    for _ in 0..last + 17 {
+      model.tick(1)
+      aisle = "{rng.below(last + 1)}"
+      model.act(2, "SECURE", aisle)
+      if rng.below(4) == 0 { model.act_on_a_request(edit rng, 2, "HURRY") }
+      model.act(2, "UNSEAL", aisle)
+    }
+
+    expect not model.securing.has(1) and model.tickets.all((_, ticket) => ticket.is_ready)
   }
 }
 

@@ -75,9 +75,10 @@ pub type Vault {
   claim every method except [tick] {
     every number in 1..@rail.carriage_count() + 1 { not starts(old self, self, number) }
   }
-  // Only a tick moves anything. No other change stops motors that are still wanted and safe.
+  // Only a tick moves anything. No other change stops motors that are still wanted and safe, and
+  // only an event can make them unsafe.
   claim every method except [tick] { @rail.offsets == old @rail.offsets }
-  claim every method except [tick] { keeps_job(old self, self) }
+  claim every method except [tick, record] { keeps_job(old self, self, may_obstruct: false) }
   // With the claim on `connect`, no two clients get the same id.
   claim every method { @last_client >= old @last_client }
   claim every method except [record] { forgets_nothing(old @rail, @rail, none) }
@@ -153,12 +154,12 @@ spec fn has_secured(before: Vault, after: Vault) -> Bool {
 
 // A started job goes on if it's wanted and safe. A SECURE that lost its turn could get it back when
 // another request is served, so that case is left out.
-spec fn keeps_job(before: Vault, after: Vault) -> Bool {
+spec fn keeps_job(before: Vault, after: Vault, may_obstruct: Bool) -> Bool {
   job = before.job else return is_idle_or_newly_planned(after)
   if job.turns_taken == 0 { return is_idle_or_newly_planned(after) }
   after.job == job
     or (is_idle_or_newly_planned(after)
-      and (not job.may_continue(after.rail)
+      and ((may_obstruct and not job.may_continue(after.rail))
         or not requests.has_purpose(job, after.rail, after.waiting)
         or (job.task is :shut(..) and has_served(before, after))))
 }
@@ -306,7 +307,7 @@ pub fn Vault.finish(edit self, client: ClientId, id: RequestId) fails Refusal {
   reconsider(edit @job, @rail, @waiting)
   spec changed = self
   @schedule()
-  proof job_is_kept(old self, changed, self)
+  proof job_is_kept(old self, changed, self, may_obstruct: false)
 }
 
 // Makes a request urgent, unless it's ready or urgent already.
@@ -359,7 +360,7 @@ pub fn Vault.disconnect(edit self, client: ClientId) {
   reconsider(edit @job, @rail, @waiting)
   spec changed = self
   @schedule()
-  proof job_is_kept(old self, changed, self)
+  proof job_is_kept(old self, changed, self, may_obstruct: false)
 }
 
 // Returns the client's requests that have been served since it last asked.
@@ -382,6 +383,7 @@ pub fn Vault.record(edit self, event: Event) fails Refusal {
   claim forgets_nothing(old @rail, @rail, event)
   claim if succeeds { takes_note(old @rail, @rail, event) }
   claim seals_only_for_requests(old self, self, if succeeds { event } else { none })
+  claim keeps_job(old self, self, may_obstruct: true)
 
   // No warning that could be true is turned away.
   claim match event {
@@ -398,7 +400,7 @@ pub fn Vault.record(edit self, event: Event) fails Refusal {
   reconsider(edit @job, @rail, @waiting)
   spec changed = self
   @schedule()
-  proof job_is_kept(old self, changed, self)
+  proof job_is_kept(old self, changed, self, may_obstruct: true)
 }
 
 pub fn Vault.tick(edit self) {
@@ -409,15 +411,14 @@ pub fn Vault.tick(edit self) {
     @rail.offsets[number] == offset or (old @job is some(job) and job.task.moves(number))
   }
 
-  // An opening keeps to its plan until all who waited for its aisle are served, or a seal obstructs
-  // it. A shutting keeps to its plan until a section is sealed.
+  // An opening keeps to its plan until all who waited for its aisle are served. A shutting keeps to
+  // its plan until a section is sealed.
   claim if old @job is some(was) {
     if @job is some(job) and job.turns_taken > 0 {
       job.task == was.task and job.turns_taken == was.turns_taken + 1
     } else {
       is_idle_or_newly_planned(self) and match was.task {
-        :open(aisle, _) => (has_secured(old self, self) and not was.may_continue(@rail))
-          or every request in old @waiting { not request.wants(aisle) or @unannounced.has(request) }
+        :open(aisle, _) => every request in old @waiting { not request.wants(aisle) or @unannounced.has(request) }
         :shut(..) => has_secured(old self, self)
       }
     }
@@ -531,6 +532,9 @@ fn Vault.seal(edit self, secured: Request) {
     and requests.is_due_to_seal(@rail, secured, @waiting, own)
   claim has_secured(old self, self) and @waiting.size < old @waiting.size
   claim only_serves(old self, self) and stops_only_for_seals(old self, self)
+
+  // The new seal never gets in the way of motors that have started.
+  claim if old @job is some(job) and job.turns_taken > 0 { job.may_continue(@rail) }
 
   :section(section) = secured.goal else panic("only a section is sealed")
   @rail.seal(section.first, section.last)

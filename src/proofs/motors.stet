@@ -114,14 +114,3 @@ spec fn goes_before(a: Block, b: Block) -> Bool {
 
 // Whether all of the block's motors are on in the coming tick.
 spec fn Job.rolls_next(self, block: Block) -> Bool { @course.last_turn(block) <= @turns_taken }
-
-// New holds and seals never free a job that's obstructed.
-pub proof fn stays_obstructed(job: Job, before: Rail, after: Rail) {
-  require job.fits(before) and after.carriages == before.carriages
-  require every at, was in before.aisles {
-    (after.aisles[at].is_protected() or not was.is_protected())
-      and (after.aisles[at].is_sealed or not was.is_sealed)
-  }
-
-  claim job.may_continue(before) or not job.may_continue(after)
-}

@@ -26,14 +26,11 @@ spec fn only_holds_and_seals(before: Rail, after: Rail) -> Bool {
     }
 }
 
-// Of the jobs that have started, a seal stops an opening only by obstructing it.
+// An opening that has started goes on. A shutting may lose its turn when another section is sealed.
 spec fn stops_only_for_seals(before: Vault, after: Vault) -> Bool {
   if not has_started(before) { return not has_started(after) }
   job = before.job else return false
-  after.job == job
-    or (not has_started(after)
-      and has_secured(before, after)
-      and (job.task is :shut(..) or not job.may_continue(after.rail)))
+  after.job == job or (not has_started(after) and has_secured(before, after) and job.task is :shut(..))
 }
 
 spec fn has_started(vault: Vault) -> Bool { vault.job is some(job) and job.turns_taken > 0 }
@@ -49,9 +46,6 @@ proof fn serving_adds_up(first: Vault, second: Vault, third: Vault) {
   require only_serves(second, third) and stops_only_for_seals(second, third)
   claim only_serves(first, third) and stops_only_for_seals(first, third)
   claim if has_secured(first, second) or has_secured(second, third) { has_secured(first, third) }
-
-  // This step keeps the proof quick.
-  if first.job is some(job) { motors.stays_obstructed(job, second.rail, third.rail) }
 }
 
 proof fn seals_add_up(first: Vault, second: Vault, third: Vault, event: Event?) {
@@ -62,12 +56,13 @@ proof fn seals_add_up(first: Vault, second: Vault, third: Vault, event: Event?) 
 }
 
 // A change reconsiders the job, and then schedules.
-proof fn job_is_kept(before: Vault, changed: Vault, after: Vault) {
+proof fn job_is_kept(before: Vault, changed: Vault, after: Vault, may_obstruct: Bool) {
+  require may_obstruct or if before.job is some(job) { job.may_continue(changed.rail) } else { true }
   require changed.rail.offsets == before.rail.offsets
   require changed.job == kept_job(before.job, changed.rail, changed.waiting)
   require every request in changed.waiting { not before.unannounced.has(request) }
-  require only_serves(changed, after) and keeps_job(changed, after)
-  claim keeps_job(before, after)
+  require only_serves(changed, after) and keeps_job(changed, after, may_obstruct: false)
+  claim keeps_job(before, after, may_obstruct)
 }
 
 spec fn kept_job(job: Job?, rail: Rail, waiting: [Request]) -> Job? {
