@@ -2,6 +2,7 @@
 
 ## Open questions
 - **May an urgent visitor pass an urgent SECURE that's waiting for a locked-out visitor?** It may, but only while an ordinary request that a HURRY has passed is waiting too. Otherwise those three later requests could keep the ordinary one waiting until the carriages are unlocked, against rules 6 and 11. The alternative is to keep the visitor out, and leave the ordinary request's client to send HURRY.
+- **May a later SECURE stop a started shutting whose carriages it doesn't touch?** It may in one case, since any section that the motors wouldn't part is sealed at once. If its seal leaves the closing section as the only room for a still older SECURE, the shutting stops and waits `behind` that one, and then with `no_room` until someone unseals. With `--aisles 1`, send `OPEN 2R`, `TICK 60`, `DONE 1`, `GLITCH 0`, `SECURE 0 1`, `SECURE 2`, `TICK 1` and `SECURE 3 8`. That strains rule 11. The alternative is for the last SECURE to wait with `motors` too.
 
 ## Rules that must always hold
 1. An aisle never closes in on me or on a box that I dropped. If the head count is uncertain, it's as if I were inside.
@@ -44,7 +45,7 @@
 - When an aisle is opened for a request, every request that's waiting for it is served, however recent, in their order in line.
 - SECUREs for the very same section share the motors, and are all `closing`.
 - If an aisle of a closing section is unsealed while an older request waits for it, the motors stop, and the SECURE waits `behind` that request.
-- A section is sealed as soon as it's shut and clear, whatever shut it. As with SEAL, motors that would have parted its carriages stop, and their work is planned again.
+- A section is sealed as soon as it's shut and clear, whatever shut it. But while an opening or a shutting whose first motor has started would still part its carriages, its SECURE waits with `motors`, even if it's urgent or older. A SEAL doesn't wait: those motors stop, and their work is planned again.
 - Asking for a sealed face doesn't break the seal. The request waits until someone unseals that aisle.
 - A sealed section rolls as one block, so that it doesn't cut the vault in two. Locking one of its carriages keeps it in place, and so does an uncertain count in it.
 - Any client may unseal or unlock. There's no sign-in, so the server listens only on the loopback address.

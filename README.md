@@ -74,7 +74,7 @@ This is a new server with 8 carriages and `--aisles 1`. Request 1 is waiting for
     OK
     READY 2 8R
 
-The line has the urgent requests first and then the ordinary ones, each oldest first, whichever was hurried first. An urgent request gets the motors first, and doesn't wait `behind` ordinary ones. This takes effect at once, but an opening or a shutting whose first motor has started is finished first, even if that seals the urgent request's aisle. Work that has to stop, as for a person or a new seal, doesn't keep its turn. If an urgent request is blocked, others may overtake it as they would any blocked request.
+The line has the urgent requests first and then the ordinary ones, each oldest first, whichever was hurried first. An urgent request gets the motors first, and doesn't wait `behind` ordinary ones. This takes effect at once, but an opening or a shutting whose first motor has started is finished first, even if that seals the urgent request's aisle. Work that has to stop, as for a person or a SEAL, doesn't keep its turn. If an urgent request is blocked, others may overtake it as they would any blocked request.
 
 Two of the vault's rules outrank a HURRY:
 - **Nobody who asked first is sealed out.** An urgent SECURE still waits `behind` an older request for a face in its unsealed aisles, or an older SECURE whose floor has nowhere else to go.
@@ -105,7 +105,7 @@ These commands play the people and the machinery:
 | `BREAK carriage`, `REPAIR carriage` | A carriage breaks down or is repaired. |
 | `TICK n` | From 1 to 1,000 ticks pass at once. |
 
-A SECURE sends its section's floor to the nearest unsealed aisle on the left, on the right, or both, whichever moves the fewest carriages. In a tie, more goes to the left. That aisle may be in use, and may end up wider than 900 mm. Nothing moves while any aisle of the section is occupied, uncertain, held or has a box. A section that's already shut and clear is sealed at once, even while the motors are busy. A SECURE waits for older requests for faces in its unsealed aisles, and for those that have been hurried past it, if their aisles could be opened once all people leave and all holds end. The rest wait for it, with the exceptions in NOTES.md.
+A SECURE sends its section's floor to the nearest unsealed aisle on the left, on the right, or both, whichever moves the fewest carriages. In a tie, more goes to the left. That aisle may be in use, and may end up wider than 900 mm. Nothing moves while any aisle of the section is occupied, uncertain, held or has a box. A section that's already shut and clear is sealed at once, even while the motors are busy, unless they've started on work that would still part its carriages. It's then sealed as soon as that would stop no motor. A SECURE waits for older requests for faces in its unsealed aisles, and for those that have been hurried past it, if their aisles could be opened once all people leave and all holds end. The rest wait for it, with the exceptions in NOTES.md.
 
 A request is listed by its face, or as `secure:first-last`. It's `ready`, `opening`, `closing`, or `waiting` with its reasons:
 
@@ -116,7 +116,7 @@ A request is listed by its face, or as `secure:first-last`. It's `ready`, `openi
 | `sealed:A` | The request's own aisle is sealed. |
 | `no_room` | Every aisle outside the section is sealed. |
 | `behind:ID` | That request, which is older or has been hurried, needs this aisle closed first, or will if this side is the first to clear. Or this aisle is open, and that request is for a face and waits only for the motors. For a SECURE, it's a request for a face in the section, or a SECURE whose floor has nowhere else to go. |
-| `motors` | Another aisle is being opened, or another section shut. |
+| `motors` | Another aisle is being opened, or another section shut. For a section that's shut already, the motors have started on work that would part its carriages. |
 
 A face's obstacles are listed for the left side and then the right, nearest first, and only as far as the floor that is needed. Clearing one side may be enough. A section's are listed from left to right: all that's in its aisles and, only if every way of shutting is blocked by something else, what blocks each. Failing those, it gets the first that applies of `no_room`, `behind` and `motors`. It's `behind` another SECURE only when nothing else is keeping it.
 
@@ -127,7 +127,7 @@ A connection may have 20 requests, and the vault 500, of both kinds together. Th
 A connection gets `BYE idle` after ten minutes without a command, a READY or a SECURED. But while it has a request that's yet to be served, and holds no aisle, it may wait quietly for as long as that takes. **To keep an aisle, send a command such as `GAPS` every few minutes,** even while you're waiting for another request.
 
 ## What's proved
-The proofs are about the controller (src/vault.stet and what it calls), for any sequence of changes. They stop short of the protocol and the clock. Below, a request is *served* when its READY or SECURED is due, and work is *obstructed* when a person, box, doubt, hold, lock, breakdown or new seal gets in its way. That seal may be a later SECURE's.
+The proofs are about the controller (src/vault.stet and what it calls), for any sequence of changes. They stop short of the protocol and the clock. Below, a request is *served* when its READY or SECURED is due, and work is *obstructed* when a person, box, doubt, hold, lock, breakdown or new seal gets in its way.
 
 **Safety**
 - The gaps always add up to the same length, and none is negative.
@@ -141,6 +141,7 @@ The proofs are about the controller (src/vault.stet and what it calls), for any 
 - If any safe layout has an aisle open, the planner finds a plan, and no safe layout moves fewer carriages than that plan does.
 - The same goes for shutting a clear section. Of the ways that move equally few, the plan is the one that sends most floor to the left.
 - The motors move only that plan's carriages. "Fewest" is for the vault as it stands when the first motor starts, so work that's obstructed and planned again may move more in all.
+- Once its first motor has started, work is never obstructed by a request's hold or a SECURE's seal.
 - Unless it's obstructed or no longer wanted, an opening whose first motor has started keeps to its plan, takes at most 17 ticks more than it has carriages, and serves everyone who waited for that aisle.
 - A shutting takes at most 35 ticks more than it has carriages, and runs only while nothing is in any aisle of its section. Once started, it goes on unless it's obstructed, canceled or would seal out an older request. The proof of that leaves out the moment when another request is served.
 - At most one motor starts in a tick, and nothing starts or moves between ticks.
@@ -166,11 +167,11 @@ The proofs are about the controller (src/vault.stet and what it calls), for any 
 - At the moment that a SECURE is served, every aisle that it named is shut and sealed, with no counted person, doubt, box or hold. Any client can unseal it after that, even before the notice is read.
 - An aisle becomes sealed only by a SEAL that names it, or for a SECURE that names it and is served in the same change. So a SECURE seals all of its section or none of it, and nothing outside it.
 - A SECURE, even an urgent one, never seals an aisle that an older request for a face is waiting for. A plain SEAL may.
-- No SECURE is left waiting once its section is shut and clear, unless it would seal out an older request, or a visitor that's ahead of it in line and needs only people to leave and holds to end.
+- No SECURE is left waiting once its section is shut and clear, unless its seal would obstruct work that has started, or it would seal out an older request, or a visitor that's ahead of it in line and needs only people to leave and holds to end.
 
 ## What's only tested
 Much of this is tested by long random sessions, against a model that knows only what clients see.
-- That later requests can't keep an older OPEN or SECURE waiting forever, even if clients overlap and renew their requests, keep hurrying new ones, or one of two aisles stays in use. NOTES.md and REVIEWS.md have the exceptions.
+- That later requests can't keep an older OPEN or SECURE waiting forever, even if clients overlap and renew their requests, keep hurrying new ones, secure and unseal over and over, or are locked out, or if one of two aisles stays in use. NOTES.md has the exceptions.
 - That the motors and the seals go to those who are free in their order in line, and that requests never wait for each other in a circle.
 - That an urgent request gets the motors first, and that no answer changes if nobody sends HURRY.
 - That the obstacles listed are just those that are in the way, that a section's reasons are just those above and in that order, and that a plan counts as obstructed only when it is.

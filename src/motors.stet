@@ -3,6 +3,7 @@
 // comes.
 part proofs/motors
 
+import ./conditions
 import ./planner { Span }
 import ./rail { aisle_width, Block, is_safe_change, Length, max_carriages, Rail, Side }
 import ./shutting { Section, Way }
@@ -194,6 +195,28 @@ pub fn Job.may_continue(self, rail: Rail) -> Bool {
 
 pub fn Job.will_narrow(self, aisle: Int) -> Bool {
   @moves.any(move => move.block.aisle_ahead() == aisle)
+}
+
+// Whether the first motor has started, and a carriage has yet to roll away from one of the
+// section's aisles. A seal there would stop the motors.
+pub fn Job.will_part(self, section: Section) -> Bool {
+  @turns_taken > 0 and @moves.any(move => section.has(move.block.aisle_behind()))
+}
+
+// So a SECURE that waits for `will_part` waits no longer than it has to.
+pub proof fn a_seal_stops_only_what_would_part_it(
+  job: Job,
+  before: Rail,
+  after: Rail,
+  section: Section,
+) {
+  require job.turns_taken > 0 and job.fits(before) and job.may_continue(before)
+  require after.carriages == before.carriages
+  require every at, was in before.aisles {
+    after.aisles[at] == conditions.Aisle { ..was, is_sealed: was.is_sealed or section.has(at) }
+  }
+
+  claim job.may_continue(after) != job.will_part(section)
 }
 
 pub fn Job.tick(edit self, edit rail: Rail) {

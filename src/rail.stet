@@ -112,7 +112,7 @@ pub fn Block.aisle_ahead(self) -> Int {
   if @toward is :left { @first - 1 } else { @last }
 }
 
-fn Block.aisle_behind(self) -> Int {
+pub fn Block.aisle_behind(self) -> Int {
   if @toward is :left { @last } else { @first - 1 }
 }
 

@@ -159,7 +159,7 @@ spec fn is_sound_for_section(
   waiting: [Request],
 ) -> Bool {
   match verdict {
-    :seal => is_due_to_seal(rail, request, waiting, none)
+    :seal => is_due_to_seal(rail, job, request, waiting, none)
     :start(task) => job is none
       and task is :shut(own, _)
       and own == section
@@ -167,7 +167,11 @@ spec fn is_sound_for_section(
       and has_turn(rail, section, request.id, waiting)
       and not has_visit_ahead(rail, section, request, waiting)
     :closing => is_closing(job, section)
-    :motors_busy => job is not none and not is_closing(job, section)
+    :motors_busy => if section.is_shut(rail) {
+      is_parting(job, section)
+    } else {
+      job is not none and not is_closing(job, section)
+    }
     :behind(id) => any other in waiting {
       other.id == id
         and would_seal_out(rail, section, other)
@@ -265,7 +269,7 @@ spec fn waits_for_motors(
     and not is_kept_out(rail, job, ready, waiting, at, face.aisle())
 }
 
-// A section that's shut already doesn't wait for the motors.
+// A section that's shut already waits for the motors only if they're about to part it.
 spec fn section_must_wait(
   rail: Rail,
   job: Job?,
@@ -273,7 +277,7 @@ spec fn section_must_wait(
   section: Section,
   waiting: [Request],
 ) -> Bool {
-  (job is not none and not section.is_shut(rail))
+  (if section.is_shut(rail) { is_parting(job, section) } else { job is not none })
     or shutting.plan(rail, section) is none
     or not has_turn(rail, section, request.id, waiting)
     or has_visit_ahead(rail, section, request, waiting)
@@ -589,7 +593,11 @@ fn verdict_for_section(
     return :behind(visit)
   }
 
-  if job is some(running) and not running.shuts(section) and not is_shut { return :motors_busy }
+  if job is some(running)
+      and (if is_shut { running.will_part(section) } else { not running.shuts(section) }) {
+    return :motors_busy
+  }
+
   if older_in_need_of_room(rail, section, id, waiting) is some(older) { return :behind(older) }
   if is_shut { :seal } else if job is none { :start(:shut(section, way)) } else { :closing }
 }
@@ -687,15 +695,15 @@ fn may_seal(
 // The first request whose verdict is :seal. Each seal calls for new verdicts, and this is much
 // quicker than judging everyone each time. `just_shut` is a section that the motors finished in
 // this tick, which is sealed even if a visitor was hurried while they ran.
-pub fn next_to_seal(rail: Rail, waiting: [Request], just_shut: Section?) -> Request? {
+pub fn next_to_seal(rail: Rail, job: Job?, waiting: [Request], just_shut: Section?) -> Request? {
   proved require every request in waiting { request.goal.is_on(rail) }
   claim never panics
   claim if result is some(request) {
-    waiting.has(request) and is_due_to_seal(rail, request, waiting, just_shut)
+    waiting.has(request) and is_due_to_seal(rail, job, request, waiting, just_shut)
   }
 
   claim if result is none {
-    every request in waiting { not is_due_to_seal(rail, request, waiting, just_shut) }
+    every request in waiting { not is_due_to_seal(rail, job, request, waiting, just_shut) }
   }
 
   locked_out = locked_out_aisles(rail, waiting)
@@ -703,12 +711,14 @@ pub fn next_to_seal(rail: Rail, waiting: [Request], just_shut: Section?) -> Requ
     request => request.goal is :section(section)
       and section.is_shut(rail)
       and section.is_clear(rail)
+      and not is_parting(job, section)
       and may_seal(rail, section, request, waiting, locked_out, has_begun: just_shut == section)
   )
 }
 
 pub spec fn is_due_to_seal(
   rail: Rail,
+  job: Job?,
   request: Request,
   waiting: [Request],
   just_shut: Section?,
@@ -717,6 +727,7 @@ pub spec fn is_due_to_seal(
     and section.is_on(rail)
     and section.is_shut(rail)
     and section.is_clear(rail)
+    and not is_parting(job, section)
     and has_turn(rail, section, request.id, waiting)
     and (just_shut == section or not has_visit_ahead(rail, section, request, waiting))
 }
@@ -745,6 +756,10 @@ pub spec fn has_purpose(job: Job, rail: Rail, waiting: [Request]) -> Bool {
 
 spec fn is_closing(job: Job?, section: Section) -> Bool {
   job is some(running) and running.shuts(section)
+}
+
+fn is_parting(job: Job?, section: Section) -> Bool {
+  job is some(running) and running.will_part(section)
 }
 
 fn is_opening(job: Job?, aisle: Int) -> Bool { job is some(running) and running.opens(aisle) }

@@ -1,5 +1,5 @@
 // Plays long random sessions against the commands, with a model that knows only what the clients
-// sent and what they were told. It calls none of the controller's rules.
+// sent and what they were told. Of the controller's rules, it calls only the interlock.
 import random
 import ./rail { AisleCount, CarriageCount, Rail }
 import ./vault { Vault }
@@ -165,6 +165,15 @@ fn Model.older_in_need_of_room(self, id: Int) -> Int? {
     .min_by(older => @place(older))
 }
 
+// Whether a SEAL would stop motors that have started. Clients can't see the rest of a plan, so this
+// tries one on a copy of the rail.
+fn would_stop_motors(aisles: [Int]) -> Bool {
+  vault = shared_state.read(Shared, vault => copy vault)
+  var rail = vault.rail
+  rail.record(:seal(aisles[0], aisles[aisles.size - 1]))
+  vault.job is some(job) and job.turns_taken > 0 and not job.may_continue(rail)
+}
+
 // Why a SECURE has to wait. It has no reason to if the list is empty.
 fn Model.reasons_to_wait(self, id: Int) -> List<Text> {
   aisles = @securing[id].aisles
@@ -173,7 +182,10 @@ fn Model.reasons_to_wait(self, id: Int) -> List<Text> {
   if @unsealed_outside(aisles).is_empty() { return ["no_room"] }
   if @prior_visit(id) is some(visit) { return ["behind:{visit}"] }
   is_busy = @opening is not none or (@closing is some(closing) and closing.aisles != aisles)
-  if is_busy and aisles.any(at => @gaps[at] > 0) { return ["motors"] }
+  if is_busy and (aisles.any(at => @gaps[at] > 0) or would_stop_motors(aisles)) {
+    return ["motors"]
+  }
+
   if @older_in_need_of_room(id) is some(older) { return ["behind:{older}"] }
   []
 }

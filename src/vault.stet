@@ -418,7 +418,9 @@ pub fn Vault.tick(edit self) {
       job.task == was.task and job.turns_taken == was.turns_taken + 1
     } else {
       is_idle_or_newly_planned(self) and match was.task {
-        :open(aisle, _) => every request in old @waiting { not request.wants(aisle) or @unannounced.has(request) }
+        :open(aisle, _) => every request in old @waiting {
+          not request.wants(aisle) or @unannounced.has(request)
+        }
         :shut(..) => has_secured(old self, self)
       }
     }
@@ -463,7 +465,7 @@ fn Vault.schedule(edit self, just_shut: Section? = none) {
     invariant if can_secure(start, just_shut) { has_secured(start, self) or identical(self, start) }
 
     spec before = self
-    if requests.next_to_seal(@rail, @waiting, just_shut) is some(request) {
+    if requests.next_to_seal(@rail, @job, @waiting, just_shut) is some(request) {
       @seal(request)
     } else {
       verdicts = @verdicts()
@@ -475,6 +477,8 @@ fn Vault.schedule(edit self, just_shut: Section? = none) {
       }
     }
 
+    prove @waiting.size < before.waiting.size
+      or (@waiting.size == before.waiting.size and before.job is none and @job is not none)
     proof serving_adds_up(start, before, self)
     proof seals_add_up(start, before, self, none)
   }
@@ -529,7 +533,7 @@ fn Vault.serve(edit self, served: [Request]) {
 fn Vault.seal(edit self, secured: Request) {
   proved require @waiting.has(secured)
   proved require secured.goal is :section(own)
-    and requests.is_due_to_seal(@rail, secured, @waiting, own)
+    and requests.is_due_to_seal(@rail, @job, secured, @waiting, own)
   claim has_secured(old self, self) and @waiting.size < old @waiting.size
   claim only_serves(old self, self) and stops_only_for_seals(old self, self)
 

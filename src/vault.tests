@@ -291,14 +291,16 @@ test "shutting is planned afresh until its first motor starts, and then keeps to
   expect vault.news_ids() == [id] and vault.rail.gap(if ticks == 0 { 1 } else { 4 }) == 900
 }
 
-test "a shut section is sealed while the motors run, and the opening carries it along" {
+test "an opening carries along a section that's sealed before it starts, and a later one waits" {
   var vault = Vault(Rail(8, 1))
   opened = vault.ask(ann, 1)
-  vault.run(each(0, 2))
+  ticks = each(0, 2)
+  vault.run(ticks)
   secured = vault.ask_to_secure(bob, 3, 4)
-  expect vault.news_ids() == [secured] and vault.verdicts() == [:opening]
+  expect vault.news_ids() == if ticks == 0 { [secured] } else { [] }
+  expect vault.verdicts() == if ticks == 0 { [:opening] } else { [:opening, :motors_busy] }
   vault.run()
-  expect vault.ready_ids() == [opened]
+  expect vault.ready_ids() == [opened] and vault.news_ids() == [secured, opened]
 }
 
 test "a section that an opening shuts is sealed in that tick" {

@@ -30,14 +30,15 @@ spec fn only_holds_and_seals(before: Rail, after: Rail) -> Bool {
 spec fn stops_only_for_seals(before: Vault, after: Vault) -> Bool {
   if not has_started(before) { return not has_started(after) }
   job = before.job else return false
-  after.job == job or (not has_started(after) and has_secured(before, after) and job.task is :shut(..))
+  after.job == job
+    or (not has_started(after) and has_secured(before, after) and job.task is :shut(..))
 }
 
 spec fn has_started(vault: Vault) -> Bool { vault.job is some(job) and job.turns_taken > 0 }
 
 spec fn can_secure(vault: Vault, just_shut: Section?) -> Bool {
   any request in vault.waiting {
-    requests.is_due_to_seal(vault.rail, request, vault.waiting, just_shut)
+    requests.is_due_to_seal(vault.rail, vault.job, request, vault.waiting, just_shut)
   }
 }
 
@@ -57,7 +58,8 @@ proof fn seals_add_up(first: Vault, second: Vault, third: Vault, event: Event?) 
 
 // A change reconsiders the job, and then schedules.
 proof fn job_is_kept(before: Vault, changed: Vault, after: Vault, may_obstruct: Bool) {
-  require may_obstruct or if before.job is some(job) { job.may_continue(changed.rail) } else { true }
+  require may_obstruct
+    or if before.job is some(job) { job.may_continue(changed.rail) } else { true }
   require changed.rail.offsets == before.rail.offsets
   require changed.job == kept_job(before.job, changed.rail, changed.waiting)
   require every request in changed.waiting { not before.unannounced.has(request) }
