@@ -40,7 +40,7 @@
 - A SECURE waits `behind` an older request for one of its unsealed faces, whatever that request is waiting for. Until its first motor starts, an ordinary SECURE waits for a later, urgent one too, but only if that aisle could be opened were all people to leave and all holds to end. A box or an uncertain count is taken to stay. Otherwise it goes ahead, and the visitor waits with `sealed:A`.
 - An urgent SECURE is listed first, but still waits `behind` an older request for one of its unsealed faces, or an older SECURE that it would leave with no room.
 - Once 500 later requests have been hurried while it waits, a request is *overdue*, and takes its turn as the urgent ones do. That's the smallest number that lets all the rest of a full vault go first.
-- While an urgent SECURE has to let an ordinary request or another SECURE go first, it keeps only later, ordinary requests out of its section. Otherwise requests could wait for each other in a circle. It does the same while it waits for an urgent visitor who needs more than people to leave and holds to end, if an ordinary request that a HURRY has passed is waiting.
+- While an urgent SECURE has to let an ordinary request or another SECURE go first, it keeps only later, ordinary requests out of its section. Otherwise requests could wait for each other in a circle. It does the same while its section is clear and it waits `behind` an urgent visitor who needs more than people to leave and holds to end, if an ordinary request that a HURRY has passed is waiting.
 - A client that holds an aisle gets either face of it at once, whoever is waiting. But such a repeat earns no further one ahead of a request that was already waiting when the repeat was made. That further OPEN waits `behind` the older request, unless it's hurried past it.
 - When an aisle is opened for a request, every request that's waiting for it is served, however recent, in their order in line.
 - SECUREs for the very same section share the motors, and are all `closing`.

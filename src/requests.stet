@@ -289,7 +289,8 @@ spec fn lets_past(rail: Rail, ahead: Request, request: Request, waiting: [Reques
 }
 
 // Whether it's a SECURE with priority that would seal out an older ordinary request or SECURE. A
-// visitor who can't get in counts too, while a request that has been passed is still ordinary.
+// visitor who can't get in counts too, if the section is clear and an ordinary request has been
+// passed.
 spec fn is_held_back(rail: Rail, request: Request, waiting: [Request]) -> Bool {
   request.has_priority() and request.goal is :section(section) and any older in waiting {
     Int(older.id) < Int(request.id)
@@ -297,6 +298,7 @@ spec fn is_held_back(rail: Rail, request: Request, waiting: [Request]) -> Bool {
       and (older.goal is :section(_)
         or not older.has_priority()
         or (not can_visit(rail, older)
+          and section.is_clear(rail)
           and any other in waiting { other.times_passed > 0 and not other.has_priority() }))
   }
 }
@@ -517,18 +519,19 @@ fn Reservation.keeps_floor_from(self, visit: Request, aisle: Int, ready: [Reques
 // urgent requests behind it could otherwise keep that older one waiting forever.
 fn gives_way(rail: Rail, request: Request, waiting: [Request], locked_out: Set<Int>) -> Bool {
   proved require every other in waiting { other.goal.is_on(rail) }
-  proved require are_locked_out(locked_out, rail, waiting)
+  proved require waiting.has(request) and are_locked_out(locked_out, rail, waiting)
   claim never panics
   claim result == is_held_back(rail, request, waiting)
 
   if not request.has_priority() { return false }
   :section(section) = request.goal else return false
-  is_anyone_passed = waiting.any(other => other.times_passed > 0 and not other.has_priority())
+  may_starve = section.is_clear(rail)
+    and waiting.any(other => other.times_passed > 0 and not other.has_priority())
   older_in_need_of_room(rail, section, request.id, waiting) is not none
     or waiting.any(
       older => Int(older.id) < Int(request.id)
         and older.visits(rail, section)
-        and (not older.has_priority() or (is_anyone_passed and older.wants_any(locked_out)))
+        and (not older.has_priority() or (may_starve and older.wants_any(locked_out)))
     )
 }
 

@@ -657,3 +657,19 @@ test "a section that's rolling as one is sealed at once, and a SEAL still stops 
   vault.record(:seal(5, 5))
   expect vault.motor(8) is none
 }
+
+test "an urgent SECURE lets an urgent visitor past only if it's stuck and someone has been passed" {
+  var vault = Vault(Rail(8, 2))
+  first = vault.ask(ann, 5)
+  vault.run()
+  vault.record(:seal(7, 7))
+  for number in [4, 5] { vault.record(:carriage(number, :lock)) }
+
+  (is_passed, is_held) = (each(false, true), each(false, true))
+  if is_passed { _ = vault.ask(ann, 7) }
+  if not is_held { vault.finish(ann, first) }
+  _ = vault.ask_urgently(bob, 4)
+  vault.hurry(bob, vault.ask_to_secure(bob, 4, 5))
+  urgent = vault.ask_urgently(bob, 5)
+  expect vault.ready_ids().has(urgent) == (is_passed and not is_held)
+}
