@@ -138,6 +138,19 @@ def one_done_frees_the_fullest_vault():
             assert clients[n // 20].read() == f"READY {n + 1} 100R"
 
 
+def the_fullest_vault_of_secures_waits_for_an_opening():
+    with server("--carriages", "100", "--aisles", "1", "--manual-clock"):
+        clients = [Client() for _ in range(25)]
+        assert clients[0].ask("OPEN 1R") == "OK 1"
+        assert clients[0].ask("TICK 1") == "OK"
+        for n in range(1, 500):
+            assert clients[n // 20].ask(f"SECURE {n % 98 + 2}") == f"OK {n + 1}"
+        assert not any(client.notices for client in clients)
+        assert clients[0].ask("TICK 115") == "OK"
+        notices = {client.read() for client in clients for _ in range(20)}
+        assert notices == {"READY 1 1R"} | {f"SECURED {n}" for n in range(2, 501)}
+
+
 bad_flags_are_refused()
 a_face_opens_by_the_real_clock()
 the_longest_report(open_any_face)
@@ -150,3 +163,4 @@ the_fullest_vault_secures_every_section(
 the_fullest_vault_hurries_all_but_the_oldest(open_any_face)
 the_fullest_vault_hurries_all_but_the_oldest(lambda n: "SECURE 0 99")
 one_done_frees_the_fullest_vault()
+the_fullest_vault_of_secures_waits_for_an_opening()
