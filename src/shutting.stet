@@ -157,7 +157,6 @@ pub fn plan_once_clear(rail: Rail, section: Section) -> Way? {
   // Between those limits, find the most carriages that are side by side already.
   var best: Row? = none, first = row.first
   for last in row.first..row.last + 1 {
-    invariant row.first <= first <= max(last - 1, row.first)
     invariant last == row.first or rail.offsets[first] == rail.offsets[last - 1]
     invariant first == row.first or rail.offsets[first - 1] < rail.offsets[first]
     invariant if best is some(still) {

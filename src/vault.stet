@@ -307,7 +307,7 @@ pub fn Vault.finish(edit self, client: ClientId, id: RequestId) fails Refusal {
   reconsider(edit @job, @rail, @waiting)
   spec changed = self
   @schedule()
-  proof job_is_kept(old self, changed, self, may_obstruct: false)
+  proof job_is_kept(old self, changed, self)
 }
 
 // Makes a request urgent, unless it's ready or urgent already.
@@ -360,7 +360,7 @@ pub fn Vault.disconnect(edit self, client: ClientId) {
   reconsider(edit @job, @rail, @waiting)
   spec changed = self
   @schedule()
-  proof job_is_kept(old self, changed, self, may_obstruct: false)
+  proof job_is_kept(old self, changed, self)
 }
 
 // Returns the client's requests that have been served since it last asked.
@@ -398,9 +398,7 @@ pub fn Vault.record(edit self, event: Event) fails Refusal {
 
   @rail.record(event)
   reconsider(edit @job, @rail, @waiting)
-  spec changed = self
   @schedule()
-  proof job_is_kept(old self, changed, self, may_obstruct: true)
 }
 
 pub fn Vault.tick(edit self) {

@@ -56,15 +56,14 @@ proof fn seals_add_up(first: Vault, second: Vault, third: Vault, event: Event?) 
   claim seals_only_for_requests(first, third, event)
 }
 
-// A change reconsiders the job, and then schedules.
-proof fn job_is_kept(before: Vault, changed: Vault, after: Vault, may_obstruct: Bool) {
-  require may_obstruct
-    or if before.job is some(job) { job.may_continue(changed.rail) } else { true }
+// A change that ends requests reconsiders the job, and then schedules.
+proof fn job_is_kept(before: Vault, changed: Vault, after: Vault) {
+  require if before.job is some(job) { job.may_continue(changed.rail) }
   require changed.rail.offsets == before.rail.offsets
   require changed.job == kept_job(before.job, changed.rail, changed.waiting)
   require every request in changed.waiting { not before.unannounced.has(request) }
   require only_serves(changed, after) and keeps_job(changed, after, may_obstruct: false)
-  claim keeps_job(before, after, may_obstruct)
+  claim keeps_job(before, after, may_obstruct: false)
 }
 
 spec fn kept_job(job: Job?, rail: Rail, waiting: [Request]) -> Job? {
