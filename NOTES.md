@@ -1,7 +1,7 @@
 # Notes
 
 ## Open questions
-- **May an urgent visitor pass an urgent SECURE that's waiting for a locked-out visitor?** It may, but only while an ordinary request that a HURRY has passed is waiting too. Otherwise those three later requests could keep the ordinary one waiting until the carriages are unlocked, against rules 6 and 11. The alternative is to keep the visitor out, and leave the ordinary request's client to send HURRY.
+- **May an urgent visitor pass an urgent SECURE that's waiting for a locked-out visitor?** It may, but only while that section is clear and an ordinary request that a HURRY has passed is waiting too. Otherwise those three later requests could keep the ordinary one waiting until the carriages are unlocked, against rules 6 and 11. The alternative is to keep the visitor out, and leave the ordinary request's client to send HURRY.
 - **May a later SECURE stop a started shutting whose carriages it doesn't touch?** It may in one case, since any section that the motors wouldn't part is sealed at once. If its seal leaves the closing section as the only room for a still older SECURE, the shutting stops and waits `behind` that one, and then with `no_room` until someone unseals. With `--aisles 1`, send `OPEN 2R`, `TICK 60`, `DONE 1`, `GLITCH 0`, `SECURE 0 1`, `SECURE 2`, `TICK 1` and `SECURE 3 8`. That strains rule 11. The alternative is for the last SECURE to wait with `motors` too.
 
 ## Rules that must always hold

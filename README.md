@@ -156,7 +156,7 @@ The proofs are about the controller (src/vault.stet and what it calls), for any 
   - A request that's blocked by more than people and holds, such as a box or a broken carriage, keeps nobody out.
   - An urgent SECURE that has to let another request go first keeps out only later, ordinary ones.
 - A blocked request has at least one obstacle listed, unless it's a SECURE with no room, and each one is really there.
-- The other reasons are true too. `behind` names a request, older or ahead in line, that needs the aisle closed, may need that, waits only for the motors, or would be sealed out. `motors` means that the motors are working on something else, and `no_room` that every other aisle is sealed.
+- The other reasons are true too. `behind` names a request, older or ahead in line, that needs the aisle closed, may need that, waits only for the motors, or would be sealed out. `motors` means that the motors are working on something else, or would part a section that's shut already, and `no_room` that every other aisle is sealed.
 
 **Hurrying**
 - A HURRY is accepted just when its client has that request. One that's refused, or is for a request that's ready or urgent, changes nothing.
@@ -172,7 +172,7 @@ The proofs are about the controller (src/vault.stet and what it calls), for any 
 ## What's only tested
 Much of this is tested by long random sessions, against a model that knows only what clients see.
 - That later requests can't keep an older OPEN or SECURE waiting forever, even if clients overlap and renew their requests, keep hurrying new ones, secure and unseal over and over, or are locked out, or if one of two aisles stays in use. NOTES.md has the exceptions.
-- That the motors and the seals go to those who are free in their order in line, and that requests never wait for each other in a circle.
+- That the motors and the seals go in line order to those who are free, and that requests never wait for each other in a circle.
 - That an urgent request gets the motors first, and that no answer changes if nobody sends HURRY.
 - That the obstacles listed are just those that are in the way, that a section's reasons are just those above and in that order, and that a plan counts as obstructed only when it is.
 - That the clock ticks every 250 ms, that each READY and SECURED reaches its client, that a connection is closed as idle just when it should be, and that its requests end with it.

@@ -1,4 +1,5 @@
 # Reviews
+The bug and the questions below have all been fixed or settled since. NOTES.md has the rules that hold today.
 
 ## 2027-01-09, at 44b315c (after HURRY)
 **No bug found in the program.** One sentence of README.md promised more than the program does or the tickets ask: see the first case below.
