@@ -467,8 +467,13 @@ test "a SECURE waits for a later, urgent visitor for as long as only people are 
   with_server([], () => {
     expect send("ann", "ENTER 0\nENTER 8\nGLITCH 4\nSECURE 3 5") == "OK\nOK\nOK\nOK 1"
     expect send("bob", "OPEN 4R\nHURRY 2") == "OK 2\nOK"
-    expect send("ann", "INSPECT 4\nREQUESTS")
-      == "OK\nOK 2\nrequest 2 4R waiting occupied:0 occupied:8\nrequest 1 secure:3-5 waiting behind:2"
+    expect send("ann", "INSPECT 4\nREQUESTS") == """
+      OK
+      OK 2
+      request 2 4R waiting occupied:0 occupied:8
+      request 1 secure:3-5 waiting behind:2
+      """
+
     expect send("ann", "LOCK 4") == "OK"
     expect send("ann", "LOCK 5") == "OK\nSECURED 1"
   })
@@ -623,7 +628,7 @@ fn Caller.hear(edit self, lines: Str) {
   }
 }
 
-test "whatever a client waits for or holds, it's closed just when it has been idle for ten minutes" {
+test "whatever a client waits for or holds, it's closed just when it's been idle for ten minutes" {
   var rng = random.new(each(0..40)), ann = Caller {}
   with_server([], () => {
     play(["GLITCH 4", "SEAL 2"])
