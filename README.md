@@ -107,6 +107,8 @@ These commands play the people and the machinery:
 
 A SECURE sends its section's floor to the nearest unsealed aisle on the left, on the right, or both, whichever moves the fewest carriages. In a tie, more goes to the left. That aisle may be in use, and may end up wider than 900 mm. Nothing moves while any aisle of the section is occupied, uncertain, held or has a box. A section that's already shut and clear is sealed at once, even while the motors are busy, unless they've started on work that would still part its carriages. It's then sealed as soon as that would stop no motor. A SECURE waits for older requests for faces in its unsealed aisles. It waits for a later one that has been hurried past it only if that aisle could be opened once all people leave and all holds end. The rest wait for it, with the exceptions in NOTES.md.
 
+When several SECUREs between them name every unsealed aisle, one of them has to be left with `no_room` until someone unseals. It needn't be the latest, and its motors may have started.
+
 A request is listed by its face, or as `secure:first-last`. It's `ready`, `opening`, `closing`, or `waiting` with its reasons:
 
 | Reason | Meaning |
