@@ -156,7 +156,7 @@ test "of the clients that ask at once for the only aisle, just the first gets it
   })
 }
 
-// Opens aisle 4 and gives it up, so that the gaps are 0 0 0 0 900 0 0 0 900.
+// Opens aisle 4 and gives it up. With room for two, the gaps are then 0 0 0 0 900 0 0 0 900.
 fn leave_aisle_4_open() {
   expect send("ann", "OPEN 4R\nTICK 60\nDONE 1") == "OK 1\nOK\nREADY 1 4R\nOK"
 }
@@ -694,5 +694,104 @@ test "a shutdown doesn't wait for an idle client" {
     expect since.exit_codes() == [0]
     expect checkpoint().at - since.at < 1000
     expect receive("ann", 1s) == "BYE shutdown"
+  })
+}
+
+test "of three SECUREs that name every aisle, one is left with no room, though it had started" {
+  with_server(["--aisles", "1"], () => {
+    expect send("ann", "OPEN 2R\nTICK 60\nDONE 1\nGLITCH 0\nSECURE 0 1")
+      == "OK 1\nOK\nREADY 1 2R\nOK\nOK\nOK 2"
+    expect send("bob", "SECURE 2\nTICK 1") == "OK 3\nOK"
+    expect send("cy", "SECURE 3 8\nREQUESTS") == """
+      OK 4
+      SECURED 4
+      OK 2
+      request 2 secure:0-1 waiting uncertain:0
+      request 3 secure:2-2 waiting behind:2
+      """
+
+    expect send("cy", "TICK 60\nGAPS") == "OK\nOK 0 50 850 0 0 0 0 0 0"
+    expect send("ann", "INSPECT 0\nTICK 60\nREQUESTS")
+      == "OK\nOK\nSECURED 2\nOK 1\nrequest 3 secure:2-2 waiting no_room"
+    expect send("bob", "UNSEAL 8\nTICK 60\nGAPS") == "OK\nOK\nSECURED 3\nOK 0 0 0 0 0 0 0 0 900"
+  })
+}
+
+test "a held aisle never narrows, however wide it is" {
+  with_server([], () => {
+    expect send("ann", "SECURE 0 7\nTICK 60\nUNSEAL 0 7\nOPEN 8R")
+      == "OK 1\nOK\nSECURED 1\nOK\nOK 2\nREADY 2 8R"
+    expect send("bob", "OPEN 2R\nTICK 60\nREQUESTS\nGAPS") == """
+      OK 3
+      OK
+      OK 2
+      request 2 8R ready
+      request 3 2R waiting held:8
+      OK 0 0 0 0 0 0 0 0 1800
+      """
+
+    expect send("ann", "DONE 2\nTICK 60\nGAPS") == "OK\nOK\nOK 0 0 900 0 0 0 0 0 900"
+    expect receive("bob", 1s) == "READY 3 2R"
+  })
+}
+
+test "a later visitor shares an opening ahead of a SECURE, but not once the aisle is open" {
+  with_server([], () => {
+    expect send("ann", "OPEN 4R\nSECURE 4") == "OK 1\nOK 2"
+    expect send("bob", "OPEN 4R\nTICK 60") == "OK 3\nOK\nREADY 3 4R"
+    expect receive("ann", 1s) == "READY 1 4R"
+    expect send("cy", "OPEN 4R\nREQUESTS") == """
+      OK 4
+      OK 4
+      request 1 4R ready
+      request 3 4R ready
+      request 2 secure:4-4 waiting held:4
+      request 4 4R waiting behind:2
+      """
+
+    expect send("ann", "DONE 1") == "OK"
+    expect send("bob", "DONE 3\nTICK 60") == "OK\nOK"
+    expect receive("ann", 1s) == "SECURED 2"
+    expect send("cy", "GAPS\nREQUESTS")
+      == "OK 0 0 0 900 0 0 0 0 900\nOK 1\nrequest 4 4R waiting sealed:4"
+  })
+}
+
+test "a later seal may put a locked carriage in a SECURE's way" {
+  with_server(["--aisles", "1"], () => {
+    leave_aisle_4_open()
+    expect send("ann", "DROP 4\nLOCK 3\nLOCK 5\nSECURE 4\nREQUESTS")
+      == "OK\nOK\nOK\nOK 2\nOK 1\nrequest 2 secure:4-4 waiting box:4"
+    expect send("bob", "SECURE 3\nREQUESTS")
+      == "OK 3\nSECURED 3\nOK 1\nrequest 2 secure:4-4 waiting locked:3 box:4 locked:5"
+    expect send("ann", "PICKUP 4\nUNLOCK 5\nTICK 60\nGAPS")
+      == "OK\nOK\nOK\nSECURED 2\nOK 0 0 0 0 0 900 0 0 0"
+  })
+}
+
+test "a blank line ends a hold, but the person inside is still protected" {
+  with_server(["--aisles", "1"], () => {
+    expect send("ann", "OPEN 8R\nENTER 8") == "OK 1\nREADY 1 8R\nOK"
+    expect send("bob", "OPEN 2R\nREQUESTS")
+      == "OK 2\nOK 2\nrequest 1 8R ready\nrequest 2 2R waiting occupied:8 held:8"
+    reply = write_bytes("ann", "\n", 1s)
+    expect reply.bytes() == "ERR unknown\n" and reply.is_closed()
+    expect send("bob", "REQUESTS") == "OK 1\nrequest 2 2R waiting occupied:8"
+    expect send("bob", "LEAVE 8\nTICK 60") == "OK\nOK\nREADY 2 2R"
+  })
+}
+
+test "a line may end with a carriage return, and may have 256 bytes but no more" {
+  with_server([], () => {
+    expect send("ann", "GAPS\r") == "OK 900 0 0 0 0 0 0 0 900"
+    expect send("ann", "GAPS".pad_end(256)) == "OK 900 0 0 0 0 0 0 0 900"
+    reply = write_bytes("ann", "{"GAPS".pad_end(257)}\n", 1s)
+    expect reply.bytes() == "BYE too_long\n" and reply.is_closed()
+  })
+}
+
+test "TICK works while the clock is running" {
+  with_running_clock(() => {
+    expect send("ann", "OPEN 3R\nTICK 20\nGAPS") == "OK 1\nOK\nREADY 1 3R\nOK 0 0 0 900 0 0 0 0 900"
   })
 }
