@@ -6,7 +6,7 @@ part of requests
 const overdue_after = 500
 
 // An overdue request takes its turn with the urgent ones, or they could keep it waiting forever.
-fn Request.has_priority(self) -> Bool { @is_urgent or @times_passed >= overdue_after }
+pub fn Request.has_priority(self) -> Bool { @is_urgent or @times_passed >= overdue_after }
 
 // The order of the line: the requests with priority and then the ordinary ones, each oldest first.
 pub fn Request.is_ahead_of(self, other: Request) -> Bool {

@@ -2,8 +2,9 @@
 import ./obstacles { Obstacle }
 import ./protocol { Query }
 import ./rail { Rail }
-import ./requests { Request, Verdict }
+import ./requests { Request }
 import ./vault { Vault }
+import ./verdict { Verdict }
 
 pub fn answer(vault: Vault, query: Query) -> Text {
   match query {

@@ -6,8 +6,10 @@ import ./conditions
 import ./motors { Job }
 import ./rail { aisle_width, Event, forgets_nothing, is_safe_change, Rail, Side, takes_note }
 import ./refusal { Refusal }
-import ./requests { ClientId, Face, Goal, is_awaited, once_hurried, Request, RequestId, Verdict }
+import ./requests { ClientId, Face, Goal, is_awaited, once_hurried, Request, RequestId }
+import ./secure_turn
 import ./shutting { Section }
+import ./verdict { Verdict }
 
 const max_requests = 500
 const max_requests_per_client = 20
@@ -463,7 +465,7 @@ fn Vault.schedule(edit self, just_shut: Section? = none) {
     invariant if can_secure(start, just_shut) { has_secured(start, self) or identical(self, start) }
 
     spec before = self
-    if requests.next_to_seal(@rail, @job, @waiting, just_shut) is some(request) {
+    if secure_turn.next_to_seal(@rail, @job, @waiting, just_shut) is some(request) {
       @seal(request)
     } else {
       verdicts = @verdicts()
@@ -531,7 +533,7 @@ fn Vault.serve(edit self, served: [Request]) {
 fn Vault.seal(edit self, secured: Request) {
   proved require @waiting.has(secured)
   proved require secured.goal is :section(own)
-    and requests.is_due_to_seal(@rail, @job, secured, @waiting, own)
+    and secure_turn.is_due_to_seal(@rail, @job, secured, @waiting, own)
   claim has_secured(old self, self) and @waiting.size < old @waiting.size
   claim only_serves(old self, self) and stops_only_for_seals(old self, self)
 

@@ -38,7 +38,7 @@ spec fn has_started(vault: Vault) -> Bool { vault.job is some(job) and job.turns
 
 spec fn can_secure(vault: Vault, just_shut: Section?) -> Bool {
   any request in vault.waiting {
-    requests.is_due_to_seal(vault.rail, vault.job, request, vault.waiting, just_shut)
+    secure_turn.is_due_to_seal(vault.rail, vault.job, request, vault.waiting, just_shut)
   }
 }
 
@@ -99,7 +99,7 @@ proof fn purpose_outlasts_holds(
   running = job else return
   :shut(section, _) = running.task else return
   prove every request in left {
-    requests.would_seal_out(after, section, request)
-      == requests.would_seal_out(before, section, request)
+    secure_turn.would_seal_out(after, section, request)
+      == secure_turn.would_seal_out(before, section, request)
   }
 }
