@@ -3,12 +3,14 @@
 part proofs/vault
 
 import ./conditions
+import ./face_turn
 import ./motors { Job }
 import ./rail { aisle_width, Event, forgets_nothing, is_safe_change, Rail, Side, takes_note }
 import ./refusal { Refusal }
-import ./requests { ClientId, Face, Goal, is_awaited, once_hurried, Request, RequestId }
+import ./requests { ClientId, Face, Goal, once_hurried, Request, RequestId }
 import ./secure_turn
 import ./shutting { Section }
+import ./turns
 import ./verdict { Verdict }
 
 const max_requests = 500
@@ -52,7 +54,7 @@ pub type Vault {
   }
   // The motors run only for a request that waits, and the interlock allows all that's left to do.
   claim if @job is some(job) {
-    requests.has_purpose(job, @rail, @waiting)
+    turns.has_purpose(job, @rail, @waiting)
       and job.fits(@rail)
       and job.may_continue(@rail)
       and not job.is_done()
@@ -162,7 +164,7 @@ spec fn keeps_job(before: Vault, after: Vault, may_obstruct: Bool) -> Bool {
   after.job == job
     or (is_idle_or_newly_planned(after)
       and ((may_obstruct and not job.may_continue(after.rail))
-        or not requests.has_purpose(job, after.rail, after.waiting)
+        or not turns.has_purpose(job, after.rail, after.waiting)
         or (job.task is :shut(..) and has_served(before, after))))
 }
 
@@ -187,7 +189,7 @@ spec fn is_wanted(among: [Request], aisle: Int) -> Bool {
 
 spec fn is_settled(vault: Vault) -> Bool {
   every at in 0..vault.waiting.size {
-    requests.must_wait(vault.rail, vault.job, vault.ready, vault.waiting, at)
+    turns.must_wait(vault.rail, vault.job, vault.ready, vault.waiting, at)
   }
 }
 
@@ -207,7 +209,7 @@ pub fn Vault.new(take rail: Rail) -> Vault {
   Vault { rail }
 }
 
-pub fn Vault.verdicts(self) -> List<Verdict> { requests.judge(@rail, @job, @ready, @waiting) }
+pub fn Vault.verdicts(self) -> List<Verdict> { turns.judge(@rail, @job, @ready, @waiting) }
 
 // Which way this carriage's motor is running, if it is.
 pub fn Vault.motor(self, number: Int) -> Side? { (try @job).motor(number) }
@@ -489,11 +491,11 @@ fn Vault.serve_in_turn(edit self, request: Request) {
   // It's the first in line that the rule for taking turns lets go, with all the holds that have
   // been granted so far. So anyone ahead of it who could have the motors has them, or is waiting
   // for them.
-  proved require request.goal is :face(face) and requests.can_hold(@rail, @job, face.aisle())
+  proved require request.goal is :face(face) and face_turn.can_hold(@rail, @job, face.aisle())
   proved require any at, each in @waiting {
     each == request
-      and not requests.must_wait(@rail, @job, @ready, @waiting, at)
-      and every earlier in 0..at { requests.must_wait(@rail, @job, @ready, @waiting, earlier) }
+      and not turns.must_wait(@rail, @job, @ready, @waiting, at)
+      and every earlier in 0..at { turns.must_wait(@rail, @job, @ready, @waiting, earlier) }
   }
 
   claim only_serves(old self, self) and stops_only_for_seals(old self, self)
@@ -507,7 +509,7 @@ fn Vault.serve(edit self, served: [Request]) {
   proved require every request in served {
     @waiting.has(request)
       and request.goal is :face(face)
-      and requests.can_hold(@rail, @job, face.aisle())
+      and face_turn.can_hold(@rail, @job, face.aisle())
   }
 
   claim @unannounced == old @unannounced + served
@@ -562,7 +564,7 @@ fn reconsider(edit job: Job?, rail: Rail, waiting: [Request]) {
   current = job else return
   if current.turns_taken == 0
       or not current.may_continue(rail)
-      or not is_awaited(current, rail, waiting) {
+      or not turns.is_awaited(current, rail, waiting) {
     job = none
   }
 }

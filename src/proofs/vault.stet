@@ -71,7 +71,7 @@ spec fn kept_job(job: Job?, rail: Rail, waiting: [Request]) -> Job? {
   goes_on = was.turns_taken > 0
     and was.fits(rail)
     and was.may_continue(rail)
-    and requests.has_purpose(was, rail, waiting)
+    and turns.has_purpose(was, rail, waiting)
   if goes_on { was } else { none }
 }
 
@@ -92,8 +92,8 @@ proof fn purpose_outlasts_holds(
         and not (job is some(running) and running.opens(face.aisle())))
   }
 
-  claim if job is some(running) and requests.has_purpose(running, before, waiting) {
-    requests.has_purpose(running, after, left)
+  claim if job is some(running) and turns.has_purpose(running, before, waiting) {
+    turns.has_purpose(running, after, left)
   }
 
   running = job else return

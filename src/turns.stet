@@ -1,0 +1,161 @@
+// Decides which of the waiting requests may go next.
+import ./face_turn { Reservation }
+import ./motors { Job }
+import ./planner { Span }
+import ./rail { Rail }
+import ./requests { is_in_line_order, Request }
+import ./secure_turn
+import ./shutting
+import ./verdict { Verdict }
+
+// Returns a verdict for each waiting request, in the same order.
+//
+// A request may overtake one that's ahead of it, but not for an aisle that that one needs to close,
+// or a stream of visitors could keep that aisle open forever. A request that's blocked reserves
+// floor on both sides, since either may be the only one that ever clears. If it's waiting for more
+// than people and holds, such as for a repair, it reserves nothing. One that waits only for the
+// motors to open its aisle lets nobody behind it take an open one.
+//
+// A seal lasts, so even an urgent SECURE lets any older request that it would seal out go first,
+// whatever that one is waiting for.
+pub fn judge(rail: Rail, job: Job?, ready: [Request], waiting: [Request]) -> List<Verdict> {
+  proved require every request in waiting { request.goal.is_on(rail) }
+  proved require is_in_line_order(waiting)
+  proved require if job is some(running) { running.fits(rail) }
+  claim never panics
+  claim are_verdicts_on(result, rail, job, ready, waiting)
+
+  vacated = rail.vacated()
+  locked_out = secure_turn.locked_out_aisles(rail, waiting)
+  var reservations = List<Reservation>(), verdicts = List<Verdict>()
+  for at, request in waiting {
+    invariant verdicts.size == at and reservations.size == at
+    invariant every earlier in 0..at {
+      reservations[earlier].request == waiting[earlier]
+        and reservations[earlier].gives_way
+          == secure_turn.is_held_back(rail, waiting[earlier], waiting)
+        and reservations[earlier].waits_for_motors
+          == face_turn.waits_for_motors(rail, job, ready, waiting, earlier)
+    }
+
+    invariant every earlier in 0..at {
+      every aisle in 0..rail.aisles.size {
+        reservations[earlier].has(aisle)
+          == face_turn.needs_closed(rail, job, waiting[earlier], aisle)
+      }
+    }
+
+    invariant every done, verdict in verdicts { is_sound(verdict, rail, job, ready, waiting, done) }
+    invariant every done, verdict in verdicts {
+      (verdict is :serve | :seal | :start(_)) != must_wait(rail, job, ready, waiting, done)
+    }
+
+    needed: Span? = match request.goal {
+      :face(face) => {
+        aisle = face.aisle()
+        plan = face_turn.span_in_progress(job, aisle) else planner.plan(rail, aisle)
+        prove every earlier in 0..at {
+          reservations[earlier].keeps_out(request, aisle, ready)
+            == (face_turn.needs_closed(rail, job, waiting[earlier], aisle)
+              and not face_turn.is_excused(request.client, aisle, waiting[earlier].id, ready)
+              and not face_turn.lets_past(rail, waiting[earlier], request, waiting))
+        }
+
+        verdicts.push(face_turn.verdict_for_aisle(job, request, aisle, plan, reservations, ready))
+        prove is_sound(verdicts[at], rail, job, ready, waiting, at)
+        prove (verdicts[at] is :serve | :seal | :start(_))
+          != must_wait(rail, job, ready, waiting, at)
+        plan else planner.either_way(vacated, aisle)
+      }
+      :section(section) => {
+        verdicts.push(
+          secure_turn.verdict_for_section(rail, job, request, section, waiting, locked_out)
+        )
+        shutting.plan(vacated, section).map(_ => Span { first: section.first, last: section.last })
+      }
+    }
+
+    reservations.push(Reservation {
+      request,
+      needed,
+      gives_way: secure_turn.gives_way(rail, request, waiting, locked_out),
+      waits_for_motors: request.goal is :face(_) and verdicts[at] is :motors_busy,
+    })
+  }
+
+  verdicts
+}
+
+// Each verdict is true, and it lets its request go ahead just when that needn't wait.
+pub spec fn are_verdicts_on(
+  verdicts: [Verdict],
+  rail: Rail,
+  job: Job?,
+  ready: [Request],
+  waiting: [Request],
+) -> Bool {
+  verdicts.size == waiting.size
+    and (every at, verdict in verdicts { is_sound(verdict, rail, job, ready, waiting, at) })
+    and every at, verdict in verdicts {
+      (verdict is :serve | :seal | :start(_)) != must_wait(rail, job, ready, waiting, at)
+    }
+}
+
+// Whether a verdict is true of the request at this place in line.
+pub spec fn is_sound(
+  verdict: Verdict,
+  rail: Rail,
+  job: Job?,
+  ready: [Request],
+  waiting: [Request],
+  at: Int,
+) -> Bool {
+  match waiting[at].goal {
+    :face(face) =>
+      face_turn.is_sound_for_aisle(verdict, rail, job, face.aisle(), ready, waiting, at)
+    :section(section) =>
+      secure_turn.is_sound_for_section(verdict, rail, job, waiting[at], section, waiting)
+  }
+}
+
+// A request waits only for the motors, for room, or for a request that's older or ahead of it.
+pub spec fn must_wait(
+  rail: Rail,
+  job: Job?,
+  ready: [Request],
+  waiting: [Request],
+  at: Int,
+) -> Bool {
+  match waiting[at].goal {
+    :face(face) => (job is not none and not face_turn.can_hold(rail, job, face.aisle()))
+      or planner.plan(rail, face.aisle()) is none
+      or face_turn.is_kept_out(rail, job, ready, waiting, at, face.aisle())
+      or any earlier in 0..at {
+        face_turn.waits_for_motors(rail, job, ready, waiting, earlier)
+          and not face_turn.is_excused(waiting[at].client, face.aisle(), waiting[earlier].id, ready)
+      }
+    :section(section) => secure_turn.section_must_wait(rail, job, waiting[at], section, waiting)
+  }
+}
+
+// Whether the job is still working for a request whose turn it is.
+pub fn is_awaited(job: Job, rail: Rail, waiting: [Request]) -> Bool {
+  proved require every request in waiting { request.goal.is_on(rail) }
+  claim never panics
+  claim result == has_purpose(job, rail, waiting)
+
+  waiting.any(request => match request.goal {
+    :face(face) => job.opens(face.aisle())
+    :section(section) => job.shuts(section)
+      and secure_turn.may_seal(rail, section, request, waiting, Set(), has_begun: true)
+  })
+}
+
+pub spec fn has_purpose(job: Job, rail: Rail, waiting: [Request]) -> Bool {
+  match job.task {
+    :open(aisle, _) => any request in waiting { request.wants(aisle) }
+    :shut(section, _) => any request in waiting {
+      request.goal == :section(section) and secure_turn.has_turn(rail, section, request.id, waiting)
+    }
+  }
+}
