@@ -1,4 +1,8 @@
 // When it's the turn of a request for a face.
+//
+// It may overtake a request that's ahead of it in line, but not for an aisle that that one needs
+// closed, or a stream of visitors could keep that aisle open forever. So each waiting request has a
+// Reservation, which those behind it have to respect.
 part proofs/face_turn
 
 import ./motors { Job }
@@ -9,26 +13,29 @@ import ./secure_turn
 import ./shutting { Section }
 import ./verdict { Verdict }
 
+// ## The verdict
+
+// `plan` is the answer of `current_plan`, and `ahead` has the reservations of the requests that are
+// ahead of this one. `is_sound_for_aisle` and `must_wait_for_aisle` check the verdict.
 pub fn verdict_for_aisle(
   job: Job?,
   request: Request,
   aisle: Int,
   plan: Span?,
-  reservations: [Reservation],
+  ahead: [Reservation],
   ready: [Request],
 ) -> Verdict {
   if is_opening(job, aisle) { return :opening }
   span = plan else return :blocked
-  if reservations.first_where(each => each.keeps_out(request, aisle, ready)) is some(ahead) {
-    return :behind(ahead.request.id)
+  if ahead.first_where(each => each.keeps_out(request, aisle, ready)) is some(first) {
+    return :behind(first.request.id)
   }
 
   is_open = span.carriage_count() == 0
   running = job else return if is_open { :serve } else { :start(:open(aisle, span)) }
   if not is_open or running.will_narrow(aisle) { return :motors_busy }
-  ahead = reservations.first_where(each => each.keeps_floor_from(request, aisle, ready))
-    else return :serve
-  :behind(ahead.request.id)
+  first = ahead.first_where(each => each.keeps_floor_from(request, aisle, ready)) else return :serve
+  :behind(first.request.id)
 }
 
 pub spec fn is_sound_for_aisle(
@@ -51,12 +58,31 @@ pub spec fn is_sound_for_aisle(
     :motors_busy => job is not none and not is_opening(job, aisle)
     :behind(id) => any earlier in 0..at {
       waiting[earlier].id == id
-        and (needs_closed(rail, job, waiting[earlier], aisle)
-          or (can_hold(rail, job, aisle) and waits_for_motors(rail, job, ready, waiting, earlier)))
+        and (needs_closed_spec(rail, job, waiting[earlier], aisle)
+          or (can_hold(rail, job, aisle)
+            and waits_for_motors_spec(rail, job, ready, waiting, earlier)))
     }
     :blocked => planner.plan(rail, aisle) is none
     :seal | :closing | :no_room => false
   }
+}
+
+// It waits only for the motors, for a safe way to open its aisle, or for one that's ahead of it.
+pub spec fn must_wait_for_aisle(
+  rail: Rail,
+  job: Job?,
+  aisle: Int,
+  ready: [Request],
+  waiting: [Request],
+  at: Int,
+) -> Bool {
+  (job is not none and not can_hold(rail, job, aisle))
+    or planner.plan(rail, aisle) is none
+    or is_kept_out(rail, job, ready, waiting, at, aisle)
+    or any earlier in 0..at {
+      waits_for_motors_spec(rail, job, ready, waiting, earlier)
+        and not may_go_ahead_spec(waiting[at].client, aisle, waiting[earlier].id, ready)
+    }
 }
 
 // Whether the aisle is open, and the motors will leave it that way.
@@ -66,17 +92,46 @@ pub spec fn can_hold(rail: Rail, job: Job?, aisle: Int) -> Bool {
     and not (job is some(running) and (running.opens(aisle) or running.will_narrow(aisle)))
 }
 
-fn is_opening(job: Job?, aisle: Int) -> Bool { job is some(running) and running.opens(aisle) }
+// The plan that the motors are following to open the aisle, or else a fresh one.
+pub fn current_plan(rail: Rail, job: Job?, aisle: Int) -> Span? {
+  span_in_progress(job, aisle) else planner.plan(rail, aisle)
+}
 
 // The plan that the motors are following, if it's this aisle that they're opening.
-pub fn span_in_progress(job: Job?, aisle: Int) -> Span? {
+fn span_in_progress(job: Job?, aisle: Int) -> Span? {
   if job?.task is some(:open(own, span)) and own == aisle { span } else { none }
 }
 
-// A waiting request needs these aisles closed, apart from its own.
-pub data Reservation { request: Request, needed: Span?, gives_way: Bool, waits_for_motors: Bool }
+fn is_opening(job: Job?, aisle: Int) -> Bool { job is some(running) and running.opens(aisle) }
 
-pub fn Reservation.has(self, aisle: Int) -> Bool {
+// ## Reservations
+
+// What a waiting request asks of those behind it in line.
+pub data Reservation {
+  request: Request,
+  needed: Span?,  // It needs these aisles closed, apart from its own.
+  gives_way: Bool,
+  waits_for_motors: Bool,
+}
+
+// Whether it's the reservation of the request at this place in line.
+pub spec fn Reservation.is_for(
+  self,
+  rail: Rail,
+  job: Job?,
+  ready: [Request],
+  waiting: [Request],
+  at: Int,
+) -> Bool {
+  @request == waiting[at]
+    and @gives_way == secure_turn.gives_way_spec(rail, waiting[at], waiting)
+    and @waits_for_motors == waits_for_motors_spec(rail, job, ready, waiting, at)
+    and every aisle in 0..rail.aisles.size {
+      @needs_closed(aisle) == needs_closed_spec(rail, job, waiting[at], aisle)
+    }
+}
+
+fn Reservation.needs_closed(self, aisle: Int) -> Bool {
   @needed is some(span) and span.has(aisle) and not @request.wants(aisle)
 }
 
@@ -84,7 +139,7 @@ pub fn Reservation.has(self, aisle: Int) -> Bool {
 // motors follow. If it has none, but will once people have left and holds have ended, that's any
 // aisle that could then give it floor. A section needs its own aisles closed, if it can be shut
 // then.
-pub spec fn needs_closed(rail: Rail, job: Job?, request: Request, aisle: Int) -> Bool {
+spec fn needs_closed_spec(rail: Rail, job: Job?, request: Request, aisle: Int) -> Bool {
   own = match request.goal {
     :face(face) => face.aisle()
     :section(section) =>
@@ -98,13 +153,27 @@ pub spec fn needs_closed(rail: Rail, job: Job?, request: Request, aisle: Int) ->
 }
 
 pub fn Reservation.keeps_out(self, visit: Request, aisle: Int, ready: [Request]) -> Bool {
-  @has(aisle)
-    and not (@gives_way and (visit.has_priority() or Int(visit.id) < Int(@request.id)))
+  @needs_closed(aisle)
+    and not @lets_past(visit)
     and not may_go_ahead(visit.client, aisle, @request.id, ready)
 }
 
-// Whether a request that's ahead of this place in line needs the aisle closed.
-pub spec fn is_kept_out(
+pub spec fn keeps_out_spec(
+  rail: Rail,
+  job: Job?,
+  ready: [Request],
+  waiting: [Request],
+  ahead: Request,
+  visit: Request,
+  aisle: Int,
+) -> Bool {
+  needs_closed_spec(rail, job, ahead, aisle)
+    and not may_go_ahead_spec(visit.client, aisle, ahead.id, ready)
+    and not lets_past_spec(rail, ahead, visit, waiting)
+}
+
+// Whether any request that's ahead of this place in line keeps it out of the aisle.
+spec fn is_kept_out(
   rail: Rail,
   job: Job?,
   ready: [Request],
@@ -113,16 +182,8 @@ pub spec fn is_kept_out(
   aisle: Int,
 ) -> Bool {
   any earlier in 0..at {
-    needs_closed(rail, job, waiting[earlier], aisle)
-      and not is_excused(waiting[at].client, aisle, waiting[earlier].id, ready)
-      and not lets_past(rail, waiting[earlier], waiting[at], waiting)
+    keeps_out_spec(rail, job, ready, waiting, waiting[earlier], waiting[at], aisle)
   }
-}
-
-// A SECURE that's held back keeps only later, ordinary requests waiting.
-pub spec fn lets_past(rail: Rail, ahead: Request, request: Request, waiting: [Request]) -> Bool {
-  secure_turn.is_held_back(rail, ahead, waiting)
-    and (request.has_priority() or Int(request.id) < Int(ahead.id))
 }
 
 // The motors are still moving the floor, so a request that waits for them may need any open aisle.
@@ -131,7 +192,7 @@ fn Reservation.keeps_floor_from(self, visit: Request, aisle: Int, ready: [Reques
 }
 
 // Whether it's for a face, and all that's keeping it is that the motors have other work.
-pub spec fn waits_for_motors(
+spec fn waits_for_motors_spec(
   rail: Rail,
   job: Job?,
   ready: [Request],
@@ -146,18 +207,35 @@ pub spec fn waits_for_motors(
     and not is_kept_out(rail, job, ready, waiting, at, face.aisle())
 }
 
+// ## Who may pass a reservation
+
+// A SECURE that gives way keeps only later, ordinary requests waiting.
+fn Reservation.lets_past(self, visit: Request) -> Bool {
+  @gives_way and (visit.has_priority() or Int(visit.id) < Int(@request.id))
+}
+
+spec fn lets_past_spec(rail: Rail, ahead: Request, visit: Request, waiting: [Request]) -> Bool {
+  secure_turn.gives_way_spec(rail, ahead, waiting)
+    and (visit.has_priority() or Int(visit.id) < Int(ahead.id))
+}
+
 // A client that holds the aisle may be waiting for its other face before it lets go of it. But a
 // repeat that came after the older request earns no further one, or a chain of them could go on
 // forever.
 fn may_go_ahead(client: ClientId, aisle: Int, older: RequestId, ready: [Request]) -> Bool {
-  claim result == is_excused(client, aisle, older, ready)
+  claim result == may_go_ahead_spec(client, aisle, older, ready)
 
   ready.any(
     held => held.is_for(client, aisle) and (not held.is_repeat or Int(held.id) < Int(older))
   )
 }
 
-pub spec fn is_excused(client: ClientId, aisle: Int, older: RequestId, ready: [Request]) -> Bool {
+spec fn may_go_ahead_spec(
+  client: ClientId,
+  aisle: Int,
+  older: RequestId,
+  ready: [Request],
+) -> Bool {
   any held in ready {
     held.client == client
       and held.wants(aisle)

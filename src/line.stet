@@ -37,9 +37,9 @@ pub fn hurried(waiting: [Request], id: RequestId) -> List<Request> {
   proved require is_in_line_order(waiting)
   claim never panics
   claim is_in_line_order(result)
-  claim every was in waiting { result.has(once_hurried(was, id)) }
+  claim every was in waiting { result.has(after_hurry_spec(was, id)) }
   claim every request in result {
-    any was in waiting { request == once_hurried(was, id) }
+    any was in waiting { request == after_hurry_spec(was, id) }
   }
 
   var line = waiting.map(request => request.after_hurry(id))
@@ -54,7 +54,7 @@ fn Request.after_hurry(self, id: RequestId) -> Request {
 }
 
 // A HURRY makes only its own request urgent, and counts against each older, ordinary one.
-pub spec fn once_hurried(was: Request, id: RequestId) -> Request {
+pub spec fn after_hurry_spec(was: Request, id: RequestId) -> Request {
   is_passed = Int(was.id) < Int(id) and not was.is_urgent and was.times_passed < 500
   Request {
     ..was,

@@ -1,4 +1,7 @@
 // When it's a SECURE's turn.
+//
+// A seal lasts, so even an urgent SECURE lets any older request that it would seal out go first,
+// whatever that one is waiting for.
 import ./motors { Job }
 import ./planner
 import ./rail { Rail }
@@ -20,7 +23,7 @@ pub fn verdict_for_section(
   claim never panics
   claim is_sound_for_section(result, rail, job, request, section, waiting)
   claim (result is :serve | :seal | :start(_))
-    != section_must_wait(rail, job, request, section, waiting)
+    != must_wait_for_section(rail, job, request, section, waiting)
 
   id = request.id
   way = shutting.plan(rail, section) else {
@@ -78,7 +81,7 @@ pub spec fn is_sound_for_section(
 }
 
 // A section that's shut already waits for the motors only if they're about to part it.
-pub spec fn section_must_wait(
+pub spec fn must_wait_for_section(
   rail: Rail,
   job: Job?,
   request: Request,
@@ -274,7 +277,7 @@ pub fn gives_way(rail: Rail, request: Request, waiting: [Request], locked_out: S
   proved require every other in waiting { other.goal.is_on(rail) }
   proved require waiting.has(request) and are_locked_out(locked_out, rail, waiting)
   claim never panics
-  claim result == is_held_back(rail, request, waiting)
+  claim result == gives_way_spec(rail, request, waiting)
 
   if not request.has_priority() { return false }
   :section(section) = request.goal else return false
@@ -291,7 +294,7 @@ pub fn gives_way(rail: Rail, request: Request, waiting: [Request], locked_out: S
 // Whether it's a SECURE with priority that would seal out an older ordinary request or SECURE. A
 // visitor who can't get in counts too, if the section is clear and an ordinary request has been
 // passed.
-pub spec fn is_held_back(rail: Rail, request: Request, waiting: [Request]) -> Bool {
+pub spec fn gives_way_spec(rail: Rail, request: Request, waiting: [Request]) -> Bool {
   request.has_priority() and request.goal is :section(section) and any older in waiting {
     Int(older.id) < Int(request.id)
       and would_seal_out(rail, section, older)

@@ -1,4 +1,6 @@
-// Decides which of the waiting requests may go next.
+// Decides which of the waiting requests may go next. face_turn has the rules for a request for a
+// face, and secure_turn has those for a SECURE. In all three, and in line.stet, a spec function
+// named `f_spec` says independently what the code's `f` has to answer.
 import ./face_turn { Reservation }
 import ./motors { Job }
 import ./planner { Span }
@@ -9,15 +11,6 @@ import ./shutting
 import ./verdict { Verdict }
 
 // Returns a verdict for each waiting request, in the same order.
-//
-// A request may overtake one that's ahead of it, but not for an aisle that that one needs to close,
-// or a stream of visitors could keep that aisle open forever. A request that's blocked reserves
-// floor on both sides, since either may be the only one that ever clears. If it's waiting for more
-// than people and holds, such as for a repair, it reserves nothing. One that waits only for the
-// motors to open its aisle lets nobody behind it take an open one.
-//
-// A seal lasts, so even an urgent SECURE lets any older request that it would seal out go first,
-// whatever that one is waiting for.
 pub fn judge(rail: Rail, job: Job?, ready: [Request], waiting: [Request]) -> List<Verdict> {
   proved require every request in waiting { request.goal.is_on(rail) }
   proved require is_in_line_order(waiting)
@@ -31,18 +24,7 @@ pub fn judge(rail: Rail, job: Job?, ready: [Request], waiting: [Request]) -> Lis
   for at, request in waiting {
     invariant verdicts.size == at and reservations.size == at
     invariant every earlier in 0..at {
-      reservations[earlier].request == waiting[earlier]
-        and reservations[earlier].gives_way
-          == secure_turn.is_held_back(rail, waiting[earlier], waiting)
-        and reservations[earlier].waits_for_motors
-          == face_turn.waits_for_motors(rail, job, ready, waiting, earlier)
-    }
-
-    invariant every earlier in 0..at {
-      every aisle in 0..rail.aisles.size {
-        reservations[earlier].has(aisle)
-          == face_turn.needs_closed(rail, job, waiting[earlier], aisle)
-      }
+      reservations[earlier].is_for(rail, job, ready, waiting, earlier)
     }
 
     invariant every done, verdict in verdicts { is_sound(verdict, rail, job, ready, waiting, done) }
@@ -53,18 +35,19 @@ pub fn judge(rail: Rail, job: Job?, ready: [Request], waiting: [Request]) -> Lis
     needed: Span? = match request.goal {
       :face(face) => {
         aisle = face.aisle()
-        plan = face_turn.span_in_progress(job, aisle) else planner.plan(rail, aisle)
+        plan = face_turn.current_plan(rail, job, aisle)
         prove every earlier in 0..at {
           reservations[earlier].keeps_out(request, aisle, ready)
-            == (face_turn.needs_closed(rail, job, waiting[earlier], aisle)
-              and not face_turn.is_excused(request.client, aisle, waiting[earlier].id, ready)
-              and not face_turn.lets_past(rail, waiting[earlier], request, waiting))
+            == face_turn.keeps_out_spec(rail, job, ready, waiting, waiting[earlier], request, aisle)
         }
 
         verdicts.push(face_turn.verdict_for_aisle(job, request, aisle, plan, reservations, ready))
         prove is_sound(verdicts[at], rail, job, ready, waiting, at)
         prove (verdicts[at] is :serve | :seal | :start(_))
           != must_wait(rail, job, ready, waiting, at)
+
+        // If it's blocked, it reserves floor on both sides, since either may be the only one that
+        // ever clears. If it needs more than people to leave and holds to end, it reserves nothing.
         plan else planner.either_way(vacated, aisle)
       }
       :section(section) => {
@@ -127,14 +110,8 @@ pub spec fn must_wait(
   at: Int,
 ) -> Bool {
   match waiting[at].goal {
-    :face(face) => (job is not none and not face_turn.can_hold(rail, job, face.aisle()))
-      or planner.plan(rail, face.aisle()) is none
-      or face_turn.is_kept_out(rail, job, ready, waiting, at, face.aisle())
-      or any earlier in 0..at {
-        face_turn.waits_for_motors(rail, job, ready, waiting, earlier)
-          and not face_turn.is_excused(waiting[at].client, face.aisle(), waiting[earlier].id, ready)
-      }
-    :section(section) => secure_turn.section_must_wait(rail, job, waiting[at], section, waiting)
+    :face(face) => face_turn.must_wait_for_aisle(rail, job, face.aisle(), ready, waiting, at)
+    :section(section) => secure_turn.must_wait_for_section(rail, job, waiting[at], section, waiting)
   }
 }
 
@@ -142,7 +119,7 @@ pub spec fn must_wait(
 pub fn is_awaited(job: Job, rail: Rail, waiting: [Request]) -> Bool {
   proved require every request in waiting { request.goal.is_on(rail) }
   claim never panics
-  claim result == has_purpose(job, rail, waiting)
+  claim result == is_awaited_spec(job, rail, waiting)
 
   waiting.any(request => match request.goal {
     :face(face) => job.opens(face.aisle())
@@ -151,7 +128,7 @@ pub fn is_awaited(job: Job, rail: Rail, waiting: [Request]) -> Bool {
   })
 }
 
-pub spec fn has_purpose(job: Job, rail: Rail, waiting: [Request]) -> Bool {
+pub spec fn is_awaited_spec(job: Job, rail: Rail, waiting: [Request]) -> Bool {
   match job.task {
     :open(aisle, _) => any request in waiting { request.wants(aisle) }
     :shut(section, _) => any request in waiting {

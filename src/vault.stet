@@ -7,7 +7,7 @@ import ./face_turn
 import ./motors { Job }
 import ./rail { aisle_width, Event, forgets_nothing, is_safe_change, Rail, Side, takes_note }
 import ./refusal { Refusal }
-import ./requests { ClientId, Face, Goal, once_hurried, Request, RequestId }
+import ./requests { ClientId, Face, Goal, after_hurry_spec, Request, RequestId }
 import ./secure_turn
 import ./shutting { Section }
 import ./turns
@@ -54,7 +54,7 @@ pub type Vault {
   }
   // The motors run only for a request that waits, and the interlock allows all that's left to do.
   claim if @job is some(job) {
-    turns.has_purpose(job, @rail, @waiting)
+    turns.is_awaited_spec(job, @rail, @waiting)
       and job.fits(@rail)
       and job.may_continue(@rail)
       and not job.is_done()
@@ -164,7 +164,7 @@ spec fn keeps_job(before: Vault, after: Vault, may_obstruct: Bool) -> Bool {
   after.job == job
     or (is_idle_or_newly_planned(after)
       and ((may_obstruct and not job.may_continue(after.rail))
-        or not turns.has_purpose(job, after.rail, after.waiting)
+        or not turns.is_awaited_spec(job, after.rail, after.waiting)
         or (job.task is :shut(..) and has_served(before, after))))
 }
 
@@ -324,7 +324,7 @@ pub fn Vault.hurry(edit self, client: ClientId, id: RequestId) fails Refusal {
   claim if succeeds
       and (any request in old @waiting { request.id == id and not request.is_urgent }) {
     every was in old @waiting {
-      @waiting.has(once_hurried(was, id)) or @unannounced.has(once_hurried(was, id))
+      @waiting.has(after_hurry_spec(was, id)) or @unannounced.has(after_hurry_spec(was, id))
     }
   } else {
     identical(self, old self)
@@ -334,7 +334,7 @@ pub fn Vault.hurry(edit self, client: ClientId, id: RequestId) fails Refusal {
   claim every request in old @unannounced { @unannounced.has(request) }
   claim every request: Request {
     if @has(request) {
-      (old self).has(request) or any was in old @waiting { request == once_hurried(was, id) }
+      (old self).has(request) or any was in old @waiting { request == after_hurry_spec(was, id) }
     }
   }
 
@@ -528,7 +528,7 @@ fn Vault.serve(edit self, served: [Request]) {
   }
 
   @waiting.retain(request => not served.has(request))
-  proof purpose_outlasts_holds(@job, old @rail, @rail, old @waiting, @waiting)
+  proof job_stays_awaited(@job, old @rail, @rail, old @waiting, @waiting)
 }
 
 // Seals the request's section, which ends the request.

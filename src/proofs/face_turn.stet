@@ -16,7 +16,7 @@ pub proof fn any_way_that_clears_is_reserved(
   require differs_by_visits(rail, later)
   require planner.is_shortest(later, face.aisle(), span)
   claim every aisle in span.first..span.last + 1 {
-    aisle == face.aisle() or needs_closed(rail, job, request, aisle)
+    aisle == face.aisle() or needs_closed_spec(rail, job, request, aisle)
   }
 }
 
@@ -32,7 +32,9 @@ pub proof fn a_section_that_may_clear_is_reserved(
     and section.is_on(rail)
     and differs_by_visits(rail, later)
   require shutting.plan(later, section) is not none
-  claim every aisle in section.first..section.last + 1 { needs_closed(rail, job, request, aisle) }
+  claim every aisle in section.first..section.last + 1 {
+    needs_closed_spec(rail, job, request, aisle)
+  }
 
   way = shutting.plan(later, section) else return
   prove shutting.row_of(rail.vacated(), section) == way.row

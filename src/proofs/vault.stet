@@ -71,12 +71,12 @@ spec fn kept_job(job: Job?, rail: Rail, waiting: [Request]) -> Job? {
   goes_on = was.turns_taken > 0
     and was.fits(rail)
     and was.may_continue(rail)
-    and turns.has_purpose(was, rail, waiting)
+    and turns.is_awaited_spec(was, rail, waiting)
   if goes_on { was } else { none }
 }
 
 // Serving requests for other aisles takes away neither a job's own request nor that one's turn.
-proof fn purpose_outlasts_holds(
+proof fn job_stays_awaited(
   job: Job?,
   before: Rail,
   after: Rail,
@@ -92,8 +92,8 @@ proof fn purpose_outlasts_holds(
         and not (job is some(running) and running.opens(face.aisle())))
   }
 
-  claim if job is some(running) and turns.has_purpose(running, before, waiting) {
-    turns.has_purpose(running, after, left)
+  claim if job is some(running) and turns.is_awaited_spec(running, before, waiting) {
+    turns.is_awaited_spec(running, after, left)
   }
 
   running = job else return
