@@ -1,6 +1,5 @@
 // Carries out a plan, a tick at a time. One motor starts in each tick, beginning with the carriage
-// that's at the front of those that roll its way, so that each has room to roll when its turn
-// comes.
+// that's at the front of those that roll its way, so that each has room to roll when it starts.
 part proofs/motors
 
 import ./conditions
@@ -34,17 +33,17 @@ pub type Job {
   pub readonly task: Task,
   course: Course,
   moves: List<Move>,
-  pub readonly turns_taken: Size = 0,
+  pub readonly ticks_taken: Size = 0,
 }
   claim is_course_for(@course, @task)
   claim every move in @moves { move.distance > 0 and is_on_course(move.block, @course) }
-  claim is_in_turn_order(@moves)
+  claim is_in_starting_order(@moves)
   // A job takes one tick for each carriage, and at most 17 more to open or 35 more to shut.
   claim @is_done()
-    or @turns_taken < @task.carriage_count() + if @task is :open(..) { 17 } else { 35 }
+    or @ticks_taken < @task.carriage_count() + if @task is :open(..) { 17 } else { 35 }
   // Once its last motor has started, a block rolls at full speed, and only so far.
   claim every move in @moves {
-    rolled = distance_per_tick * max(@turns_taken - @course.last_turn(move.block), 0)
+    rolled = distance_per_tick * max(@ticks_taken - @course.last_start(move.block), 0)
     move.distance + rolled <= @task.longest_roll()
   }
 
@@ -74,7 +73,7 @@ pub spec fn Job.fits(self, rail: Rail) -> Bool { is_under_way(@course, @moves, r
 pub fn Job.new(rail: Rail, task: Task) -> Job {
   proved require task.is_best(rail)
   claim never panics
-  claim result.task == task and result.turns_taken == 0
+  claim result.task == task and result.ticks_taken == 0
   claim result.fits(rail) and result.may_continue(rail) and not result.is_done()
 
   course = match task {
@@ -112,11 +111,11 @@ fn course_to_shut(rail: Rail, section: Section, way: Way) -> Course {
   }
 }
 
-// The moves that bring both trains to their stops, in the order of their turns.
+// The moves that bring both trains to their stops, in the order that their motors start.
 fn line_up(rail: Rail, course: Course) -> List<Move> {
   proved require can_set_off(course, rail, 2 * aisle_width)
   claim never panics
-  claim is_under_way(course, result, rail.offsets) and is_in_turn_order(result)
+  claim is_under_way(course, result, rail.offsets) and is_in_starting_order(result)
   claim every move in result {
     move.distance > 0 and is_on_course(move.block, course) and rail.may_roll(move.block)
   }
@@ -170,19 +169,28 @@ fn blocks(rail: Rail, first: Int, last: Int, toward: Side) -> List<Block> {
   found
 }
 
-// How many motors start before this carriage's.
-fn Course.turn(self, number: Int) -> Int {
+// The tick in which this carriage's motor starts, counting from 0.
+fn Course.start(self, number: Int) -> Int {
   if @leftward.has(number) { return number - @leftward.first }
   @leftward.last + 1 - @leftward.first + @rightward.last - number
 }
 
-fn Course.last_turn(self, block: Block) -> Int {
-  @turn(if block.toward is :left { block.last } else { block.first })
+// The tick in which the last of the block's motors starts.
+fn Course.last_start(self, block: Block) -> Int {
+  @start(if block.toward is :left { block.last } else { block.first })
 }
 
 pub fn Job.opens(self, aisle: Int) -> Bool { @task is :open(own, _) and own == aisle }
 
 pub fn Job.shuts(self, section: Section) -> Bool { @task is :shut(own, _) and own == section }
+
+// Whether the first motor has started. Until then, the job is only a plan.
+pub fn Job.has_started(self) -> Bool {
+  // Other claims share this function with the code, so they'd miss a slip in it.
+  claim result == (@ticks_taken > 0)
+
+  @ticks_taken > 0
+}
 
 pub fn Job.is_done(self) -> Bool { @moves.is_empty() }
 
@@ -200,7 +208,7 @@ pub fn Job.will_narrow(self, aisle: Int) -> Bool {
 // Whether the first motor has started, and a carriage has yet to roll away from one of the
 // section's aisles. A seal there would stop the motors.
 pub fn Job.will_part(self, section: Section) -> Bool {
-  @turns_taken > 0 and @moves.any(move => section.has(move.block.aisle_behind()))
+  @has_started() and @moves.any(move => section.has(move.block.aisle_behind()))
 }
 
 // So a SECURE that waits for `will_part` waits no longer than it has to.
@@ -210,7 +218,7 @@ pub proof fn a_seal_stops_only_what_would_part_it(
   after: Rail,
   section: Section,
 ) {
-  require job.turns_taken > 0 and job.fits(before) and job.may_continue(before)
+  require job.has_started() and job.fits(before) and job.may_continue(before)
   require after.carriages == before.carriages
   require every at, was in before.aisles {
     after.aisles[at] == conditions.Aisle { ..was, is_sealed: was.is_sealed or section.has(at) }
@@ -223,7 +231,7 @@ pub fn Job.tick(edit self, edit rail: Rail) {
   proved require @fits(rail) and @may_continue(rail) and not @is_done()
   claim never panics
   claim @fits(rail) and @may_continue(rail)
-  claim @task == old @task and @course == old @course and @turns_taken == old @turns_taken + 1
+  claim @task == old @task and @course == old @course and @ticks_taken == old @ticks_taken + 1
   claim every number, offset in old rail.offsets {
     rail.offsets[number] == offset or @task.moves(number)
   }
@@ -231,7 +239,7 @@ pub fn Job.tick(edit self, edit rail: Rail) {
   claim every number in 1..rail.carriage_count() + 1 {
     shift = rail.offsets[number] - old rail.offsets[number]
     if sets_off((old self).motor(number), @motor(number), shift) {
-      @course.turn(number) == old @turns_taken and @course.has(number)
+      @course.start(number) == old @ticks_taken and @course.has(number)
     }
   }
 
@@ -251,7 +259,7 @@ pub fn Job.tick(edit self, edit rail: Rail) {
 
   spec before = self
   spec start = rail
-  @turns_taken += 1
+  @ticks_taken += 1
   for at, edit move in @moves {
     invariant rail.aisles == start.aisles
       and rail.carriages == start.carriages
@@ -273,7 +281,7 @@ pub fn Job.tick(edit self, edit rail: Rail) {
       }
     }
 
-    if @course.last_turn(move.block) < @turns_taken {
+    if @course.last_start(move.block) < @ticks_taken {
       step = min(move.distance, distance_per_tick)
       spec ahead = if move.block.toward is :left {
         move.block.first - 1
@@ -302,14 +310,14 @@ pub fn Job.motor(self, number: Int) -> Side? {
   claim never panics
   claim result
     == if (any move in @moves { move.block.first <= number <= move.block.last })
-        and @course.turn(number) < @turns_taken {
+        and @course.start(number) < @ticks_taken {
           if @course.leftward.has(number) { :left } else { :right }
         } else {
           none
         }
 
   move = try @moves.first_where(move => move.block.first <= number <= move.block.last)
-  if @course.turn(number) < @turns_taken { move.block.toward } else { none }
+  if @course.start(number) < @ticks_taken { move.block.toward } else { none }
 }
 
 // Whether a motor started, given which way it ran before and after, and how far its carriage went.

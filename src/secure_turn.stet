@@ -32,7 +32,7 @@ pub fn verdict_for_section(
 
   is_shut = section.is_shut(rail)
   has_begun =
-    job is some(running) and running.shuts(section) and running.turns_taken > 0 and not is_shut
+    job is some(running) and running.shuts(section) and running.has_started() and not is_shut
   if prior_visit(rail, section, request, waiting, locked_out, has_begun) is some(visit) {
     return :behind(visit)
   }

@@ -171,7 +171,7 @@ fn would_stop_motors(aisles: [Int]) -> Bool {
   vault = shared_state.read(Shared, vault => copy vault)
   var rail = vault.rail
   rail.record(:seal(aisles[0], aisles[aisles.size - 1]))
-  vault.job is some(job) and job.turns_taken > 0 and not job.may_continue(rail)
+  vault.job is some(job) and job.has_started() and not job.may_continue(rail)
 }
 
 // Why a SECURE has to wait. It has no reason to if the list is empty.

@@ -66,7 +66,7 @@ pub type Vault {
     }
   }
   // When the first motor starts, no other way of doing the task moves fewer carriages.
-  claim if @job is some(job) and job.turns_taken == 0 { job.task.is_best(@rail) }
+  claim if @job is some(job) and not job.has_started() { job.task.is_best(@rail) }
   claim every method { is_safe_change(old @rail, @rail) }
   // No two motors start in one tick, and none starts between ticks.
   claim every method {
@@ -160,7 +160,7 @@ spec fn has_secured(before: Vault, after: Vault) -> Bool {
 // another request is served, so that case is left out.
 spec fn keeps_job(before: Vault, after: Vault, may_obstruct: Bool) -> Bool {
   job = before.job else return is_idle_or_newly_planned(after)
-  if job.turns_taken == 0 { return is_idle_or_newly_planned(after) }
+  if not job.has_started() { return is_idle_or_newly_planned(after) }
   after.job == job
     or (is_idle_or_newly_planned(after)
       and ((may_obstruct and not job.may_continue(after.rail))
@@ -175,7 +175,7 @@ spec fn has_served(before: Vault, after: Vault) -> Bool {
 // A new job has no motor on, and no way of doing its task moves fewer carriages.
 spec fn is_idle_or_newly_planned(vault: Vault) -> Bool {
   job = vault.job else return true
-  job.turns_taken == 0 and job.task.is_best(vault.rail)
+  not job.has_started() and job.task.is_best(vault.rail)
 }
 
 spec fn starts(before: Vault, after: Vault, number: Int) -> Bool {
@@ -416,8 +416,8 @@ pub fn Vault.tick(edit self) {
   // An opening keeps to its plan until all who waited for its aisle are served. A shutting keeps to
   // its plan until a section is sealed.
   claim if old @job is some(was) {
-    if @job is some(job) and job.turns_taken > 0 {
-      job.task == was.task and job.turns_taken == was.turns_taken + 1
+    if @job is some(job) and job.has_started() {
+      job.task == was.task and job.ticks_taken == was.ticks_taken + 1
     } else {
       is_idle_or_newly_planned(self) and match was.task {
         :open(aisle, _) => every request in old @waiting {
@@ -540,7 +540,7 @@ fn Vault.seal(edit self, secured: Request) {
   claim only_serves(old self, self) and stops_only_for_seals(old self, self)
 
   // The new seal never gets in the way of motors that have started.
-  claim if old @job is some(job) and job.turns_taken > 0 { job.may_continue(@rail) }
+  claim if old @job is some(job) and job.has_started() { job.may_continue(@rail) }
 
   :section(section) = secured.goal else panic("only a section is sealed")
   @rail.seal(section.first, section.last)
@@ -562,7 +562,7 @@ fn reconsider(edit job: Job?, rail: Rail, waiting: [Request]) {
   claim job == kept_job(old job, rail, waiting)
 
   current = job else return
-  if current.turns_taken == 0
+  if not current.has_started()
       or not current.may_continue(rail)
       or not turns.is_awaited(current, rail, waiting) {
     job = none

@@ -98,7 +98,7 @@ spec fn is_on_course(block: Block, course: Course) -> Bool {
 }
 
 // The leftward train goes first, and in each train a block goes before those behind it.
-spec fn is_in_turn_order(moves: [Move]) -> Bool {
+spec fn is_in_starting_order(moves: [Move]) -> Bool {
   every later in 0..moves.size {
     every earlier in 0..later { goes_before(moves[earlier].block, moves[later].block) }
   }
@@ -113,4 +113,4 @@ spec fn goes_before(a: Block, b: Block) -> Bool {
 }
 
 // Whether all of the block's motors are on in the coming tick.
-spec fn Job.rolls_next(self, block: Block) -> Bool { @course.last_turn(block) <= @turns_taken }
+spec fn Job.rolls_next(self, block: Block) -> Bool { @course.last_start(block) <= @ticks_taken }

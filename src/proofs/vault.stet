@@ -28,13 +28,13 @@ spec fn only_holds_and_seals(before: Rail, after: Rail) -> Bool {
 
 // An opening that has started goes on. A shutting may lose its turn when another section is sealed.
 spec fn stops_only_for_seals(before: Vault, after: Vault) -> Bool {
-  if not has_started(before) { return not has_started(after) }
+  if not has_started_job(before) { return not has_started_job(after) }
   job = before.job else return false
   after.job == job
-    or (not has_started(after) and has_secured(before, after) and job.task is :shut(..))
+    or (not has_started_job(after) and has_secured(before, after) and job.task is :shut(..))
 }
 
-spec fn has_started(vault: Vault) -> Bool { vault.job is some(job) and job.turns_taken > 0 }
+spec fn has_started_job(vault: Vault) -> Bool { vault.job is some(job) and job.has_started() }
 
 spec fn can_secure(vault: Vault, just_shut: Section?) -> Bool {
   any request in vault.waiting {
@@ -68,7 +68,7 @@ proof fn job_is_kept(before: Vault, changed: Vault, after: Vault) {
 
 spec fn kept_job(job: Job?, rail: Rail, waiting: [Request]) -> Job? {
   was = try job
-  goes_on = was.turns_taken > 0
+  goes_on = was.has_started()
     and was.fits(rail)
     and was.may_continue(rail)
     and turns.is_awaited_spec(was, rail, waiting)
