@@ -1,7 +1,8 @@
-// When it's a SECURE's turn.
-//
-// A seal lasts, so even an urgent SECURE lets any older request that it would seal out go first,
-// whatever that one is waiting for.
+// When it's a SECURE's turn. A seal lasts, so a SECURE waits for two kinds of request that it would
+// seal out:
+// - An older one, whatever that is waiting for, and even if the SECURE is urgent.
+// - A later visitor who has been hurried past it, unless that visitor is locked out or the motors
+//   are committed to the section.
 import ./motors { Job }
 import ./planner
 import ./rail { Rail }
@@ -9,31 +10,60 @@ import ./requests { Request, RequestId }
 import ./shutting { Section }
 import ./verdict { Verdict }
 
+// The waiting requests, as a SECURE sees them.
+pub type Rivals {
+  pub readonly rail: read Rail,
+  pub readonly waiting: [Request],
+  // Which aisles are locked out. It's too slow to work this out again for each SECURE.
+  locked_out: Set<Int>,
+}
+  claim every request in @waiting { request.goal.is_on(@rail) }
+  claim are_locked_out(@locked_out, @rail, @waiting)
+
+pub fn Rivals.new(rail: Rail, waiting: [Request]) -> Rivals {
+  proved require every request in waiting { request.goal.is_on(rail) }
+  claim never panics
+  claim result.rail == rail and result.waiting == waiting
+
+  Rivals { rail, waiting, locked_out: locked_out_aisles(rail, waiting) }
+}
+
+// ## The verdict
+
+// Nothing else decides that a section is to be sealed. `committed` is from `committed_section`.
 pub fn verdict_for_section(
-  rail: Rail,
+  rivals: Rivals,
   job: Job?,
   request: Request,
   section: Section,
-  waiting: [Request],
-  locked_out: Set<Int>,
+  committed: Section?,
 ) -> Verdict {
+  spec rail = rivals.rail
+  spec waiting = rivals.waiting
   proved require waiting.has(request) and request.goal == :section(section)
-  proved require every other in waiting { other.goal.is_on(rail) }
-  proved require are_locked_out(locked_out, rail, waiting)
   claim never panics
-  claim is_sound_for_section(result, rail, job, request, section, waiting)
-  claim (result is :serve | :seal | :start(_))
-    != must_wait_for_section(rail, job, request, section, waiting)
+  claim (result is :seal) == is_due_to_seal(rail, job, request, waiting, committed)
 
-  id = request.id
-  way = shutting.plan(rail, section) else {
-    return if section.is_clear(rail) and not section.has_room(rail) { :no_room } else { :blocked }
+  // These two specs don't know of a section that the motors have only just shut.
+  claim if committed != section or (is_closing(job, section) and not section.is_shut(rail)) {
+    is_sound_for_section(result, rail, job, request, section, waiting)
+      and (result is :serve | :seal | :start(_))
+        != must_wait_for_section(rail, job, request, section, waiting)
   }
 
-  is_shut = section.is_shut(rail)
-  has_begun =
-    job is some(running) and running.shuts(section) and running.has_started() and not is_shut
-  if prior_visit(rail, section, request, waiting, locked_out, has_begun) is some(visit) {
+  if not section.is_clear(rivals.rail) { return :blocked }
+  is_shut = section.is_shut(rivals.rail)
+  unhindered: Verdict = if is_shut {
+    // It needs no plan, but it would have one.
+    proof shutting.no_safe_layout_moves_fewer(rail, rail, section)
+    :seal
+  } else {
+    way = shutting.plan_once_clear(rivals.rail, section)
+      else return if section.has_room(rivals.rail) { :blocked } else { :no_room }
+    if job is none { :start(:shut(section, way)) } else { :closing }
+  }
+
+  if rivals.prior_visit(request, section, is_committed: committed == section) is some(visit) {
     return :behind(visit)
   }
 
@@ -42,8 +72,9 @@ pub fn verdict_for_section(
     return :motors_busy
   }
 
-  if older_in_need_of_room(rail, section, id, waiting) is some(older) { return :behind(older) }
-  if is_shut { :seal } else if job is none { :start(:shut(section, way)) } else { :closing }
+  older =
+    older_in_need_of_room(rivals.rail, section, request.id, rivals.waiting) else return unhindered
+  :behind(older)
 }
 
 pub spec fn is_sound_for_section(
@@ -60,7 +91,7 @@ pub spec fn is_sound_for_section(
       and task is :shut(own, _)
       and own == section
       and task.is_best(rail)
-      and has_turn(rail, section, request.id, waiting)
+      and has_turn_spec(rail, section, request.id, waiting)
       and not has_visit_ahead(rail, section, request, waiting)
     :closing => is_closing(job, section)
     :motors_busy => if section.is_shut(rail) {
@@ -90,8 +121,54 @@ pub spec fn must_wait_for_section(
 ) -> Bool {
   (if section.is_shut(rail) { is_parting(job, section) } else { job is not none })
     or shutting.plan(rail, section) is none
-    or not has_turn(rail, section, request.id, waiting)
+    or not has_turn_spec(rail, section, request.id, waiting)
     or has_visit_ahead(rail, section, request, waiting)
+}
+
+pub spec fn is_due_to_seal(
+  rail: Rail,
+  job: Job?,
+  request: Request,
+  waiting: [Request],
+  committed: Section?,
+) -> Bool {
+  request.goal is :section(section)
+    and section.is_on(rail)
+    and section.is_shut(rail)
+    and section.is_clear(rail)
+    and not is_parting(job, section)
+    and has_turn_spec(rail, section, request.id, waiting)
+    and (committed == section or not has_visit_ahead(rail, section, request, waiting))
+}
+
+// The first request whose verdict is :seal. Each seal calls for new verdicts, so this saves time by
+// judging only those whose sections are shut, clear and going to stay shut.
+pub fn next_to_seal(rail: Rail, job: Job?, waiting: [Request], committed: Section?) -> Request? {
+  proved require every request in waiting { request.goal.is_on(rail) }
+  claim never panics
+  claim if result is some(request) {
+    waiting.has(request) and is_due_to_seal(rail, job, request, waiting, committed)
+  }
+
+  claim if result is none {
+    every request in waiting { not is_due_to_seal(rail, job, request, waiting, committed) }
+  }
+
+  rivals = Rivals(rail, waiting)
+  waiting.first_where(
+    request => request.goal is :section(section)
+      and section.is_shut(rail)
+      and section.is_clear(rail)
+      and not is_parting(job, section)
+      and verdict_for_section(rivals, job, request, section, committed) is :seal
+  )
+}
+
+// The motors are committed to a section from the start of their work on it until it has been shut,
+// and for the rest of that tick. So it's sealed even if a visitor was hurried while they ran.
+pub fn committed_section(rail: Rail, job: Job) -> Section? {
+  :shut(section, _) = job.task else return none
+  if job.is_done() or (job.has_started() and not section.is_shut(rail)) { section } else { none }
 }
 
 spec fn is_closing(job: Job?, section: Section) -> Bool {
@@ -102,67 +179,19 @@ fn is_parting(job: Job?, section: Section) -> Bool {
   job is some(running) and running.will_part(section)
 }
 
-// The first request whose verdict is :seal. Each seal calls for new verdicts, and this is much
-// quicker than judging everyone each time. `just_shut` is a section that the motors finished in
-// this tick, which is sealed even if a visitor was hurried while they ran.
-pub fn next_to_seal(rail: Rail, job: Job?, waiting: [Request], just_shut: Section?) -> Request? {
-  proved require every request in waiting { request.goal.is_on(rail) }
-  claim never panics
-  claim if result is some(request) {
-    waiting.has(request) and is_due_to_seal(rail, job, request, waiting, just_shut)
-  }
+// ## Older requests
 
-  claim if result is none {
-    every request in waiting { not is_due_to_seal(rail, job, request, waiting, just_shut) }
-  }
-
-  locked_out = locked_out_aisles(rail, waiting)
-  waiting.first_where(
-    request => request.goal is :section(section)
-      and section.is_shut(rail)
-      and section.is_clear(rail)
-      and not is_parting(job, section)
-      and may_seal(rail, section, request, waiting, locked_out, has_begun: just_shut == section)
-  )
-}
-
-pub spec fn is_due_to_seal(
-  rail: Rail,
-  job: Job?,
-  request: Request,
-  waiting: [Request],
-  just_shut: Section?,
-) -> Bool {
-  request.goal is :section(section)
-    and section.is_on(rail)
-    and section.is_shut(rail)
-    and section.is_clear(rail)
-    and not is_parting(job, section)
-    and has_turn(rail, section, request.id, waiting)
-    and (just_shut == section or not has_visit_ahead(rail, section, request, waiting))
-}
-
-pub fn may_seal(
-  rail: Rail,
-  section: Section,
-  request: Request,
-  waiting: [Request],
-  locked_out: Set<Int>,
-  has_begun: Bool,
-) -> Bool {
+// Whether the SECURE with this id may seal the section, as far as older requests are concerned.
+pub fn has_turn(rail: Rail, section: Section, id: RequestId, waiting: [Request]) -> Bool {
   proved require every other in waiting { other.goal.is_on(rail) }
-  proved require has_begun or are_locked_out(locked_out, rail, waiting)
   claim never panics
-  claim result
-    == (has_turn(rail, section, request.id, waiting)
-      and (has_begun or not has_visit_ahead(rail, section, request, waiting)))
+  claim result == has_turn_spec(rail, section, id, waiting)
 
-  prior_visit(rail, section, request, waiting, locked_out, has_begun) is none
-    and older_in_need_of_room(rail, section, request.id, waiting) is none
+  not waiting.any(older => Int(older.id) < Int(id) and visits(older, rail, section))
+    and older_in_need_of_room(rail, section, id, waiting) is none
 }
 
-// Whether the request with this id may seal the section, as far as older requests are concerned.
-pub spec fn has_turn(rail: Rail, section: Section, id: RequestId, waiting: [Request]) -> Bool {
+pub spec fn has_turn_spec(rail: Rail, section: Section, id: RequestId, waiting: [Request]) -> Bool {
   every older in waiting {
     Int(older.id) >= Int(id) or not would_seal_out(rail, section, older)
   }
@@ -184,35 +213,6 @@ fn visits(request: Request, rail: Rail, section: Section) -> Bool {
     and not rail.aisles[face.aisle()].is_sealed
 }
 
-// The first in line that has to visit the section before this SECURE seals it. That's any older
-// visitor and, until the shutting has begun, any that has been hurried past it and could get in.
-fn prior_visit(
-  rail: Rail,
-  section: Section,
-  request: Request,
-  waiting: [Request],
-  locked_out: Set<Int>,
-  has_begun: Bool,
-) -> RequestId? {
-  waiting.first_where(
-    other => visits(other, rail, section)
-      and (Int(other.id) < Int(request.id)
-        or (not has_begun and other.is_ahead_of(request) and not wants_any(other, locked_out)))
-  )?.id
-}
-
-// Whether sealing the section would seal out a visitor that's ahead in line, and could get in.
-spec fn has_visit_ahead(
-  rail: Rail,
-  section: Section,
-  request: Request,
-  waiting: [Request],
-) -> Bool {
-  any other in waiting {
-    can_visit(rail, other) and other.is_ahead_of(request) and would_seal_out(rail, section, other)
-  }
-}
-
 // Of the SECUREs older than this one, the first in line whose floor can go nowhere but into the
 // section.
 fn older_in_need_of_room(
@@ -231,9 +231,37 @@ fn older_in_need_of_room(
   )?.id
 }
 
-// Of the aisles that requests with priority are waiting for, those that couldn't be opened even if
-// all people left and all holds ended. It's too slow to work this out again for each SECURE.
-pub fn locked_out_aisles(rail: Rail, waiting: [Request]) -> Set<Int> {
+// ## Visitors who have been hurried
+
+// The first in line that has to visit the section before this SECURE seals it. `has_turn_spec`
+// checks this for the older visitors, and `has_visit_ahead` for the hurried ones.
+fn Rivals.prior_visit(self, request: Request, section: Section, is_committed: Bool) -> RequestId? {
+  @waiting.first_where(
+    other => visits(other, @rail, section)
+      and (Int(other.id) < Int(request.id)
+        or (not is_committed and other.is_ahead_of(request) and not @is_locked_out(other)))
+  )?.id
+}
+
+// Whether sealing the section would seal out a visitor that's ahead in line, and could get in.
+spec fn has_visit_ahead(
+  rail: Rail,
+  section: Section,
+  request: Request,
+  waiting: [Request],
+) -> Bool {
+  any other in waiting {
+    can_visit(rail, other) and other.is_ahead_of(request) and would_seal_out(rail, section, other)
+  }
+}
+
+// A visitor is locked out if its aisle couldn't be opened even if all people left and all holds
+// ended. This knows that only of those with priority, since no other can pass a SECURE.
+fn Rivals.is_locked_out(self, visitor: Request) -> Bool {
+  visitor.goal is :face(face) and @locked_out.has(face.aisle())
+}
+
+fn locked_out_aisles(rail: Rail, waiting: [Request]) -> Set<Int> {
   proved require every request in waiting { request.goal.is_on(rail) }
   claim never panics
   claim are_locked_out(result, rail, waiting)
@@ -263,9 +291,7 @@ spec fn can_visit(rail: Rail, request: Request) -> Bool {
   request.goal is :face(face) and planner.plan(rail.vacated(), face.aisle()) is not none
 }
 
-fn wants_any(request: Request, aisles: Set<Int>) -> Bool {
-  request.goal is :face(face) and aisles.has(face.aisle())
-}
+// ## Giving way
 
 // Whether it's a SECURE with priority that has to let an ordinary request go first, or another
 // SECURE, which may be doing so itself. It then holds up only later, ordinary requests. Any other
@@ -273,21 +299,20 @@ fn wants_any(request: Request, aisles: Set<Int>) -> Bool {
 //
 // The same goes if it's waiting for a visitor who's locked out, and someone has been passed. The
 // urgent requests behind it could otherwise keep that older one waiting forever.
-pub fn gives_way(rail: Rail, request: Request, waiting: [Request], locked_out: Set<Int>) -> Bool {
-  proved require every other in waiting { other.goal.is_on(rail) }
-  proved require waiting.has(request) and are_locked_out(locked_out, rail, waiting)
+pub fn Rivals.gives_way(self, request: Request) -> Bool {
+  proved require @waiting.has(request)
   claim never panics
-  claim result == gives_way_spec(rail, request, waiting)
+  claim result == gives_way_spec(@rail, request, @waiting)
 
   if not request.has_priority() { return false }
   :section(section) = request.goal else return false
-  may_starve = section.is_clear(rail)
-    and waiting.any(other => other.times_passed > 0 and not other.has_priority())
-  older_in_need_of_room(rail, section, request.id, waiting) is not none
-    or waiting.any(
+  may_starve = section.is_clear(@rail)
+    and @waiting.any(other => other.times_passed > 0 and not other.has_priority())
+  older_in_need_of_room(@rail, section, request.id, @waiting) is not none
+    or @waiting.any(
       older => Int(older.id) < Int(request.id)
-        and visits(older, rail, section)
-        and (not older.has_priority() or (may_starve and wants_any(older, locked_out)))
+        and visits(older, @rail, section)
+        and (not older.has_priority() or (may_starve and @is_locked_out(older)))
     )
 }
 

@@ -6,7 +6,7 @@ import ./motors { Job }
 import ./planner { Span }
 import ./rail { Rail }
 import ./requests { is_in_line_order, Request }
-import ./secure_turn
+import ./secure_turn { Rivals }
 import ./shutting
 import ./verdict { Verdict }
 
@@ -14,12 +14,13 @@ import ./verdict { Verdict }
 pub fn judge(rail: Rail, job: Job?, ready: [Request], waiting: [Request]) -> List<Verdict> {
   proved require every request in waiting { request.goal.is_on(rail) }
   proved require is_in_line_order(waiting)
-  proved require if job is some(running) { running.fits(rail) }
+  proved require if job is some(running) { running.fits(rail) and not running.is_done() }
   claim never panics
   claim are_verdicts_on(result, rail, job, ready, waiting)
 
   vacated = rail.vacated()
-  locked_out = secure_turn.locked_out_aisles(rail, waiting)
+  rivals = Rivals(rail, waiting)
+  committed = if job is some(running) { secure_turn.committed_section(rail, running) } else { none }
   var reservations = List<Reservation>(), verdicts = List<Verdict>()
   for at, request in waiting {
     invariant verdicts.size == at and reservations.size == at
@@ -51,9 +52,7 @@ pub fn judge(rail: Rail, job: Job?, ready: [Request], waiting: [Request]) -> Lis
         plan else planner.either_way(vacated, aisle)
       }
       :section(section) => {
-        verdicts.push(
-          secure_turn.verdict_for_section(rail, job, request, section, waiting, locked_out)
-        )
+        verdicts.push(secure_turn.verdict_for_section(rivals, job, request, section, committed))
         shutting.plan(vacated, section).map(_ => Span { first: section.first, last: section.last })
       }
     }
@@ -61,7 +60,7 @@ pub fn judge(rail: Rail, job: Job?, ready: [Request], waiting: [Request]) -> Lis
     reservations.push(Reservation {
       request,
       needed,
-      gives_way: secure_turn.gives_way(rail, request, waiting, locked_out),
+      gives_way: rivals.gives_way(request),
       waits_for_motors: request.goal is :face(_) and verdicts[at] is :motors_busy,
     })
   }
@@ -123,8 +122,8 @@ pub fn is_awaited(job: Job, rail: Rail, waiting: [Request]) -> Bool {
 
   waiting.any(request => match request.goal {
     :face(face) => job.opens(face.aisle())
-    :section(section) => job.shuts(section)
-      and secure_turn.may_seal(rail, section, request, waiting, Set(), has_begun: true)
+    :section(section) =>
+      job.shuts(section) and secure_turn.has_turn(rail, section, request.id, waiting)
   })
 }
 
@@ -132,7 +131,8 @@ pub spec fn is_awaited_spec(job: Job, rail: Rail, waiting: [Request]) -> Bool {
   match job.task {
     :open(aisle, _) => any request in waiting { request.wants(aisle) }
     :shut(section, _) => any request in waiting {
-      request.goal == :section(section) and secure_turn.has_turn(rail, section, request.id, waiting)
+      request.goal == :section(section)
+        and secure_turn.has_turn_spec(rail, section, request.id, waiting)
     }
   }
 }

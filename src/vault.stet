@@ -433,17 +433,17 @@ pub fn Vault.tick(edit self) {
   edit job = @job else return
   job.tick(edit @rail)
   spec ticked = job
-  just_shut: Section? = if job.is_done() and job.task is :shut(section, _) { section } else { none }
+  committed = secure_turn.committed_section(@rail, job)
   if job.is_done() {
     // All who waited for this aisle share it, even if a request for another came between them.
     // A section that's now shut is sealed by `schedule`, in turn with any others.
     served = @waiting.filter(request => is_opened_by(request, job))
     @job = none
-    prove ticked.task is :open(..) or (served.is_empty() and can_secure(self, just_shut))
+    prove ticked.task is :open(..) or (served.is_empty() and can_secure(self, committed))
     @serve(served)
   }
 
-  @schedule(just_shut)
+  @schedule(committed)
   prove every number in 1..@rail.carriage_count() + 1 {
     @motor(number) is none or @motor(number) == ticked.motor(number)
   }
@@ -452,22 +452,23 @@ pub fn Vault.tick(edit self) {
 // ## Scheduling
 
 // Acts on one request at a time, until all that are left have to wait. A hold, a seal or a new job
-// changes what the others can do, so they're judged again each time.
-fn Vault.schedule(edit self, just_shut: Section? = none) {
+// changes what the others can do, so they're judged again each time. A tick passes `committed`,
+// since it may have just dropped the job that shut that section.
+fn Vault.schedule(edit self, committed: Section? = none) {
   claim never panics
   claim terminates
   claim is_settled(self) and only_serves(old self, self) and stops_only_for_seals(old self, self)
-  claim if can_secure(old self, just_shut) { has_secured(old self, self) }
+  claim if can_secure(old self, committed) { has_secured(old self, self) }
 
   spec start = self
   loop {
     decreases 2 * @waiting.size + if @job is none { 1 } else { 0 }
     invariant only_serves(start, self) and stops_only_for_seals(start, self)
     invariant tells_only_of_secured_sections(start, self)
-    invariant if can_secure(start, just_shut) { has_secured(start, self) or identical(self, start) }
+    invariant if can_secure(start, committed) { has_secured(start, self) or identical(self, start) }
 
     spec before = self
-    if secure_turn.next_to_seal(@rail, @job, @waiting, just_shut) is some(request) {
+    if secure_turn.next_to_seal(@rail, @job, @waiting, committed) is some(request) {
       @seal(request)
     } else {
       verdicts = @verdicts()

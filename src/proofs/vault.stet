@@ -36,9 +36,9 @@ spec fn stops_only_for_seals(before: Vault, after: Vault) -> Bool {
 
 spec fn has_started_job(vault: Vault) -> Bool { vault.job is some(job) and job.has_started() }
 
-spec fn can_secure(vault: Vault, just_shut: Section?) -> Bool {
+spec fn can_secure(vault: Vault, committed: Section?) -> Bool {
   any request in vault.waiting {
-    secure_turn.is_due_to_seal(vault.rail, vault.job, request, vault.waiting, just_shut)
+    secure_turn.is_due_to_seal(vault.rail, vault.job, request, vault.waiting, committed)
   }
 }
 
