@@ -73,7 +73,7 @@ pub spec fn Job.fits(self, rail: Rail) -> Bool { is_under_way(@course, @moves, r
 pub fn Job.new(rail: Rail, task: Task) -> Job {
   proved require task.is_best(rail)
   claim never panics
-  claim result.task == task and result.ticks_taken == 0
+  claim result.task == task and result.ticks_taken == 0 and not result.has_started()
   claim result.fits(rail) and result.may_continue(rail) and not result.is_done()
 
   course = match task {
@@ -185,12 +185,7 @@ pub fn Job.opens(self, aisle: Int) -> Bool { @task is :open(own, _) and own == a
 pub fn Job.shuts(self, section: Section) -> Bool { @task is :shut(own, _) and own == section }
 
 // Whether the first motor has started. Until then, the job is only a plan.
-pub fn Job.has_started(self) -> Bool {
-  // Other claims share this function with the code, so they'd miss a slip in it.
-  claim result == (@ticks_taken > 0)
-
-  @ticks_taken > 0
-}
+pub fn Job.has_started(self) -> Bool { @ticks_taken > 0 }
 
 pub fn Job.is_done(self) -> Bool { @moves.is_empty() }
 
@@ -230,7 +225,7 @@ pub proof fn a_seal_stops_only_what_would_part_it(
 pub fn Job.tick(edit self, edit rail: Rail) {
   proved require @fits(rail) and @may_continue(rail) and not @is_done()
   claim never panics
-  claim @fits(rail) and @may_continue(rail)
+  claim @has_started() and @fits(rail) and @may_continue(rail)
   claim @task == old @task and @course == old @course and @ticks_taken == old @ticks_taken + 1
   claim every number, offset in old rail.offsets {
     rail.offsets[number] == offset or @task.moves(number)
