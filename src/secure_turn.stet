@@ -187,7 +187,7 @@ pub fn has_turn(rail: Rail, section: Section, id: RequestId, waiting: [Request])
   claim never panics
   claim result == has_turn_spec(rail, section, id, waiting)
 
-  not waiting.any(older => Int(older.id) < Int(id) and visits(older, rail, section))
+  not waiting.any(older => is_older_visit(older, rail, section, id))
     and older_in_need_of_room(rail, section, id, waiting) is none
 }
 
@@ -211,6 +211,10 @@ fn visits(request: Request, rail: Rail, section: Section) -> Bool {
   request.goal is :face(face)
     and section.has(face.aisle())
     and not rail.aisles[face.aisle()].is_sealed
+}
+
+fn is_older_visit(request: Request, rail: Rail, section: Section, than: RequestId) -> Bool {
+  Int(request.id) < Int(than) and visits(request, rail, section)
 }
 
 // Of the SECUREs older than this one, the first in line whose floor can go nowhere but into the
@@ -293,40 +297,75 @@ spec fn can_visit(rail: Rail, request: Request) -> Bool {
 
 // ## Giving way
 
-// Whether it's a SECURE with priority that has to let an ordinary request go first, or another
-// SECURE, which may be doing so itself. It then holds up only later, ordinary requests. Any other
-// might be holding up the one that it's waiting for, and they'd all wait forever.
-//
-// The same goes if it's waiting for a visitor who's locked out, and someone has been passed. The
-// urgent requests behind it could otherwise keep that older one waiting forever.
+// A SECURE keeps those behind it in line out of its section. But one with priority has gone ahead
+// of others, and in two cases that could keep them waiting forever. It then gives way, and keeps
+// out only later, ordinary requests.
 pub fn Rivals.gives_way(self, request: Request) -> Bool {
   proved require @waiting.has(request)
   claim never panics
   claim result == gives_way_spec(@rail, request, @waiting)
 
-  if not request.has_priority() { return false }
-  :section(section) = request.goal else return false
-  may_starve = section.is_clear(@rail)
-    and @waiting.any(other => other.times_passed > 0 and not other.has_priority())
-  older_in_need_of_room(@rail, section, request.id, @waiting) is not none
-    or @waiting.any(
-      older => Int(older.id) < Int(request.id)
-        and visits(older, @rail, section)
-        and (not older.has_priority() or (may_starve and @is_locked_out(older)))
-    )
+  request.has_priority()
+    and request.goal is :section(section)
+    and (@risks_starving(request.id, section) or @risks_circle(request.id, section))
 }
 
-// Whether it's a SECURE with priority that would seal out an older ordinary request or SECURE. A
-// visitor who can't get in counts too, if the section is clear and an ordinary request has been
-// passed.
 pub spec fn gives_way_spec(rail: Rail, request: Request, waiting: [Request]) -> Bool {
-  request.has_priority() and request.goal is :section(section) and any older in waiting {
-    Int(older.id) < Int(request.id)
+  request.has_priority()
+    and request.goal is :section(section)
+    and (risks_circle_spec(rail, section, request.id, waiting)
+      or risks_starving_spec(rail, section, request.id, waiting))
+}
+
+// Whether it has to let an ordinary request go first, or another SECURE, which may be doing so
+// itself. A request that it kept out might be holding up the one that it's waiting for.
+fn Rivals.risks_circle(self, id: RequestId, section: Section) -> Bool {
+  claim never panics
+  claim result == risks_circle_spec(@rail, section, id, @waiting)
+
+  older_in_need_of_room(@rail, section, id, @waiting) is not none
+    or @waiting.any(older => is_older_visit(older, @rail, section, id) and not older.has_priority())
+}
+
+spec fn risks_circle_spec(rail: Rail, section: Section, id: RequestId, waiting: [Request]) -> Bool {
+  any older in waiting {
+    Int(older.id) < Int(id)
       and would_seal_out(rail, section, older)
-      and (older.goal is :section(_)
-        or not older.has_priority()
-        or (not can_visit(rail, older)
-          and section.is_clear(rail)
-          and any other in waiting { other.times_passed > 0 and not other.has_priority() }))
+      and (older.goal is :section(_) or not older.has_priority())
   }
+}
+
+// Whether its section is clear, but it's stuck behind an urgent visitor who's locked out, while an
+// ordinary request that a HURRY has passed is waiting. An urgent request that it kept out could
+// hold that one up until the carriages are freed.
+fn Rivals.risks_starving(self, id: RequestId, section: Section) -> Bool {
+  proved require section.is_on(@rail)
+  claim never panics
+  claim result == risks_starving_spec(@rail, section, id, @waiting)
+
+  if @locked_out.is_empty() { return false }
+  section.is_clear(@rail)
+    and @waiting.any(
+      older => is_older_visit(older, @rail, section, id)
+        and older.has_priority()
+        and @is_locked_out(older)
+    )
+    and @waiting.any(other => other.times_passed > 0 and not other.has_priority())
+}
+
+spec fn risks_starving_spec(
+  rail: Rail,
+  section: Section,
+  id: RequestId,
+  waiting: [Request],
+) -> Bool {
+  section.is_clear(rail)
+    and (any other in waiting { other.times_passed > 0 and not other.has_priority() })
+    and any older in waiting {
+      Int(older.id) < Int(id)
+        and older.goal is :face(_)
+        and older.has_priority()
+        and would_seal_out(rail, section, older)
+        and not can_visit(rail, older)
+    }
 }
