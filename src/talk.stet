@@ -27,7 +27,7 @@ pub const options: listener.Options = listener.Options {
 // However a connection ends, its requests end with it, so that it can't keep an aisle forever.
 unique type Session { client: ClientId } cleanup disconnect(client)
 
-fn disconnect(client: ClientId) { state.change(vault => vault.disconnect(client)) }
+pub fn disconnect(client: ClientId) { state.change(vault => vault.disconnect(client)) }
 
 pub fn handle_connection(edit connection: listener.Connection) {
   session = Session { client: state.change(vault => vault.connect()) }
@@ -73,7 +73,7 @@ fn announce(edit connection: listener.Connection, client: ClientId) {
   }
 }
 
-fn run(client: ClientId, command: Command) -> Text {
+pub fn run(client: ClientId, command: Command) -> Text {
   match command {
     :query(query) => return shared_state.read(Shared, vault => report.answer(vault, query))
     :open(face) => return "OK {Int(state.change(vault => vault.open(client, face)))}"
