@@ -1,69 +1,36 @@
-// Holds the vault to the model after each command.
+// Holds the vault to the model after each command, and brings the model up to date.
 import ./model { aisle_causes, clients, Closing, layout_of, Model, number, Opening, Ticket }
 import ./server
+import ./status { Status }
 
-pub fn observe(edit model: Model, verb: Str) { model.look(verb) }
+// `verb` is the command that has just been accepted. It's anything else after a refusal or a
+// disconnect.
+pub fn observe(edit model: Model, verb: Str) {
+  shown = status.parse(server.send(0, "STATUS"))
+  model.follow_carriages(verb, shown)
+  model.waiting = shown.reasons_by_id()
+  model.follow_notices(verb)
+  model.check_status(shown)
+  model.follow_opening(verb, shown)
+  model.follow_closing(verb, shown)
+  model.check_waits(verb)
+}
 
-fn Model.look(edit self, verb: Str) {
+// ## The carriages
+
+// Checks how they've moved since the last command, and notes where they are.
+fn Model.follow_carriages(edit self, verb: Str, shown: Status) {
   is_tick = verb == "TICK"
-  var gaps = List<Int>(), motors = Map<Int, Int>(), opening: Int? = none
-  var closing: List<Int>? = none
-  @waiting = Map()
-  status = server.send(0, "STATUS")
-  for line in status.lines() {
-    words = line.words().list()
-    match words {
-      ["aisle", _, gap, ..] => gaps.push(number(gap[4..]))
-      ["carriage", name, ..] if line.ends_with("motor=left") => motors[number(name)] = -1
-      ["carriage", name, ..] if line.ends_with("motor=right") => motors[number(name)] = 1
-      ["request", id, _, "opening"] => opening = @tickets[number(id)].aisle
-      ["request", id, _, "closing"] => closing = @securing[number(id)].aisles
-      ["request", id, _, "waiting", ..] => @waiting[number(id)] = words[4..].map(word => "{word}")
-      else => {}
-    }
-  }
-
+  gaps = shown.gaps
   expect gaps.sum() == @spare and gaps.all(gap => gap >= 0)
   if not is_tick { expect gaps == @gaps }
   @check_no_harm(gaps)
   shifts = List.filled_by(gaps.size, at => gaps[..at].sum() - @gaps[..at].sum())
-  expect @count_starts(motors, shifts) <= if is_tick { 1 } else { 0 }
+  expect @count_starts(shown.motors, shifts) <= if is_tick { 1 } else { 0 }
   if @closing is none { @count_carriages(shifts) } else { @check_closing(gaps) }
-  @check_opening_goes_on(verb, gaps, motors, opening)
+  @check_opening_goes_on(verb, shown)
   @gaps = gaps
-  @motors = motors
-
-  // The order of the notices matters, since each seal changes what the next SECURE may do.
-  served = server.peek_at_notices()
-  for client in 1..=clients {
-    told = server.take_notices(client)
-    expect told == served.filter(id => @client_of(id) == client)
-  }
-
-  var newcomers = List<Int>()
-  for id in served {
-    if @is_newcomer(id, is_tick) { newcomers.push(id) }
-    if @securing.has(id) { @note_secured(id) } else { @note_ready(id) }
-  }
-
-  for id in newcomers { @check_no_turn_taken(id) }
-
-  is_obstacle = verb is "ENTER" | "LEAVE" | "DROP" | "GLITCH" | "LOCK" | "BREAK" | "SEAL"
-  @check_status(status.lines())
-  @follow_opening(opening, is_tick, is_obstacle)
-  @follow_closing(closing, is_tick, is_obstacle)
-  for id, reasons in @waiting {
-    if @tickets.has(id) { @check_reasons(id, reasons) }
-    @check_no_circle(id)
-  }
-
-  @check_nobody_is_starved()
-
-  if verb == "HURRY" { @check_who_has_motors() }
-  for id, securing in @securing {
-    expect (@waiting.get(id) else []) == @reasons_to_wait(id)
-    if not @waiting.has(id) { expect securing.aisles.any(at => gaps[at] > 0) }
-  }
+  @motors = shown.motors
 }
 
 fn Model.check_no_harm(self, gaps: [Int]) {
@@ -88,18 +55,6 @@ fn Model.count_starts(self, motors: Map<Int, Int>, shifts: [Int]) -> Int {
   starts
 }
 
-// No request and no tick stops an opening whose motors are running, unless it's finished.
-fn Model.check_opening_goes_on(self, verb: Str, gaps: [Int], motors: Map<Int, Int>, now: Int?) {
-  was = @opening else return
-  if @motors.is_empty() { return }
-  match verb {
-    "OPEN" | "SECURE" | "HURRY" | "UNSEAL" | "INSPECT" | "PICKUP" | "UNLOCK" | "REPAIR" =>
-      expect now == was.aisle and motors == @motors
-    "TICK" => expect now == was.aisle or gaps[was.aisle] == 900
-    else => {}
-  }
-}
-
 fn Model.count_carriages(edit self, shifts: [Int]) {
   for carriage, shift in shifts {
     if shift == 0 { continue }
@@ -120,11 +75,36 @@ fn Model.check_closing(edit self, gaps: [Int]) {
   expect not closing.layouts.is_empty()
 }
 
-// Whether it's for a face in an aisle that wasn't opened for it, and that its client doesn't hold.
-fn Model.is_newcomer(self, id: Int, is_tick: Bool) -> Bool {
-  ticket = @tickets.get(id) else return false
-  not (is_tick and @opening?.aisle == ticket.aisle)
-    and not @tickets.any((_, held) => held == Ticket { ..ticket, is_ready: true })
+// No request and no tick stops an opening whose motors are running, unless it's finished.
+fn Model.check_opening_goes_on(self, verb: Str, shown: Status) {
+  now = @aisle_being_opened(shown)
+  was = @opening else return
+  if @motors.is_empty() { return }
+  match verb {
+    "OPEN" | "SECURE" | "HURRY" | "UNSEAL" | "INSPECT" | "PICKUP" | "UNLOCK" | "REPAIR" =>
+      expect now == was.aisle and shown.motors == @motors
+    "TICK" => expect now == was.aisle or shown.gaps[was.aisle] == 900
+    else => {}
+  }
+}
+
+// ## The notices
+
+// Each client is told of its own requests, and each request was served in its turn.
+fn Model.follow_notices(edit self, verb: Str) {
+  // Their order matters, since each seal changes what the next SECURE may do.
+  served = server.peek_at_notices()
+  for client in 1..=clients {
+    expect server.take_notices(client) == served.filter(id => @client_of(id) == client)
+  }
+
+  var newcomers = List<Int>()
+  for id in served {
+    if @is_newcomer(id, is_tick: verb == "TICK") { newcomers.push(id) }
+    if @securing.has(id) { @note_secured(id) } else { @note_ready(id) }
+  }
+
+  for id in newcomers { @check_no_turn_taken(id) }
 }
 
 fn Model.note_ready(edit self, id: Int) {
@@ -147,6 +127,13 @@ fn Model.note_secured(edit self, id: Int) {
   _ = @securing.swap_remove(id)
 }
 
+// Whether it's for a face in an aisle that wasn't opened for it, and that its client doesn't hold.
+fn Model.is_newcomer(self, id: Int, is_tick: Bool) -> Bool {
+  ticket = @tickets.get(id) else return false
+  not (is_tick and @opening?.aisle == ticket.aisle)
+    and not @tickets.any((_, held) => held == Ticket { ..ticket, is_ready: true })
+}
+
 // Nobody who's ahead of a newcomer is left waiting for the motors to open an aisle, or for the
 // newcomer's hold if it needs only visits to end.
 fn Model.check_no_turn_taken(self, id: Int) {
@@ -167,49 +154,49 @@ fn Model.check_no_turn_taken(self, id: Int) {
   }
 }
 
-// STATUS shows all that's true and nothing else, and every request that hasn't ended.
-fn Model.check_status(self, lines: [Str]) {
-  expect lines[0] == "OK {lines.size - 1}"
-  var facts = Map<Text, Int>(), is_ready = Map<Int, Bool>()
-  for line in lines[1..] {
-    words = line.words().list()
-    if words[0] == "request" {
-      expect not is_ready.has(number(words[1]))
-      is_ready[number(words[1])] = words[3] == "ready"
-      continue
-    }
+// ## The status
 
-    for note in words[2..] {
-      (name, value) = note.cut('=')
-      if name is "gap" | "motor" { continue }
-      cause = name.replace("people", "occupied").replace("boxes", "box")
-      facts["{cause}:{words[1]}"] = number(value else "1")
-    }
-  }
-
+// STATUS shows all that's true and nothing else, and every request that hasn't ended. Those that
+// are ready come first, and then the rest in their order in line.
+fn Model.check_status(self, shown: Status) {
   var expected = Map.of(@true_facts(), fact => (fact, @count(fact)))
   for _, ticket in @tickets {
     if ticket.is_ready { expected["held:{ticket.aisle}"] = 1 }
   }
 
-  expect facts == expected
-  expect is_ready == Map.of(@ids(), id => (id, @tickets.get(id)?.is_ready == true))
-  ready = is_ready.keys().filter(id => is_ready[id])
-  expect is_ready.keys()
-    == ready + @ids().filter(id => not is_ready[id]).sorted_by(id => @place(id))
+  expect shown.facts == expected
+  ready = shown.ids_that_are("ready")
+  expect ready.sorted() == @tickets.keys().filter(id => @tickets[id].is_ready).sorted()
+  expect shown.requests.map(listed => listed.id)
+    == ready + @ids().filter(id => not ready.has(id)).sorted_by(id => @place(id))
+}
+
+// ## What the motors are working on
+
+fn Model.aisle_being_opened(self, shown: Status) -> Int? {
+  shown.ids_that_are("opening").map(id => @tickets[id].aisle).last()
+}
+
+fn Model.section_being_shut(self, shown: Status) -> List<Int>? {
+  shown.ids_that_are("closing").map(id => @securing[id].aisles).last()
+}
+
+// Whether the command may have got in the way of the motors.
+fn may_obstruct(verb: Str) -> Bool {
+  verb is "ENTER" | "LEAVE" | "DROP" | "GLITCH" | "LOCK" | "BREAK" | "SEAL"
 }
 
 // The count starts again for another aisle, after any change before the first tick, or if a new
 // obstacle may have stopped the motors.
-fn Model.follow_opening(edit self, aisle: Int?, is_tick: Bool, is_obstacle: Bool) {
-  now = aisle else {
+fn Model.follow_opening(edit self, verb: Str, shown: Status) {
+  now = @aisle_being_opened(shown) else {
     @opening = none
     return
   }
 
   fewest = @fewest_carriages(now) else panic("an aisle is opening with no room for it")
-  if @opening is some(was) and was.aisle == now and (was.has_begun or is_tick) {
-    @opening = if is_obstacle and @motors.is_empty() {
+  if @opening is some(was) and was.aisle == now and (was.has_begun or verb == "TICK") {
+    @opening = if may_obstruct(verb) and @motors.is_empty() {
       Opening { aisle: now, allowed: max(fewest, was.allowed - was.moved.size), has_begun: true }
     } else {
       Opening { ..was, has_begun: true }
@@ -219,21 +206,38 @@ fn Model.follow_opening(edit self, aisle: Int?, is_tick: Bool, is_obstacle: Bool
   }
 }
 
-fn Model.follow_closing(edit self, section: List<Int>?, is_tick: Bool, is_obstacle: Bool) {
-  aisles = section else {
+fn Model.follow_closing(edit self, verb: Str, shown: Status) {
+  aisles = @section_being_shut(shown) else {
     @closing = none
     return
   }
 
   var closing = Closing { aisles, layouts: [@best_way(aisles)] }
-  if @closing is some(was) and was.aisles == aisles and (was.has_begun or is_tick) {
+  if @closing is some(was) and was.aisles == aisles and (was.has_begun or verb == "TICK") {
     // A new plan may itself be made afresh, for as long as no motor is on.
-    may_be_new = @motors.is_empty() and (is_obstacle or was.layouts.size > 1)
+    may_be_new = @motors.is_empty() and (may_obstruct(verb) or was.layouts.size > 1)
     closing.layouts = if may_be_new { was.layouts + closing.layouts } else { was.layouts }
     closing.has_begun = true
   }
 
   @closing = closing
+}
+
+// ## The reasons for waiting
+
+fn Model.check_waits(self, verb: Str) {
+  for id, reasons in @waiting {
+    if @tickets.has(id) { @check_reasons(id, reasons) }
+    @check_no_circle(id)
+  }
+
+  for id, securing in @securing {
+    expect (@waiting.get(id) else []) == @reasons_to_wait(id)
+    if not @waiting.has(id) { expect securing.aisles.any(at => @gaps[at] > 0) }
+  }
+
+  @check_nobody_is_starved()
+  if verb == "HURRY" { @check_who_has_motors() }
 }
 
 // The reasons have to be true, and to be all that's in the way.
