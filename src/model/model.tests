@@ -216,8 +216,40 @@ pub fn Model.refusal(self, client: Int, verb: Str, argument: Str) -> Text? {
   }
 }
 
+// Notes what a command means, now that it has been accepted.
+pub fn Model.note(edit self, client: Int, verb: Str, argument: Str, reply: Str) {
+  match verb {
+    "OPEN" => {
+      aisle = number(argument[..argument.size - 1]) - if argument.ends_with("L") { 1 } else { 0 }
+      expect not @ids().has(number(reply[3..]))
+      @tickets[number(reply[3..])] = Ticket { client, aisle }
+    }
+    "SECURE" => {
+      expect not @ids().has(number(reply[3..]))
+      @securing[number(reply[3..])] = Securing { client, aisles: section(argument) }
+    }
+    "DONE" => {
+      _ = @tickets.swap_remove(number(argument))
+      _ = @securing.swap_remove(number(argument))
+    }
+    "HURRY" => _ = @urgent.add(number(argument))
+    "ENTER" => @facts.increment("occupied:{argument}")
+    "LEAVE" if @is_true("occupied:{argument}") => @facts["occupied:{argument}"] -= 1
+    "LEAVE" | "GLITCH" => @facts["uncertain:{argument}"] = 1
+    "INSPECT" => @facts["uncertain:{argument}"] = 0
+    "DROP" => @facts.increment("box:{argument}")
+    "PICKUP" => @facts["box:{argument}"] -= 1
+    "LOCK" | "UNLOCK" => @facts["locked:{argument}"] = if verb == "LOCK" { 1 } else { 0 }
+    "BREAK" | "REPAIR" => @facts["broken:{argument}"] = if verb == "BREAK" { 1 } else { 0 }
+    "SEAL" | "UNSEAL" => for at in section(argument) {
+      @facts["sealed:{at}"] = if verb == "SEAL" { 1 } else { 0 }
+    }
+    else => {}
+  }
+}
+
 // The aisles that "2" or "2 4" names.
-pub fn section(argument: Str) -> List<Int> {
+fn section(argument: Str) -> List<Int> {
   ends = argument.words().map(number)
   List.filled_by(ends[ends.size - 1] - ends[0] + 1, at => ends[0] + at)
 }

@@ -5,10 +5,12 @@ import ../rail { AisleCount, CarriageCount, Rail }
 import ../state { Shared }
 import ../vault { Vault }
 import ./checks
-import ./model { clients, Model, number, section, Securing, Ticket }
+import ./model { clients, Model, number }
 import ./server
 
-// Sends a command, and notes what it means if it's accepted.
+// ## Playing the clients
+
+// Sends a command, and checks its reply and all that follows from it.
 fn Model.act(edit self, client: Int, verb: Str, argument: Str) {
   reply = server.send(client, "{verb} {argument}")
   if @refusal(client, verb, argument) is some(word) {
@@ -17,36 +19,15 @@ fn Model.act(edit self, client: Int, verb: Str, argument: Str) {
   }
 
   expect reply.starts_with("OK")
-  match verb {
-    "OPEN" => {
-      aisle = number(argument[..argument.size - 1]) - if argument.ends_with("L") { 1 } else { 0 }
-      expect not @ids().has(number(reply[3..]))
-      @tickets[number(reply[3..])] = Ticket { client, aisle }
-    }
-    "SECURE" => {
-      expect not @ids().has(number(reply[3..]))
-      @securing[number(reply[3..])] = Securing { client, aisles: section(argument) }
-    }
-    "DONE" => {
-      _ = @tickets.swap_remove(number(argument))
-      _ = @securing.swap_remove(number(argument))
-    }
-    "HURRY" => _ = @urgent.add(number(argument))
-    "ENTER" => @facts.increment("occupied:{argument}")
-    "LEAVE" if @is_true("occupied:{argument}") => @facts["occupied:{argument}"] -= 1
-    "LEAVE" | "GLITCH" => @facts["uncertain:{argument}"] = 1
-    "INSPECT" => @facts["uncertain:{argument}"] = 0
-    "DROP" => @facts.increment("box:{argument}")
-    "PICKUP" => @facts["box:{argument}"] -= 1
-    "LOCK" | "UNLOCK" => @facts["locked:{argument}"] = if verb == "LOCK" { 1 } else { 0 }
-    "BREAK" | "REPAIR" => @facts["broken:{argument}"] = if verb == "BREAK" { 1 } else { 0 }
-    "SEAL" | "UNSEAL" => for at in section(argument) {
-      @facts["sealed:{at}"] = if verb == "SEAL" { 1 } else { 0 }
-    }
-    else => {}
-  }
-
+  @note(client, verb, argument, reply)
   checks.observe(edit self, verb)
+}
+
+fn Model.disconnect(edit self, client: Int) {
+  server.disconnect(client)
+  @tickets.retain((_, ticket) => ticket.client != client)
+  @securing.retain((_, securing) => securing.client != client)
+  checks.observe(edit self, "disconnect")
 }
 
 fn Model.tick(edit self, count: Int) {
@@ -57,10 +38,6 @@ fn Model.tick(edit self, count: Int) {
 fn Model.ask(edit self, client: Int, aisle: Int) -> Int {
   @act(client, "OPEN", if aisle == 0 { "1L" } else { "{aisle}R" })
   @tickets.keys().max() else panic("it was accepted")
-}
-
-fn Model.random_face(self, edit rng: random.Rng) -> Text {
-  "{rng.below(@gaps.size - 1) + 1}{if rng.below(2) == 0 { "L" } else { "R" }}"
 }
 
 // Undoes one thing that has been done, such as a lock.
@@ -78,19 +55,33 @@ fn Model.clear(edit self, fact: Str) {
   @act(1, verb, place else panic("a fact has a place"))
 }
 
+fn Model.clear_every_fact(edit self) {
+  while @true_facts().first() is some(fact) { @clear("{fact}") }
+}
+
+// Those that become ready meanwhile are left.
+fn Model.end_ready_requests(edit self) {
+  for id, ticket in copy @tickets {
+    if ticket.is_ready { @act(ticket.client, "DONE", "{id}") }
+  }
+}
+
+// ## Drawing
+
+fn random_rail(edit rng: random.Rng) -> Rail {
+  Rail(CarriageCount(rng.below(7) + 1), AisleCount(rng.below(2) + 1))
+}
+
+fn Model.random_face(self, edit rng: random.Rng) -> Text {
+  "{rng.below(@gaps.size - 1) + 1}{if rng.below(2) == 0 { "L" } else { "R" }}"
+}
+
 // Has the client try the command on any request, and then its owner, if that's someone else.
 fn Model.act_on_a_request(edit self, edit rng: random.Rng, client: Int, verb: Str) {
   id = rng.choice(@ids()) else return
   owner = @client_of(id) else panic("it hasn't ended")
   if client != owner { @act(client, verb, "{id}") }
   @act(owner, verb, "{id}")
-}
-
-fn Model.disconnect(edit self, client: Int) {
-  server.disconnect(client)
-  @tickets.retain((_, ticket) => ticket.client != client)
-  @securing.retain((_, securing) => securing.client != client)
-  checks.observe(edit self, "disconnect")
 }
 
 fn Model.take_random_step(edit self, edit rng: random.Rng) {
@@ -112,74 +103,67 @@ fn Model.take_random_step(edit self, edit rng: random.Rng) {
   }
 }
 
-fn random_rail(edit rng: random.Rng) -> Rail {
-  Rail(CarriageCount(rng.below(7) + 1), AisleCount(rng.below(2) + 1))
-}
-
-test "whatever clients do, nobody is harmed, the fewest carriages move, and all are served" {
-  set_time_limit(120s)
-  var rng = random.new(each(0..60))
-  rail = random_rail(edit rng)
-  var model = Model(rail)
-  with Shared = shared_state.new(Vault(rail)) {
-    for _ in 0..300 { model.take_random_step(edit rng) }
-
-    while model.true_facts().first() is some(fact) { model.clear("{fact}") }
-
-    // Each round is long enough to open one aisle, however the carriages stand.
-    for _ in 0..model.tickets.size + 1 {
-      for id, ticket in copy model.tickets {
-        if ticket.is_ready { model.act(ticket.client, "DONE", "{id}") }
-      }
-
-      model.tick(25)
-    }
-
-    expect model.tickets.size == 0
+fn Model.take_step_with_sections(edit self, edit rng: random.Rng, hurries: Bool) {
+  first = rng.below(@gaps.size)
+  aisles = "{first} {first + rng.below(@gaps.size + 1 - first)}"
+  match rng.below(12) {
+    0 | 1 => @act(rng.below(clients) + 1, "SECURE", aisles)
+    2 => @act(1, "UNSEAL", aisles)
+    3 | 4 if hurries => @act(rng.below(clients) + 1, "OPEN", @random_face(edit rng))
+    5 | 6 if hurries => @act_on_a_request(edit rng, rng.below(clients) + 1, "HURRY")
+    else => @take_random_step(edit rng)
   }
 }
 
-fn play_with_sections(seed: Int, hurries: Bool) {
+// ## Sessions in which anything may happen
+
+// Which commands a session has. A round is long enough to open one aisle or, if there are SECUREs,
+// to shut one section, however the carriages stand.
+table Mix  | ticks_per_round: Int {
+  faces    | 25
+  sections | 45
+  hurries  | 45
+}
+
+// Takes 300 drawn steps, and then clears the vault, after which every request has to be served.
+fn play(seed: Int, mix: Mix) {
   var rng = random.new(seed)
   rail = random_rail(edit rng)
   var model = Model(rail)
   with Shared = shared_state.new(Vault(rail)) {
     for _ in 0..300 {
-      first = rng.below(model.gaps.size)
-      aisles = "{first} {first + rng.below(model.gaps.size + 1 - first)}"
-      match rng.below(12) {
-        0 | 1 => model.act(rng.below(clients) + 1, "SECURE", aisles)
-        2 => model.act(1, "UNSEAL", aisles)
-        3 | 4 if hurries => model.act(rng.below(clients) + 1, "OPEN", model.random_face(edit rng))
-        5 | 6 if hurries => model.act_on_a_request(edit rng, rng.below(clients) + 1, "HURRY")
-        else => model.take_random_step(edit rng)
+      match mix {
+        :faces => model.take_random_step(edit rng)
+        :sections | :hurries => model.take_step_with_sections(edit rng, hurries: mix is :hurries)
       }
     }
 
-    // Each round is long enough to shut one section, however the carriages stand.
     for _ in 0..model.ids().size + 1 {
-      while model.true_facts().first() is some(fact) { model.clear("{fact}") }
-
-      for id, ticket in copy model.tickets {
-        if ticket.is_ready { model.act(ticket.client, "DONE", "{id}") }
-      }
-
-      model.tick(45)
+      model.clear_every_fact()
+      model.end_ready_requests()
+      model.tick(mix.ticks_per_round)
     }
 
     expect model.ids() == []
   }
 }
 
+test "whatever clients do, nobody is harmed, the fewest carriages move, and all are served" {
+  set_time_limit(120s)
+  play(each(0..60), :faces)
+}
+
 test "with SECUREs among them, each seals just its section by the best way, and all are served" {
   set_time_limit(120s)
-  play_with_sections(each(0..60), hurries: false)
+  play(each(0..60), :sections)
 }
 
 test "with HURRYs too, the line keeps its order, nobody is sealed out, and all are served" {
   set_time_limit(120s)
-  play_with_sections(each(0..40), hurries: true)
+  play(each(0..40), :hurries)
 }
+
+// ## Nobody loses a turn
 
 // People and a doubt keep the requests waiting until they've all been made. They crowd around
 // the stuck carriages, and most of the later ones are hurried.
@@ -213,10 +197,7 @@ test "whatever is locked or broken, nobody is left waiting for a later request" 
     for aisle in [0, size - 1] { model.act(1, "LEAVE", "{aisle}") }
 
     while model.waiting.size < model.ids().size {
-      for id, ticket in copy model.tickets {
-        if ticket.is_ready { model.act(ticket.client, "DONE", "{id}") }
-      }
-
+      model.end_ready_requests()
       model.tick(1)
     }
   }
@@ -250,10 +231,39 @@ test "however many requests are freed at once, none takes the turn of one that's
         model.tick(rng.below(2) * 25)
       }
 
-      while model.true_facts().first() is some(fact) { model.clear("{fact}") }
+      model.clear_every_fact()
     }
   }
 }
+
+test "however sections are secured, hurried and unsealed, work that has started ends on time" {
+  set_time_limit(120s)
+  var rng = random.new(each(0..60))
+  rail = Rail(CarriageCount(rng.below(5) + 4), AisleCount(rng.below(2) + 1))
+  var model = Model(rail)
+  with Shared = shared_state.new(Vault(rail)) {
+    last = model.gaps.size - 1
+    model.act(1, "SEAL", "{last - 1}")
+    if rng.below(2) == 0 {
+      _ = model.ask(1, rng.below(2) + 1)
+    } else {
+      model.act(1, "SECURE", "2 {last}")
+    }
+
+    // It takes a tick for each carriage, and 17 more.
+    for _ in 0..last + 17 {
+      model.tick(1)
+      aisle = "{rng.below(last + 1)}"
+      model.act(2, "SECURE", aisle)
+      if rng.below(4) == 0 { model.act_on_a_request(edit rng, 2, "HURRY") }
+      model.act(2, "UNSEAL", aisle)
+    }
+
+    expect not model.securing.has(1) and model.tickets.all((_, ticket) => ticket.is_ready)
+  }
+}
+
+// ## Nobody waits for long
 
 // Every request for a face is ended within one stay of its READY, but first its client asks for
 // that aisle again. Other SECUREs come too, and nobody unseals anything.
@@ -291,33 +301,6 @@ test "however later requests overlap, a SECURE is soon served" {
       model.tick(1)
       now += 1
     }
-  }
-}
-
-test "however sections are secured, hurried and unsealed, work that has started ends on time" {
-  set_time_limit(120s)
-  var rng = random.new(each(0..60))
-  rail = Rail(CarriageCount(rng.below(5) + 4), AisleCount(rng.below(2) + 1))
-  var model = Model(rail)
-  with Shared = shared_state.new(Vault(rail)) {
-    last = model.gaps.size - 1
-    model.act(1, "SEAL", "{last - 1}")
-    if rng.below(2) == 0 {
-      _ = model.ask(1, rng.below(2) + 1)
-    } else {
-      model.act(1, "SECURE", "2 {last}")
-    }
-
-    // It takes a tick for each carriage, and 17 more.
-    for _ in 0..last + 17 {
-      model.tick(1)
-      aisle = "{rng.below(last + 1)}"
-      model.act(2, "SECURE", aisle)
-      if rng.below(4) == 0 { model.act_on_a_request(edit rng, 2, "HURRY") }
-      model.act(2, "UNSEAL", aisle)
-    }
-
-    expect not model.securing.has(1) and model.tickets.all((_, ticket) => ticket.is_ready)
   }
 }
 
