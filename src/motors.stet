@@ -1,6 +1,6 @@
 // Carries out a plan, a tick at a time. One motor starts in each tick, beginning with the carriage
 // that's at the front of those that roll its way, so that each has room to roll when it starts.
-part proofs/motors
+part specs/motors
 
 import ./conditions
 import ./planner { Span }
