@@ -90,7 +90,7 @@ pub type Vault {
   claim every method { tells_only_of_secured_sections(old self, self) }
   claim every method except [record] { seals_only_for_requests(old self, self, none) }
   // No request is lost, and only its client ends it. `hurry` has its own form of this claim.
-  claim every method except [finish, disconnect, take_news, hurry] {
+  claim every method except [finish, disconnect, end_requests, take_news, hurry] {
     every request: Request { is_kept(old self, self, request) }
   }
   // No request is left waiting when it could be served or started. The exceptions are steps of
@@ -207,14 +207,7 @@ pub fn Vault.finish(edit self, client: ClientId, id: RequestId) fails Refusal {
   }
 
   @check_owner(client, id)
-  @waiting.retain(request => request.id != id)
-  @unannounced.retain(request => request.id != id)
-  @ready.retain(request => request.id != id)
-  release_unused_aisles(edit @rail, @ready)
-  reconsider(edit @job, @rail, @waiting)
-  spec changed = self
-  @schedule()
-  proof job_is_kept(old self, changed, self)
+  @end_requests(request => request.id == id)
 }
 
 // Makes a request urgent, unless it's ready or urgent already.
@@ -260,9 +253,18 @@ pub fn Vault.disconnect(edit self, client: ClientId) {
     if request.client == client { not @has(request) } else { is_kept(old self, self, request) }
   }
 
-  @waiting.retain(request => request.client != client)
-  @unannounced.retain(request => request.client != client)
-  @ready.retain(request => request.client != client)
+  @end_requests(request => request.client == client)
+}
+
+fn Vault.end_requests(edit self, is_ended: pure fn(Request) -> Bool uses nothing) {
+  claim never panics
+  claim every request: Request {
+    if is_ended(request) { not @has(request) } else { is_kept(old self, self, request) }
+  }
+
+  @waiting.retain(request => not is_ended(request))
+  @unannounced.retain(request => not is_ended(request))
+  @ready.retain(request => not is_ended(request))
   release_unused_aisles(edit @rail, @ready)
   reconsider(edit @job, @rail, @waiting)
   spec changed = self
