@@ -7,10 +7,10 @@ part proofs/face_turn
 
 import ./motors { Job }
 import ./planner { Span }
-import ./rail { aisle_width, Rail }
+import ./rail { aisle_width, Rail, Section }
 import ./requests { ClientId, Face, Request, RequestId }
 import ./secure_turn
-import ./shutting { Section }
+import ./shutting
 import ./verdict { Verdict }
 
 // ## The verdict

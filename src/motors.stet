@@ -4,8 +4,8 @@ part specs/motors
 
 import ./conditions
 import ./planner { Span }
-import ./rail { aisle_width, Block, is_safe_change, Length, max_carriages, Rail, Side }
-import ./shutting { Section, Way }
+import ./rail { aisle_width, Block, is_safe_change, Length, max_carriages, Rail, Section, Side }
+import ./shutting { Way }
 
 const distance_per_tick = 50
 

@@ -6,7 +6,7 @@ fn job_for(rail: Rail, aisle: Int) -> Job {
 }
 
 fn job_to_shut(rail: Rail, first: Int, last: Int) -> Job {
-  section = Section { first, last }
+  section = Section(first, last)
   Job(rail, :shut(section, shutting.plan(rail, section) else panic("the section can be shut")))
 }
 
@@ -37,7 +37,7 @@ test "the furthest carriage sets off first, and the others follow a tick apart" 
 
 test "a sealed section waits for all of its motors, and then rolls as one" {
   var rail = Rail(3, 1)
-  rail.record(:seal(1, 2))
+  rail.record(:seal(Section(1, 2)))
   var job = job_for(rail, 0)
   for running in [[3], [2, 3]] {
     job.tick(edit rail)
@@ -105,7 +105,7 @@ test "a job opens its aisle by moving the carriages of its plan and no others" (
   gaps = List.filled_by(4, at => if seals[at] { 0 } else { Int(scraps[at]) })
   var rail = with_gaps(gaps[..2] + [1800 - gaps.sum()] + gaps[2..])
   for at, gap in rail.gaps() {
-    if gap == 0 { rail.record(:seal(at, at)) }
+    if gap == 0 { rail.record(:seal(Section(at, at))) }
   }
 
   target = Int(aisle) % 5

@@ -1,7 +1,7 @@
 // Explains why an aisle can't be opened, or a section can't be shut.
 import ./planner { floor_between }
-import ./rail { aisle_width, Rail }
-import ./shutting { Section }
+import ./rail { aisle_width, Rail, Section }
+import ./shutting
 
 pub type Cause = sealed | occupied | uncertain | box | held | locked | broken
 

@@ -31,7 +31,7 @@ test "something beyond the floor that's needed isn't listed" {
 
 test "a sealed aisle lists its seal, and whatever would still be in the way without it" {
   var rail = Rail(4, 2)
-  rail.record(:seal(1, 3))
+  rail.record(:seal(Section(1, 3)))
   rail.record(:aisle(0, :enter))
   expect labels(rail, 2) == "sealed:2"
   rail.record(:aisle(4, :enter))
@@ -39,7 +39,7 @@ test "a sealed aisle lists its seal, and whatever would still be in the way with
 }
 
 fn section_labels(rail: Rail, first: Int, last: Int) -> Text {
-  find_for_section(rail, Section { first, last }).map(obstacle => obstacle.label()).join(" ")
+  find_for_section(rail, Section(first, last)).map(obstacle => obstacle.label()).join(" ")
 }
 
 test "a section lists all that's in its aisles, and the rest only if every way is blocked" {
@@ -56,8 +56,8 @@ test "a section lists all that's in its aisles, and the rest only if every way i
 
 test "what blocks a section may be among its sealed neighbors, but not beyond them" {
   var rail = with_gaps([0, 0, 0, 900, 0, 0, 0])
-  rail.record(:seal(2, 2))
-  rail.record(:seal(4, 4))
+  rail.record(:seal(Section(2, 2)))
+  rail.record(:seal(Section(4, 4)))
   for aisle in [1, 2, 5] { rail.record(:aisle(aisle, :glitch)) }
 
   for carriage in [1, 5, 6] { rail.record(:carriage(carriage, :lock)) }
@@ -67,11 +67,11 @@ test "what blocks a section may be among its sealed neighbors, but not beyond th
 
 test "a side that can't take a section's floor has nothing in the way" {
   var rail = with_gaps([0, 900, 0])
-  rail.record(:seal(0, 0))
+  rail.record(:seal(Section(0, 0)))
   rail.record(:aisle(0, :glitch))
   rail.record(:carriage(1, :lock))
   rail.record(:carriage(2, :lock))
   expect section_labels(rail, 1, 1) == "locked:2"
-  rail.record(:seal(2, 2))
+  rail.record(:seal(Section(2, 2)))
   expect section_labels(rail, 1, 1) == ""
 }

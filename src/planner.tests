@@ -1,4 +1,5 @@
 import ./layouts { with_gaps }
+import ./rail { Section }
 
 test "an open aisle needs no carriage to move" {
   expect plan(Rail(8, 2), 8) == Span { first: 8, last: 8 }
@@ -38,7 +39,7 @@ test "a half-open aisle with someone in it may be widened" {
 
 test "a sealed aisle can't be opened, but its section can be moved" {
   var rail = Rail(4, 1)
-  rail.record(:seal(2, 3))
+  rail.record(:seal(Section(2, 3)))
   expect plan(rail, 2) is none
   expect plan(rail, 1) == Span { first: 1, last: 4 }
 }

@@ -1,9 +1,8 @@
 // Parses a line into a command. README.md lists the commands.
 import ./conditions { AisleEvent, CarriageEvent }
-import ./rail { Event }
+import ./rail { Event, Section }
 import ./refusal { Refusal }
 import ./requests { Face, RequestId }
-import ./shutting { Section }
 
 pub type Command =
   | open(Face)
@@ -24,23 +23,14 @@ pub fn parse(line: [u8]) -> Command fails Refusal {
   args = words[1..]
   match verb {
     "OPEN" => :open(parse_face(only(args)))
-    "SECURE" => {
-      (first, last) = parse_section(args)
-      :secure(Section { first, last })
-    }
+    "SECURE" => :secure(parse_section(args))
     "DONE" => :done(RequestId(parse_number(only(args))))
     "HURRY" => :hurry(RequestId(parse_number(only(args))))
     "GAPS" => query(args, :gaps)
     "REQUESTS" => query(args, :requests)
     "STATUS" => query(args, :status)
-    "SEAL" => {
-      (first, last) = parse_section(args)
-      :event(:seal(first, last))
-    }
-    "UNSEAL" => {
-      (first, last) = parse_section(args)
-      :event(:unseal(first, last))
-    }
+    "SEAL" => :event(:seal(parse_section(args)))
+    "UNSEAL" => :event(:unseal(parse_section(args)))
     "ENTER" => aisle_event(args, :enter)
     "LEAVE" => aisle_event(args, :leave)
     "DROP" => aisle_event(args, :drop)
@@ -82,10 +72,10 @@ fn parse_face(word: Str) -> Face {
   Face { carriage: parse_number(word.strip_suffix("R") else fail Refusal.args), side: :right }
 }
 
-fn parse_section(args: [Str]) -> (Int, Int) {
+fn parse_section(args: [Str]) -> Section {
   match args {
-    [aisle] => (parse_number(aisle), parse_number(aisle))
-    [first, last] => (parse_number(first), parse_number(last))
+    [aisle] => Section(parse_number(aisle), parse_number(aisle))
+    [first, last] => Section(parse_number(first), parse_number(last))
     else => fail Refusal.args
   }
 }

@@ -1,10 +1,10 @@
 expect parse("  ENTER   3 ") == :event(:aisle(3, :enter))
 expect parse("BREAK 2") == :event(:carriage(2, :break_down))
-expect parse("SEAL 2") == :event(:seal(2, 2))
-expect parse("UNSEAL 2 4") == :event(:unseal(2, 4))
+expect parse("SEAL 2") == :event(:seal(Section(2, 2)))
+expect parse("UNSEAL 2 4") == :event(:unseal(Section(2, 4)))
 expect parse("SEAL 1 2 3") fails :args
-expect parse("SECURE 2") == :secure(Section { first: 2, last: 2 })
-expect parse("SECURE 2 4") == :secure(Section { first: 2, last: 4 })
+expect parse("SECURE 2") == :secure(Section(2, 2))
+expect parse("SECURE 2 4") == :secure(Section(2, 4))
 expect parse(each("SECURE", "SECURE 2R", "SECURE -1", "SECURE 1 2 3")) fails :args
 expect parse("OPEN 12L") == :open(Face { carriage: 12, side: :left })
 expect parse(each("OPEN L", "OPEN 3", "OPEN 3LR", "TICK 0", "TICK 1001")) fails :args

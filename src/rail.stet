@@ -170,16 +170,43 @@ pub fn Rail.vacated(self) -> Rail {
   Rail { ..self, aisles: @aisles.map(aisle => Aisle { ..aisle, people: 0, is_held: false }) }
 }
 
-// ## Sealing
+// ## Sections
 
-pub fn Rail.seal(edit self, first: Int, last: Int) {
-  proved require 0 <= first <= last <= @carriage_count() and @offsets[first] == @offsets[last + 1]
+// Neighboring aisles. Both `first` and `last` are included.
+pub data Section { first: Int, last: Int }
+
+pub fn Section.new(first: Int, last: Int) -> Section { Section { first, last } }
+
+pub fn Section.has(self, aisle: Int) -> Bool { @first <= aisle <= @last }
+
+pub fn Section.covers(self, extent: Section?) -> Bool {
+  inner = extent else return true
+  @has(inner.first) and @has(inner.last)
+}
+
+pub spec fn Section.is_on(self, rail: Rail) -> Bool {
+  0 <= @first <= @last <= rail.carriage_count()
+}
+
+pub fn Section.is_shut(self, rail: Rail) -> Bool { rail.offsets[@first] == rail.offsets[@last + 1] }
+
+pub fn Section.is_clear(self, rail: Rail) -> Bool {
+  every aisle in @first..@last + 1 { not rail.aisles[aisle].is_protected() }
+}
+
+// Whether there's an aisle that could take its floor.
+pub fn Section.has_room(self, rail: Rail) -> Bool {
+  any at, aisle in rail.aisles { not aisle.is_sealed and not @has(at) }
+}
+
+pub fn Rail.seal(edit self, section: Section) {
+  proved require section.is_on(self) and section.is_shut(self)
   claim @offsets == old @offsets and @carriages == old @carriages
   claim every at, was in old @aisles {
-    @aisles[at] == Aisle { ..was, is_sealed: was.is_sealed or first <= at <= last }
+    @aisles[at] == Aisle { ..was, is_sealed: was.is_sealed or section.first <= at <= section.last }
   }
 
-  for at in first..last + 1 { @aisles[at].is_sealed = true }
+  for at in section.first..section.last + 1 { @aisles[at].is_sealed = true }
 }
 
 // ## Events
@@ -187,8 +214,8 @@ pub fn Rail.seal(edit self, first: Int, last: Int) {
 pub type Event =
   | aisle(Int, AisleEvent)
   | carriage(Int, CarriageEvent)
-  | seal(first: Int, last: Int)  // Both aisles are included.
-  | unseal(first: Int, last: Int)
+  | seal(Section)
+  | unseal(Section)
 
 // Only the opposite event, at the same place, takes away a reason for care.
 pub spec fn forgets_nothing(before: Rail, after: Rail, event: Event?) -> Bool {
@@ -200,7 +227,7 @@ pub spec fn forgets_nothing(before: Rail, after: Rail, event: Event?) -> Bool {
         and (now.is_uncertain or not was.is_uncertain or is_at_aisle(event, at, :inspect))
         and (now.is_sealed
           or not was.is_sealed
-          or (event is some(:unseal(first, last)) and first <= at <= last))
+          or (event is some(:unseal(section)) and section.first <= at <= section.last))
     })
     and (every at, was in before.carriages {
       now = after.carriages[at]
@@ -226,7 +253,7 @@ pub spec fn takes_note(before: Rail, after: Rail, event: Event) -> Bool {
     :aisle(at, :glitch) => after.aisles[at].is_uncertain
     :carriage(number, :lock) => after.carriages[number - 1].is_locked
     :carriage(number, :break_down) => after.carriages[number - 1].is_broken
-    :seal(first, last) => every at in first..last + 1 { after.aisles[at].is_sealed }
+    :seal(section) => every at in section.first..section.last + 1 { after.aisles[at].is_sealed }
     else => true
   }
 }
@@ -245,23 +272,26 @@ pub fn Rail.record(edit self, event: Event) fails Refusal {
       @check_carriage(number)
       @carriages[number - 1].record(what)
     }
-    :seal(first, last) => {
-      @check_section(first, last)
-      if @offsets[last + 1] > @offsets[first] { fail Refusal.not_closed }
-      if @aisles[first..last + 1].any(aisle => aisle.is_occupied()) { fail Refusal.occupied }
-      @seal(first, last)
+    :seal(section) => {
+      @check_section(section)
+      if not section.is_shut(self) { fail Refusal.not_closed }
+      if @aisles[section.first..section.last + 1].any(aisle => aisle.is_occupied()) {
+        fail Refusal.occupied
+      }
+
+      @seal(section)
     }
-    :unseal(first, last) => {
-      @check_section(first, last)
-      for at in first..last + 1 { @aisles[at].is_sealed = false }
+    :unseal(section) => {
+      @check_section(section)
+      for at in section.first..section.last + 1 { @aisles[at].is_sealed = false }
     }
   }
 }
 
-pub fn Rail.check_section(self, first: Int, last: Int) {
-  @check_aisle(first)
-  @check_aisle(last)
-  if first > last { fail Refusal.args }
+pub fn Rail.check_section(self, section: Section) {
+  @check_aisle(section.first)
+  @check_aisle(section.last)
+  if section.first > section.last { fail Refusal.args }
 }
 
 fn Rail.check_aisle(self, number: Int) {

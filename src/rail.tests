@@ -37,10 +37,10 @@ test "events that can't happen are refused" {
 test "a section is sealed whole or not at all, and only if it's shut with nobody inside" {
   var rail = Rail(5, 1)
   rail.record(:aisle(1, :glitch))
-  expect rail.record(:seal(3, 5)) fails :not_closed
-  expect rail.record(:seal(0, 2)) fails :occupied
-  expect rail.record(:seal(3, 2)) fails :args
-  expect rail.record(:seal(2, 6)) fails :no_aisle
+  expect rail.record(:seal(Section(3, 5))) fails :not_closed
+  expect rail.record(:seal(Section(0, 2))) fails :occupied
+  expect rail.record(:seal(Section(3, 2))) fails :args
+  expect rail.record(:seal(Section(2, 6))) fails :no_aisle
   expect not rail.aisles.any(aisle => aisle.is_sealed)
 }
 
@@ -78,9 +78,9 @@ test "a carriage may roll away from a person" {
 
 test "a sealed section rolls only as a whole, and not away from a wall that it's sealed to" {
   var rail = Rail(3, 1)
-  rail.record(:seal(1, 2))
+  rail.record(:seal(Section(1, 2)))
   expect rail.may_roll(all_rightward)
   expect not rail.may_roll(Block { first: each(2, 3), last: 3, toward: :right })
-  rail.record(:seal(0, 0))
+  rail.record(:seal(Section(0, 0)))
   expect not rail.may_roll(all_rightward)
 }

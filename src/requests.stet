@@ -1,8 +1,7 @@
 // Requests to open a face or to secure a section.
 part line
 
-import ./rail { Rail, Side }
-import ./shutting { Section }
+import ./rail { Rail, Section, Side }
 
 pub type ClientId = distinct Int
 pub type RequestId = distinct Int

@@ -5,9 +5,9 @@
 //   are committed to the section.
 import ./motors { Job }
 import ./planner
-import ./rail { Rail }
+import ./rail { Rail, Section }
 import ./requests { Request, RequestId }
-import ./shutting { Section }
+import ./shutting
 import ./verdict { Verdict }
 
 // The waiting requests, as a SECURE sees them.

@@ -3,27 +3,7 @@
 part proofs/shutting
 
 import ./planner { moved_count }
-import ./rail { Rail, Side }
-
-// Neighboring aisles. Both `first` and `last` are included.
-pub data Section { first: Int, last: Int }
-
-pub fn Section.has(self, aisle: Int) -> Bool { @first <= aisle <= @last }
-
-pub spec fn Section.is_on(self, rail: Rail) -> Bool {
-  0 <= @first <= @last <= rail.carriage_count()
-}
-
-pub fn Section.is_shut(self, rail: Rail) -> Bool { rail.offsets[@first] == rail.offsets[@last + 1] }
-
-pub fn Section.is_clear(self, rail: Rail) -> Bool {
-  every aisle in @first..@last + 1 { not rail.aisles[aisle].is_protected() }
-}
-
-// Whether there's an aisle that could take its floor.
-pub fn Section.has_room(self, rail: Rail) -> Bool {
-  any at, aisle in rail.aisles { not aisle.is_sealed and not @has(at) }
-}
+import ./rail { Rail, Section, Side }
 
 // The shortest section with all the aisles that would be unsealed if `sealed` were sealed too.
 pub fn unsealed_extent(rail: Rail, sealed: Section?) -> Section? {
@@ -51,11 +31,6 @@ pub fn unsealed_extent(rail: Rail, sealed: Section?) -> Section? {
 
 fn stays_unsealed(rail: Rail, sealed: Section?, aisle: Int) -> Bool {
   not rail.aisles[aisle].is_sealed and not (sealed is some(section) and section.has(aisle))
-}
-
-pub fn Section.covers(self, extent: Section?) -> Bool {
-  inner = extent else return true
-  @has(inner.first) and @has(inner.last)
 }
 
 // Neighboring carriages, with the walls counted as in a rail's offsets. Both ends are included.

@@ -2,7 +2,7 @@ import ./layouts { with_gaps }
 
 // The carriages that stay still, and how many others move.
 fn outline(rail: Rail, first: Int, last: Int) -> (Int, Int, Int)? {
-  way = try plan(rail, Section { first, last })
+  way = try plan(rail, Section(first, last))
   (way.still.first, way.still.last, way.carriage_count())
 }
 
@@ -23,22 +23,22 @@ test "the floor goes to both sides if that moves fewer carriages" {
 
 test "sealed neighbors roll along, and count" {
   var rail = with_gaps([0, 0, 0, 900, 0, 0, 0])
-  rail.record(:seal(2, 2))
+  rail.record(:seal(Section(2, 2)))
   expect outline(rail, 3, 3) == (2, 3, 1)
 }
 
 test "no floor goes toward a wall that has no unsealed aisle before it" {
   var rail = with_gaps([0, 900, 0, 0, 0])
   expect outline(rail, 0, 3) == (0, 1, 3)
-  rail.record(:seal(0, 0))
+  rail.record(:seal(Section(0, 0)))
   expect outline(rail, 1, 3) == (0, 1, 3)
-  rail.record(:seal(4, 4))
-  expect outline(rail, 1, 3) is none and not Section { first: 1, last: 3 }.has_room(rail)
+  rail.record(:seal(Section(4, 4)))
+  expect outline(rail, 1, 3) is none and not Section(1, 3).has_room(rail)
 }
 
 test "a plan goes the long way around a lock, a breakdown or a doubt in a sealed neighbor" {
   var rail = with_gaps([0, 0, 900, 0, 0, 0, 0])
-  rail.record(:seal(1, 1))
+  rail.record(:seal(Section(1, 1)))
   expect outline(rail, 2, 4) == (3, 5, 2)
   rail.record(each(:carriage(1, :lock), :carriage(2, :break_down), :aisle(1, :glitch)))
   expect outline(rail, 2, 4) == (1, 2, 3)

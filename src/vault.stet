@@ -6,11 +6,12 @@ part specs/vault, proofs/vault
 import ./conditions
 import ./face_turn
 import ./motors { Job }
-import ./rail { aisle_width, Event, forgets_nothing, is_safe_change, Rail, Side, takes_note }
+import ./rail {
+  aisle_width, Event, forgets_nothing, is_safe_change, Rail, Section, Side, takes_note,
+}
 import ./refusal { Refusal }
-import ./requests { ClientId, Face, Goal, after_hurry_spec, Request, RequestId }
+import ./requests { after_hurry_spec, ClientId, Face, Goal, Request, RequestId }
 import ./secure_turn
-import ./shutting { Section }
 import ./turns
 import ./verdict { Verdict }
 
@@ -168,7 +169,7 @@ pub fn Vault.secure(edit self, client: ClientId, section: Section) -> RequestId 
     if (old self).has(request) { fails or request.id != result }
   }
 
-  @rail.check_section(section.first, section.last)
+  @rail.check_section(section)
   if not section.has_room(@rail) { fail Refusal.no_room }
   @add(client, :section(section), is_repeat: false)
 }
@@ -449,7 +450,7 @@ fn Vault.seal(edit self, secured: Request) {
   claim if old @job is some(job) and job.has_started() { job.may_continue(@rail) }
 
   :section(section) = secured.goal else panic("only a section is sealed")
-  @rail.seal(section.first, section.last)
+  @rail.seal(section)
   @unannounced.push(secured)
   @waiting.retain(request => request != secured)
   reconsider(edit @job, @rail, @waiting)

@@ -13,7 +13,7 @@ fn Vault.ask_urgently(edit self, client: ClientId, aisle: Int) -> RequestId {
 }
 
 fn Vault.ask_to_secure(edit self, client: ClientId, first: Int, last: Int) -> RequestId {
-  @secure(client, Section { first, last })
+  @secure(client, Section(first, last))
 }
 
 fn Vault.news_ids(self) -> List<RequestId> { @unannounced.map(request => request.id) }
@@ -101,12 +101,12 @@ test "an open aisle that the motors are leaving alone is served at once, though 
 
 test "an older request that becomes possible goes first, unless a motor has started" {
   var vault = Vault(Rail(4, 1))
-  vault.record(:seal(1, 1))
+  vault.record(:seal(Section(1, 1)))
   older = vault.ask(ann, 1)
   newer = vault.ask(bob, 3)
   ticks = each(0, 1)
   vault.run(ticks)
-  vault.record(:unseal(1, 1))
+  vault.record(:unseal(Section(1, 1)))
   vault.run()
   expect vault.ready_ids() == [if ticks == 0 { older } else { newer }]
 }
@@ -136,14 +136,14 @@ test "a breakdown stops the motors, and a repair starts them again" {
 test "a seal that's set just before the motors reach it is respected" {
   var vault = Vault(Rail(3, 1))
   id = vault.ask(ann, 1)
-  vault.record(:seal(2, 2))
+  vault.record(:seal(Section(2, 2)))
   vault.run()
   expect vault.ready_ids() == [id]
 }
 
 test "a request that can't be served doesn't hold up the others" {
   var vault = Vault(Rail(4, 1))
-  vault.record(:seal(1, 1))
+  vault.record(:seal(Section(1, 1)))
   _ = vault.ask(ann, 1)
   id = vault.ask(bob, 3)
   vault.run()
@@ -340,17 +340,17 @@ test "a SECURE waits for an older request that needs a repair, but not for one t
   older = vault.ask(ann, 1)
   id = vault.ask_to_secure(bob, 1, 2)
   expect vault.verdicts() == [:blocked, :behind(older)]
-  vault.record(:seal(1, 1))
+  vault.record(:seal(Section(1, 1)))
   expect vault.news_ids() == [id]
 }
 
 test "shutting stops if an aisle of the section is unsealed for an older request" {
   var vault = Vault(Rail(4, 1))
-  vault.record(:seal(3, 3))
+  vault.record(:seal(Section(3, 3)))
   older = vault.ask(ann, 3)
   id = vault.ask_to_secure(bob, 3, 4)
   vault.run(5)
-  vault.record(:unseal(3, 3))
+  vault.record(:unseal(Section(3, 3)))
   expect vault.verdicts() == [:opening, :behind(older)]
   vault.run()
   expect vault.news_ids() == [older]
@@ -376,7 +376,9 @@ test "a SECURE that waits for a repair, a box, an inspection or room keeps no vi
   var vault = Vault(Rail(4, 1))
   vault.record(:aisle(4, :enter))
   _ = vault.ask_to_secure(ann, 3, 4)
-  vault.record(each(:carriage(3, :break_down), :aisle(4, :drop), :aisle(3, :glitch), :seal(0, 2)))
+  vault.record(
+    each(:carriage(3, :break_down), :aisle(4, :drop), :aisle(3, :glitch), :seal(Section(0, 2)))
+  )
   id = vault.ask(bob, 4)
   expect vault.ready_ids() == [id]
 }
@@ -408,7 +410,7 @@ test "a SECURE that already has no room holds up no other" {
   var vault = Vault(Rail(4, 1))
   vault.record(:aisle(4, :drop))
   _ = vault.ask_to_secure(ann, 2, 4)
-  vault.record(:seal(0, 1))
+  vault.record(:seal(Section(0, 1)))
   id = vault.ask_to_secure(bob, 2, 3)
   expect vault.news_ids() == [id]
 }
@@ -648,13 +650,13 @@ test "a SECURE waits for a started shutting that would part its carriages" {
 
 test "a section that's rolling as one is sealed at once, and a SEAL still stops the motors" {
   var vault = Vault(Rail(8, 1))
-  vault.record(:seal(4, 4))
+  vault.record(:seal(Section(4, 4)))
   _ = vault.ask(ann, 2)
   vault.tick()
-  vault.record(:unseal(4, 4))
+  vault.record(:unseal(Section(4, 4)))
   secure = vault.ask_to_secure(bob, 4, 4)
   expect vault.news_ids() == [secure] and vault.motor(8) == :right
-  vault.record(:seal(5, 5))
+  vault.record(:seal(Section(5, 5)))
   expect vault.motor(8) is none
 }
 
@@ -662,7 +664,7 @@ test "an urgent SECURE lets an urgent visitor past only if it's stuck and someon
   var vault = Vault(Rail(8, 2))
   first = vault.ask(ann, 5)
   vault.run()
-  vault.record(:seal(7, 7))
+  vault.record(:seal(Section(7, 7)))
   for number in [4, 5] { vault.record(:carriage(number, :lock)) }
 
   (is_passed, is_held) = (each(false, true), each(false, true))

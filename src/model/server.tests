@@ -1,6 +1,7 @@
 // How the model reaches the vault. It sends commands as a connection does, with no socket.
 import shared_state
 import ../protocol
+import ../rail { Section }
 import ../requests { ClientId }
 import ../state { Shared }
 import ../talk
@@ -28,6 +29,6 @@ pub fn peek_at_notices() -> List<Int> {
 pub fn would_stop_motors(aisles: [Int]) -> Bool {
   vault = shared_state.read(Shared, vault => copy vault)
   var rail = vault.rail
-  rail.record(:seal(aisles[0], aisles[aisles.size - 1]))
+  rail.record(:seal(Section(aisles[0], aisles[aisles.size - 1])))
   vault.job is some(job) and job.has_started() and not job.may_continue(rail)
 }

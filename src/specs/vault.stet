@@ -73,8 +73,8 @@ spec fn seals_only_for_requests(before: Vault, after: Vault, event: Event?) -> B
   every at, aisle in after.rail.aisles {
     not aisle.is_sealed
       or (before.rail.aisles.get(at)?.is_sealed == true
-        and not (event is some(:unseal(first, last)) and first <= at <= last))
-      or (event is some(:seal(first, last)) and first <= at <= last)
+        and not (event is some(:unseal(named)) and named.first <= at <= named.last))
+      or (event is some(:seal(named)) and named.first <= at <= named.last)
       or any request in after.unannounced {
         not before.unannounced.has(request)
           and request.goal is :section(section)
