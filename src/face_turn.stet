@@ -6,7 +6,7 @@
 part proofs/face_turn
 
 import ./motors { Job }
-import ./planner { Span }
+import ./planner
 import ./rail { aisle_width, Rail, Section }
 import ./requests { ClientId, Face, Request, RequestId }
 import ./secure_turn
@@ -21,7 +21,7 @@ pub fn verdict_for_aisle(
   job: Job?,
   request: Request,
   aisle: Int,
-  plan: Span?,
+  plan: Section?,
   ahead: [Reservation],
   ready: [Request],
 ) -> Verdict {
@@ -93,12 +93,12 @@ pub spec fn can_hold(rail: Rail, job: Job?, aisle: Int) -> Bool {
 }
 
 // The plan that the motors are following to open the aisle, or else a fresh one.
-pub fn current_plan(rail: Rail, job: Job?, aisle: Int) -> Span? {
+pub fn current_plan(rail: Rail, job: Job?, aisle: Int) -> Section? {
   span_in_progress(job, aisle) else planner.plan(rail, aisle)
 }
 
 // The plan that the motors are following, if it's this aisle that they're opening.
-fn span_in_progress(job: Job?, aisle: Int) -> Span? {
+fn span_in_progress(job: Job?, aisle: Int) -> Section? {
   if job?.task is some(:open(own, span)) and own == aisle { span } else { none }
 }
 
@@ -109,7 +109,7 @@ fn is_opening(job: Job?, aisle: Int) -> Bool { job is some(running) and running.
 // What a waiting request asks of those behind it in line.
 pub data Reservation {
   request: Request,
-  needed: Span?,  // It needs these aisles closed, apart from its own.
+  needed: Section?,  // It needs these aisles closed, apart from its own.
   gives_way: Bool,
   waits_for_motors: Bool,
 }

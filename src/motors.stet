@@ -3,7 +3,7 @@
 part specs/motors
 
 import ./conditions
-import ./planner { Span }
+import ./planner
 import ./rail { aisle_width, Block, is_safe_change, Length, max_carriages, Rail, Section, Side }
 import ./shutting { Way }
 
@@ -17,7 +17,7 @@ data Move {
 }
 
 // What the motors are to do, with the plan for it.
-pub type Task = open(aisle: Int, span: Span) | shut(section: Section, way: Way)
+pub type Task = open(aisle: Int, span: Section) | shut(section: Section, way: Way)
 
 // Neighboring carriages that roll the same way, and come to rest side by side at the offset `stop`.
 // It's empty if `last` is just before `first`.
@@ -84,7 +84,7 @@ pub fn Job.new(rail: Rail, task: Task) -> Job {
   Job { task, course, moves: line_up(rail, course) }
 }
 
-fn course_to_open(rail: Rail, aisle: Int, span: Span) -> Course {
+fn course_to_open(rail: Rail, aisle: Int, span: Section) -> Course {
   proved require Task.open(aisle, span).is_best(rail)
   claim is_course_for(result, :open(aisle, span)) and can_set_off(result, rail, aisle_width)
 

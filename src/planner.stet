@@ -1,16 +1,11 @@
 // Decides which carriages to move to open an aisle. The carriages on its left roll left and those
 // on its right roll right, so no other aisle ends up wider.
+//
+// A plan is a *span*: the section whose aisles give up their floor, around and including the one
+// that opens. The carriages between its aisles are the ones that move.
 part proofs/planner
 
-import ./rail { aisle_width, Rail }
-
-// The aisles that give up their floor, around and including the one that opens. The carriages
-// between them are the ones that move.
-pub data Span { first: Int, last: Int }
-
-pub fn Span.carriage_count(self) -> Int { @last - @first }
-
-pub fn Span.has(self, aisle: Int) -> Bool { @first <= aisle <= @last }
+import ./rail { aisle_width, Rail, Section }
 
 // The sum of the gaps from aisle `first` to aisle `last`.
 pub fn floor_between(rail: Rail, first: Int, last: Int) -> Int {
@@ -25,7 +20,7 @@ pub spec fn can_open(rail: Rail, aisle: Int, first: Int, last: Int) -> Bool {
     and floor_between(rail, first, last) >= aisle_width
 }
 
-pub spec fn is_shortest(rail: Rail, aisle: Int, span: Span) -> Bool {
+pub spec fn is_shortest(rail: Rail, aisle: Int, span: Section) -> Bool {
   can_open(rail, aisle, span.first, span.last) and every first in 0..aisle + 1 {
     every last in aisle..rail.aisles.size {
       not can_open(rail, aisle, first, last) or span.last - span.first <= last - first
@@ -35,7 +30,7 @@ pub spec fn is_shortest(rail: Rail, aisle: Int, span: Span) -> Bool {
 
 // Returns the shortest span that opens the aisle, or none if it can't be opened now. Of two that
 // are equally short, it picks the one further left.
-pub fn plan(rail: Rail, aisle: Int) -> Span? {
+pub fn plan(rail: Rail, aisle: Int) -> Section? {
   require 0 <= aisle <= rail.carriage_count()
   claim never panics
   claim terminates
@@ -50,7 +45,7 @@ pub fn plan(rail: Rail, aisle: Int) -> Span? {
   limits = reach(rail, aisle)
 
   // As the left end comes in, the right end only ever has to go further out.
-  var best: Span? = none, last = aisle
+  var best: Section? = none, last = aisle
   for first in limits.first..aisle + 1 {
     invariant every tried in limits.first..first {
       every end in aisle..limits.last + 1 {
@@ -67,20 +62,20 @@ pub fn plan(rail: Rail, aisle: Int) -> Span? {
 
     is_shorter = if best is some(span) { last - first < span.carriage_count() } else { true }
     if is_shorter and floor_between(rail, first, last) >= aisle_width {
-      best = Span { first, last }
+      best = Section(first, last)
     }
   }
 
   best
 }
 
-spec fn is_at_most(chosen: Span?, carriages: Int) -> Bool {
+spec fn is_at_most(chosen: Section?, carriages: Int) -> Bool {
   chosen is some(span) and span.last - span.first <= carriages
 }
 
 // The aisles that a plan may come to close if one side or the other is obstructed. On each side,
 // it goes as far as that side would have to by itself. Returns none if the aisle can't be opened.
-pub fn either_way(rail: Rail, aisle: Int) -> Span? {
+pub fn either_way(rail: Rail, aisle: Int) -> Section? {
   require 0 <= aisle <= rail.carriage_count()
   claim never panics
   claim (result is none) == (plan(rail, aisle) is none)
@@ -97,7 +92,7 @@ pub fn either_way(rail: Rail, aisle: Int) -> Span? {
   while first > limits.first and floor_between(rail, first, aisle) < aisle_width { first -= 1 }
   while last < limits.last and floor_between(rail, aisle, last) < aisle_width { last += 1 }
 
-  Span { first, last }
+  Section(first, last)
 }
 
 // Whether floor can get from `other` to the aisle, and there isn't enough of it on the way.
@@ -112,7 +107,7 @@ pub spec fn could_give(rail: Rail, other: Int, aisle: Int) -> Bool {
 }
 
 // The widest span whose carriages may all roll away from the aisle.
-pub fn reach(rail: Rail, aisle: Int) -> Span {
+pub fn reach(rail: Rail, aisle: Int) -> Section {
   require 0 <= aisle <= rail.carriage_count()
   claim 0 <= result.first <= aisle <= result.last <= rail.carriage_count()
   claim every number in result.first + 1..aisle + 1 { rail.may_roll_carriage(number, :left) }
@@ -124,7 +119,7 @@ pub fn reach(rail: Rail, aisle: Int) -> Span {
   while first > 0 and rail.may_roll_carriage(first, :left) { first -= 1 }
   while last < rail.carriage_count() and rail.may_roll_carriage(last + 1, :right) { last += 1 }
 
-  Span { first, last }
+  Section(first, last)
 }
 
 // Take any layout at all that has the aisle open, and that harms nobody. Then there's a plan, and
@@ -133,7 +128,7 @@ pub proof fn no_safe_layout_moves_fewer(before: Rail, after: Rail, aisle: Int) {
   require 0 <= aisle <= before.carriage_count()
   require rail.is_safe_change(before, after) and after.gap(aisle) >= aisle_width
   claim is_at_most(plan(before, aisle), moved_count(before, after, before.offsets.size))
-  claim every span: Span {
+  claim every span: Section {
     if is_shortest(before, aisle, span) {
       span.last - span.first <= moved_count(before, after, before.offsets.size)
     }

@@ -1,18 +1,15 @@
 import ./layouts { with_gaps }
-import ./rail { Section }
 
-test "an open aisle needs no carriage to move" {
-  expect plan(Rail(8, 2), 8) == Span { first: 8, last: 8 }
-}
+test "an open aisle needs no carriage to move" { expect plan(Rail(8, 2), 8) == Section(8, 8) }
 
 test "the floor comes from the nearer side, or from the left in a tie" {
-  expect plan(Rail(8, 2), 3) == Span { first: 0, last: 3 }
-  expect plan(Rail(8, 2), 4) == Span { first: 0, last: 4 }
-  expect plan(Rail(8, 2), 5) == Span { first: 5, last: 8 }
+  expect plan(Rail(8, 2), 3) == Section(0, 3)
+  expect plan(Rail(8, 2), 4) == Section(0, 4)
+  expect plan(Rail(8, 2), 5) == Section(5, 8)
 }
 
 test "the floor comes from both sides if that moves fewer carriages" {
-  expect plan(with_gaps([900, 0, 0, 400, 0, 500]), 4) == Span { first: 3, last: 5 }
+  expect plan(with_gaps([900, 0, 0, 400, 0, 500]), 4) == Section(3, 5)
 }
 
 test "a plan goes the long way around a person, a box, a doubt, a lock or a breakdown" {
@@ -26,7 +23,7 @@ test "a plan goes the long way around a person, a box, a doubt, a lock or a brea
       :carriage(2, :break_down),
     )
   )
-  expect plan(rail, 2) == Span { first: 2, last: 8 }
+  expect plan(rail, 2) == Section(2, 8)
   rail.record(:aisle(8, :enter))
   expect plan(rail, 2) is none
 }
@@ -34,12 +31,12 @@ test "a plan goes the long way around a person, a box, a doubt, a lock or a brea
 test "a half-open aisle with someone in it may be widened" {
   var rail = with_gaps([400, 500, 0])
   rail.record(:aisle(1, :enter))
-  expect plan(rail, 1) == Span { first: 0, last: 1 }
+  expect plan(rail, 1) == Section(0, 1)
 }
 
 test "a sealed aisle can't be opened, but its section can be moved" {
   var rail = Rail(4, 1)
   rail.record(:seal(Section(2, 3)))
   expect plan(rail, 2) is none
-  expect plan(rail, 1) == Span { first: 1, last: 4 }
+  expect plan(rail, 1) == Section(1, 4)
 }

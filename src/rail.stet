@@ -179,6 +179,9 @@ pub fn Section.new(first: Int, last: Int) -> Section { Section { first, last } }
 
 pub fn Section.has(self, aisle: Int) -> Bool { @first <= aisle <= @last }
 
+// How many carriages stand between its aisles.
+pub fn Section.carriage_count(self) -> Int { @last - @first }
+
 pub fn Section.covers(self, extent: Section?) -> Bool {
   inner = extent else return true
   @has(inner.first) and @has(inner.last)

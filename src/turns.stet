@@ -3,8 +3,8 @@
 // named `f_spec` says independently what the code's `f` has to answer.
 import ./face_turn { Reservation }
 import ./motors { Job }
-import ./planner { Span }
-import ./rail { Rail }
+import ./planner
+import ./rail { Rail, Section }
 import ./requests { is_in_line_order, Request }
 import ./secure_turn { Rivals }
 import ./shutting
@@ -33,7 +33,7 @@ pub fn judge(rail: Rail, job: Job?, ready: [Request], waiting: [Request]) -> Lis
       (verdict is :serve | :seal | :start(_)) != must_wait(rail, job, ready, waiting, done)
     }
 
-    needed: Span? = match request.goal {
+    needed: Section? = match request.goal {
       :face(face) => {
         aisle = face.aisle()
         plan = face_turn.current_plan(rail, job, aisle)
@@ -53,7 +53,7 @@ pub fn judge(rail: Rail, job: Job?, ready: [Request], waiting: [Request]) -> Lis
       }
       :section(section) => {
         verdicts.push(secure_turn.verdict_for_section(rivals, job, request, section, committed))
-        shutting.plan(vacated, section).map(_ => Span { first: section.first, last: section.last })
+        if shutting.plan(vacated, section) is none { none } else { section }
       }
     }
 

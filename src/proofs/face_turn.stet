@@ -9,7 +9,7 @@ pub proof fn any_way_that_clears_is_reserved(
   job: Job?,
   request: Request,
   face: Face,
-  span: Span,
+  span: Section,
 ) {
   require request.goal == :face(face) and request.goal.is_on(rail)
   require not is_opening(job, face.aisle()) and planner.plan(rail, face.aisle()) is none
