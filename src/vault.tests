@@ -1,9 +1,10 @@
 const ann = ClientId(1)
 const bob = ClientId(2)
+const cy = ClientId(3)
 
-// Asks for the face on the left of this aisle.
+// Asks for the face on the left of this aisle or, since aisle 0 has none, for 1L.
 fn Vault.ask(edit self, client: ClientId, aisle: Int) -> RequestId {
-  @open(client, Face { carriage: aisle, side: :right })
+  @open(client, Face { carriage: max(aisle, 1), side: if aisle == 0 { :left } else { :right } })
 }
 
 fn Vault.ask_urgently(edit self, client: ClientId, aisle: Int) -> RequestId {
@@ -36,7 +37,7 @@ test "both faces of an aisle share it, until the last request ends" {
   vault.finish(ann, first)
   vault.run()
   expect vault.rail.gaps() == [0, 0, 900, 0, 0]
-  vault.disconnect(ClientId(3))
+  vault.disconnect(cy)
   vault.finish(bob, second)
   vault.run()
   expect vault.ready_ids() == [third] and vault.rail.gaps() == [0, 900, 0, 0, 0]
@@ -46,7 +47,7 @@ test "an open aisle is served at once, unless the motors are about to close it" 
   var vault = Vault(Rail(8, 2))
   first = vault.ask(ann, 7)
   _ = vault.ask(ann, 8)
-  at_wall = vault.open(bob, Face { carriage: 1, side: :left })
+  at_wall = vault.ask(bob, 0)
   expect vault.ready_ids() == [at_wall] and vault.verdicts() == [:opening, :behind(first)]
 }
 
@@ -71,7 +72,7 @@ test "a shorter way that clears before any motor has started is taken" {
 test "when two holds end within a tick, the floor comes from the nearer one" {
   var vault = Vault(Rail(8, 2))
   far = vault.ask(ann, 8)
-  near = vault.open(ann, Face { carriage: 1, side: :left })
+  near = vault.ask(ann, 0)
   id = vault.ask(bob, 1)
   vault.finish(ann, far)
   if each(false, true) { vault.finish(ann, near) } else { vault.disconnect(ann) }
@@ -95,7 +96,7 @@ test "an open aisle that the motors are leaving alone is served at once, though 
   _ = vault.ask(ann, 1)
   vault.tick()
   vault.record(:aisle(0, :leave))
-  id = vault.open(bob, Face { carriage: 1, side: :left })
+  id = vault.ask(bob, 0)
   expect vault.verdicts() == [:opening] and vault.ready_ids() == [id]
 }
 
@@ -114,8 +115,8 @@ test "an older request that becomes possible goes first, unless a motor has star
 test "a canceled request whose motors haven't started doesn't pass its turn to a later one" {
   var vault = Vault(Rail(5, 2))
   first = vault.ask(ann, 2)
-  second = vault.open(bob, Face { carriage: 1, side: :left })
-  third = vault.ask(ClientId(3), 2)
+  second = vault.ask(bob, 0)
+  third = vault.ask(cy, 2)
   vault.finish(ann, first)
   vault.run()
   expect vault.ready_ids() == [second, third] and vault.rail.gaps() == [900, 0, 900, 0, 0, 0]
@@ -167,18 +168,18 @@ test "the client that holds an aisle may ask for it again, and lets nobody else 
   var vault = Vault(Rail(4, 1))
   first = vault.ask(ann, 4)
   older = vault.ask(bob, 1)
-  _ = vault.ask(ClientId(3), 4)
+  _ = vault.ask(cy, 4)
   again = vault.ask(ann, 4)
   expect vault.ready_ids() == [first, again] and vault.verdicts() == [:blocked, :behind(older)]
 }
 
 test "a client that got its aisle after an older request began to wait may still ask again" {
   var vault = Vault(Rail(4, 1))
-  _ = vault.ask(ClientId(3), 2)
+  _ = vault.ask(cy, 2)
   _ = vault.ask(bob, 1)
   first = vault.ask(ann, 2)
   vault.run()
-  vault.disconnect(ClientId(3))
+  vault.disconnect(cy)
   again = vault.open(ann, Face { carriage: 3, side: :left })
   expect vault.ready_ids() == [first, again]
 }
@@ -207,11 +208,11 @@ test "a request that waits for a repair, a box or an inspection reserves nothing
 
 test "a blocked request reserves the held aisles on both sides of it" {
   var vault = Vault(Rail(4, 2))
-  _ = vault.open(ann, Face { carriage: 1, side: :left })
+  _ = vault.ask(ann, 0)
   _ = vault.ask(ann, 4)
   older = vault.ask(bob, 1)
-  _ = vault.ask(ClientId(3), 4)
-  _ = vault.open(ClientId(3), Face { carriage: 1, side: :left })
+  _ = vault.ask(cy, 4)
+  _ = vault.ask(cy, 0)
   expect vault.verdicts() == [:blocked, :behind(older), :behind(older)]
 }
 
@@ -223,7 +224,7 @@ test "a blocked request doesn't reserve an aisle beyond the floor that it needs,
   wanted = each(1, 3)
   if wanted == 3 { vault.record(:carriage(4, :lock)) }
   _ = vault.ask(bob, wanted)
-  id = vault.ask(ClientId(3), 4)
+  id = vault.ask(cy, 4)
   expect vault.ready_ids().has(id) and vault.verdicts() == [:blocked]
 }
 
@@ -231,7 +232,7 @@ test "all who were waiting for an aisle get it when it opens" {
   var vault = Vault(Rail(4, 1))
   first = vault.ask(ann, 2)
   _ = vault.ask(bob, 1)
-  third = vault.ask(ClientId(3), 2)
+  third = vault.ask(cy, 2)
   vault.run()
   expect vault.ready_ids() == [first, third]
 }
@@ -517,7 +518,7 @@ test "a shutting that has started is finished and sealed, even if an urgent requ
 
 test "a stream of urgent requests can't keep an OPEN or a SECURE waiting forever" {
   var vault = Vault(Rail(4, 1))
-  var held = vault.ask(ClientId(3), 4)
+  var held = vault.ask(cy, 4)
   older = if each(false, true) { vault.ask_to_secure(bob, 4, 4) } else { vault.ask(bob, 1) }
   for count in 1..=500 {
     next = vault.ask_urgently(ClientId(3 + count), 4)
@@ -573,7 +574,7 @@ test "when one change frees them all, none overtakes a request that's left waiti
   first = vault.ask(bob, 2)
   is_shared = each(false, true)
   second = vault.ask(bob, if is_shared { 2 } else { 3 })
-  last = vault.ask(ClientId(3), 8)
+  last = vault.ask(cy, 8)
   vault.finish(ann, secure)
   expect vault.verdicts()
     == if is_shared { [:opening, :opening] } else { [:opening, :motors_busy, :behind(second)] }
@@ -590,7 +591,7 @@ test "a holder may ask again while another request waits for the motors, but can
   again = vault.ask(ann, 8)
   vault.finish(ann, first)
   _ = vault.ask(ann, 8)
-  _ = vault.ask(ClientId(3), 8)
+  _ = vault.ask(cy, 8)
   expect vault.ready_ids() == [again]
   expect vault.verdicts() == [:opening, :motors_busy, :behind(older), :behind(older)]
 }
