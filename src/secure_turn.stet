@@ -14,7 +14,7 @@ import ./verdict { Verdict }
 pub type Rivals {
   pub readonly rail: read Rail,
   pub readonly waiting: [Request],
-  // Which aisles are locked out. It's too slow to work this out again for each SECURE.
+  // The aisles of the visitors who are locked out. It's too slow to find them for each SECURE.
   locked_out: Set<Int>,
 }
   claim every request in @waiting { request.goal.is_on(@rail) }
@@ -44,7 +44,7 @@ pub fn verdict_for_section(
   claim never panics
   claim (result is :seal) == is_due_to_seal(rail, job, request, waiting, committed)
 
-  // These two specs don't know of a section that the motors have only just shut.
+  // This leaves out a section that the motors have only just shut, which `judge` never sees.
   claim if committed != section or (is_closing(job, section) and not section.is_shut(rail)) {
     is_sound_for_section(result, rail, job, request, section, waiting)
       and (result is :serve | :seal | :start(_))
@@ -102,7 +102,8 @@ pub spec fn is_sound_for_section(
     :behind(id) => any other in waiting {
       other.id == id
         and would_seal_out(rail, section, other)
-        and (Int(id) < Int(request.id) or (can_visit(rail, other) and other.is_ahead_of(request)))
+        and (Int(id) < Int(request.id)
+          or (can_visit_spec(rail, other) and other.is_ahead_of(request)))
     }
     :blocked => shutting.plan(rail, section) is none
       and (section.has_room(rail) or not section.is_clear(rail))
@@ -197,7 +198,8 @@ pub spec fn has_turn_spec(rail: Rail, section: Section, id: RequestId, waiting: 
   }
 }
 
-// Whether sealing the section would leave this request waiting for an UNSEAL.
+// Whether sealing the section would leave this request waiting for an UNSEAL. It checks `visits`
+// for a face, and `older_in_need_of_room` for a SECURE.
 pub spec fn would_seal_out(rail: Rail, section: Section, request: Request) -> Bool {
   match request.goal {
     :face(face) => section.has(face.aisle()) and rail.aisles.get(face.aisle())?.is_sealed == false
@@ -243,7 +245,7 @@ fn Rivals.prior_visit(self, request: Request, section: Section, is_committed: Bo
   @waiting.first_where(
     other => visits(other, @rail, section)
       and (Int(other.id) < Int(request.id)
-        or (not is_committed and other.is_ahead_of(request) and not @is_locked_out(other)))
+        or (not is_committed and other.is_ahead_of(request) and @can_visit(other)))
   )?.id
 }
 
@@ -255,14 +257,20 @@ spec fn has_visit_ahead(
   waiting: [Request],
 ) -> Bool {
   any other in waiting {
-    can_visit(rail, other) and other.is_ahead_of(request) and would_seal_out(rail, section, other)
+    can_visit_spec(rail, other)
+      and other.is_ahead_of(request)
+      and would_seal_out(rail, section, other)
   }
 }
 
 // A visitor is locked out if its aisle couldn't be opened even if all people left and all holds
-// ended. This knows that only of those with priority, since no other can pass a SECURE.
-fn Rivals.is_locked_out(self, visitor: Request) -> Bool {
-  visitor.goal is :face(face) and @locked_out.has(face.aisle())
+// ended. The answer is right only for one with priority, since no other can pass a SECURE.
+fn Rivals.can_visit(self, visitor: Request) -> Bool {
+  visitor.goal is :face(face) and not @locked_out.has(face.aisle())
+}
+
+spec fn can_visit_spec(rail: Rail, request: Request) -> Bool {
+  request.goal is :face(face) and planner.plan(rail.vacated(), face.aisle()) is not none
 }
 
 fn locked_out_aisles(rail: Rail, waiting: [Request]) -> Set<Int> {
@@ -285,14 +293,9 @@ fn locked_out_aisles(rail: Rail, waiting: [Request]) -> Set<Int> {
 spec fn are_locked_out(aisles: Set<Int>, rail: Rail, waiting: [Request]) -> Bool {
   every request in waiting {
     if request.has_priority() and request.goal is :face(face) {
-      aisles.has(face.aisle()) != can_visit(rail, request)
+      aisles.has(face.aisle()) != can_visit_spec(rail, request)
     }
   }
-}
-
-// Whether it's for a face whose aisle could be opened if all people left and all holds ended.
-spec fn can_visit(rail: Rail, request: Request) -> Bool {
-  request.goal is :face(face) and planner.plan(rail.vacated(), face.aisle()) is not none
 }
 
 // ## Giving way
@@ -348,7 +351,7 @@ fn Rivals.risks_starving(self, id: RequestId, section: Section) -> Bool {
     and @waiting.any(
       older => is_older_visit(older, @rail, section, id)
         and older.has_priority()
-        and @is_locked_out(older)
+        and not @can_visit(older)
     )
     and @waiting.any(other => other.times_passed > 0 and not other.has_priority())
 }
@@ -366,6 +369,6 @@ spec fn risks_starving_spec(
         and older.goal is :face(_)
         and older.has_priority()
         and would_seal_out(rail, section, older)
-        and not can_visit(rail, older)
+        and not can_visit_spec(rail, older)
     }
 }
