@@ -617,6 +617,19 @@ test "only its own client can hurry a request, and one that's ready isn't announ
 
 // ## The running clock
 
+test "the example in README.md runs as shown" {
+  scenarios.run(main, settings: ["--port", "8090", "--carriages", "4"], () => {
+    expect send("ann", "OPEN 2R") == "OK 1"
+    expect receive("ann", 5s) == "READY 1 2R"
+    expect send("ann", "GAPS\nENTER 2\nSECURE 2") == "OK 0 0 900 0 900\nOK\nOK 2"
+    expect send("ann", "REQUESTS")
+      == "OK 2\nrequest 1 2R ready\nrequest 2 secure:2-2 waiting occupied:2 held:2"
+    expect send("ann", "LEAVE 2\nDONE 1") == "OK\nOK"
+    expect receive("ann", 5s) == "SECURED 2"
+    expect send("ann", "GAPS") == "OK 0 900 0 0 900"
+  })
+}
+
 test "by the clock, three carriages take five seconds to open an aisle" {
   with_running_clock(() => {
     expect send("ann", "OPEN 3R") == "OK 1"
