@@ -346,7 +346,8 @@ fn Rivals.risks_starving(self, id: RequestId, section: Section) -> Bool {
   claim never panics
   claim result == risks_starving_spec(@rail, section, id, @waiting)
 
-  if @locked_out.is_empty() { return false }
+  // This is nearly always so, and saves going through the line.
+  if not @locked_out.any(aisle => section.has(aisle)) { return false }
   section.is_clear(@rail)
     and @waiting.any(
       older => is_older_visit(older, @rail, section, id)
